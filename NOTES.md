@@ -1,0 +1,42 @@
+# Notes
+
+## Open questions
+The brief leaves these open. Each says what the app does for now.
+
+- **Does an outcome that changes twice between issues get two stories?** No. It gets one story, which lists both changes. That holds even if the second change puts back what readers were last told.
+- **Is rewording an outcome a change?** Yes, since "we chose blue" and "we chose green" differ only in their words. So mending a typo is owed a mention too. Saving the same verdict and words again is refused.
+- **Who has "joined in since the last issue"?** Everyone who has written a post in the thread since then, including its first post, and whether or not they had posted in it before. Editing a post or recording an outcome doesn't count, and nor does a post that was removed.
+- **How short is a short digest?** An editor picks up to six threads. Follow-ups come on top of those, so the limit can never crowd one out.
+- **May visitors read the forum?** No, only the digest. Anyone may join, though.
+- **What if a starter leaves without recording an outcome?** The thread stays open. Nobody can record one for them.
+
+## Rules that always hold
+
+### Who may see and do what
+| Person | May |
+|-|-|
+| A visitor | Read every published issue, and follow one story from issue to issue |
+| A member | Also read the forum, start threads and reply. Edit and remove their own posts. Rename the threads that they started, and record their outcomes |
+| An editor | Also see and write the next issue, and publish it. Remove any post, and delete a thread that has never been featured. Invite and disable members |
+| An admin | Also give out roles |
+
+### The forum
+1. Nobody posts or starts a thread in someone else's name, or changes someone else's words.
+2. Only the person who started a thread records its outcome.
+3. An outcome is never rewritten. A new one is added after it.
+4. A thread that has been featured is never deleted.
+
+### The digest
+5. Only an editor sees or writes the next issue, and only an editor publishes it.
+6. No issue is published that leaves out a featured thread whose outcome has changed, even if it changed during editing.
+7. Each change is mentioned exactly once. A story reports all the changes that readers haven't been told, and none that they have.
+8. Only a published story settles what is owed.
+9. A published issue never changes. No story is added to it, edited or taken out.
+10. Follow-ups take the first places in an issue.
+11. No line is published that was written before its thread's latest change of outcome, until an editor has saved it again.
+12. Visitors see only what an editor wrote, with each change's verdict and date. No member can force their own words into the digest.
+
+## Other rules that a user would notice
+- All the editors share one draft.
+- An issue needs a title and at least one story, and each story needs a headline and a line.
+- Changes from before a thread was first featured aren't owed. Its first story gives its outcome as it stands.
