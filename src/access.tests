@@ -13,6 +13,9 @@ test "each route keeps users apart" with scenarios {
     :shared("/_calls/account/join"),
     :shared("/_calls/reset/*"),
     :shared("/_calls/forum/list"),
+    :shared("/_calls/threads/one"),
+    :shared("/_calls/posts/page"),
+    :shared("/_calls/posts/reply"),
   ])
 }
 

@@ -1,28 +1,60 @@
-// The list of threads, and starting a new one.
-import server/backend { Tx, User }
+// The list of threads.
+import text_search
+import server/backend { User }
 import ./account
-import ./state { State, Thread, Title }
+import ./state { State, Thread }
 
-pub data ListedThread { key id: Text, title: Text, starter: Text }
+pub table Filter | label: Str {
+  everything     | "All"
+  mine           | "Started by me"
+}
+
+pub type Search = Text where it.char_count() <= 120, "Search for up to 120 characters."
+
+pub data ListedThread {
+  key id: Text,
+  title: Text,
+  starter: Text,
+  post_count: Int,
+  last_active: Moment,
+}
 
 // `next` is the cursor of the following page, if there is one.
 pub data ThreadList { threads: List<ListedThread>, next: Text? }
 
 const page_size = 30
 
-export query list(_: User, db: State, cursor: Text) -> ThreadList {
-  page = db.threads.all().reversed().page(cursor, page_size, (id, thread) => ListedThread {
-    id,
-    title: thread.title,
-    starter: account.name_of(db, thread.starter_id),
+// Gives the threads that were active most recently first.
+export query list(
+  user: User,
+  db: State,
+  filter: Filter = :everything,
+  search: Search = "",
+  cursor: Text = "",
+) -> ThreadList {
+  latest_first = db.threads.all_by(it => it.last_active).reversed()
+  page = latest_first.page(cursor, page_size, (id, thread) => {
+    is_wanted = match filter {
+      :everything => true
+      :mine => thread.starter_id == user.id
+    }
+
+    if is_wanted and has_words(thread.title, search) { some(listed(db, id, thread)) } else { none }
   })
 
   ThreadList { threads: page.items, next: page.next }
 }
 
-// Returns the new thread's id.
-export mutation start(edit db: State, edit tx: Tx, title: Title) -> Text {
-  id = tx.new_id()
-  db.threads.insert(id, Thread { title, starter_id: tx.user_id, started: tx.now })
-  id
+fn has_words(title: Str, search: Str) -> Bool {
+  search.words().list().all(word => text_search.contains(title, word))
+}
+
+fn listed(db: State, id: Str, thread: Thread) -> ListedThread {
+  ListedThread {
+    id,
+    title: thread.title,
+    starter: account.name_of(db, thread.starter_id),
+    post_count: db.posts.count_under(id),
+    last_active: thread.last_active,
+  }
 }

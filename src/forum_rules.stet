@@ -2,6 +2,7 @@
 import server/saved_state { Tx }
 import ./state { State }
 
-pub fn starters_are_real(before: State, after: State, tx: Tx) -> Bool {
+pub fn authors_are_real(before: State, after: State, tx: Tx) -> Bool {
   after.threads.all_new_values(before.threads, it => it.starter_id, id => id == tx.user_id)
+    and after.posts.all_new_values(before.posts, it => it.owner, id => id == tx.user_id)
 }

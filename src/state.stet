@@ -1,6 +1,7 @@
 // What the server saves, and the rules that it follows. Rows are held in memory, and each change is
 // synced to a log on disk before the reply is sent.
 import server/members
+import server/private_rows { Private }
 import server/saved_state
 import server/store
 import ./forum_rules
@@ -13,12 +14,28 @@ pub type UserName = Text
 pub type Title = Text
   where not it.is_blank() and it.char_count() <= 120, "Enter a title of up to 120 characters."
 
-pub data Thread { title: Title, starter_id: Text, started: Moment }
+pub type PostText = Text
+  where not it.is_blank() and it.char_count() <= 5_000,
+    "Write something, in up to 5,000 characters."
+
+pub data Thread { title: Title, starter_id: Text, started: Moment, last_active: Moment }
+
+pub data ThreadIndexes { last_active: store.Index<Moment> }
+
+pub ThreadIndexes is store.Indexes<Text, Thread> {
+  fn add_keys(edit self, _id: Text, thread: Thread) { @last_active.add(thread.last_active) }
+}
+
+// A post is saved as a private row, whose owner is its author.
+pub data Post { text: PostText, written: Moment }
 
 pub type State {
   // By user id. Show these to others, and not email addresses.
   pub names: store.Table<Text, UserName> = store.Table(),
-  pub threads: store.Table<Text, Thread> = store.Table(),  // by id
+  pub threads: store.Table<Text, Thread, store.InMemory, ThreadIndexes> = store.Table(),  // by id
+
+  // By the thread's id and then the post's, which puts them in the order that they were written.
+  pub posts: store.Table<(Text, Text), Private<Post>> = store.Table(),
 }
 
 pub State is store.Tables
@@ -45,7 +62,7 @@ pub State is saved_state.Stored {
   // nothing is saved.
   fn rules(before: State, after: State, edit tx: saved_state.Tx) {
     // A new table won't compile until it's listed here, as a reminder to give it rules.
-    State { names, threads: _ } = after
+    State { names, threads: _, posts: _ } = after
 
     only_own_name = names.all_changes(before.names, (member_id, _, _) => member_id == tx.user_id)
     tx.guard_rule(
@@ -53,10 +70,10 @@ pub State is saved_state.Stored {
       only_own_name or tx.role >= Role.editor.rank(),
     )
 
-    kept_starters = tx.keeps_rule(
-      "nobody starts a thread in someone else's name",
-      forum_rules.starters_are_real(before, after, tx),
+    kept_authors = tx.keeps_rule(
+      "nobody writes in someone else's name",
+      forum_rules.authors_are_real(before, after, tx),
     )
-    proved require kept_starters
+    proved require kept_authors
   }
 }

@@ -3,7 +3,7 @@ import ../../src/forum
 import ./layout { Shell }
 
 view ForumScreen(after: Text = "") at "/forum" in Shell {
-  live page = await Server.forum.list(after)
+  live page = await Server.forum.list(cursor: after)
 
   <title>"Forum"</title>
   <h1>"Forum"</h1>
