@@ -4,11 +4,7 @@ import server/backend { User }
 import ./account
 import ./state { State, Thread }
 
-pub table Filter | label: Str {
-  everything     | "All"
-  mine           | "Started by me"
-}
-
+pub type Filter = everything | mine
 pub type Search = Text where it.char_count() <= 120, "Search for up to 120 characters."
 
 pub data ListedThread {

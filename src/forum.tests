@@ -1,8 +1,9 @@
 import test_tabs { css, open_tab }
-import server/scenarios { anonymous }
+import server/scenarios { anonymous, wait }
 import ./account { join_by_form, joined }
 import ./main { play }
 import ./threads { started }
+import ./posts
 
 with scenarios
 
@@ -20,5 +21,43 @@ test "a visitor joins to read the forum, and signing out clears every tab" with 
     other.click("Account menu")
     other.click("Sign out")
     expect tab.is_visible("Create an account") and not tab.is_visible("The bridge")
+  })
+}
+
+test "the forum lists the latest activity first, and can be narrowed" with test_tabs {
+  play(() => {
+    (ann, bo) = (joined("ann"), joined("bo"))
+    tab = ann.open_tab("/forum")
+    expect tab.is_visible("Nobody has started a thread yet.")
+
+    bridge = started(ann, "The old bridge")
+    _ = started(bo, "The old café")
+    wait(2m)
+    _ = bo.send(Server.posts.reply(bridge, "It's closed."))
+    wait(70s)
+    tab.reload()
+    expect tab.texts(css(".thread-title")) == ["The old bridge", "The old café"]
+    expect tab.texts(css("li small"))
+      == ["ann · 2 posts · 1 minute ago", "bo · 1 post · 3 minutes ago"]
+
+    tab.type("Search titles", "CAFE old")
+    wait(1s)
+    expect tab.texts(css(".thread-title")) == ["The old café"]
+    tab.click("Started by me")
+    expect tab.is_visible("No threads match.")
+    tab.type("Search titles", "")
+    wait(1s)
+    expect tab.texts(css(".thread-title")) == ["The old bridge"]
+  })
+}
+
+test "the second page of threads starts where the first one ends" with test_tabs {
+  play(() => {
+    ann = joined("ann")
+    for number in 1..=32 { _ = started(ann, "Thread {number}") }
+    tab = ann.open_tab("/forum")
+    expect tab.count(css(".thread-title")) == 30
+    tab.click("Older threads")
+    expect tab.texts(css(".thread-title")) == ["Thread 2", "Thread 1"]
   })
 }

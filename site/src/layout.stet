@@ -38,7 +38,7 @@ pub view Frame(me: Me?, children: view()) {
     <header>
       <a class="brand" href="/forum"><Icon name={icons.corner_down_right}/>"The Follow-Up"</a>
       <nav>
-        <a href="/forum" aria-current={if @section == "forum" { "page" }}>
+        <a href="/forum" aria-current={if @section is "forum" | "threads" { "page" }}>
           <Icon name={icons.messages_square}/>"Forum"
         </a>
       </nav>
@@ -69,3 +69,7 @@ view AccountMenu(me: Me) {
 // An input and its label. If what's typed is refused, Stet puts the reason after the label, inside
 // the div.
 pub view Field(label: Str, ...input) {<div><label>{label} <input .../></label></div>}
+
+pub view TextField(label: Str, ...textarea) {
+  <div><label>{label} <textarea ...></textarea></label></div>
+}

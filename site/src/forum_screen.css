@@ -1,0 +1,6 @@
+.filters > :global([role=tablist]) { flex: 1 1 20rem }
+.filters > input { flex: 0 1 16rem }
+
+@media (width < 40rem) {
+  .filters > input { flex-grow: 1 }
+}
