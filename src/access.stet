@@ -13,7 +13,48 @@ pub fn thread(db: State, _member: User, id: Str) -> Thread {
   db.threads.get(id) else fail calls.not_found("That thread isn't here. It may have been deleted.")
 }
 
+pub fn is_starter(user: User, saved: Thread) -> Bool { saved.starter_id == user.id }
+
+pub fn own_thread(db: State, user: User, id: Str) -> Thread {
+  saved = thread(db, user, id)
+  if not is_starter(user, saved) {
+    fail calls.forbidden("Only the person who started this thread can do that.")
+  }
+
+  saved
+}
+
+pub fn thread_to_delete(db: State, user: User, id: Str) -> Thread {
+  if deletion_refusal(user) is some(reason) { fail calls.forbidden(reason) }
+  thread(db, user, id)
+}
+
+// The page asks this too, so that it offers only what the server would allow.
+pub fn deletion_refusal(user: User) -> Str? {
+  if not is_editor(user) { return "Only an editor can delete a thread." }
+  none
+}
+
 // Every member may read every post.
 pub fn read_post(_member: User, stored: Private<Post>) -> Post {
   stored.read(private_rows.read_as(stored.owner)) else panic("a row's owner can read it")
+}
+
+pub type PostAction = update | remove
+
+pub fn post_refusal(user: User, stored: Private<Post>, action: PostAction) -> Str? {
+  post_rules(action, is_author: stored.owner == user.id, is_an_editor: is_editor(user))
+}
+
+table post_rules(action: PostAction, is_author: Bool, is_an_editor: Bool) -> Str? {
+  _       | true  | _     => none
+  :update | false | _     => "Only its author can edit a post."
+  :remove | false | true  => none
+  :remove | false | false => "Only its author or an editor can remove a post."
+}
+
+pub fn post(db: State, user: User, key: (Text, Text), action: PostAction) -> Post {
+  stored = db.posts.get(key) else fail calls.not_found("That post has been removed.")
+  if post_refusal(user, stored, action) is some(reason) { fail calls.forbidden(reason) }
+  read_post(user, stored)
 }

@@ -1,9 +1,12 @@
+import calls { Edit, Seen }
 import server/access_test { Customer }
-import server/scenarios { anonymous }
+import server/scenarios { TestClient, anonymous }
 import server/two_worlds
 import ./account { joined, signed_in }
 import ./main { play }
 import ./people { invited }
+import ./posts
+import ./threads { started }
 
 // This fails if a member can see or change what's another's, or use what's only for editors. It
 // finds each export by itself. The list has those that are meant to be shared.
@@ -47,11 +50,23 @@ fn set_up_users(name: Str) -> Customer {
   expect signed_out.post("/_calls/sign_out", "").status() == 204
   ((clerk, _), (leaver, leaver_id)) =
     (invited("clerk-{name}", :editor), invited("left-{name}", :editor))
+  use_forum(name, user, clerk)
   Customer {
     people: [user],
     staff: [copy admin, copy clerk],  // They may see every user's data.
-    staff_only: ["/_calls/people/*"],
+    staff_only: ["/_calls/people/*", "/_calls/threads/delete"],
     refused: [(signed_out, "/_calls/account/my_name"), (clerk, only_for_admins)],
     leavers: [(leaver, admin.new_call(Server.people.set_disabled(leaver_id, true)))],
   }
+}
+
+// Makes the calls whose arguments have to agree, which the test can't make up by itself.
+fn use_forum(name: Str, member: TestClient, editor: TestClient) {
+  (kept, spam) = (started(member, "{name}'s bridge"), started(member, "{name}'s spam"))
+  _ = member.send(Server.threads.rename(kept, Edit.of("{name}'s bridge", "{name}'s ford")))
+  _ = member.send(Server.posts.reply(kept, "{name} replies"))
+  [first, second] = member.send(Server.posts.page(kept)).posts else panic("there are two posts")
+  _ = member.send(Server.posts.update(kept, first.id, Edit.of(first.text, "{name} asks")))
+  member.send(Server.posts.remove(kept, second.id, Seen.of(second.text)))
+  editor.send(Server.threads.delete(spam, Seen.of(1)))
 }

@@ -1,8 +1,25 @@
 // What each rule about the forum means. `State.rules` applies them to every change.
 import server/saved_state { Tx }
+import ./roles { Role }
 import ./state { State }
 
 pub fn authors_are_real(before: State, after: State, tx: Tx) -> Bool {
   after.threads.all_new_values(before.threads, it => it.starter_id, id => id == tx.user_id)
     and after.posts.all_new_values(before.posts, it => it.owner, id => id == tx.user_id)
+}
+
+pub fn words_stay_their_authors(before: State, after: State, tx: Tx) -> Bool {
+  is_editor = tx.role >= Role.editor.rank()
+  posts_are_safe = after.posts.all_changes(before.posts, (_, old_post, new_post) => {
+    was = old_post else return true
+    was.owner == tx.user_id or (new_post is none and is_editor)
+  })
+
+  threads_are_safe = after.threads.all_changes(before.threads, (_, old_thread, new_thread) => {
+    was = old_thread else return true
+    now = new_thread else return is_editor
+    now.starter_id == was.starter_id and (now.title == was.title or was.starter_id == tx.user_id)
+  })
+
+  posts_are_safe and threads_are_safe
 }

@@ -23,3 +23,20 @@ test "nobody writes in someone else's name" {
   expect broken_rule(sample(), "bo", :admin, db => db.threads.put("pool", thread)) == rule
   expect broken_rule(sample(), "bo", :admin, db => db.posts.put(("bridge", "2"), post)) == rule
 }
+
+const own_words = "nobody changes someone else's words, and only an editor removes them"
+
+test "nobody changes someone else's words" {
+  (user, rule) = each(("ann", ""), ("bo", own_words))
+  (renamed, reworded) = (Thread { ..thread_by("ann"), title: "The ford" }, post_by(user, "Open."))
+  expect broken_rule(sample(), user, :admin, db => db.threads.put("bridge", renamed)) == rule
+  expect broken_rule(sample(), user, :admin, db => db.posts.put(("bridge", "1"), reworded)) == rule
+  expect broken_rule(sample(), user, :admin, db => db.threads.put("bridge", thread_by(user)))
+    == rule
+}
+
+test "only an editor removes someone else's words" {
+  (role, rule) = each((Role.editor, ""), (Role.member, own_words))
+  expect broken_rule(sample(), "bo", role, db => db.posts.remove(("bridge", "1"))) == rule
+  expect broken_rule(sample(), "bo", role, db => db.threads.remove("bridge")) == rule
+}

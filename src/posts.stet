@@ -1,4 +1,5 @@
 // The posts in a thread.
+import calls { Edit, Seen }
 import server/backend { Tx, User }
 import server/private_rows { Private }
 import ./access
@@ -10,7 +11,10 @@ pub data ShownPost {
   text: PostText,
   author: Text,
   written: Moment,
+  is_edited: Bool,
   is_by_starter: Bool,
+  may_edit: Bool,
+  may_remove: Bool,
 }
 
 // Pages are numbered from 1.
@@ -31,7 +35,10 @@ export query page(user: User, db: State, thread_id: Text, wanted: Int = 1) -> Po
       text: post.text,
       author: account.name_of(db, stored.owner),
       written: post.written,
+      is_edited: post.is_edited,
       is_by_starter: stored.owner == thread.starter_id,
+      may_edit: access.post_refusal(user, stored, :update) is none,
+      may_remove: access.post_refusal(user, stored, :remove) is none,
     }
   })
 
@@ -60,4 +67,31 @@ export mutation reply(
 pub fn add(edit db: State, edit tx: Tx, thread_id: Str, text: PostText) {
   post = Post { text, written: tx.now }
   db.posts.insert((thread_id, tx.new_id()), Private(tx.user_id, post))
+}
+
+export mutation update(
+  user: User,
+  edit db: State,
+  thread_id: Text,
+  id: Text,
+  change: Edit<PostText>,
+) -> PostText {
+  saved = access.post(db, user, (thread_id, id), :update)
+  text = change.over(saved.text)
+  if text != saved.text {
+    db.posts.put((thread_id, id), Private(user.id, Post { ..saved, text, is_edited: true }))
+  }
+
+  text
+}
+
+export mutation remove(
+  user: User,
+  edit db: State,
+  thread_id: Text,
+  id: Text,
+  seen: Seen<PostText>,
+) {
+  seen.check_unchanged(access.post(db, user, (thread_id, id), :remove).text)
+  db.posts.remove((thread_id, id))
 }

@@ -1,7 +1,9 @@
 import tasks
+import test_tabs { css }
 import server/scenarios { anonymous, kill, start }
 import ./account { joined }
 import ./main { play }
+import ./people { editor }
 import ./threads { started }
 
 with scenarios
@@ -55,5 +57,45 @@ test "the second page of posts starts where the first one ends" {
       second = ann.send(Server.posts.page(bridge, wanted))
       expect second.number == 2 and second.posts.map(post => post.text) == ["41"]
     }
+  })
+}
+
+test "a member edits their post, and then removes it" with test_tabs {
+  play(() => {
+    (bridge, bo) = (started(joined("ann"), "The bridge"), joined("bo"))
+    _ = bo.send(Server.posts.reply(bridge, "It's closd."))
+    tab = bo.open_tab("/threads/{bridge}")
+    expect not tab.is_visible("Options for ann's post")
+    tab.click("Options for bo's post")
+    tab.click("Edit")
+    tab.type("Your post", "It's closed.")
+    tab.click("Save")
+    expect tab.is_visible("It's closed.")
+    expect tab.texts(css(".post small")).map(it => it.ends_with("edited")) == [false, true]
+
+    tab.click("Options for bo's post")
+    tab.click("Remove")
+    tab.click("Remove it")
+    expect tab.texts(css(".post strong")) == ["ann"]
+  })
+}
+
+test "an editor can remove a post that they've seen, but can't edit it, and a member can do neither" {
+  play(() => {
+    (ann, bo, ed) = (joined("ann"), joined("bo"), editor("ed"))
+    bridge = started(ann, "The bridge")
+    post = copy ed.send(Server.posts.page(bridge)).posts[0]
+    expect post.may_remove and not post.may_edit
+
+    rewording = Server.posts.update(bridge, post.id, Edit.of(post.text, "Sorry."))
+    removal = Server.posts.remove(bridge, post.id, Seen.of(post.text))
+    expect bo.send(rewording) fails e and e.message == "Only its author can edit a post."
+    expect ed.send(rewording) fails e and e.message == "Only its author can edit a post."
+    expect bo.send(removal) fails e and e.kind is :forbidden
+
+    reworded = ann.send(rewording)
+    expect ed.send(removal) fails e and e.code == "changed_elsewhere"
+    ed.send(Server.posts.remove(bridge, post.id, Seen.of(reworded)))
+    expect ann.send(Server.posts.page(bridge)).posts.is_empty()
   })
 }

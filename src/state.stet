@@ -27,7 +27,7 @@ pub ThreadIndexes is store.Indexes<Text, Thread> {
 }
 
 // A post is saved as a private row, whose owner is its author.
-pub data Post { text: PostText, written: Moment }
+pub data Post { text: PostText, written: Moment, is_edited: Bool = false }
 
 pub type State {
   // By user id. Show these to others, and not email addresses.
@@ -75,5 +75,11 @@ pub State is saved_state.Stored {
       forum_rules.authors_are_real(before, after, tx),
     )
     proved require kept_authors
+
+    kept_words = tx.keeps_rule(
+      "nobody changes someone else's words, and only an editor removes them",
+      forum_rules.words_stay_their_authors(before, after, tx),
+    )
+    proved require kept_words
   }
 }

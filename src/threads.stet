@@ -1,11 +1,20 @@
 // One thread, apart from its posts.
+import calls { Edit, Seen }
 import server/backend { Tx, User }
 import ./access
 import ./account
 import ./posts
 import ./state { PostText, State, Thread, Title }
 
-pub data ShownThread { id: Text, title: Title, starter: Text, started: Moment }
+pub data ShownThread {
+  id: Text,
+  title: Title,
+  starter: Text,
+  started: Moment,
+  post_count: Int,
+  is_mine: Bool,
+  may_delete: Bool,
+}
 
 export query one(user: User, db: State, id: Text) -> ShownThread {
   thread = access.thread(db, user, id)
@@ -14,6 +23,9 @@ export query one(user: User, db: State, id: Text) -> ShownThread {
     title: thread.title,
     starter: account.name_of(db, thread.starter_id),
     started: thread.started,
+    post_count: db.posts.count_under(id),
+    is_mine: access.is_starter(user, thread),
+    may_delete: access.deletion_refusal(user) is none,
   }
 }
 
@@ -24,4 +36,19 @@ export mutation start(edit db: State, edit tx: Tx, title: Title, text: PostText)
   db.threads.insert(id, thread)
   posts.add(edit db, edit tx, id, text)
   id
+}
+
+export mutation rename(user: User, edit db: State, id: Text, change: Edit<Title>) -> Title {
+  thread = access.own_thread(db, user, id)
+  title = change.over(thread.title)
+  db.threads.put(id, Thread { ..thread, title })
+  title
+}
+
+// This is for spam and mistakes. It's refused if the number of posts isn't what the editor saw.
+export mutation delete(user: User, edit db: State, id: Text, seen_post_count: Seen<Int>) {
+  _ = access.thread_to_delete(db, user, id)
+  seen_post_count.check_unchanged(db.posts.count_under(id))
+  for key in db.posts.all().under(id).keys() { db.posts.remove(key) }
+  db.threads.remove(id)
 }

@@ -2,6 +2,7 @@ import test_tabs { css }
 import server/scenarios { TestClient, becomes_true }
 import ./account { joined }
 import ./main { play }
+import ./people { editor }
 import ./threads
 
 with scenarios
@@ -30,5 +31,40 @@ test "a member starts a thread, and sees another's reply arrive" with test_tabs 
     expect bo.value("Your reply") == ""
     expect becomes_true(2s, () => ann.texts(css(".post .typed")) == ["It's closed.", "Since when?"])
     expect ann.texts(css(".post strong, .post .badge")) == ["ann", "Starter", "bo"]
+  })
+}
+
+test "only its starter renames a thread" with test_tabs {
+  play(() => {
+    (ann, ed) = (joined("ann"), editor("ed"))
+    bridge = started(ann, "The brige")
+    expect not ed.open_tab("/threads/{bridge}").is_visible("Rename")
+    expect ed.send(Server.threads.rename(bridge, Edit.of("The brige", "Mine"))) fails e
+      and e.message == "Only the person who started this thread can do that."
+
+    tab = ann.open_tab("/threads/{bridge}")
+    tab.click("Rename")
+    tab.type("Title", "The bridge")
+    tab.click("Save")
+    expect tab.texts(css("h1")) == ["The bridge"]
+  })
+}
+
+test "only an editor deletes a thread, and not if it has grown since they looked" with test_tabs {
+  play(() => {
+    (ann, ed) = (joined("ann"), editor("ed"))
+    spam = started(ann, "Cheap watches")
+    deletion = Server.threads.delete(spam, Seen.of(1))
+    expect not ann.open_tab("/threads/{spam}").is_visible("Delete thread")
+    expect ann.send(deletion) fails e and e.message == "Only an editor can delete a thread."
+    _ = ann.send(Server.posts.reply(spam, "Really cheap."))
+    expect ed.send(deletion) fails e and e.code == "changed_elsewhere"
+
+    tab = ed.open_tab("/threads/{spam}")
+    tab.click("Delete thread")
+    expect tab.is_visible("That removes 2 posts, and can't be undone.")
+    tab.click("Delete it")
+    expect tab.is_visible("Nobody has started a thread yet.")
+    expect ann.send(Server.posts.page(spam)) fails e and e.kind is :not_found
   })
 }
