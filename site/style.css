@@ -21,6 +21,25 @@ h1 { font-size: 2rem }
   .with-sidebar { grid-template-columns: minmax(0, 1fr) 20rem }
 }
 
+@media (width < 56rem) {
+  .first-on-phone { order: -1 }
+}
+
+.kicker {
+  font: 700 0.75rem/1.4 var(--font-sans);
+  letter-spacing: 0.08em;
+  text-transform: uppercase;
+  color: var(--primary-text);
+}
+
+/* Each item has a dot, and a line that leads to the next one. */
+.timeline { list-style: none; margin: 0; padding: 0 }
+.timeline > li { position: relative; display: grid; gap: 0.375rem; padding-inline-start: 1.375rem }
+.timeline > li:not(:last-child) { padding-bottom: var(--step, 1.125rem) }
+.timeline > li::before, .timeline > li:not(:last-child)::after { content: ""; position: absolute }
+.timeline > li::before { inset-inline-start: 0; top: 0.4rem; width: 9px; height: 9px; border-radius: 50%; background: var(--primary-text) }
+.timeline > li::after { inset-inline-start: 4px; inset-block: 1.25rem -0.125rem; width: 1px; background: var(--input) }
+
 /* Text that someone typed keeps its line breaks. */
 .typed { white-space: pre-wrap }
 textarea.tall { min-height: 12rem }

@@ -4,6 +4,7 @@ import server/scenarios { TestClient, anonymous }
 import server/two_worlds
 import ./account { joined, signed_in }
 import ./main { play }
+import ./outcomes { record_outcome }
 import ./people { invited }
 import ./posts
 import ./threads { started }
@@ -68,5 +69,6 @@ fn use_forum(name: Str, member: TestClient, editor: TestClient) {
   [first, second] = member.send(Server.posts.page(kept)).posts else panic("there are two posts")
   _ = member.send(Server.posts.update(kept, first.id, Edit.of(first.text, "{name} asks")))
   member.send(Server.posts.remove(kept, second.id, Seen.of(second.text)))
+  record_outcome(member, kept, :resolved, "{name} mended it")
   editor.send(Server.threads.delete(spam, Seen.of(1)))
 }

@@ -1,10 +1,11 @@
 // The list of threads.
 import text_search
 import server/backend { User }
+import ../share/verdicts { Verdict }
 import ./account
 import ./state { State, Thread }
 
-pub type Filter = everything | mine
+pub type Filter = everything | open | settled | mine
 pub type Search = Text where it.char_count() <= 120, "Search for up to 120 characters."
 
 pub data ListedThread {
@@ -13,6 +14,7 @@ pub data ListedThread {
   starter: Text,
   post_count: Int,
   last_active: Moment,
+  verdict: Verdict,
 }
 
 // `next` is the cursor of the following page, if there is one.
@@ -32,6 +34,8 @@ export query list(
   page = latest_first.page(cursor, page_size, (id, thread) => {
     is_wanted = match filter {
       :everything => true
+      :open => db.verdict(id) == :open
+      :settled => db.verdict(id) != :open
       :mine => thread.starter_id == user.id
     }
 
@@ -52,5 +56,6 @@ fn listed(db: State, id: Str, thread: Thread) -> ListedThread {
     starter: account.name_of(db, thread.starter_id),
     post_count: db.posts.count_under(id),
     last_active: thread.last_active,
+    verdict: db.verdict(id),
   }
 }

@@ -23,3 +23,18 @@ pub fn words_stay_their_authors(before: State, after: State, tx: Tx) -> Bool {
 
   posts_are_safe and threads_are_safe
 }
+
+pub fn starters_record_outcomes(before: State, after: State, tx: Tx) -> Bool {
+  after.outcomes.all_changes(before.outcomes, (id, _, history) => {
+    history is none or after.threads.get(id)?.starter_id == tx.user_id
+  })
+}
+
+// A history only goes when its thread is deleted.
+pub fn outcomes_are_only_added(before: State, after: State) -> Bool {
+  after.outcomes.all_changes(before.outcomes, (id, old_history, new_history) => {
+    was = old_history else return true
+    now = new_history else return not after.threads.has(id)
+    was.size <= now.size and now[..was.size] == was
+  })
+}

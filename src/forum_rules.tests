@@ -1,5 +1,6 @@
 import server/private_rows { Private }
-import ./state { Post, Thread, broken_rule }
+import ../share/verdicts { Change }
+import ./state { Outcome, Post, Thread, broken_rule }
 
 fn thread_by(starter_id: Str) -> Thread {
   Thread { title: "The bridge", starter_id, started: Moment.epoch(), last_active: Moment.epoch() }
@@ -9,11 +10,19 @@ fn post_by(author_id: Str, text: Str = "It's closed.") -> Private<Post> {
   Private(author_id, Post { text, written: Moment.epoch() })
 }
 
-// Ann has started a thread, which has one post.
+fn history(notes: [Str]) -> List<Outcome> {
+  notes.map(note => Outcome {
+    change: Change { verdict: :resolved, recorded: Moment.epoch() },
+    note,
+  })
+}
+
+// Ann has started a thread, which has one post and one outcome.
 fn sample() -> State {
   var db = State {}
   db.threads.insert("bridge", thread_by("ann"))
   db.posts.insert(("bridge", "1"), post_by("ann"))
+  db.outcomes.insert("bridge", history(["Mended."]))
   db
 }
 
@@ -39,4 +48,18 @@ test "only an editor removes someone else's words" {
   (role, rule) = each((Role.editor, ""), (Role.member, own_words))
   expect broken_rule(sample(), "bo", role, db => db.posts.remove(("bridge", "1"))) == rule
   expect broken_rule(sample(), "bo", role, db => db.threads.remove("bridge")) == rule
+}
+
+test "only the person who started a thread records its outcome" {
+  (user, rule) =
+    each(("ann", ""), ("bo", "only the person who started a thread records its outcome"))
+  longer = history(["Mended.", "Painted."])
+  expect broken_rule(sample(), user, :admin, db => db.outcomes.put("bridge", longer)) == rule
+}
+
+test "an outcome is never rewritten, even by the starter" {
+  rule = "an outcome is never rewritten"
+  rewritten = each(history([]), history(["Painted."]), history(["Painted.", "Mended."]))
+  expect broken_rule(sample(), "ann", :admin, db => db.outcomes.put("bridge", rewritten)) == rule
+  expect broken_rule(sample(), "ann", :admin, db => db.outcomes.remove("bridge")) == rule
 }

@@ -4,6 +4,7 @@ import server/members
 import server/private_rows { Private }
 import server/saved_state
 import server/store
+import ../share/verdicts { Change, Verdict }
 import ./forum_rules
 import ./roles { Role }
 
@@ -29,6 +30,11 @@ pub ThreadIndexes is store.Indexes<Text, Thread> {
 // A post is saved as a private row, whose owner is its author.
 pub data Post { text: PostText, written: Moment, is_edited: Bool = false }
 
+pub type Note = Text
+  where not it.is_blank() and it.char_count() <= 500, "Say what happened, in up to 500 characters."
+
+pub data Outcome { change: Change, note: Note }
+
 pub type State {
   // By user id. Show these to others, and not email addresses.
   pub names: store.Table<Text, UserName> = store.Table(),
@@ -36,9 +42,18 @@ pub type State {
 
   // By the thread's id and then the post's, which puts them in the order that they were written.
   pub posts: store.Table<(Text, Text), Private<Post>> = store.Table(),
+
+  // Every outcome that has been recorded, oldest first, by the thread's id.
+  pub outcomes: store.Table<Text, List<Outcome>> = store.Table(),
 }
 
 pub State is store.Tables
+
+pub fn State.history(self, thread_id: Str) -> List<Outcome> { @outcomes.get(thread_id) else [] }
+
+pub fn State.verdict(self, thread_id: Str) -> Verdict {
+  @history(thread_id).last()?.change.verdict else :open
+}
 
 pub const database = saved_state.Database<State>.new()
 
@@ -62,7 +77,7 @@ pub State is saved_state.Stored {
   // nothing is saved.
   fn rules(before: State, after: State, edit tx: saved_state.Tx) {
     // A new table won't compile until it's listed here, as a reminder to give it rules.
-    State { names, threads: _, posts: _ } = after
+    State { names, threads: _, posts: _, outcomes: _ } = after
 
     only_own_name = names.all_changes(before.names, (member_id, _, _) => member_id == tx.user_id)
     tx.guard_rule(
@@ -81,5 +96,17 @@ pub State is saved_state.Stored {
       forum_rules.words_stay_their_authors(before, after, tx),
     )
     proved require kept_words
+
+    kept_recorders = tx.keeps_rule(
+      "only the person who started a thread records its outcome",
+      forum_rules.starters_record_outcomes(before, after, tx),
+    )
+    proved require kept_recorders
+
+    kept_outcomes = tx.keeps_rule(
+      "an outcome is never rewritten",
+      forum_rules.outcomes_are_only_added(before, after),
+    )
+    proved require kept_outcomes
   }
 }

@@ -3,6 +3,7 @@ import calls { Edit, Seen }
 import server/backend { Tx, User }
 import ./access
 import ./account
+import ./outcomes { ShownOutcome }
 import ./posts
 import ./state { PostText, State, Thread, Title }
 
@@ -12,6 +13,7 @@ pub data ShownThread {
   starter: Text,
   started: Moment,
   post_count: Int,
+  outcomes: List<ShownOutcome>,  // oldest first
   is_mine: Bool,
   may_delete: Bool,
 }
@@ -24,6 +26,7 @@ export query one(user: User, db: State, id: Text) -> ShownThread {
     starter: account.name_of(db, thread.starter_id),
     started: thread.started,
     post_count: db.posts.count_under(id),
+    outcomes: outcomes.shown(db.history(id)),
     is_mine: access.is_starter(user, thread),
     may_delete: access.deletion_refusal(user) is none,
   }
@@ -50,5 +53,6 @@ export mutation delete(user: User, edit db: State, id: Text, seen_post_count: Se
   _ = access.thread_to_delete(db, user, id)
   seen_post_count.check_unchanged(db.posts.count_under(id))
   for key in db.posts.all().under(id).keys() { db.posts.remove(key) }
+  db.outcomes.remove(id)
   db.threads.remove(id)
 }

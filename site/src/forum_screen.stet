@@ -5,9 +5,12 @@ import widgets/relative_time { RelativeTime }
 import widgets/tabs
 import ../../src/forum { Filter, ListedThread }
 import ./layout { Shell }
+import ./verdict_views { VerdictBadge }
 
 table filter_label(filter: Filter) -> Str {
   :everything => "All"
+  :open       => "Still open"
+  :settled    => "Settled"
   :mine       => "Started by me"
 }
 
@@ -78,5 +81,6 @@ view ThreadRow(thread: ListedThread) {
         <RelativeTime at={thread.last_active} is_past={true}/>
       </small>
     </div>
+    <VerdictBadge verdict={thread.verdict}/>
   </li>
 }

@@ -4,6 +4,7 @@ import extra/data_table/pagination { Pagination }
 import ../../src/posts
 import ../../src/threads
 import ./layout { Shell }
+import ./outcome_panel { OutcomePanel }
 import ./post_views { PostView, ReplyForm }
 import ./thread_header { ThreadHeader }
 
@@ -25,5 +26,6 @@ view ThreadScreen(id: Text, edit page: Int = 1) at "/threads/{id}" in Shell {
       }
       <ReplyForm thread_id={id} on.sent={@page = value}/>
     </div>
+    <aside class="stack first-on-phone"><OutcomePanel thread={@thread}/></aside>
   </div>
 }

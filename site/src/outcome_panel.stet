@@ -1,0 +1,93 @@
+// How a thread has turned out so far, and the form where its starter records that.
+import calls
+import locale
+import widgets/dialog
+import ../../share/verdicts { Verdict }
+import ../../src/outcomes
+import ../../src/threads { ShownThread }
+import ./layout { TextField }
+import ./verdict_views { VerdictBadge }
+
+pub view OutcomePanel(thread: ShownThread) {
+  var is_recording = false
+
+  <section class="card stack outcome">
+    <h2 class="kicker">"How it turned out"</h2>
+    if thread.outcomes.is_empty() {
+      <p class="muted">
+        if thread.is_mine {
+          "No outcome yet. When there is one, it's yours to record."
+        } else {
+          "No outcome yet. {thread.starter} can record one when there is."
+        }
+      </p>
+    } else {
+      <ol class="timeline">
+        for i, outcome in thread.outcomes.reversed() key i {
+          <li class.muted={i > 0}>
+            <div class="row">
+              <VerdictBadge verdict={outcome.verdict}/>
+              <small class="muted">{locale.moment_date(outcome.recorded)}</small>
+            </div>
+            <p class="typed">{outcome.note}</p>
+          </li>
+        }
+      </ol>
+    }
+    if thread.is_mine {
+      <button on.click={@is_recording = true}>
+        if thread.outcomes.is_empty() { "Record the outcome" } else { "Record a change" }
+      </button>
+    }
+  </section>
+  if @is_recording {
+    <OutcomeDialog thread={thread} on.close={@is_recording = false}/>
+  }
+}
+
+table meaning(verdict: Verdict) -> Str {
+  :open            => "It isn't over after all."
+  :resolved        => "It was answered, decided or done."
+  :partly_resolved => "Some of it worked out."
+  :fell_through    => "It isn't going to happen."
+}
+
+view OutcomeDialog(thread: ShownThread, on.close) {
+  live decision = calls.deciding_on(Int(thread.outcomes.size))
+
+  <dialog.Dialog aria-label="How did it turn out?" on.close={on.close()}>
+    <form
+      on.submit={
+        await Server.outcomes.record(thread.id, @decision.seen, form)
+        on.close()
+      }
+    >
+      <h2>"How did it turn out?"</h2>
+      <fieldset>
+        <legend class="sr-only">"Verdict"</legend>
+        for verdict in Verdict.all if verdict != :open or not thread.outcomes.is_empty() {
+          <label>
+            <input
+              type="radio"
+              name="verdict"
+              value={verdict.name}
+              aria-label={verdict.label}
+              required
+            />
+            <span>
+              <strong>"{verdict.label}. "</strong><span class="muted">{meaning(verdict)}</span>
+            </span>
+          </label>
+        }
+      </fieldset>
+      <TextField label="What happened?" name="note" required/>
+      <p class="muted">
+        "This can't be edited afterward, but you can always record a newer outcome."
+      </p>
+      <footer>
+        <button type="button" on.click={on.close()}>"Cancel"</button>
+        <button class="primary">"Record it"</button>
+      </footer>
+    </form>
+  </dialog.Dialog>
+}

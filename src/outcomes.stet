@@ -1,0 +1,50 @@
+// Recording how a thread turned out.
+import calls { Seen }
+import unicode
+import server/backend { Tx, User }
+import ../share/verdicts { Change, Verdict }
+import ./access
+import ./state { Note, Outcome, State }
+
+pub data ShownOutcome { verdict: Verdict, recorded: Moment, note: Text }
+
+pub fn shown(history: [Outcome]) -> List<ShownOutcome> {
+  history.map(it => ShownOutcome {
+    verdict: it.change.verdict,
+    recorded: it.change.recorded,
+    note: it.note,
+  })
+}
+
+// `seen_count` is how many outcomes the starter's screen showed. It keeps a call that arrives late
+// from overriding a newer outcome.
+export mutation record(
+  user: User,
+  edit db: State,
+  edit tx: Tx,
+  thread_id: Text,
+  seen_count: Seen<Int>,
+  verdict: Verdict,
+  note: Note,
+) {
+  _ = access.own_thread(db, user, thread_id)
+  var history = db.history(thread_id)
+  seen_count.check_unchanged(history.size)
+  outcome = Outcome { change: Change { verdict, recorded: tx.now }, note }
+  check_is_news(history, outcome)
+  history.push(outcome)
+  db.outcomes.put(thread_id, history)
+}
+
+// Each outcome may oblige the editor to write a story, so one that changes nothing is refused.
+fn check_is_news(history: [Outcome], outcome: Outcome) {
+  verdict = outcome.change.verdict
+  if history.last() is some(latest) {
+    if latest.change.verdict == verdict
+        and unicode.trim(latest.note) == unicode.trim(outcome.note) {
+      fail calls.invalid("That's already this thread's outcome.")
+    }
+  } else if verdict == :open {
+    fail calls.invalid("This thread is already open.")
+  }
+}

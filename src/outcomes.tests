@@ -1,0 +1,79 @@
+import test_tabs { css }
+import server/scenarios { TestClient }
+import ./account { joined }
+import ./main { play }
+import ./outcomes
+import ./people { editor }
+import ./threads { started }
+
+with scenarios
+
+// Records an outcome from a screen that's up to date.
+pub fn record_outcome(starter: TestClient, id: Str, verdict: Verdict, note: Note = "So it went.") {
+  seen = Seen.of(Int(starter.send(Server.threads.one(id)).outcomes.size))
+  starter.send(Server.outcomes.record(id, seen, verdict, note))
+}
+
+test "a starter records an outcome and changes it, and the newest is shown first" with test_tabs {
+  play(() => {
+    ann = joined("ann")
+    tab = ann.open_tab("/threads/{started(ann, "The bridge")}")
+    tab.click("Record the outcome")
+    expect not tab.is_visible("Open")
+    tab.click("Resolved")
+    tab.type("What happened?", "It's mended.")
+    tab.click("Record it")
+
+    tab.click("Record a change")
+    tab.click("Fell through")
+    tab.type("What happened?", "So did the deck.")
+    tab.click("Record it")
+    expect tab.texts(css(".outcome .verdict, .outcome .typed"))
+      == ["Fell through", "So did the deck.", "Resolved", "It's mended."]
+  })
+}
+
+test "the forum sorts threads into open and settled by their latest outcome" with test_tabs {
+  play(() => {
+    ann = joined("ann")
+    (bridge, pool, _) = (started(ann, "Bridge"), started(ann, "Pool"), started(ann, "Fair"))
+    record_outcome(ann, bridge, :partly_resolved)
+    record_outcome(ann, pool, :resolved)
+    record_outcome(ann, pool, :open)
+
+    tab = ann.open_tab("/forum")
+    expect tab.texts(css(".verdict")) == ["Open", "Open", "Partly resolved"]
+    tab.click("Still open")
+    expect tab.texts(css(".thread-title")) == ["Fair", "Pool"]
+    tab.click("Settled")
+    expect tab.texts(css(".thread-title")) == ["Bridge"]
+  })
+}
+
+test "nobody else records a thread's outcome, not even an editor" with test_tabs {
+  play(() => {
+    bridge = started(joined("ann"), "The bridge")
+    for other in [joined("bo"), editor("ed")] {
+      expect not other.open_tab("/threads/{bridge}").is_visible("Record the outcome")
+      expect record_outcome(other, bridge, :resolved) fails e
+        and e.message == "Only the person who started this thread can do that."
+    }
+  })
+}
+
+test "an outcome that changes nothing is refused, and so is one that arrives late" {
+  play(() => {
+    ann = joined("ann")
+    bridge = started(ann, "The bridge")
+    expect record_outcome(ann, bridge, :open) fails e
+      and e.message == "This thread is already open."
+    record_outcome(ann, bridge, :resolved, "Mended.")
+    expect record_outcome(ann, bridge, :resolved, " Mended.\n") fails e
+      and e.message == "That's already this thread's outcome."
+    expect ann.send(Server.outcomes.record(bridge, Seen.of(0), :fell_through, "No money.")) fails e
+      and e.code == "changed_elsewhere"
+
+    record_outcome(ann, bridge, :resolved, "Replaced.")
+    record_outcome(ann, bridge, :partly_resolved, "Replaced.")
+  })
+}
