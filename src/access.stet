@@ -25,13 +25,17 @@ pub fn own_thread(db: State, user: User, id: Str) -> Thread {
 }
 
 pub fn thread_to_delete(db: State, user: User, id: Str) -> Thread {
-  if deletion_refusal(user) is some(reason) { fail calls.forbidden(reason) }
+  if deletion_refusal(db, user, id) is some(reason) { fail calls.forbidden(reason) }
   thread(db, user, id)
 }
 
 // The page asks this too, so that it offers only what the server would allow.
-pub fn deletion_refusal(user: User) -> Str? {
+pub fn deletion_refusal(db: State, user: User, thread_id: Str) -> Str? {
   if not is_editor(user) { return "Only an editor can delete a thread." }
+  if db.told.has(thread_id) {
+    return "This thread has been in the digest, so it has to stay."
+  }
+
   none
 }
 

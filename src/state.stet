@@ -5,7 +5,9 @@ import server/private_rows { Private }
 import server/saved_state
 import server/store
 import ../share/verdicts { Change, Verdict }
+import ./digest_rules
 import ./forum_rules
+import ./issue { Issue, IssueIndexes }
 import ./roles { Role }
 
 // A form shows the message that follows each `where`.
@@ -45,6 +47,13 @@ pub type State {
 
   // Every outcome that has been recorded, oldest first, by the thread's id.
   pub outcomes: store.Table<Text, List<Outcome>> = store.Table(),
+
+  // By number, from 1. These are all that a visitor may see.
+  pub issues: store.Table<Int, Issue, store.InMemory, IssueIndexes> = store.Table(),
+
+  // For each thread that has been featured, how many of its outcomes the digest has reported. The
+  // rest are owed a mention.
+  pub told: store.Table<Text, Size> = store.Table(),
 }
 
 pub State is store.Tables
@@ -77,7 +86,7 @@ pub State is saved_state.Stored {
   // nothing is saved.
   fn rules(before: State, after: State, edit tx: saved_state.Tx) {
     // A new table won't compile until it's listed here, as a reminder to give it rules.
-    State { names, threads: _, posts: _, outcomes: _ } = after
+    State { names, threads: _, posts: _, outcomes: _, issues: _, told: _ } = after
 
     only_own_name = names.all_changes(before.names, (member_id, _, _) => member_id == tx.user_id)
     tx.guard_rule(
@@ -108,5 +117,45 @@ pub State is saved_state.Stored {
       forum_rules.outcomes_are_only_added(before, after),
     )
     proved require kept_outcomes
+
+    kept_publishers =
+      tx.keeps_rule("only an editor publishes", digest_rules.editors_publish(before, after, tx))
+    proved require kept_publishers
+
+    kept_issues = tx.keeps_rule(
+      "a published issue never changes",
+      digest_rules.issues_never_change(before, after),
+    )
+    proved require kept_issues
+
+    kept_featured = tx.keeps_rule(
+      "a featured thread is never deleted",
+      digest_rules.featured_threads_stay(before, after),
+    )
+    proved require kept_featured
+
+    kept_complete = tx.keeps_rule(
+      "no issue leaves out a featured thread whose outcome has changed",
+      digest_rules.nothing_owed_is_left_out(before, after),
+    )
+    proved require kept_complete
+
+    kept_order = tx.keeps_rule(
+      "follow-ups take the first places",
+      digest_rules.follow_ups_come_first(before, after),
+    )
+    proved require kept_order
+
+    kept_once = tx.keeps_rule(
+      "each change is mentioned exactly once",
+      digest_rules.changes_are_told_once(before, after),
+    )
+    proved require kept_once
+
+    kept_debts = tx.keeps_rule(
+      "only a published story settles what is owed",
+      digest_rules.only_stories_settle(before, after),
+    )
+    proved require kept_debts
   }
 }

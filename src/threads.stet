@@ -28,7 +28,7 @@ export query one(user: User, db: State, id: Text) -> ShownThread {
     post_count: db.posts.count_under(id),
     outcomes: outcomes.shown(db.history(id)),
     is_mine: access.is_starter(user, thread),
-    may_delete: access.deletion_refusal(user) is none,
+    may_delete: access.deletion_refusal(db, user, id) is none,
   }
 }
 

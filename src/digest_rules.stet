@@ -1,0 +1,77 @@
+// What each rule about the digest means. `State.rules` applies them to every change. They share no
+// helpers with the code that assembles an issue, so that one slip can't get into both.
+import server/saved_state { Tx }
+import ./issue { Issue, Story }
+import ./roles { Role }
+import ./state { State }
+
+pub fn editors_publish(before: State, after: State, tx: Tx) -> Bool {
+  after.issues.all_changes(before.issues, (_, _, _) => tx.role >= Role.editor.rank())
+}
+
+pub fn issues_never_change(before: State, after: State) -> Bool {
+  after.issues.all_old_rows(before.issues, _ => false)
+}
+
+pub fn featured_threads_stay(before: State, after: State) -> Bool {
+  after.threads.all_changes(before.threads, (id, _, thread) => {
+    thread is not none or not after.told.has(id)
+  })
+}
+
+pub fn nothing_owed_is_left_out(before: State, after: State) -> Bool {
+  after.issues.all_changes(before.issues, (_, _, new_issue) => {
+    issue = new_issue else return true
+    before.told.all().keys().all(id => not was_owed(before, after, id) or mentions(issue, id))
+  })
+}
+
+pub fn follow_ups_come_first(before: State, after: State) -> Bool {
+  after.issues.all_changes(before.issues, (_, _, new_issue) => {
+    stories = (new_issue else return true).stories
+    every place in 1..stories.size {
+      was_owed(before, after, stories[place - 1].thread_id)
+        or not was_owed(before, after, stories[place].thread_id)
+    }
+  })
+}
+
+pub fn changes_are_told_once(before: State, after: State) -> Bool {
+  after.issues.all_changes(before.issues, (_, _, new_issue) => {
+    stories = (new_issue else return true).stories
+    has_no_repeats(stories) and stories.all(story => tells_what_is_new(before, after, story))
+  })
+}
+
+pub fn only_stories_settle(before: State, after: State) -> Bool {
+  number = before.issues.size() + 1
+  after.told.all_changes(before.told, (id, _, _) => {
+    not before.issues.has(number)
+      and after.issues.get(number) is some(issue)
+      and mentions(issue, id)
+  })
+}
+
+// A story starts where its thread's last one ended, and leaves the next one to start where it ends.
+fn tells_what_is_new(before: State, after: State, story: Story) -> Bool {
+  history = after.outcomes.get(story.thread_id) else []
+  told = before.told.get(story.thread_id) else 0
+  after.told.get(story.thread_id) == history.size
+    and told + story.changes.size == history.size
+    and every i in 0..story.changes.size { story.changes[i] == history[told + i].change }
+}
+
+// The outcomes come from `after`, so that one that's recorded in the same change counts too.
+fn was_owed(before: State, after: State, thread_id: Str) -> Bool {
+  before.told.get(thread_id) is some(told) and told < (after.outcomes.get(thread_id)?.size else 0)
+}
+
+fn mentions(issue: Issue, thread_id: Str) -> Bool {
+  issue.stories.any(story => story.thread_id == thread_id)
+}
+
+fn has_no_repeats(stories: [Story]) -> Bool {
+  every later in 0..stories.size {
+    every earlier in 0..later { stories[earlier].thread_id != stories[later].thread_id }
+  }
+}

@@ -1,0 +1,95 @@
+import ../share/verdicts { Change, Verdict }
+import ./state { Outcome, Thread, broken_rule }
+
+fn change(verdict: Verdict) -> Change { Change { verdict, recorded: Moment.epoch() } }
+
+fn story(thread_id: Str, verdicts: [Verdict]) -> Story {
+  Story {
+    thread_id,
+    headline: "A headline",
+    line: "A line.",
+    previous_issue: none,
+    verdict_before: :open,
+    changes: verdicts.map(change),
+  }
+}
+
+fn issue_of(stories: [Story]) -> Issue {
+  Issue { title: "News", introduction: "", editor: "Ed", published: Moment.epoch(), stories }
+}
+
+// Saves an issue without any of the checks that publishing makes.
+fn force_issue(edit db: State, stories: [Story]) {
+  db.issues.insert(db.issues.size() + 1, issue_of(stories))
+  for it in stories { db.told.put(it.thread_id, db.history(it.thread_id).size) }
+}
+
+// The first issue said that the bridge was resolved, and it has changed twice since. The pool has
+// never been featured.
+fn sample() -> State {
+  var db = State {}
+  time = Moment.epoch()
+  for id in ["bridge", "pool"] {
+    db.threads.insert(id, Thread { title: id, starter_id: "ann", started: time, last_active: time })
+  }
+
+  history =
+    [Verdict.resolved, :open, :fell_through].map(it => Outcome { change: change(it), note: "So." })
+  db.outcomes.put("bridge", history[..1])
+  force_issue(edit db, [story("bridge", [:resolved])])
+  db.outcomes.put("bridge", history)
+  db
+}
+
+fn follow_up() -> Story { story("bridge", [:open, :fell_through]) }
+
+fn broken_by(make_edit: fn(edit State)) -> Text { broken_rule(sample(), "ed", :admin, make_edit) }
+
+fn broken_by_issue(stories: [Story]) -> Text { broken_by(db => force_issue(edit db, stories)) }
+
+test "only an editor publishes" {
+  (role, rule) = each((Role.editor, ""), (Role.member, "only an editor publishes"))
+  expect broken_rule(sample(), "bo", role, db => force_issue(edit db, [follow_up()])) == rule
+}
+
+test "a published issue never changes" {
+  rule = "a published issue never changes"
+  expect broken_by(db => db.issues.remove(1)) == rule
+  expect broken_by(db => {
+    _ = db.issues.update(1, it => { it.stories[0].line = "Oops." })
+  }) == rule
+}
+
+test "a featured thread is never deleted" {
+  expect broken_by(db => db.threads.remove("pool")) == ""
+  expect broken_by(db => db.threads.remove("bridge")) == "a featured thread is never deleted"
+}
+
+test "no issue leaves out a featured thread whose outcome has changed" {
+  expect broken_by_issue([story("pool", [])])
+    == "no issue leaves out a featured thread whose outcome has changed"
+}
+
+test "follow-ups take the first places" {
+  expect broken_by_issue([follow_up(), story("pool", [])]) == ""
+  expect broken_by_issue([story("pool", []), follow_up()]) == "follow-ups take the first places"
+}
+
+test "a story can't repeat a change, skip one or make one up" {
+  rule = "each change is mentioned exactly once"
+  expect broken_by_issue([story("bridge", [:resolved, :open, :fell_through])]) == rule
+  expect broken_by_issue([follow_up(), follow_up()]) == rule
+  expect broken_by_issue([story("bridge", [:fell_through])]) == rule
+  expect broken_by_issue([story("bridge", [:open, :resolved])]) == rule
+}
+
+test "a change that has been reported can't stay owed" {
+  expect broken_by(db => db.issues.insert(2, issue_of([follow_up()])))
+    == "each change is mentioned exactly once"
+}
+
+test "only a published story settles what is owed" {
+  rule = "only a published story settles what is owed"
+  expect broken_by(db => db.told.put("bridge", each(0, 3))) == rule
+  expect broken_by(db => db.told.remove("bridge")) == rule
+}

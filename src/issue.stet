@@ -1,0 +1,36 @@
+// A published issue. It has its own copy of all that it shows, so nothing that happens in the forum
+// afterward can change it.
+import server/store
+import ../share/verdicts { Change, Verdict }
+import ./state { Title }
+
+pub type Introduction = Text
+  where it.char_count() <= 600, "Keep the introduction to 600 characters."
+
+pub type Line = Text
+  where not it.is_blank() and it.char_count() <= 300, "Write a line of up to 300 characters."
+
+pub data Story {
+  thread_id: Text,
+  headline: Title,
+  line: Line,
+  previous_issue: Int?,     // the last one to mention the thread before this
+  verdict_before: Verdict,  // what the thread's verdict was before `changes`
+  changes: List<Change>,    // those that no earlier issue had reported, oldest first
+}
+
+pub data Issue {
+  title: Title,
+  introduction: Introduction,
+  editor: Text,  // their name
+  published: Moment,
+  stories: List<Story>,
+}
+
+pub data IssueIndexes { thread: store.Index<Text> }
+
+pub IssueIndexes is store.Indexes<Int, Issue> {
+  fn add_keys(edit self, _number: Int, issue: Issue) {
+    for story in issue.stories { @thread.add(story.thread_id) }
+  }
+}
