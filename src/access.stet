@@ -1,8 +1,11 @@
 // Who may see and do what. Queries and mutations get their rows from these functions, and don't
-// test the user themselves. One that takes a User can't be called for a visitor.
+// test the user themselves. One that takes a User can't be called for a visitor, and one that takes
+// Staff can only be called for an editor.
 import calls
-import server/backend { User }
+import server/backend { Staff, User }
 import server/private_rows { Private }
+import ./lineup
+import ./manuscript { Manuscript }
 import ./roles { Role }
 import ./state { Post, State, Thread }
 
@@ -61,4 +64,20 @@ pub fn post(db: State, user: User, key: (Text, Text), action: PostAction) -> Pos
   stored = db.posts.get(key) else fail calls.not_found("That post has been removed.")
   if post_refusal(user, stored, action) is some(reason) { fail calls.forbidden(reason) }
   read_post(user, stored)
+}
+
+// Only editors may see the next issue.
+pub fn next_manuscript(db: State, _editor: Staff) -> Manuscript {
+  stored = db.manuscripts.get(lineup.next_number(db)) else return Manuscript {}
+  stored.read(private_rows.read_as(stored.owner)) else panic("a row's owner can read it")
+}
+
+// The same, for an editor who believes that they're working on issue `number`.
+pub fn manuscript_for(db: State, editor: Staff, number: Int) -> Manuscript {
+  if db.issues.has(number) {
+    fail calls.invalid("No. {number} has already been published, and can't be changed.")
+  }
+
+  if number != lineup.next_number(db) { fail calls.not_found("That isn't the next issue.") }
+  next_manuscript(db, editor)
 }

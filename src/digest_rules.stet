@@ -6,7 +6,9 @@ import ./roles { Role }
 import ./state { State }
 
 pub fn editors_publish(before: State, after: State, tx: Tx) -> Bool {
-  after.issues.all_changes(before.issues, (_, _, _) => tx.role >= Role.editor.rank())
+  is_editor = tx.role >= Role.editor.rank()
+  after.issues.all_changes(before.issues, (_, _, _) => is_editor)
+    and after.manuscripts.all_changes(before.manuscripts, (_, _, _) => is_editor)
 }
 
 pub fn issues_never_change(before: State, after: State) -> Bool {

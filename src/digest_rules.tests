@@ -1,4 +1,6 @@
+import server/private_rows { Private }
 import ../share/verdicts { Change, Verdict }
+import ./manuscript { Manuscript }
 import ./state { Outcome, Thread, broken_rule }
 
 fn change(verdict: Verdict) -> Change { Change { verdict, recorded: Moment.epoch() } }
@@ -47,9 +49,12 @@ fn broken_by(make_edit: fn(edit State)) -> Text { broken_rule(sample(), "ed", :a
 
 fn broken_by_issue(stories: [Story]) -> Text { broken_by(db => force_issue(edit db, stories)) }
 
-test "only an editor publishes" {
-  (role, rule) = each((Role.editor, ""), (Role.member, "only an editor publishes"))
+test "only an editor drafts or publishes an issue" {
+  (role, rule) =
+    each((Role.editor, ""), (Role.member, "only an editor drafts or publishes an issue"))
   expect broken_rule(sample(), "bo", role, db => force_issue(edit db, [follow_up()])) == rule
+  manuscript = Private("editors", Manuscript {})
+  expect broken_rule(sample(), "bo", role, db => db.manuscripts.put(2, manuscript)) == rule
 }
 
 test "a published issue never changes" {

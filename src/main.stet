@@ -17,8 +17,9 @@ import ./people
 import ./routes
 import ./state { database }
 
-// These are the only ways to look inside a private row. Each needs someone who is signed in.
-claim never uses private_rows.read_as except [access.read_post]
+// These are the only ways to look inside a private row. One needs a member, and the other an
+// editor.
+claim never uses private_rows.read_as except [access.read_post, access.next_manuscript]
 
 fn main() {
   system.private_file_modes()  // so that this machine's other users can't read what it saves

@@ -3,6 +3,8 @@ import server/backend
 import server/http
 import ./account
 import ./account_mail
+import ./desk
+import ./drafting
 import ./forum
 import ./outcomes
 import ./people
@@ -21,6 +23,8 @@ pub fn config() -> http.Config {
 // A file's add_routes serves its queries and mutations.
 pub fn add(edit router: backend.Router) {
   account.add_routes(edit router)
+  desk.add_routes(edit router)
+  drafting.add_routes(edit router)
   forum.add_routes(edit router)
   outcomes.add_routes(edit router)
   people.add_routes(edit router)

@@ -8,6 +8,7 @@ import ../share/verdicts { Change, Verdict }
 import ./digest_rules
 import ./forum_rules
 import ./issue { Issue, IssueIndexes }
+import ./manuscript { Manuscript }
 import ./roles { Role }
 
 // A form shows the message that follows each `where`.
@@ -54,6 +55,9 @@ pub type State {
   // For each thread that has been featured, how many of its outcomes the digest has reported. The
   // rest are owed a mention.
   pub told: store.Table<Text, Size> = store.Table(),
+
+  // By the issue's number. Only the next issue has one.
+  pub manuscripts: store.Table<Int, Private<Manuscript>> = store.Table(),
 }
 
 pub State is store.Tables
@@ -86,7 +90,7 @@ pub State is saved_state.Stored {
   // nothing is saved.
   fn rules(before: State, after: State, edit tx: saved_state.Tx) {
     // A new table won't compile until it's listed here, as a reminder to give it rules.
-    State { names, threads: _, posts: _, outcomes: _, issues: _, told: _ } = after
+    State { names, threads: _, posts: _, outcomes: _, issues: _, told: _, manuscripts: _ } = after
 
     only_own_name = names.all_changes(before.names, (member_id, _, _) => member_id == tx.user_id)
     tx.guard_rule(
@@ -118,8 +122,10 @@ pub State is saved_state.Stored {
     )
     proved require kept_outcomes
 
-    kept_publishers =
-      tx.keeps_rule("only an editor publishes", digest_rules.editors_publish(before, after, tx))
+    kept_publishers = tx.keeps_rule(
+      "only an editor drafts or publishes an issue",
+      digest_rules.editors_publish(before, after, tx),
+    )
     proved require kept_publishers
 
     kept_issues = tx.keeps_rule(

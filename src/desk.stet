@@ -1,0 +1,47 @@
+// What an editor sees of the next issue.
+import server/backend { Staff, User }
+import ../share/verdicts { Verdict }
+import ./access
+import ./account
+import ./lineup { Progress }
+import ./manuscript { Heading, Manuscript, Wording }
+import ./outcomes { ShownOutcome }
+import ./state { State, Title }
+
+// A thread that has a place in the next issue.
+pub data Entry {
+  key thread_id: Text,
+  title: Title,
+  starter: Text,
+  verdict: Verdict,
+  outcome_count: Int,
+  untold: List<ShownOutcome>,
+  wording: Wording?,
+  progress: Progress,
+}
+
+pub data Desk { number: Int, heading: Heading?, follow_ups: List<Entry>, picks: List<Entry> }
+
+export query overview(editor: Staff, db: State) -> Desk {
+  manuscript = access.next_manuscript(db, editor)
+  Desk {
+    number: lineup.next_number(db),
+    heading: manuscript.heading,
+    follow_ups: lineup.follow_ups(db).map(id => entry(db, editor, manuscript, id)),
+    picks: lineup.picks(db, manuscript).map(id => entry(db, editor, manuscript, id)),
+  }
+}
+
+fn entry(db: State, editor: Staff, manuscript: Manuscript, thread_id: Str) -> Entry {
+  thread = access.thread(db, User.of_staff(editor), thread_id)
+  Entry {
+    thread_id,
+    title: thread.title,
+    starter: account.name_of(db, thread.starter_id),
+    verdict: db.verdict(thread_id),
+    outcome_count: db.history(thread_id).size,
+    untold: outcomes.shown(lineup.untold(db, thread_id)),
+    wording: manuscript.write_ups.get(thread_id)?.wording,
+    progress: lineup.progress(db, manuscript, thread_id),
+  }
+}

@@ -1,0 +1,88 @@
+// The changes that editors make to the next issue. Each says which issue it's meant for, so that
+// one which arrives after that was published doesn't land in the one after.
+import calls { Edit, Seen }
+import server/backend { Staff, User }
+import server/private_rows { Private }
+import ../share/limits { max_picks }
+import ../share/ordering
+import ./access
+import ./lineup
+import ./manuscript { Heading, Manuscript, Wording, WriteUp }
+import ./state { State }
+
+export mutation set_heading(
+  editor: Staff,
+  edit db: State,
+  number: Int,
+  change: Edit<Heading?>,
+) -> Heading? {
+  manuscript = access.manuscript_for(db, editor, number)
+  heading = change.over(manuscript.heading)
+  save(edit db, number, Manuscript { ..manuscript, heading })
+  heading
+}
+
+export mutation pick(editor: Staff, edit db: State, number: Int, thread_id: Text) {
+  var manuscript = access.manuscript_for(db, editor, number)
+  _ = access.thread(db, User.of_staff(editor), thread_id)
+  if lineup.thread_ids(db, manuscript).has(thread_id) { return }
+  if lineup.picks(db, manuscript).size >= max_picks {
+    fail calls.invalid("This issue already has {max_picks} picks. Take one out to make room.")
+  }
+
+  manuscript.picks.push(thread_id)
+  save(edit db, number, manuscript)
+}
+
+// What was written about the thread is kept, in case it's picked again for this issue.
+export mutation take_out(editor: Staff, edit db: State, number: Int, thread_id: Text) {
+  var manuscript = access.manuscript_for(db, editor, number)
+  if lineup.is_owed(db, thread_id) {
+    fail calls.invalid("Its outcome has changed since it was featured, so it has to stay in.")
+  }
+
+  manuscript.picks.retain(id => id != thread_id)
+  save(edit db, number, manuscript)
+}
+
+// Puts a pick in front of another, or last if `ahead_of` is none.
+export mutation move(editor: Staff, edit db: State, number: Int, thread_id: Text, ahead_of: Text?) {
+  var manuscript = access.manuscript_for(db, editor, number)
+  if not lineup.picks(db, manuscript).has(thread_id) {
+    fail calls.invalid("That thread is no longer among the picks.")
+  }
+
+  ordering.move(edit manuscript.picks, thread_id, ahead_of)
+  save(edit db, number, manuscript)
+}
+
+// `seen_count` is how many of the thread's outcomes the editor had been shown.
+export mutation write_up(
+  editor: Staff,
+  edit db: State,
+  number: Int,
+  thread_id: Text,
+  seen_count: Seen<Int>,
+  change: Edit<Wording?>,
+) -> Wording? {
+  var manuscript = access.manuscript_for(db, editor, number)
+  if not lineup.thread_ids(db, manuscript).has(thread_id) {
+    fail calls.invalid("That thread is no longer in this issue.")
+  }
+
+  outcomes_seen = db.history(thread_id).size
+  seen_count.check_unchanged(
+    outcomes_seen,
+    "Its outcome has just changed. Read that, and save again.",
+  )
+  wording = change.over(manuscript.write_ups.get(thread_id)?.wording)
+    else fail calls.invalid("Write a headline and a line.")
+
+  manuscript.write_ups[thread_id] = WriteUp { wording, outcomes_seen }
+  save(edit db, number, manuscript)
+  wording
+}
+
+fn save(edit db: State, number: Int, take manuscript: Manuscript) {
+  db.manuscripts.put(number, Private("editors", manuscript))
+}

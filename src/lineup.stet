@@ -1,0 +1,35 @@
+// Which threads go in the next issue, and in what order.
+import ./manuscript { Manuscript }
+import ./state { Outcome, State }
+
+pub fn next_number(db: State) -> Int { db.issues.size() + 1 }
+
+// Whether the digest has featured this thread, and its outcome has changed since.
+pub fn is_owed(db: State, thread_id: Str) -> Bool {
+  db.told.get(thread_id) is some(told) and told < db.history(thread_id).size
+}
+
+// The outcomes that no issue has reported, oldest first.
+pub fn untold(db: State, thread_id: Str) -> List<Outcome> {
+  db.history(thread_id)[(db.told.get(thread_id) else 0)..]
+}
+
+// The oldest thread comes first.
+pub fn follow_ups(db: State) -> List<Text> { db.told.all().keys().filter(id => is_owed(db, id)) }
+
+// A thread may have been deleted since it was picked, or have become a follow-up.
+pub fn picks(db: State, manuscript: Manuscript) -> List<Text> {
+  manuscript.picks.filter(id => db.threads.has(id) and not is_owed(db, id))
+}
+
+pub fn thread_ids(db: State, manuscript: Manuscript) -> List<Text> {
+  follow_ups(db) + picks(db, manuscript)
+}
+
+// A line is outdated if the thread's outcome has changed since it was saved.
+pub type Progress = unwritten | outdated | ready
+
+pub fn progress(db: State, manuscript: Manuscript, thread_id: Str) -> Progress {
+  write_up = manuscript.write_ups.get(thread_id) else return :unwritten
+  if write_up.outcomes_seen == db.history(thread_id).size { :ready } else { :outdated }
+}

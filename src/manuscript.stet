@@ -1,0 +1,16 @@
+// What the editors have chosen and written for the next issue. Follow-ups aren't listed here, but
+// are worked out afresh each time (lineup.stet), so none can be dropped or arrive unnoticed.
+import ./issue { Introduction, Line }
+import ./state { Title }
+
+pub data Heading { title: Title, introduction: Introduction }
+pub data Wording { headline: Title, line: Line }
+
+// `outcomes_seen` is how many outcomes the thread had when this was saved.
+pub data WriteUp { wording: Wording, outcomes_seen: Int }
+
+pub data Manuscript {
+  heading: Heading? = none,
+  picks: List<Text> = [],                 // threads' ids, in the editor's order
+  write_ups: Map<Text, WriteUp> = Map(),  // by the thread's id
+}
