@@ -7,6 +7,7 @@ import ./main { play }
 import ./outcomes { record_outcome }
 import ./people { invited }
 import ./posts
+import ./publishing { published }
 import ./threads { started }
 
 // This fails if a member can see or change what's another's, or use what's only for editors. It
@@ -16,6 +17,7 @@ test "each route keeps users apart" with scenarios {
   access_test.run(play, set_up_users, [
     :shared("/_calls/account/join"),
     :shared("/_calls/reset/*"),
+    :shared("/_calls/digest/*"),
     :shared("/_calls/forum/list"),
     :shared("/_calls/threads/one"),
     :shared("/_calls/posts/page"),
@@ -57,6 +59,7 @@ fn set_up_users(name: Str) -> Customer {
     staff: [copy admin, copy clerk],  // They may see every user's data.
     staff_only: [
       "/_calls/people/*", "/_calls/threads/delete", "/_calls/desk/*", "/_calls/drafting/*",
+      "/_calls/publishing/*",
     ],
     refused: [(signed_out, "/_calls/account/my_name"), (clerk, only_for_admins)],
     leavers: [(leaver, admin.new_call(Server.people.set_disabled(leaver_id, true)))],
@@ -73,4 +76,5 @@ fn use_forum(name: Str, member: TestClient, editor: TestClient) {
   member.send(Server.posts.remove(kept, second.id, Seen.of(second.text)))
   record_outcome(member, kept, :resolved, "{name} mended it")
   editor.send(Server.threads.delete(spam, Seen.of(1)))
+  _ = published(editor, [kept])
 }

@@ -15,14 +15,29 @@ pub fn untold(db: State, thread_id: Str) -> List<Outcome> {
 }
 
 // The oldest thread comes first.
-pub fn follow_ups(db: State) -> List<Text> { db.told.all().keys().filter(id => is_owed(db, id)) }
+pub fn follow_ups(db: State) -> List<Text> {
+  claim result.all_distinct(id => id)
+
+  db.told.all().keys().filter(id => is_owed(db, id))
+}
 
 // A thread may have been deleted since it was picked, or have become a follow-up.
 pub fn picks(db: State, manuscript: Manuscript) -> List<Text> {
+  claim result.all_distinct(id => id)
+
   manuscript.picks.filter(id => db.threads.has(id) and not is_owed(db, id))
 }
 
 pub fn thread_ids(db: State, manuscript: Manuscript) -> List<Text> {
+  claim result.all_distinct(id => id)
+  claim every id: Text {
+    if is_owed(db, id) { result.has(id) }
+  }
+
+  claim every i in 1..result.size {
+    if is_owed(db, result[i]) { is_owed(db, result[i - 1]) }
+  }
+
   follow_ups(db) + picks(db, manuscript)
 }
 

@@ -9,8 +9,14 @@ pub data Wording { headline: Title, line: Line }
 // `outcomes_seen` is how many outcomes the thread had when this was saved.
 pub data WriteUp { wording: Wording, outcomes_seen: Int }
 
+// Threads' ids, in the editor's order. None is there twice.
+pub type Picks = List<Text>
+  where every later in 0..it.size {
+    every earlier in 0..later { it[earlier] != it[later] }
+  }
+
 pub data Manuscript {
   heading: Heading? = none,
-  picks: List<Text> = [],                 // threads' ids, in the editor's order
+  picks: Picks = [],
   write_ups: Map<Text, WriteUp> = Map(),  // by the thread's id
 }

@@ -4,11 +4,13 @@ import server/http
 import ./account
 import ./account_mail
 import ./desk
+import ./digest
 import ./drafting
 import ./forum
 import ./outcomes
 import ./people
 import ./posts
+import ./publishing
 import ./reset
 import ./state { database }
 import ./threads
@@ -24,11 +26,13 @@ pub fn config() -> http.Config {
 pub fn add(edit router: backend.Router) {
   account.add_routes(edit router)
   desk.add_routes(edit router)
+  digest.add_routes(edit router)
   drafting.add_routes(edit router)
   forum.add_routes(edit router)
   outcomes.add_routes(edit router)
   people.add_routes(edit router)
   posts.add_routes(edit router)
+  publishing.add_routes(edit router)
   reset.add_routes(edit router)
   threads.add_routes(edit router)
   backend.add_sign_out(edit router, database)

@@ -1,0 +1,119 @@
+// Turning the editors' manuscript into an issue.
+import calls { Seen }
+import server/backend { Staff, Tx }
+import ./access
+import ./account
+import ./digest { Contents }
+import ./issue { Issue, Story }
+import ./lineup
+import ./manuscript { Manuscript }
+import ./state { State }
+
+pub type Preview = ready(Contents) | blocked(obstacles: List<Text>)
+
+export query preview(editor: Staff, db: State) -> Preview {
+  manuscript = access.next_manuscript(db, editor)
+  found = obstacles(db, manuscript)
+  if not found.is_empty() { return :blocked(found) }
+
+  // An issue's contents leave out its date, so any will do.
+  issue = assemble(db, manuscript, editor, Moment.epoch())
+  :ready(digest.contents_of(lineup.next_number(db), issue))
+}
+
+// The issue is assembled again here, in the change that saves it. So an outcome is either recorded
+// before that, and holds this issue up, or after it, and is owed by the next.
+export mutation publish(editor: Staff, edit db: State, edit tx: Tx, seen: Seen<Contents>) {
+  number = seen.value.number
+  manuscript = access.manuscript_for(db, editor, number)
+  if obstacles(db, manuscript).first() is some(obstacle) { fail calls.invalid(obstacle) }
+
+  issue = assemble(db, manuscript, editor, tx.now)
+  seen.check_unchanged(
+    digest.contents_of(number, issue),
+    "The issue has changed since you read it. Read it again before you publish.",
+  )
+
+  mark_as_told(edit db, issue.stories)
+  db.issues.insert(number, issue)
+  db.manuscripts.remove(number)
+}
+
+fn mark_as_told(edit db: State, stories: [Story]) {
+  for done, story in stories {
+    invariant every id: Text {
+      if stories[..done].any(it => it.thread_id == id) {
+        db.told.row(id) == db.history(id).size
+      } else {
+        db.told.row(id) == (old db.told).row(id)
+      }
+    }
+
+    db.told.put(story.thread_id, db.history(story.thread_id).size)
+  }
+}
+
+// Says why the next issue can't be published yet. It's empty if it can.
+pub fn obstacles(db: State, manuscript: Manuscript) -> List<Text> {
+  ids = lineup.thread_ids(db, manuscript)
+  var found = ids.filter_map(id => story_obstacle(db, manuscript, id))
+  if ids.is_empty() { found.push("The issue needs at least one story.") }
+  if manuscript.heading is none { found.push("The issue needs a title.") }
+  found
+}
+
+fn story_obstacle(db: State, manuscript: Manuscript, id: Str) -> Text? {
+  title = db.threads.get(id)?.title else panic("every thread in the lineup exists")
+  match lineup.progress(db, manuscript, id) {
+    :unwritten if lineup.is_owed(db, id) => "“{title}” has a new outcome, and needs its follow-up."
+    :unwritten => "“{title}” needs a line."
+    :outdated => "“{title}” has a newer outcome than its line."
+    :ready => none
+  }
+}
+
+// The manuscript must have no obstacles.
+fn assemble(db: State, manuscript: Manuscript, editor: Staff, now: Moment) -> Issue {
+  heading = manuscript.heading else panic("a missing title is an obstacle")
+  Issue {
+    title: heading.title,
+    introduction: heading.introduction,
+    editor: account.name_of(db, editor.id),
+    published: now,
+    stories: stories_about(db, manuscript, lineup.thread_ids(db, manuscript)),
+  }
+}
+
+fn stories_about(db: State, manuscript: Manuscript, ids: [Text]) -> List<Story> {
+  claim result.size == ids.size
+  claim every i in 0..ids.size {
+    result[i].thread_id == ids[i] and has_the_news(db, result[i])
+  }
+
+  var stories = List<Story>()
+  for id in ids { stories.push(story_about(db, manuscript, id)) }
+  stories
+}
+
+// Whether a story has just those changes of its thread that no issue has reported.
+spec fn has_the_news(db: State, story: Story) -> Bool {
+  history = db.outcomes.row(story.thread_id) else []
+  told = db.told.row(story.thread_id) else 0
+  told + story.changes.size == history.size
+    and every i in 0..story.changes.size { story.changes[i] == history[told + i].change }
+}
+
+fn story_about(db: State, manuscript: Manuscript, id: Str) -> Story {
+  claim result.thread_id == id and has_the_news(db, result)
+
+  write_up = manuscript.write_ups.get(id) else panic("a missing line is an obstacle")
+  already_told = db.history(id)[..(db.told.get(id) else 0)]
+  Story {
+    thread_id: id,
+    headline: write_up.wording.headline,
+    line: write_up.wording.line,
+    previous_issue: db.issues.all_with_key(it => it.thread, id).keys().last(),
+    verdict_before: already_told.last()?.change.verdict else :open,
+    changes: lineup.untold(db, id).map(outcome => outcome.change),
+  }
+}

@@ -1,0 +1,112 @@
+import calls { Edit }
+import server/scenarios { TestClient, anonymous, kill, start }
+import ./account { joined }
+import ./drafting { add_pick, desk_of, give_title, write_line }
+import ./main { play }
+import ./outcomes { record_outcome }
+import ./people
+import ./publishing
+import ./threads { started }
+
+with scenarios
+
+// Picks these threads, writes whatever is missing, and returns what the editor then sees.
+pub fn prepare(ed: TestClient, picks: [Text] = []) -> Seen<Contents> {
+  for id in picks { add_pick(ed, id) }
+  desk = desk_of(ed)
+  if desk.heading is none { give_title(ed, "News {desk.number}") }
+  for entry in desk.follow_ups + desk.picks {
+    if entry.progress == :ready { continue }
+    write_line(ed, entry.thread_id, "{entry.title} in No. {desk.number}.")
+  }
+
+  :ready(contents) = ed.send(Server.publishing.preview()) else panic("the issue isn't ready")
+  Seen.of(contents)
+}
+
+// Returns the issue as a visitor gets it.
+pub fn published(ed: TestClient, picks: [Text] = []) -> Contents {
+  seen = prepare(ed, picks)
+  ed.send(Server.publishing.publish(seen))
+  anonymous().send(Server.digest.read_issue(seen.value.number)).contents
+}
+
+// Gives each story's headline, and the changes that it follows up.
+pub fn summary(contents: Contents) -> List<Text> {
+  contents.stories.map(story => {
+    if not story.is_follow_up { return copy story.headline }
+    verdicts = story.changes.map(it => Text(it.verdict.name))
+    "{story.headline}: {story.verdict_before.name} > {verdicts.join(" > ")}"
+  })
+}
+
+test "each change is followed up once, ahead of the picks, even if it's undone" {
+  play(() => {
+    (ann, ed) = (joined("ann"), people.editor("ed"))
+    (pool, bridge, fair) = (started(ann, "Pool"), started(ann, "Bridge"), started(ann, "Fair"))
+    expect summary(published(ed, [bridge])) == ["Bridge"]
+
+    record_outcome(ann, bridge, :resolved)
+    record_outcome(ann, fair, :resolved)  // It has never been featured, so this isn't owed.
+    expect summary(published(ed, [pool])) == ["Bridge: open > resolved", "Pool"]
+    expect summary(published(ed, [fair, bridge])) == ["Fair", "Bridge"]
+
+    record_outcome(ann, bridge, :open)
+    record_outcome(ann, bridge, :resolved)
+    expect summary(published(ed)) == ["Bridge: resolved > open > resolved"]
+    expect ed.send(Server.publishing.preview())
+      == :blocked(["The issue needs at least one story.", "The issue needs a title."])
+  })
+}
+
+test "an outcome that changes during editing holds the issue up until it's written about" {
+  play(() => {
+    (ann, ed) = (joined("ann"), people.editor("ed"))
+    bridge = started(ann, "Bridge")
+    _ = published(ed, [bridge])
+    without_it = prepare(ed, [started(ann, "Pool")])
+    record_outcome(ann, bridge, :resolved)
+    expect ed.send(Server.publishing.publish(without_it)) fails e
+      and e.message == "“Bridge” has a new outcome, and needs its follow-up."
+    expect ed.send(Server.drafting.take_out(2, bridge)) fails e
+      and e.message.contains("has to stay")
+
+    one_behind = prepare(ed)
+    expect ed.send(Server.publishing.publish(without_it)) fails e and e.code == "changed_elsewhere"
+    record_outcome(ann, bridge, :fell_through)
+    expect ed.send(Server.publishing.publish(one_behind)) fails e
+      and e.message == "“Bridge” has a newer outcome than its line."
+    expect summary(published(ed)) == ["Bridge: open > resolved > fell_through", "Pool"]
+  })
+}
+
+test "a pick that becomes a follow-up appears once, and follow-ups don't use up the picks" {
+  play(() => {
+    (ann, ed) = (joined("ann"), people.editor("ed"))
+    ids = ["A", "B", "C", "D", "E", "F", "G"].map(title => started(ann, title))
+    _ = published(ed, [ids[2]])
+    _ = prepare(ed, ids[..6])
+    record_outcome(ann, ids[2], :resolved)
+    expect summary(published(ed, [ids[6]])) == ["C: open > resolved", "A", "B", "D", "E", "F", "G"]
+  })
+}
+
+test "nothing that happens afterward changes a published issue" {
+  play(() => {
+    (ann, ed) = (joined("ann"), people.editor("ed"))
+    bridge = started(ann, "Bridge")
+    first = published(ed, [bridge])
+    too_late = "No. 1 has already been published, and can't be changed."
+    expect ed.send(Server.publishing.publish(Seen.of(first))) fails e and e.message == too_late
+    expect ed.send(Server.drafting.pick(1, bridge)) fails e and e.message == too_late
+    expect ed.send(Server.threads.delete(bridge, Seen.of(1))) fails e
+      and e.message == "This thread has been in the digest, so it has to stay."
+
+    _ = ann.send(Server.threads.rename(bridge, Edit.of("Bridge", "Ford")))
+    record_outcome(ann, bridge, :resolved)
+    kill()
+    start([])
+    expect summary(published(ed)) == ["Ford: open > resolved"]
+    expect anonymous().send(Server.digest.read_issue(1)).contents == first
+  })
+}
