@@ -19,6 +19,10 @@ pub data Story {
   changes: List<Change>,    // those that no earlier issue had reported, oldest first
 }
 
+pub fn Story.is_follow_up(self) -> Bool { @previous_issue is not none and not @changes.is_empty() }
+
+pub fn Story.verdict(self) -> Verdict { @changes.last()?.verdict else @verdict_before }
+
 pub data Issue {
   title: Title,
   introduction: Introduction,

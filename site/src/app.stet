@@ -5,11 +5,13 @@ import site
 import ../../src/account
 import ./layout { Frame, Layout }
 import ./account_screen
+import ./digest_screens
 import ./forum_screen
 import ./new_thread_screen
 import ./people_screen
 import ./reset_screens
 import ./sign_in { SignInForm }
+import ./story_screen
 import ./thread_screen
 
 // The page's settings, which an ordinary app leaves as they are.
@@ -27,7 +29,7 @@ view ErrorPage(error: CallError) at else in Layout {
     } else {
       <div class="empty">
         <h1>{error.message}</h1>
-        <a href="/forum">"Go to the forum"</a>
+        <a href="/">"Go to the latest issue"</a>
       </div>
     }
   </Frame>

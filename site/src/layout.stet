@@ -36,8 +36,14 @@ pub view Frame(me: Me?, children: view()) {
 
   <div class="shell">
     <header>
-      <a class="brand" href="/forum"><Icon name={icons.corner_down_right}/>"The Follow-Up"</a>
+      <a class="brand" href="/"><Icon name={icons.corner_down_right}/>"The Follow-Up"</a>
       <nav>
+        <a href="/" aria-current={if @section == "" { "page" }}>
+          <Icon name={icons.newspaper}/>"Digest"
+        </a>
+        <a href="/issues" aria-current={if @section is "issues" | "stories" { "page" }}>
+          <Icon name={icons.library}/>"Past issues"
+        </a>
         <a href="/forum" aria-current={if @section is "forum" | "threads" { "page" }}>
           <Icon name={icons.messages_square}/>"Forum"
         </a>
