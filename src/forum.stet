@@ -45,7 +45,7 @@ export query list(
   ThreadList { threads: page.items, next: page.next }
 }
 
-fn has_words(title: Str, search: Str) -> Bool {
+pub fn has_words(title: Str, search: Str) -> Bool {
   search.words().list().all(word => text_search.contains(title, word))
 }
 

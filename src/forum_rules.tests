@@ -7,7 +7,7 @@ fn thread_by(starter_id: Str) -> Thread {
 }
 
 fn post_by(author_id: Str, text: Str = "It's closed.") -> Private<Post> {
-  Private(author_id, Post { text, written: Moment.epoch() })
+  Private(author_id, Post { text, written: Moment.epoch(), next_issue: 1 })
 }
 
 fn history(notes: [Str]) -> List<Outcome> {

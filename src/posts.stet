@@ -4,6 +4,7 @@ import server/backend { Tx, User }
 import server/private_rows { Private }
 import ./access
 import ./account
+import ./lineup
 import ./state { Post, PostText, State }
 
 pub data ShownPost {
@@ -65,7 +66,7 @@ export mutation reply(
 }
 
 pub fn add(edit db: State, edit tx: Tx, thread_id: Str, text: PostText) {
-  post = Post { text, written: tx.now }
+  post = Post { text, written: tx.now, next_issue: lineup.next_number(db) }
   db.posts.insert((thread_id, tx.new_id()), Private(tx.user_id, post))
 }
 

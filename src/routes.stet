@@ -13,6 +13,7 @@ import ./posts
 import ./publishing
 import ./reset
 import ./state { database }
+import ./suggestions
 import ./threads
 
 // To keep one user from filling the server, add `calls_per_tenant` (`stet doc OVERLOAD`).
@@ -34,6 +35,7 @@ pub fn add(edit router: backend.Router) {
   posts.add_routes(edit router)
   publishing.add_routes(edit router)
   reset.add_routes(edit router)
+  suggestions.add_routes(edit router)
   threads.add_routes(edit router)
   backend.add_sign_out(edit router, database)
   router.background(() => account_mail.send_codes(database))

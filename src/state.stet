@@ -30,8 +30,17 @@ pub ThreadIndexes is store.Indexes<Text, Thread> {
   fn add_keys(edit self, _id: Text, thread: Thread) { @last_active.add(thread.last_active) }
 }
 
-// A post is saved as a private row, whose owner is its author.
-pub data Post { text: PostText, written: Moment, is_edited: Bool = false }
+// A post is saved as a private row, whose owner is its author. `next_issue` is the issue that was
+// being prepared when it was written, so "since the last issue" doesn't depend on the clock.
+pub data Post { text: PostText, written: Moment, next_issue: Int, is_edited: Bool = false }
+
+pub data PostIndexes { next_issue: store.Index<Int> }
+
+pub PostIndexes is store.Indexes<(Text, Text), Private<Post>> {
+  fn add_keys(edit self, _key: (Text, Text), post: Private<Post>) {
+    @next_issue.add(post.read_for_index(@next_issue).next_issue)
+  }
+}
 
 pub type Note = Text
   where not it.is_blank() and it.char_count() <= 500, "Say what happened, in up to 500 characters."
@@ -44,7 +53,7 @@ pub type State {
   pub threads: store.Table<Text, Thread, store.InMemory, ThreadIndexes> = store.Table(),  // by id
 
   // By the thread's id and then the post's, which puts them in the order that they were written.
-  pub posts: store.Table<(Text, Text), Private<Post>> = store.Table(),
+  pub posts: store.Table<(Text, Text), Private<Post>, store.InMemory, PostIndexes> = store.Table(),
 
   // Every outcome that has been recorded, oldest first, by the thread's id.
   pub outcomes: store.Table<Text, List<Outcome>> = store.Table(),
