@@ -44,6 +44,7 @@ h1 { font-size: 2rem }
 .typed { white-space: pre-wrap }
 textarea.tall { min-height: 12rem }
 .captioned { display: grid; gap: 0.125rem; justify-items: start }
+.headline { font: 700 1.375rem/1.25 var(--font-heading) }
 .story-line { font: 1.125rem/1.5 var(--font-heading) }
 .thread-title { font: 700 1.125rem/1.3 var(--font-heading); color: var(--foreground); text-decoration: none }
 a.thread-title:hover { color: var(--primary-text) }

@@ -1,8 +1,8 @@
 // What an editor sees of the next issue.
 import server/backend { Staff, User }
-import ../share/verdicts { Verdict }
 import ./access
 import ./account
+import ./digest { Mention }
 import ./lineup { Progress }
 import ./manuscript { Heading, Manuscript, Wording }
 import ./outcomes { ShownOutcome }
@@ -13,8 +13,8 @@ pub data Entry {
   key thread_id: Text,
   title: Title,
   starter: Text,
-  verdict: Verdict,
   outcome_count: Int,
+  last_mention: Mention?,
   untold: List<ShownOutcome>,
   wording: Wording?,
   progress: Progress,
@@ -38,8 +38,8 @@ fn entry(db: State, editor: Staff, manuscript: Manuscript, thread_id: Str) -> En
     thread_id,
     title: thread.title,
     starter: account.name_of(db, thread.starter_id),
-    verdict: db.verdict(thread_id),
     outcome_count: db.history(thread_id).size,
+    last_mention: digest.mentions(db, thread_id).last(),
     untold: outcomes.shown(lineup.untold(db, thread_id)),
     wording: manuscript.write_ups.get(thread_id)?.wording,
     progress: lineup.progress(db, manuscript, thread_id),

@@ -1,6 +1,7 @@
 // A published issue. It has its own copy of all that it shows, so nothing that happens in the forum
 // afterward can change it.
 import server/store
+import ../share/limits { max_line_length }
 import ../share/verdicts { Change, Verdict }
 import ./state { Title }
 
@@ -8,7 +9,8 @@ pub type Introduction = Text
   where it.char_count() <= 600, "Keep the introduction to 600 characters."
 
 pub type Line = Text
-  where not it.is_blank() and it.char_count() <= 300, "Write a line of up to 300 characters."
+  where not it.is_blank() and it.char_count() <= max_line_length,
+    "Write a line of up to 300 characters."
 
 pub data Story {
   thread_id: Text,

@@ -2,9 +2,9 @@
 // import that file here.
 import calls { CallError }
 import site
-import ../../src/account
-import ./layout { Frame, Layout }
+import ./layout { Shell }
 import ./account_screen
+import ./desk_screen
 import ./digest_screens
 import ./forum_screen
 import ./new_thread_screen
@@ -19,18 +19,14 @@ const config = site.Config {}
 
 // This takes a screen's place if there's no such address, or if a query that the screen awaits is
 // refused.
-view ErrorPage(error: CallError) at else in Layout {
-  live me = Server.account.me()
-
-  <Frame me={@me else none}>
-    // If a session has just ended, the layout is already offering a sign-in.
-    if error.kind is :signed_out and not Server.session_ended {
-      <SignInForm/>
-    } else {
-      <div class="empty">
-        <h1>{error.message}</h1>
-        <a href="/">"Go to the latest issue"</a>
-      </div>
-    }
-  </Frame>
+view ErrorPage(error: CallError) at else in Shell {
+  // If a session has just ended, the layout is already offering a sign-in.
+  if error.kind is :signed_out and not Server.session_ended {
+    <SignInForm/>
+  } else {
+    <div class="empty">
+      <h1>{error.message}</h1>
+      <a href="/">"Go to the latest issue"</a>
+    </div>
+  }
 }

@@ -25,7 +25,6 @@ section { margin-top: 2rem }
 
 .story { display: grid; gap: 0.5rem; padding-block: 0.875rem 1.25rem }
 .story + .story { padding-top: 1.25rem; border-top: 1px solid var(--border) }
-h3 { font: 700 1.4rem/1.2 var(--font-heading) }
 h3 > a { color: inherit; text-decoration: none }
 h3 > a:hover { text-decoration: underline }
 

@@ -42,7 +42,7 @@ view StoryGroup(label: Str, stories: List<ShownStory>, ...section) {
     <h2 class="kicker">{label}</h2>
     for story in stories {
       <div class="story">
-        <h3><a href="/stories/{story.thread_id}">{story.headline}</a></h3>
+        <h3 class="headline"><a href="/stories/{story.thread_id}">{story.headline}</a></h3>
         <p class="story-line">{story.line}</p>
         <Standing story={story}/>
       </div>

@@ -8,8 +8,8 @@ import widgets/toasts
 import ../../src/account { Me }
 import ./sign_in { SignInAgain }
 
-// Goes around everything, including the page that shows a refusal.
-pub view Layout(children: view()) {
+// The outermost layout, which needs nothing from the server.
+view Layout(children: view()) {
   <title>"The Follow-Up"</title>
   if Server.session_ended { <SignInAgain/> }
 
@@ -25,14 +25,9 @@ pub view Layout(children: view()) {
 // Goes around each screen, and keeps it up to date with other people's changes.
 pub view Shell(children: view()) in Layout {
   live me = await Server.account.me()
+  live section: Text = router.segments().first() else ""
 
   task live { await Server.follow_changes() }
-
-  <Frame me={@me}>children()</Frame>
-}
-
-pub view Frame(me: Me?, children: view()) {
-  live section: Text = router.segments().first() else ""
 
   <div class="shell">
     <header>
@@ -47,9 +42,14 @@ pub view Frame(me: Me?, children: view()) {
         <a href="/forum" aria-current={if @section is "forum" | "threads" { "page" }}>
           <Icon name={icons.messages_square}/>"Forum"
         </a>
+        if @me?.is_editor == true {
+          <a href="/desk" aria-current={if @section == "desk" { "page" }}>
+            <Icon name={icons.pen_line}/>"Editor's desk"
+          </a>
+        }
       </nav>
       <div class="row">
-        if me is some(member) {
+        if @me is some(member) {
           <AccountMenu me={member}/>
         } else {
           <a class="button small" href="/forum">"Sign in or join"</a>

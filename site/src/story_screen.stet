@@ -19,7 +19,7 @@ view StoryScreen(id: Text) at "/stories/{id}" in Shell {
           <a class="kicker" href="/issues/{mention.number}">
             "No. {mention.number} · {locale.moment_date(mention.published, :long)}"
           </a>
-          <h2>{mention.story.headline}</h2>
+          <h2 class="headline">{mention.story.headline}</h2>
           <p class="story-line">{mention.story.line}</p>
           <Standing story={mention.story}/>
         </li>

@@ -1,0 +1,117 @@
+import test_tabs { BrowserTab, css }
+import server/scenarios { wait }
+import ./account { joined }
+import ./drafting { add_pick, desk_of, write_line }
+import ./main { play }
+import ./outcomes { record_outcome }
+import ./people
+import ./publishing { published }
+import ./threads { started }
+
+with scenarios, test_tabs
+
+// An editor's queries are run again every two seconds, and the page then ignores clicks on anything
+// that has moved in the last second.
+pub fn wait_for_desk() { wait(3.5s) }
+
+pub fn write_by_form(tab: BrowserTab, title: Str, line: Str) {
+  tab.type("Line for {title}", line)
+  tab.click("Save story about {title}")
+}
+
+test "a follow-up arrives on an open desk, with what readers were told and what's new" {
+  play(() => {
+    (ann, ed) = (joined("ann"), people.editor("ed"))
+    bridge = started(ann, "Bridge")
+    record_outcome(ann, bridge, :partly_resolved, "One lane is open.")
+    _ = published(ed, [bridge])
+    _ = published(ed, [bridge])
+    add_pick(ed, started(ann, "Pool"))
+    tab = ed.open_tab("/desk")
+    expect tab.is_visible("None. Readers are up to date on every story.")
+
+    record_outcome(ann, bridge, :resolved, "Both are.")
+    wait_for_desk()
+    expect tab.texts(css(".follow-ups dt, .follow-ups dd"))
+      == ["No. 2 said", "Bridge in No. 2.", "Resolved", "Both are. (ann, Mar 1)"]
+    expect tab.is_visible("Take out Pool") and not tab.is_visible("Take out Bridge")
+    write_by_form(tab, "Bridge", "It's open.")
+    expect tab.is_visible("1 of 2 stories ready") and tab.is_visible("1 of 6 places taken")
+
+    record_outcome(ann, bridge, :resolved, "So is the footpath.")
+    wait_for_desk()
+    expect tab.texts(css(".entry .status")) == ["Outcome changed", "Needs a line"]
+    tab.click("Save story about Bridge")
+    expect tab.texts(css(".entry .status")) == ["Ready", "Needs a line"]
+  })
+}
+
+test "a half-written line survives its pick becoming a follow-up" {
+  play(() => {
+    (ann, ed) = (joined("ann"), people.editor("ed"))
+    bridge = started(ann, "Bridge")
+    _ = published(ed, [bridge])
+    add_pick(ed, bridge)
+    tab = ed.open_tab("/desk")
+    tab.type("Line for Bridge", "Still no")
+    record_outcome(ann, bridge, :resolved)
+    wait_for_desk()
+    expect tab.texts(css(".follow-ups .source")) == ["Bridge"]
+    expect tab.value("Line for Bridge") == "Still no" and tab.is_visible("8 / 300")
+  })
+}
+
+test "an outcome that arrives while a line is being typed stops the first save" {
+  play(() => {
+    (ann, ed) = (joined("ann"), people.editor("ed"))
+    bridge = started(ann, "Bridge")
+    add_pick(ed, bridge)
+    tab = ed.open_tab("/desk")
+    tab.type("Line for Bridge", "No news yet.")
+    record_outcome(ann, bridge, :resolved)
+    wait_for_desk()
+    tab.click("Save story about Bridge")
+    expect tab.has_text(css(".entry"), "has changed since") and tab.is_visible("Needs a line")
+    write_by_form(tab, "Bridge", "It's open.")
+    expect tab.is_visible("Ready")
+  })
+}
+
+test "one editor's line doesn't overwrite another's until they say so" {
+  play(() => {
+    (ed, flo) = (people.editor("ed"), people.editor("flo"))
+    bridge = started(ed, "Bridge")
+    add_pick(ed, bridge)
+    tab = ed.open_tab("/desk")
+    tab.type("Line for Bridge", "Ed's line.")
+    write_line(flo, bridge, "Flo's line.")
+    wait_for_desk()
+    tab.click("Save story about Bridge")
+    expect desk_of(flo).picks[0].wording?.line == "Flo's line."
+    tab.click("Keep mine")
+    tab.click("Save story about Bridge")
+    expect desk_of(flo).picks[0].wording?.line == "Ed's line."
+  })
+}
+
+test "an editor moves a pick, and takes another out" {
+  play(() => {
+    ed = people.editor("ed")
+    for title in ["A", "B", "C"] { add_pick(ed, started(ed, title)) }
+    tab = ed.open_tab("/desk")
+    tab.click("Move C")
+    tab.press("arrowup")
+    tab.press("enter")
+    tab.click("Take out A")
+    tab.reload()
+    expect tab.texts(css(".picks .source")) == ["C", "B"]
+  })
+}
+
+test "a member isn't offered the desk, and is told why if they go there" {
+  play(() => {
+    tab = joined("ann").open_tab("/desk")
+    expect not tab.is_visible("Editor's desk")
+      and tab.is_visible("You don't have permission to do that.")
+  })
+}
