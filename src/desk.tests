@@ -5,7 +5,7 @@ import ./drafting { add_pick, desk_of, write_line }
 import ./main { play }
 import ./outcomes { record_outcome }
 import ./people
-import ./publishing { published }
+import ./publishing { prepare, published }
 import ./threads { started }
 
 with scenarios, test_tabs
@@ -113,5 +113,53 @@ test "a member isn't offered the desk, and is told why if they go there" {
     tab = joined("ann").open_tab("/desk")
     expect not tab.is_visible("Editor's desk")
       and tab.is_visible("You don't have permission to do that.")
+  })
+}
+
+// ## Publishing
+
+test "an editor writes an issue, previews it and publishes it once, whatever the network does" {
+  play(() => {
+    _ = started(joined("ann"), "Bridge")
+    tab = people.editor("ed").open_tab("/")
+    tab.click("Editor's desk")
+    tab.click("Add Bridge")
+    tab.click("Preview and publish")
+    expect tab.texts(css(".obstacles li")) == ["“Bridge” needs a line.", "The issue needs a title."]
+
+    tab.click("Back to the desk")
+    tab.type("Title of the issue", "High water")
+    tab.type("Introduction (optional)", "A wet week.")
+    tab.click("Save title")
+    tab.type("Headline for Bridge", "No way across")
+    write_by_form(tab, "Bridge", "It's closed.")
+    tab.click("Preview and publish")
+    words = css(".issue h1, .introduction, .story h3, .story-line")
+    expect tab.texts(words) == ["High water", "A wet week.", "No way across", "It's closed."]
+
+    tab.click("Publish No. 1")
+    tab.set_network(each(:ok, :lost_request(1), :lost_reply(1)))
+    tab.click("Publish it")
+    wait(45s)
+    expect tab.address() == "/issues/1"
+    expect tab.texts(words) == ["High water", "A wet week.", "No way across", "It's closed."]
+  })
+}
+
+test "an outcome that overtakes the press of Publish stops the issue, and the editor is told why" {
+  play(() => {
+    (ann, ed) = (joined("ann"), people.editor("ed"))
+    bridge = started(ann, "Bridge")
+    _ = published(ed, [bridge])
+    _ = prepare(ed, [started(ann, "Pool")])
+    tab = ed.open_tab("/desk/preview")
+    tab.click("Publish No. 2")
+    tab.set_network(:late_request(1s))
+    tab.click("Publish it")
+    record_outcome(ann, bridge, :resolved)
+    wait(6s)
+    expect tab.texts(css(".obstacles li"))
+      == ["“Bridge” has a new outcome, and needs its follow-up."]
+    expect desk_of(ed).number == 2
   })
 }

@@ -1,4 +1,5 @@
 import calls { Edit, Seen }
+import test_tabs { css }
 import server/scenarios { TestClient }
 import ./account { joined }
 import ./drafting { add_pick }
@@ -69,5 +70,30 @@ test "a follow-up or a pick is neither suggested nor found" {
     expect ranking(ed).is_empty()
     expect ed.send(Server.suggestions.find("old")).map(it => it.title) == ["Old fair"]
     expect ed.send(Server.suggestions.find("new")).is_empty()
+  })
+}
+
+test "an editor adds suggested threads and a quiet one, until the issue is full" with test_tabs {
+  play(() => {
+    (ann, bo, ed) = (joined("ann"), joined("bo"), people.editor("ed"))
+    (bridge, _) = (started(ann, "Bridge"), started(ann, "Quiet corner"))
+    _ = published(ed, [bridge])
+    reply_from([ann, bo, ann], bridge)
+    record_outcome(bo, started(bo, "Pool"), :resolved)
+
+    tab = ed.open_tab("/desk")
+    expect tab.is_visible("By how many different people have posted since No. 1")
+    expect tab.texts(css(".suggestion a, .suggestion small"))
+      == ["Bridge", "2 people · 3 posts · Featured before", "Pool", "1 person · 1 post · Resolved"]
+    expect tab.attribute(css(".suggestion + .suggestion .bar"), "style") == "width: 50%;"
+
+    tab.click("Add Pool")
+    tab.type("Add any other thread", "quiet")
+    tab.click("Quiet corner")
+    expect tab.texts(css(".picks .source")) == ["Pool", "Quiet corner"]
+
+    for number in 3..=6 { add_pick(ed, started(ann, "Pick {number}")) }
+    tab.reload()
+    expect tab.is_disabled("Add Bridge") and tab.is_visible("6 of 6 places taken")
   })
 }

@@ -9,6 +9,7 @@ import ./digest_screens
 import ./forum_screen
 import ./new_thread_screen
 import ./people_screen
+import ./preview_screen
 import ./reset_screens
 import ./sign_in { SignInForm }
 import ./story_screen

@@ -5,12 +5,15 @@ import ../../share/limits { max_picks }
 import ../../share/ordering
 import ../../src/desk { Desk, Entry }
 import ../../src/drafting
+import ../../src/suggestions
 import ./entry_card { EntryCard }
 import ./heading_card { HeadingCard }
 import ./layout { Shell }
+import ./suggestions_panel { SuggestionsPanel }
 
 view DeskScreen() at "/desk" in Shell {
   live next = await Server.desk.overview()
+  live ranked = await Server.suggestions.ranked()
   live entries = @next.follow_ups + @next.picks
 
   <title>"Editor's desk · The Follow-Up"</title>
@@ -21,6 +24,7 @@ view DeskScreen() at "/desk" in Shell {
         "{@entries.count(it => it.progress == :ready)} of {@entries.size.with_noun("story", "stories")} ready"
       </p>
     </hgroup>
+    <a class="button primary" href="/desk/preview">"Preview and publish"</a>
   </header>
   <drafts.UnsavedDrafts/>
   <div class="with-sidebar">
@@ -29,6 +33,11 @@ view DeskScreen() at "/desk" in Shell {
       <FollowUps next={@next}/>
       <Picks next={@next}/>
     </div>
+    <SuggestionsPanel
+      number={@next.number}
+      ranked={@ranked}
+      is_full={@next.picks.size >= max_picks}
+    />
   </div>
 }
 

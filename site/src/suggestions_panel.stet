@@ -1,0 +1,76 @@
+// The threads that an editor might add to the next issue.
+import calls
+import icons { Icon }
+import widgets/combobox
+import ../../src/drafting
+import ../../src/suggestions { Suggestion }
+
+pub view SuggestionsPanel(number: Int, ranked: List<Suggestion>, is_full: Bool) {
+  live period: Text = if number == 1 { "so far" } else { "since No. {number - 1}" }
+
+  <section class="card stack suggestions">
+    <div class="captioned">
+      <h2 class="kicker">"Suggestions"</h2>
+      <small class="muted">"By how many different people have posted {@period}"</small>
+    </div>
+    if is_full {
+      <p class="alert">"Every place is taken. Take a pick out to add another."</p>
+    }
+    if ranked.is_empty() {
+      <p class="muted">"No other thread has had a post {@period}."</p>
+    }
+    for suggestion in ranked {
+      <SuggestionRow
+        suggestion={suggestion}
+        most_people={ranked[0].people}
+        is_full={is_full}
+        on.add={await Server.drafting.pick(number, suggestion.thread_id)}
+      />
+    }
+    if not is_full { <ThreadFinder number={number}/> }
+  </section>
+}
+
+view SuggestionRow(suggestion: Suggestion, most_people: Int, is_full: Bool, on.add) {
+  <div class="suggestion">
+    <div class="captioned">
+      <a class="thread-title" href="/threads/{suggestion.thread_id}">{suggestion.title}</a>
+      <small class="muted">
+        "{suggestion.people.with_noun("person", "people")} · {suggestion.posts.with_noun("post", "posts")}"
+        if suggestion.verdict != :open { " · {suggestion.verdict.label}" }
+        if suggestion.was_featured { " · Featured before" }
+      </small>
+      <div class="bar" style.width="{100 * suggestion.people / most_people}%"></div>
+    </div>
+    <button
+      class="small"
+      aria-label="Add {suggestion.title}"
+      disabled={is_full}
+      on.click={await on.add()}
+    >
+      <Icon name={icons.plus}/>"Add"
+    </button>
+  </div>
+}
+
+view ThreadFinder(number: Int) {
+  var search = ""
+  live answer = Server.suggestions.find(@search)
+  live found = calls.keep_previous(@answer)
+
+  <combobox.Combobox
+    aria-label="Add any other thread"
+    placeholder="Add any other thread…"
+    maxlength="120"
+    text={@search}
+    options={@found.value else []}
+    no_options="No threads match."
+    on.input={@search = value}
+    on.pick={
+      @search = ""
+      await Server.drafting.pick(number, value.thread_id)
+    }
+  >
+    view row(thread) { {thread.title} }
+  </combobox.Combobox>
+}
