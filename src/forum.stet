@@ -2,6 +2,7 @@
 import text_search
 import server/backend { User }
 import ../share/verdicts { Verdict }
+import ./access
 import ./account
 import ./state { State, Thread }
 
@@ -15,6 +16,7 @@ pub data ListedThread {
   post_count: Int,
   last_active: Moment,
   verdict: Verdict,
+  was_featured: Bool,
 }
 
 // `next` is the cursor of the following page, if there is one.
@@ -36,13 +38,20 @@ export query list(
       :everything => true
       :open => db.verdict(id) == :open
       :settled => db.verdict(id) != :open
-      :mine => thread.starter_id == user.id
+      :mine => access.is_starter(user, thread)
     }
 
     if is_wanted and has_words(thread.title, search) { some(listed(db, id, thread)) } else { none }
   })
 
   ThreadList { threads: page.items, next: page.next }
+}
+
+// The user's own threads that the digest has featured, and that are still open.
+export query awaiting_my_outcome(user: User, db: State) -> List<ListedThread> {
+  db.threads.get_all(db.told.all().keys())
+    .filter(((id, thread)) => access.is_starter(user, thread) and db.verdict(id) == :open)
+    .map(((id, thread)) => listed(db, id, thread))
 }
 
 pub fn has_words(title: Str, search: Str) -> Bool {
@@ -57,5 +66,6 @@ fn listed(db: State, id: Str, thread: Thread) -> ListedThread {
     post_count: db.posts.count_under(id),
     last_active: thread.last_active,
     verdict: db.verdict(id),
+    was_featured: db.told.has(id),
   }
 }

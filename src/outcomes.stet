@@ -4,7 +4,7 @@ import unicode
 import server/backend { Tx, User }
 import ../share/verdicts { Change, Verdict }
 import ./access
-import ./state { Note, Outcome, State }
+import ./state { Note, Outcome, State, Thread }
 
 pub data ShownOutcome { verdict: Verdict, recorded: Moment, note: Text }
 
@@ -27,13 +27,14 @@ export mutation record(
   verdict: Verdict,
   note: Note,
 ) {
-  _ = access.own_thread(db, user, thread_id)
+  thread = access.own_thread(db, user, thread_id)
   var history = db.history(thread_id)
   seen_count.check_unchanged(history.size)
   outcome = Outcome { change: Change { verdict, recorded: tx.now }, note }
   check_is_news(history, outcome)
   history.push(outcome)
   db.outcomes.put(thread_id, history)
+  db.threads.put(thread_id, Thread { ..thread, last_active: tx.now })
 }
 
 // Each outcome may oblige the editor to write a story, so one that changes nothing is refused.

@@ -4,6 +4,7 @@ import ./account { joined }
 import ./main { play }
 import ./outcomes
 import ./people { editor }
+import ./publishing { published }
 import ./threads { started }
 
 with scenarios
@@ -42,9 +43,9 @@ test "the forum sorts threads into open and settled by their latest outcome" wit
     record_outcome(ann, pool, :open)
 
     tab = ann.open_tab("/forum")
-    expect tab.texts(css(".verdict")) == ["Open", "Open", "Partly resolved"]
+    expect tab.texts(css(".verdict")) == ["Open", "Partly resolved", "Open"]
     tab.click("Still open")
-    expect tab.texts(css(".thread-title")) == ["Fair", "Pool"]
+    expect tab.texts(css(".thread-title")) == ["Pool", "Fair"]
     tab.click("Settled")
     expect tab.texts(css(".thread-title")) == ["Bridge"]
   })
@@ -75,5 +76,33 @@ test "an outcome that changes nothing is refused, and so is one that arrives lat
 
     record_outcome(ann, bridge, :resolved, "Replaced.")
     record_outcome(ann, bridge, :partly_resolved, "Replaced.")
+  })
+}
+
+test "a featured thread's starter is reminded, and sees when the digest owes a mention"
+    with test_tabs {
+  play(() => {
+    (ann, ed) = (joined("ann"), editor("ed"))
+    (bridge, _, pool) = (started(ann, "Bridge"), started(ann, "Fair"), started(ed, "Pool"))
+    _ = published(ed, [bridge, pool])
+    tab = ann.open_tab("/forum")
+    expect tab.texts(css(".reminder a")) == ["Bridge"]
+    expect tab.texts(css("li small")).map(it => it.ends_with("In the digest"))
+      == [true, false, true]
+
+    record_outcome(ann, bridge, :resolved)
+    tab.reload()
+    expect not tab.is_visible("Readers are waiting to hear")
+    tab.click("Bridge")
+    expect tab.texts(css(".in-digest p")) == [
+      "“Bridge in No. 1.”",
+      "The outcome has changed since, so the next issue has to report it.",
+    ]
+
+    _ = published(ed)
+    tab.reload()
+    expect tab.texts(css(".in-digest p"))
+      == ["“Bridge in No. 2.”", "If the outcome changes, the next issue will report it."]
+    expect not ed.open_tab("/threads/{bridge}").is_visible("Delete thread")
   })
 }

@@ -3,6 +3,8 @@ import calls { Edit, Seen }
 import server/backend { Tx, User }
 import ./access
 import ./account
+import ./digest { Mention }
+import ./lineup
 import ./outcomes { ShownOutcome }
 import ./posts
 import ./state { PostText, State, Thread, Title }
@@ -14,6 +16,8 @@ pub data ShownThread {
   started: Moment,
   post_count: Int,
   outcomes: List<ShownOutcome>,  // oldest first
+  mentions: List<Mention>,       // oldest first
+  is_owed: Bool,
   is_mine: Bool,
   may_delete: Bool,
 }
@@ -27,6 +31,8 @@ export query one(user: User, db: State, id: Text) -> ShownThread {
     started: thread.started,
     post_count: db.posts.count_under(id),
     outcomes: outcomes.shown(db.history(id)),
+    mentions: digest.mentions(db, id),
+    is_owed: lineup.is_owed(db, id),
     is_mine: access.is_starter(user, thread),
     may_delete: access.deletion_refusal(db, user, id) is none,
   }

@@ -1,3 +1,4 @@
+.reminder { gap: 0.5rem }
 .filters > :global([role=tablist]) { flex: 1 1 20rem }
 .filters > input { flex: 0 1 16rem }
 

@@ -20,6 +20,7 @@ view ForumScreen(
   edit after: Text = "",
 ) at "/forum" in Shell {
   live page = await Server.forum.list(@show, @search, @after)
+  live awaited = await Server.forum.awaiting_my_outcome()
 
   <title>"Forum · The Follow-Up"</title>
   <header>
@@ -29,6 +30,7 @@ view ForumScreen(
     </hgroup>
     <a class="button primary" href="/forum/new"><Icon name={icons.plus}/>"Start a thread"</a>
   </header>
+  if not @awaited.is_empty() { <Reminder threads={@awaited}/> }
   <div class="row filters">
     <tabs.Tabs
       id="threads"
@@ -71,6 +73,18 @@ view ForumScreen(
   </nav>
 }
 
+view Reminder(threads: List<ListedThread>) {
+  <section class="card stack reminder">
+    <div class="captioned">
+      <h2 class="kicker">"Readers are waiting to hear"</h2>
+      <p class="muted">
+        "The digest featured what you started. Once there's an outcome, record it."
+      </p>
+    </div>
+    for thread in threads { <a href="/threads/{thread.id}">{thread.title}</a> }
+  </section>
+}
+
 view ThreadRow(thread: ListedThread) {
   <li>
     <Avatar name={thread.starter} class="wide-only"/>
@@ -79,6 +93,7 @@ view ThreadRow(thread: ListedThread) {
       <small>
         "{thread.starter} · {thread.post_count.with_noun("post", "posts")} · "
         <RelativeTime at={thread.last_active} is_past={true}/>
+        if thread.was_featured { " · " <span class="primary">"In the digest"</span> }
       </small>
     </div>
     <VerdictBadge verdict={thread.verdict}/>

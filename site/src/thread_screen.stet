@@ -2,7 +2,7 @@
 import router
 import extra/data_table/pagination { Pagination }
 import ../../src/posts
-import ../../src/threads
+import ../../src/threads { ShownThread }
 import ./layout { Shell }
 import ./outcome_panel { OutcomePanel }
 import ./post_views { PostView, ReplyForm }
@@ -26,6 +26,27 @@ view ThreadScreen(id: Text, edit page: Int = 1) at "/threads/{id}" in Shell {
       }
       <ReplyForm thread_id={id} on.sent={@page = value}/>
     </div>
-    <aside class="stack first-on-phone"><OutcomePanel thread={@thread}/></aside>
+    <aside class="stack first-on-phone">
+      <OutcomePanel thread={@thread}/>
+      <DigestPanel thread={@thread}/>
+    </aside>
   </div>
+}
+
+// What the digest last said about the thread, and whether it owes readers more.
+view DigestPanel(thread: ShownThread) {
+  latest = thread.mentions.last() else return
+
+  <section class="card stack in-digest">
+    <h2 class="kicker">"In the digest, No. {latest.number}"</h2>
+    <p class="story-line">"“{latest.story.line}”"</p>
+    <p class="muted">
+      if thread.is_owed {
+        "The outcome has changed since, so the next issue has to report it."
+      } else {
+        "If the outcome changes, the next issue will report it."
+      }
+    </p>
+    <a href="/stories/{thread.id}">"The story so far"</a>
+  </section>
 }
