@@ -68,6 +68,7 @@ fn set_up_users(name: Str) -> Customer {
 
 // Makes the calls whose arguments have to agree, which the test can't make up by itself.
 fn use_forum(name: Str, member: TestClient, editor: TestClient) {
+  _ = member.send(Server.account.rename(Edit.of(name, "{name} the second")))
   (kept, spam) = (started(member, "{name}'s bridge"), started(member, "{name}'s spam"))
   _ = member.send(Server.threads.rename(kept, Edit.of("{name}'s bridge", "{name}'s ford")))
   _ = member.send(Server.posts.reply(kept, "{name} replies"))

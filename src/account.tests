@@ -5,6 +5,8 @@ import server/scenarios {
 }
 import ./main { play }
 import ./people { invited }
+import ./publishing { published }
+import ./threads { started }
 
 // `Server.FILE.NAME(…)` makes the call that the page would. A client's `send` sends it and returns
 // the result, or fails as it would on the page. `post_call` returns the whole reply.
@@ -78,5 +80,19 @@ test "nobody joins without the code that was mailed to their address" with scena
     refusal = if anyone_may_join { "That code is wrong" } else { "You need an invitation" }
     expect post_join("bo", code).contains(refusal)
     expect anonymous().send(Server.account.sign_in("bo@example.com", "a-password")) fails _
+  })
+}
+
+test "an editor's new name is on their next issue, and not on earlier ones"
+    with scenarios, test_tabs {
+  play(() => {
+    admin = signed_in("admin")
+    bridge = started(admin, "Bridge")
+    _ = published(admin, [bridge])
+    tab = admin.open_tab("/account")
+    tab.type("Your name", "Margaret")
+    tab.click("Change name")
+    expect published(admin, [bridge]).editor == "Margaret"
+    expect open_tab("/issues/1").is_visible("Edited by Admin")
   })
 }
