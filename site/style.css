@@ -9,20 +9,18 @@
   --radius: 6px;
 }
 
-main.flow { max-width: 70rem; overflow-wrap: anywhere }
+main { overflow-wrap: anywhere }
+form > footer { align-items: center; padding-top: 0; border-top: 0 }
 h1 { font-size: 2rem }
 .brand { font: 700 1.25rem var(--font-heading) }
 .own-name { max-width: 12rem; overflow: hidden; text-overflow: ellipsis }
 
 .reading-width { width: 100%; max-width: 44rem; margin-inline: auto }
+.reading-width form, .with-sidebar form { max-width: none }
 .with-sidebar { display: grid; grid-template-columns: minmax(0, 1fr); gap: 2rem 3rem; align-items: start }
 
 @media (width >= 56rem) {
-  .with-sidebar { grid-template-columns: minmax(0, 1fr) 20rem }
-}
-
-@media (width < 56rem) {
-  .first-on-phone { order: -1 }
+  .with-sidebar { grid-template-columns: minmax(0, 1fr) 21rem }
 }
 
 .kicker {

@@ -2,9 +2,9 @@
 import editing { Draft }
 import widgets/toasts
 import ../../src/account
-import ./layout { Field, Shell }
+import ./layout { Column, Field }
 
-view AccountScreen() at "/account" in Shell {
+view AccountScreen() at "/account" in Column {
   live name = await Server.account.my_name()
   var draft = Draft.of(@name)
 

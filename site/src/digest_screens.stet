@@ -2,7 +2,7 @@
 import locale
 import ../../src/digest { ListedIssue, Mention }
 import ./issue_view { IssueView }
-import ./layout { Shell }
+import ./layout { Column, Shell }
 
 view FrontPage() at "/" in Shell {
   live latest = await Server.digest.latest()
@@ -47,15 +47,13 @@ view OpenStories(mentions: List<Mention>) {
   </section>
 }
 
-view IssueScreen(number: Int) at "/issues/{number}" in Shell {
+view IssueScreen(number: Int) at "/issues/{number}" in Column {
   live issue = await Server.digest.read_issue(number)
   live issue_count = await Server.digest.issue_count()
 
   <title>"No. {number}: {@issue.contents.title} · The Follow-Up"</title>
-  <div class="reading-width stack">
-    <IssueView contents={@issue.contents} published={@issue.published}/>
-    <Neighbors number={number} issue_count={@issue_count}/>
-  </div>
+  <IssueView contents={@issue.contents} published={@issue.published}/>
+  <Neighbors number={number} issue_count={@issue_count}/>
 }
 
 view Neighbors(number: Int, issue_count: Int) {
@@ -69,20 +67,18 @@ view Neighbors(number: Int, issue_count: Int) {
   </nav>
 }
 
-view ArchiveScreen() at "/issues" in Shell {
+view ArchiveScreen() at "/issues" in Column {
   live issues = await Server.digest.archive()
 
   <title>"Past issues · The Follow-Up"</title>
-  <div class="reading-width stack">
-    <hgroup>
-      <h1>"Past issues"</h1>
-      <p>"Each is exactly as it was published."</p>
-    </hgroup>
-    if @issues.is_empty() { <p class="empty">"Nothing has been published yet."</p> }
-    <ul class="list">
-      for issue in @issues { <IssueRow issue={issue}/> }
-    </ul>
-  </div>
+  <hgroup>
+    <h1>"Past issues"</h1>
+    <p>"Each is exactly as it was published."</p>
+  </hgroup>
+  if @issues.is_empty() { <p class="empty">"Nothing has been published yet."</p> }
+  <ul class="list">
+    for issue in @issues { <IssueRow issue={issue}/> }
+  </ul>
 }
 
 view IssueRow(issue: ListedIssue) {

@@ -1,5 +1,5 @@
 .entry { flex: 1; min-width: 0; gap: 0.75rem }
-.source { flex: 1 1 12rem; font-weight: 600 }
+.source { flex: 1 1 12rem; font-size: 0.875rem }
 .count { margin-inline-end: auto }
 
 .background {
@@ -14,6 +14,7 @@
 }
 
 dd { margin: 0 }
+dd > span { display: inline-block }
 
 @media (width >= 40rem) {
   .background { grid-template-columns: 8rem minmax(0, 1fr) }

@@ -1,3 +1,4 @@
+li small { white-space: normal }
 .reminder { gap: 0.5rem }
 .filters > :global([role=tablist]) { flex: 1 1 20rem }
 .filters > input { flex: 0 1 16rem }

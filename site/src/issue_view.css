@@ -19,8 +19,9 @@ section { margin-top: 2rem }
 
 .follow-ups {
   padding: 1.25rem clamp(1rem, 3vw, 1.5rem) 0.25rem;
-  border-inline-start: 3px solid var(--primary-text);
-  background: color-mix(in oklab, var(--selected) 55%, var(--background));
+  border-top-color: var(--primary-text);
+  background: var(--card);
+  box-shadow: 0 0 0 1px var(--border);
 }
 
 .story { display: grid; gap: 0.5rem; padding-block: 0.875rem 1.25rem }

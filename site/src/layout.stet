@@ -60,6 +60,9 @@ pub view Shell(children: view()) in Layout {
   </div>
 }
 
+// For a screen that's one column of text or fields.
+pub view Column(children: view()) in Shell { <div class="reading-width stack">children()</div> }
+
 view AccountMenu(me: Me) {
   <menus.Menu aria-label="Account menu" class="ghost">
     view label() {

@@ -2,14 +2,13 @@
 import router
 import ../../src/account
 import ../../src/threads
-import ./layout { Field, Shell, TextField }
+import ./layout { Column, Field, TextField }
 
-view NewThreadScreen() at "/forum/new" in Shell {
+view NewThreadScreen() at "/forum/new" in Column {
   live name = await Server.account.my_name()
 
   <title>"Start a thread · The Follow-Up"</title>
   <form
-    class="reading-width"
     on.submit={
       id = await Server.threads.start(form)
       router.push("/threads/{id}")

@@ -6,21 +6,19 @@ import widgets/toasts
 import ../../src/digest { Contents }
 import ../../src/publishing
 import ./issue_view { IssueView }
-import ./layout { Shell }
+import ./layout { Column }
 
-view PreviewScreen() at "/desk/preview" in Shell {
+view PreviewScreen() at "/desk/preview" in Column {
   live preview = await Server.publishing.preview()
 
   <title>"Preview · The Follow-Up"</title>
-  <div class="reading-width stack">
-    match @preview {
-      :ready(contents) => {
-        <PublishBar contents={contents}/>
-        <IssueView contents={contents} published={none}/>
-      }
-      :blocked(obstacles) => <Obstacles obstacles={obstacles}/>
+  match @preview {
+    :ready(contents) => {
+      <PublishBar contents={contents}/>
+      <IssueView contents={contents} published={none}/>
     }
-  </div>
+    :blocked(obstacles) => <Obstacles obstacles={obstacles}/>
+  }
 }
 
 view Obstacles(obstacles: List<Text>) {

@@ -2,13 +2,13 @@
 import locale
 import ../../src/digest
 import ./issue_view { Standing }
-import ./layout { Shell }
+import ./layout { Column }
 
-view StoryScreen(id: Text) at "/stories/{id}" in Shell {
+view StoryScreen(id: Text) at "/stories/{id}" in Column {
   live mentions = await Server.digest.story_so_far(id)
 
   <title>"The story so far · The Follow-Up"</title>
-  <div class="reading-width stack story-so-far">
+  <div class="stack story-so-far">
     <hgroup>
       <h1>"The story so far"</h1>
       <p>"Mentioned in {@mentions.size.with_noun("issue", "issues")}"</p>

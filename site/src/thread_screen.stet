@@ -26,7 +26,7 @@ view ThreadScreen(id: Text, edit page: Int = 1) at "/threads/{id}" in Shell {
       }
       <ReplyForm thread_id={id} on.sent={@page = value}/>
     </div>
-    <aside class="stack first-on-phone">
+    <aside class="stack">
       <OutcomePanel thread={@thread}/>
       <DigestPanel thread={@thread}/>
     </aside>
