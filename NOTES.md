@@ -40,3 +40,4 @@ The brief leaves these open. Each says what the app does for now.
 - All the editors share one draft.
 - An issue needs a title and at least one story, and each story needs a headline and a line.
 - Changes from before a thread was first featured aren't owed. Its first story gives its outcome as it stands.
+- A thread's outcome can change at most ten times in 24 hours, so that no starter can hold up the digest for long.

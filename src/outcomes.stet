@@ -32,6 +32,7 @@ export mutation record(
   seen_count.check_unchanged(history.size)
   outcome = Outcome { change: Change { verdict, recorded: tx.now }, note }
   check_is_news(history, outcome)
+  check_pace(history, tx.now)
   history.push(outcome)
   db.outcomes.put(thread_id, history)
   db.threads.put(thread_id, Thread { ..thread, last_active: tx.now })
@@ -47,5 +48,17 @@ fn check_is_news(history: [Outcome], outcome: Outcome) {
     }
   } else if verdict == :open {
     fail calls.invalid("This thread is already open.")
+  }
+}
+
+const max_changes_per_day = 10
+
+// Each change holds up the next issue and is printed in it for good. Without a limit, one starter
+// could keep the digest from ever coming out.
+fn check_pace(history: [Outcome], now: Moment) {
+  if history.count(it => now - it.change.recorded < 24h) >= max_changes_per_day {
+    fail calls.invalid(
+      "This outcome has changed {max_changes_per_day} times in a day. Try again tomorrow."
+    )
   }
 }

@@ -1,5 +1,5 @@
 import test_tabs { css }
-import server/scenarios { TestClient }
+import server/scenarios { TestClient, wait }
 import ./account { joined }
 import ./main { play }
 import ./outcomes
@@ -104,5 +104,17 @@ test "a featured thread's starter is reminded, and sees when the digest owes a m
     expect tab.texts(css(".in-digest p"))
       == ["“Bridge in No. 2.”", "If the outcome changes, the next issue will report it."]
     expect not ed.open_tab("/threads/{bridge}").is_visible("Delete thread")
+  })
+}
+
+test "an outcome can change ten times in a day, and again the next" {
+  play(() => {
+    ann = joined("ann")
+    bridge = started(ann, "The bridge")
+    for number in 1..=10 { record_outcome(ann, bridge, :resolved, "Take {number}.") }
+    wait(23h)
+    expect record_outcome(ann, bridge, :open) fails e and e.message.ends_with("Try again tomorrow.")
+    wait(1h)
+    record_outcome(ann, bridge, :open)
   })
 }
