@@ -3,14 +3,14 @@
 import server/store
 import ../share/limits { max_line_length }
 import ../share/verdicts { Change, Verdict }
+import ../share/writing
 import ./state { Title }
 
 pub type Introduction = Text
   where it.char_count() <= 600, "Keep the introduction to 600 characters."
 
 pub type Line = Text
-  where not it.is_blank() and it.char_count() <= max_line_length,
-    "Write a line of up to 300 characters."
+  where writing.fits(it, max_line_length), "Write a line of up to 300 characters."
 
 pub data Story {
   thread_id: Text,

@@ -5,6 +5,7 @@ import server/private_rows { Private }
 import server/saved_state
 import server/store
 import ../share/verdicts { Change, Verdict }
+import ../share/writing
 import ./digest_rules
 import ./forum_rules
 import ./issue { Issue, IssueIndexes }
@@ -12,15 +13,12 @@ import ./manuscript { Manuscript }
 import ./roles { Role }
 
 // A form shows the message that follows each `where`.
-pub type UserName = Text
-  where not it.is_blank() and it.char_count() <= 100, "Enter a name of up to 100 characters."
+pub type UserName = Text where writing.fits(it, 100), "Enter a name of up to 100 characters."
 
-pub type Title = Text
-  where not it.is_blank() and it.char_count() <= 120, "Enter a title of up to 120 characters."
+pub type Title = Text where writing.fits(it, 120), "Enter a title of up to 120 characters."
 
 pub type PostText = Text
-  where not it.is_blank() and it.char_count() <= 5_000,
-    "Write something, in up to 5,000 characters."
+  where writing.fits(it, 5_000), "Write something, in up to 5,000 characters."
 
 pub data Thread { title: Title, starter_id: Text, started: Moment, last_active: Moment }
 
@@ -42,8 +40,7 @@ pub PostIndexes is store.Indexes<(Text, Text), Private<Post>> {
   }
 }
 
-pub type Note = Text
-  where not it.is_blank() and it.char_count() <= 500, "Say what happened, in up to 500 characters."
+pub type Note = Text where writing.fits(it, 500), "Say what happened, in up to 500 characters."
 
 pub data Outcome { change: Change, note: Note }
 
