@@ -9,16 +9,17 @@ import ./lineup
 import ./manuscript { Manuscript }
 import ./state { State }
 
-pub type Preview = ready(Contents) | blocked(obstacles: List<Text>)
+pub type Preview = ready(Contents) | blocked(number: Int, obstacles: List<Text>)
 
 export query preview(editor: Staff, db: State) -> Preview {
+  number = lineup.next_number(db)
   manuscript = access.next_manuscript(db, editor)
   found = obstacles(db, manuscript)
-  if not found.is_empty() { return :blocked(found) }
+  if not found.is_empty() { return :blocked(number, found) }
 
   // An issue's contents leave out its date, so any will do.
   issue = assemble(db, manuscript, editor, Moment.epoch())
-  :ready(digest.contents_of(lineup.next_number(db), issue))
+  :ready(digest.contents_of(number, issue))
 }
 
 // The issue is assembled again here, in the change that saves it. So an outcome is either recorded

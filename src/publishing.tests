@@ -1,5 +1,6 @@
 import calls { Edit }
-import server/scenarios { TestClient, anonymous, kill, start }
+import tasks
+import server/scenarios { TestClient, anonymous, kill, start, wait }
 import ./account { joined }
 import ./drafting { add_pick, desk_of, give_title, write_line }
 import ./main { play }
@@ -55,7 +56,7 @@ test "each change is followed up once, ahead of the picks, even if it's undone" 
     record_outcome(ann, bridge, :resolved)
     expect summary(published(ed)) == ["Bridge: resolved > open > resolved"]
     expect ed.send(Server.publishing.preview())
-      == :blocked(["The issue needs at least one story.", "The issue needs a title."])
+      == :blocked(5, ["The issue needs at least one story.", "The issue needs a title."])
   })
 }
 
@@ -108,5 +109,45 @@ test "nothing that happens afterward changes a published issue" {
     start([])
     expect summary(published(ed)) == ["Ford: open > resolved"]
     expect anonymous().send(Server.digest.read_issue(1)).contents == first
+  })
+}
+
+test "if two editors publish while an outcome changes, there's one issue and one mention" {
+  set_time_limit(2m)
+  play(() => {
+    (ann, editors) = (joined("ann"), [people.editor("ed"), people.editor("flo")])
+    (bridge, pool) = (started(ann, "Bridge"), started(ann, "Pool"))
+    _ = published(editors[0], [bridge])
+    presses = editors.map(ed => Server.publishing.publish(prepare(ed, [pool])))
+    recording = Server.outcomes.record(bridge, Seen.of(0), :resolved, "Mended.")
+    first = each(0..3)
+    replies = simulate(only: [], () => tasks.map_index(3, i => {
+      wait(1ms * ((i + 3 - first) % 3))
+      if i < 2 { editors[i].post_call(presses[i]) } else { ann.post_call(recording) }
+    }))
+
+    issues_out = replies[..2].count(reply => reply.status() == 200)
+    expect issues_out <= 1 and replies[2].status() == 200
+    next = published(editors[0], [pool])
+    expect next.number == 2 + issues_out and summary(next) == ["Bridge: open > resolved", "Pool"]
+  })
+}
+
+test "a crash or a failing disk leaves a change either owed or published, and never both" {
+  set_time_limit(2m)
+  play(() => {
+    ed = people.editor("ed")
+    bridge = started(ed, "Bridge")
+    _ = published(ed, [bridge])
+    record_outcome(ed, bridge, :resolved)
+    press = Server.publishing.publish(prepare(ed))
+    same_call = ed.with_header("idempotency-key", "second-issue")
+    _ = simulate(() => same_call.post_call(press))
+    desk = desk_of(ed)
+    expect (desk.number, desk.follow_ups.size) is (2, 1) | (3, 0)
+
+    same_call.send(press)
+    latest = anonymous().send(Server.digest.latest()) else panic("there are issues")
+    expect latest.contents.number == 2 and summary(latest.contents) == ["Bridge: open > resolved"]
   })
 }

@@ -17,12 +17,12 @@ view PreviewScreen() at "/desk/preview" in Column {
       <PublishBar contents={contents}/>
       <IssueView contents={contents} published={none}/>
     }
-    :blocked(obstacles) => <Obstacles obstacles={obstacles}/>
+    :blocked(number, obstacles) => <Obstacles number={number} obstacles={obstacles}/>
   }
 }
 
-view Obstacles(obstacles: List<Text>) {
-  <h1>"Not ready to publish"</h1>
+view Obstacles(number: Int, obstacles: List<Text>) {
+  <h1>"No. {number} isn't ready to publish"</h1>
   <ul class="list obstacles">
     for i, obstacle in obstacles key i { <li>{obstacle}</li> }
   </ul>
