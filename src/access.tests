@@ -3,11 +3,16 @@ import server/access_test { Customer }
 import server/scenarios { TestClient, anonymous }
 import server/two_worlds
 import ./account { joined, signed_in }
+import ./desk
+import ./digest { Contents }
+import ./drafting
 import ./main { play }
+import ./manuscript { Wording }
 import ./outcomes { record_outcome }
 import ./people { invited }
 import ./posts
-import ./publishing { published }
+import ./publishing { prepare, published }
+import ./reset
 import ./threads { started }
 
 // This fails if a member can see or change what's another's, or use what's only for editors. It
@@ -37,7 +42,53 @@ test "only editors can tell what a member's email address is" with scenarios {
       () => admin.post_call(Server.people.invite("Ann", "ann@example.com", :member)),
       () => admin.post_call(Server.people.invite("Ann", "amy@example.com", :member)),
     )
+    try_other_calls([bo, anonymous()], "")
   })
+}
+
+test "only editors can tell what's in the next issue" with scenarios {
+  set_time_limit(5m)
+  two_worlds.run(play, worlds => {
+    (admin, ann) = (signed_in("admin"), joined("ann"))
+    bridge = started(ann, "Bridge")
+    _ = published(admin, [bridge])
+    _ = worlds.secretly(owner: admin, outsiders: [ann, anonymous()], () => {
+      _ = prepare(admin, [bridge])
+      admin.post_call(Server.desk.overview())
+    })
+
+    try_other_calls([ann, anonymous()], bridge)
+  })
+}
+
+test "a visitor can't tell what has happened in the forum since the last issue" with scenarios {
+  set_time_limit(5m)
+  two_worlds.run(play, worlds => {
+    ann = joined("ann")
+    bridge = started(ann, "Bridge")
+    _ = published(signed_in("admin"), [bridge])
+    _ = worlds.secretly(owner: ann, outsiders: [anonymous()], () => {
+      record_outcome(ann, bridge, :resolved)
+      _ = ann.send(Server.threads.rename(bridge, Edit.of("Bridge", "Ford")))
+      _ = ann.send(Server.posts.reply(bridge, "It's open."))
+      ann.post_call(Server.threads.start("Pool", "It's cold."))
+    })
+
+    try_other_calls([anonymous()], bridge)
+  })
+}
+
+// two_worlds can't make up the arguments of these calls.
+fn try_other_calls(outsiders: [TestClient], thread_id: Str) {
+  wording = Edit.of(none, some(Wording { headline: "Mine", line: "All mine." }))
+  contents = Contents { number: 2, title: "News 2", introduction: "", editor: "", stories: [] }
+  for outsider in outsiders {
+    expect outsider.send(Server.reset.set_password("a-guess", "a-password")) fails _
+    expect outsider.send(Server.drafting.write_up(2, thread_id, Seen.of(0), wording)) fails e
+      and e.kind is :forbidden | :signed_out
+    expect outsider.send(Server.publishing.publish(Seen.of(contents))) fails e
+      and e.kind is :forbidden | :signed_out
+  }
 }
 
 // List what a lower role may use after `except`, so that a route that's added later is refused too.

@@ -73,8 +73,12 @@ fn story_obstacle(db: State, manuscript: Manuscript, id: Str) -> Text? {
   }
 }
 
-// The manuscript must have no obstacles.
 fn assemble(db: State, manuscript: Manuscript, editor: Staff, now: Moment) -> Issue {
+  // Readers never get a line that was saved before its thread's latest outcome.
+  proved require every id in lineup.thread_ids(db, manuscript) {
+    manuscript.write_ups.get(id)?.outcomes_seen == (db.outcomes.row(id)?.size else 0)
+  }
+
   heading = manuscript.heading else panic("a missing title is an obstacle")
   Issue {
     title: heading.title,
