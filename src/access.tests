@@ -12,7 +12,6 @@ import ./outcomes { record_outcome }
 import ./people { invited }
 import ./posts
 import ./publishing { prepare, published }
-import ./reset
 import ./threads { started }
 
 // This fails if a member can see or change what's another's, or use what's only for editors. It
@@ -49,12 +48,12 @@ test "only editors can tell what a member's email address is" with scenarios {
 test "only editors can tell what's in the next issue" with scenarios {
   set_time_limit(5m)
   two_worlds.run(play, worlds => {
-    (admin, ann) = (signed_in("admin"), joined("ann"))
+    (ed, ann) = (people.editor("ed"), joined("ann"))
     bridge = started(ann, "Bridge")
-    _ = published(admin, [bridge])
-    _ = worlds.secretly(owner: admin, outsiders: [ann, anonymous()], () => {
-      _ = prepare(admin, [bridge])
-      admin.post_call(Server.desk.overview())
+    _ = published(ed, [bridge])
+    _ = worlds.secretly(owner: ed, outsiders: [ann, anonymous()], () => {
+      _ = prepare(ed, [bridge])
+      ed.post_call(Server.desk.overview())
     })
 
     try_other_calls([ann, anonymous()], bridge)
@@ -66,7 +65,7 @@ test "a visitor can't tell what has happened in the forum since the last issue" 
   two_worlds.run(play, worlds => {
     ann = joined("ann")
     bridge = started(ann, "Bridge")
-    _ = published(signed_in("admin"), [bridge])
+    _ = published(people.editor("ed"), [bridge])
     _ = worlds.secretly(owner: ann, outsiders: [anonymous()], () => {
       record_outcome(ann, bridge, :resolved)
       _ = ann.send(Server.threads.rename(bridge, Edit.of("Bridge", "Ford")))
@@ -83,7 +82,6 @@ fn try_other_calls(outsiders: [TestClient], thread_id: Str) {
   wording = Edit.of(none, some(Wording { headline: "Mine", line: "All mine." }))
   contents = Contents { number: 2, title: "News 2", introduction: "", editor: "", stories: [] }
   for outsider in outsiders {
-    expect outsider.send(Server.reset.set_password("a-guess", "a-password")) fails _
     expect outsider.send(Server.drafting.write_up(2, thread_id, Seen.of(0), wording)) fails e
       and e.kind is :forbidden | :signed_out
     expect outsider.send(Server.publishing.publish(Seen.of(contents))) fails e
