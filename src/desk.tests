@@ -41,6 +41,7 @@ test "a follow-up arrives on an open desk, with what readers were told and what'
     record_outcome(ann, bridge, :resolved, "So is the footpath.")
     wait_for_desk()
     expect tab.texts(css(".entry .status")) == ["Outcome changed", "Needs a line"]
+    expect tab.is_visible("0 of 2 stories ready")
     tab.click("Save story about Bridge")
     expect tab.texts(css(".entry .status")) == ["Ready", "Needs a line"]
   })

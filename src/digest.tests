@@ -71,3 +71,32 @@ test "a visitor finds an old issue as it was, and follows a story on from it" wi
     expect tab.texts(css(".story-line")) == ["Bridge in No. 1.", "Bridge in No. 2."]
   })
 }
+
+test "a follow-up starts from the last verdict in the last issue that had the story"
+    with test_tabs {
+  play(() => {
+    ed = editor("ed")
+    (bridge, pool) = (started(ed, "Bridge"), started(ed, "Pool"))
+    record_outcome(ed, bridge, :fell_through)
+    record_outcome(ed, bridge, :partly_resolved)
+    for id in [bridge, bridge, pool] { _ = published(ed, [id]) }
+    record_outcome(ed, bridge, :resolved)
+    _ = published(ed)
+
+    standing = css(".standing a, .standing .verdict")
+    expect open_tab("/issues/1").texts(standing) == ["Partly resolved"]
+    expect open_tab("/issues/4").texts(standing) == ["Partly resolved in No. 2", "Resolved"]
+  })
+}
+
+test "the front page lists the five latest open stories, including a reopened one" with test_tabs {
+  play(() => {
+    ed = editor("ed")
+    ids = ["A", "B", "C", "D", "E", "F"].map(title => started(ed, title))
+    _ = published(ed, ids)
+    record_outcome(ed, ids[5], :resolved)
+    record_outcome(ed, ids[5], :open)
+    _ = published(ed)
+    expect open_tab("/").texts(css(".open-stories a")) == ["F", "A", "B", "C", "D"]
+  })
+}

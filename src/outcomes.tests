@@ -18,7 +18,9 @@ pub fn record_outcome(starter: TestClient, id: Str, verdict: Verdict, note: Note
 test "a starter records an outcome and changes it, and the newest is shown first" with test_tabs {
   play(() => {
     ann = joined("ann")
-    tab = ann.open_tab("/threads/{started(ann, "The bridge")}")
+    bridge = started(ann, "The bridge")
+    wait(24h)
+    tab = ann.open_tab("/threads/{bridge}")
     tab.click("Record the outcome")
     expect not tab.is_visible("Open")
     tab.click("Resolved")
@@ -31,6 +33,7 @@ test "a starter records an outcome and changes it, and the newest is shown first
     tab.click("Record it")
     expect tab.texts(css(".outcome .verdict, .outcome .typed"))
       == ["Fell through", "So did the deck.", "Resolved", "It's mended."]
+    expect tab.texts(css(".outcome small")) == ["Mar 2, 2027", "Mar 2, 2027"]
   })
 }
 

@@ -99,3 +99,17 @@ test "an editor can remove a post that they've seen, but can't edit it, and a me
     expect ann.send(Server.posts.page(bridge)).posts.is_empty()
   })
 }
+
+test "a reply that starts a new page takes its author there" with test_tabs {
+  play(() => {
+    ann = joined("ann")
+    bridge = started(ann, "The bridge")
+    for number in 2..=40 { _ = ann.send(Server.posts.reply(bridge, "{number}")) }
+    tab = ann.open_tab("/threads/{bridge}")
+    tab.type("Your reply", "One more.")
+    tab.click("Post reply")
+    expect tab.texts(css(".post .typed")) == ["One more."]
+    tab.click(css("main nav button", text: "1"))
+    expect tab.count(css(".post")) == 40
+  })
+}
