@@ -34,10 +34,16 @@ The brief leaves these open. Each says what the app does for now.
 9. A published issue never changes. No story is added to it, edited or taken out.
 10. Follow-ups take the first places in an issue.
 11. No line is published that was written before its thread's latest change of outcome, until an editor has saved it again.
-12. Visitors see only what an editor wrote, with each change's verdict and date. No member can force their own words into the digest.
+12. Visitors see only what an editor wrote, with that editor's name and each change's verdict and date. No member can force their own words into the digest.
 
 ## Other rules that a user would notice
 - All the editors share one draft.
 - An issue needs a title and at least one story, and each story needs a headline and a line.
 - Changes from before a thread was first featured aren't owed. Its first story gives its outcome as it stands.
 - A thread's outcome can change at most ten times in 24 hours, so that no starter can hold up the digest for long.
+- Follow-ups are in the order that their threads were started. The editor orders the picks.
+- Up to eight threads are suggested, and a tie goes to the one with the latest post. An editor can also pick any other thread, including one that has been featured and hasn't changed.
+- An issue is published only as its editor last previewed it, and is signed by whoever publishes it.
+- An outcome is Resolved, Partly resolved or Fell through, with a note. A later one can also reopen the thread.
+- A reply or an outcome brings its thread to the top of the forum.
+- A starter is reminded of their featured threads that are still open.
