@@ -1,4 +1,5 @@
 li small { white-space: normal }
+li small > span { white-space: nowrap }
 .reminder { gap: 0.5rem }
 .filters > :global([role=tablist]) { flex: 1 1 20rem }
 .filters > input { flex: 0 1 16rem }
