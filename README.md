@@ -12,7 +12,7 @@ NOTES.md has the rules, and the choices that the brief left open. In the code, s
 `stet prove` shows that no mutation can break these, and they're also checked as each change is saved. The proofs take Stet's store and sign-in on trust.
 
 - No issue leaves out a featured thread whose outcome has changed, and those threads come first.
-- Each change is in exactly one story. A story holds all of its thread's changes that no earlier story did, and no others. Nothing else settles what's owed.
+- A saved story holds all of its thread's changes that no earlier story did, and no others, so none is skipped or mentioned twice. Nothing else settles what's owed.
 - A saved issue never changes, and a featured thread is never deleted.
 - Only an editor or an admin changes the draft or publishes.
 - Only a thread's starter records its outcome, and no outcome is rewritten.
