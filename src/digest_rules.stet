@@ -15,6 +15,16 @@ pub fn issues_never_change(before: State, after: State) -> Bool {
   after.issues.all_old_rows(before.issues, _ => false)
 }
 
+// The other rules compare each new issue with what was saved before the change, so they wouldn't
+// notice two that repeat each other.
+pub fn issues_come_in_order(before: State, after: State) -> Bool {
+  after.issues.all_changes(before.issues, (number, _, _) => number == before.issues.size() + 1)
+}
+
+pub fn issues_have_stories(before: State, after: State) -> Bool {
+  after.issues.all_new_values(before.issues, it => it.stories.size, count => count > 0)
+}
+
 pub fn featured_threads_stay(before: State, after: State) -> Bool {
   after.threads.all_changes(before.threads, (id, _, thread) => {
     thread is not none or not after.told.has(id)

@@ -65,6 +65,22 @@ test "a published issue never changes" {
   }) == rule
 }
 
+test "each issue takes the next number, so one change can't publish a follow-up twice" {
+  rule = "issues are published one at a time, and numbered in order"
+  expect broken_by(db => {
+    force_issue(edit db, [follow_up()])
+    db.issues.insert(each(0, 3, 7), issue_of([follow_up()]))
+  }) == rule
+}
+
+test "the first issue is No. 1, and has a story" {
+  (number, rule) = each(
+    (7, "issues are published one at a time, and numbered in order"),
+    (1, "an issue has at least one story"),
+  )
+  expect broken_rule(State {}, "ed", :editor, db => db.issues.insert(number, issue_of([]))) == rule
+}
+
 test "a featured thread is never deleted" {
   expect broken_by(db => db.threads.remove("pool")) == ""
   expect broken_by(db => db.threads.remove("bridge")) == "a featured thread is never deleted"

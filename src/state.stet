@@ -140,6 +140,18 @@ pub State is saved_state.Stored {
     )
     proved require kept_issues
 
+    kept_numbers = tx.keeps_rule(
+      "issues are published one at a time, and numbered in order",
+      digest_rules.issues_come_in_order(before, after),
+    )
+    proved require kept_numbers
+
+    kept_stories = tx.keeps_rule(
+      "an issue has at least one story",
+      digest_rules.issues_have_stories(before, after),
+    )
+    proved require kept_stories
+
     kept_featured = tx.keeps_rule(
       "a featured thread is never deleted",
       digest_rules.featured_threads_stay(before, after),
