@@ -31,6 +31,12 @@ pub fn featured_threads_stay(before: State, after: State) -> Bool {
   })
 }
 
+pub fn stories_have_threads(before: State, after: State) -> Bool {
+  after.issues.all_changes(before.issues, (_, _, new_issue) => {
+    (new_issue else return true).stories.all(story => after.threads.has(story.thread_id))
+  })
+}
+
 pub fn nothing_owed_is_left_out(before: State, after: State) -> Bool {
   after.issues.all_changes(before.issues, (_, _, new_issue) => {
     issue = new_issue else return true
@@ -55,6 +61,13 @@ pub fn changes_are_told_once(before: State, after: State) -> Bool {
   })
 }
 
+pub fn stories_recall_the_last(before: State, after: State) -> Bool {
+  after.issues.all_changes(before.issues, (_, _, new_issue) => {
+    stories = (new_issue else return true).stories
+    stories.all(story => names_last_issue(before, story) and gives_last_verdict(before, story))
+  })
+}
+
 pub fn only_stories_settle(before: State, after: State) -> Bool {
   number = before.issues.size() + 1
   after.told.all_changes(before.told, (id, _, _) => {
@@ -71,6 +84,31 @@ fn tells_what_is_new(before: State, after: State, story: Story) -> Bool {
   after.told.get(story.thread_id) == history.size
     and told + story.changes.size == history.size
     and every i in 0..story.changes.size { story.changes[i] == history[told + i].change }
+}
+
+pub spec fn is_last_issue_with(db: State, thread_id: Str, last: Int?) -> Bool {
+  (if last is some(number) { has_story(db, number, thread_id) }) and every number: Int {
+    if has_story(db, number, thread_id) { last is some(latest) and number <= latest }
+  }
+}
+
+pub spec fn has_story(db: State, number: Int, thread_id: Str) -> Bool {
+  db.issues.row(number) is some(issue) and issue.stories.any(it => it.thread_id == thread_id)
+}
+
+fn names_last_issue(before: State, story: Story) -> Bool {
+  claim result == is_last_issue_with(before, story.thread_id, story.previous_issue)
+
+  earlier = before.issues.all_with_key(it => it.thread, story.thread_id).keys()
+  named = story.previous_issue else return earlier.is_empty()
+  earlier.has(named) and earlier.all(number => number <= named)
+}
+
+fn gives_last_verdict(before: State, story: Story) -> Bool {
+  told = before.told.get(story.thread_id) else 0
+  if told == 0 { return story.verdict_before == :open }
+  history = before.outcomes.get(story.thread_id) else []
+  history.get(told - 1)?.change.verdict == story.verdict_before
 }
 
 // The outcomes come from `after`, so that one that's recorded in the same change counts too.

@@ -43,7 +43,9 @@ fn sample() -> State {
   db
 }
 
-fn follow_up() -> Story { story("bridge", [:open, :fell_through]) }
+fn follow_up() -> Story {
+  Story { ..story("bridge", [:open, :fell_through]), previous_issue: 1, verdict_before: :resolved }
+}
 
 fn broken_by(make_edit: fn(edit State)) -> Text { broken_rule(sample(), "ed", :admin, make_edit) }
 
@@ -86,6 +88,11 @@ test "a featured thread is never deleted" {
   expect broken_by(db => db.threads.remove("bridge")) == "a featured thread is never deleted"
 }
 
+test "a story is about a thread that exists" {
+  expect broken_by_issue([follow_up(), story("ghost", [])])
+    == "a story is about a thread that exists"
+}
+
 test "no issue leaves out a featured thread whose outcome has changed" {
   expect broken_by_issue([story("pool", [])])
     == "no issue leaves out a featured thread whose outcome has changed"
@@ -107,6 +114,32 @@ test "a story can't repeat a change, skip one or make one up" {
 test "a change that has been reported can't stay owed" {
   expect broken_by(db => db.issues.insert(2, issue_of([follow_up()])))
     == "each change is mentioned exactly once"
+}
+
+const recalls_the_last = "a story names the last issue that had its thread, and the verdict there"
+
+test "a follow-up can't pass for a new story, or misquote the last one" {
+  wrong = each(
+    Story { ..follow_up(), previous_issue: none },
+    Story { ..follow_up(), previous_issue: 2 },
+    Story { ..follow_up(), verdict_before: :open },
+    Story { ..follow_up(), verdict_before: :fell_through },
+  )
+  expect broken_by_issue([wrong]) == recalls_the_last
+}
+
+test "a thread's first story can't make up an earlier one" {
+  first = story("pool", [])
+  wrong = each(Story { ..first, previous_issue: 1 }, Story { ..first, verdict_before: :resolved })
+  expect broken_by_issue([follow_up(), wrong]) == recalls_the_last
+}
+
+test "a thread's third story names its second, and not its first" {
+  var db = sample()
+  force_issue(edit db, [follow_up()])
+  (previous_issue, rule) = each((2, ""), (1, recalls_the_last))
+  third = Story { ..story("bridge", []), previous_issue, verdict_before: :fell_through }
+  expect broken_rule(db, "ed", :editor, it => force_issue(edit it, [third])) == rule
 }
 
 test "only a published story settles what is owed" {

@@ -37,6 +37,10 @@ pub data IssueIndexes { thread: store.Index<Text> }
 
 pub IssueIndexes is store.Indexes<Int, Issue> {
   fn add_keys(edit self, _number: Int, issue: Issue) {
+    claim every id: Text {
+      @thread.has(id) == ((old @thread).has(id) or issue.stories.any(it => it.thread_id == id))
+    }
+
     for story in issue.stories { @thread.add(story.thread_id) }
   }
 }

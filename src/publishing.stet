@@ -4,6 +4,7 @@ import server/backend { Staff, Tx }
 import ./access
 import ./account
 import ./digest { Contents }
+import ./digest_rules { is_last_issue_with }
 import ./issue { Issue, Story }
 import ./lineup
 import ./manuscript { Manuscript }
@@ -92,7 +93,9 @@ fn assemble(db: State, manuscript: Manuscript, editor: Staff, now: Moment) -> Is
 fn stories_about(db: State, manuscript: Manuscript, ids: [Text]) -> List<Story> {
   claim result.size == ids.size
   claim every i in 0..ids.size {
-    result[i].thread_id == ids[i] and has_the_news(db, result[i])
+    result[i].thread_id == ids[i]
+      and has_the_news(db, result[i])
+      and has_the_background(db, result[i])
   }
 
   var stories = List<Story>()
@@ -108,8 +111,16 @@ spec fn has_the_news(db: State, story: Story) -> Bool {
     and every i in 0..story.changes.size { story.changes[i] == history[told + i].change }
 }
 
+// Whether a story names the last issue that had its thread, and the last verdict that was reported.
+spec fn has_the_background(db: State, story: Story) -> Bool {
+  history = db.outcomes.row(story.thread_id) else []
+  told = db.told.row(story.thread_id) else 0
+  is_last_issue_with(db, story.thread_id, story.previous_issue)
+    and story.verdict_before == (history.get(told - 1)?.change.verdict else :open)
+}
+
 fn story_about(db: State, manuscript: Manuscript, id: Str) -> Story {
-  claim result.thread_id == id and has_the_news(db, result)
+  claim result.thread_id == id and has_the_news(db, result) and has_the_background(db, result)
 
   write_up = manuscript.write_ups.get(id) else panic("a missing line is an obstacle")
   already_told = db.history(id)[..(db.told.get(id) else 0)]
@@ -117,8 +128,14 @@ fn story_about(db: State, manuscript: Manuscript, id: Str) -> Story {
     thread_id: id,
     headline: write_up.wording.headline,
     line: write_up.wording.line,
-    previous_issue: db.issues.all_with_key(it => it.thread, id).keys().last(),
+    previous_issue: last_issue_with(db, id),
     verdict_before: already_told.last()?.change.verdict else :open,
     changes: lineup.untold(db, id).map(outcome => outcome.change),
   }
+}
+
+fn last_issue_with(db: State, id: Str) -> Int? {
+  claim is_last_issue_with(db, id, result)
+
+  db.issues.all_with_key(it => it.thread, id).keys().max()
 }

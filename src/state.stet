@@ -158,6 +158,12 @@ pub State is saved_state.Stored {
     )
     proved require kept_featured
 
+    kept_subjects = tx.keeps_rule(
+      "a story is about a thread that exists",
+      digest_rules.stories_have_threads(before, after),
+    )
+    proved require kept_subjects
+
     kept_complete = tx.keeps_rule(
       "no issue leaves out a featured thread whose outcome has changed",
       digest_rules.nothing_owed_is_left_out(before, after),
@@ -175,6 +181,12 @@ pub State is saved_state.Stored {
       digest_rules.changes_are_told_once(before, after),
     )
     proved require kept_once
+
+    kept_recall = tx.keeps_rule(
+      "a story names the last issue that had its thread, and the verdict there",
+      digest_rules.stories_recall_the_last(before, after),
+    )
+    proved require kept_recall
 
     kept_debts = tx.keeps_rule(
       "only a published story settles what is owed",
