@@ -1,6 +1,7 @@
 // What each rule about the digest means. `State.rules` applies them to every change. They share no
 // helpers with the code that assembles an issue, so that one slip can't get into both.
 import server/saved_state { Tx }
+import ./back_issues { is_last_issue_with }
 import ./issue { Issue, Story }
 import ./roles { Role }
 import ./state { State }
@@ -78,22 +79,12 @@ pub fn only_stories_settle(before: State, after: State) -> Bool {
 }
 
 // A story starts where its thread's last one ended, and leaves the next one to start where it ends.
-fn tells_what_is_new(before: State, after: State, story: Story) -> Bool {
+pub fn tells_what_is_new(before: State, after: State, story: Story) -> Bool {
   history = after.outcomes.get(story.thread_id) else []
   told = before.told.get(story.thread_id) else 0
   after.told.get(story.thread_id) == history.size
     and told + story.changes.size == history.size
     and every i in 0..story.changes.size { story.changes[i] == history[told + i].change }
-}
-
-pub spec fn is_last_issue_with(db: State, thread_id: Str, last: Int?) -> Bool {
-  (if last is some(number) { has_story(db, number, thread_id) }) and every number: Int {
-    if has_story(db, number, thread_id) { last is some(latest) and number <= latest }
-  }
-}
-
-pub spec fn has_story(db: State, number: Int, thread_id: Str) -> Bool {
-  db.issues.row(number) is some(issue) and issue.stories.any(it => it.thread_id == thread_id)
 }
 
 fn names_last_issue(before: State, story: Story) -> Bool {
@@ -104,7 +95,7 @@ fn names_last_issue(before: State, story: Story) -> Bool {
   earlier.has(named) and earlier.all(number => number <= named)
 }
 
-fn gives_last_verdict(before: State, story: Story) -> Bool {
+pub fn gives_last_verdict(before: State, story: Story) -> Bool {
   told = before.told.get(story.thread_id) else 0
   if told == 0 { return story.verdict_before == :open }
   history = before.outcomes.get(story.thread_id) else []
@@ -112,7 +103,7 @@ fn gives_last_verdict(before: State, story: Story) -> Bool {
 }
 
 // The outcomes come from `after`, so that one that's recorded in the same change counts too.
-fn was_owed(before: State, after: State, thread_id: Str) -> Bool {
+pub fn was_owed(before: State, after: State, thread_id: Str) -> Bool {
   before.told.get(thread_id) is some(told) and told < (after.outcomes.get(thread_id)?.size else 0)
 }
 

@@ -3,8 +3,8 @@ import calls { Seen }
 import server/backend { Staff, Tx }
 import ./access
 import ./account
+import ./back_issues { is_last_issue_with }
 import ./digest { Contents }
-import ./digest_rules { is_last_issue_with }
 import ./issue { Issue, Story }
 import ./lineup
 import ./manuscript { Manuscript }

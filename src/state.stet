@@ -6,6 +6,7 @@ import server/saved_state
 import server/store
 import ../share/verdicts { Change, Verdict }
 import ../share/writing
+import ./back_issues
 import ./digest_rules
 import ./forum_rules
 import ./issue { Issue, IssueIndexes }
@@ -193,5 +194,16 @@ pub State is saved_state.Stored {
       digest_rules.only_stories_settle(before, after),
     )
     proved require kept_debts
+
+    // Only the tests that break a rule on purpose skip the proofs.
+    if not tx.skips_proof {
+      proof {
+        if back_issues.are_faithful(before) { back_issues.stay_faithful(before, after) }
+      }
+
+      proved require if back_issues.are_faithful(before) {
+        back_issues.are_faithful(after) and back_issues.show_what_was_owed(before, after)
+      }
+    }
   }
 }
