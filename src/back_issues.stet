@@ -70,6 +70,26 @@ pub spec fn has_story(db: State, number: Int, thread_id: Str) -> Bool {
   db.issues.row(number) is some(issue) and issue.stories.any(it => it.thread_id == thread_id)
 }
 
+// The proofs begin with an empty store. This tests the same things as `are_faithful`, for rows that
+// another release saved.
+pub fn pass_audit(db: State) -> Bool {
+  var printed_by_thread = Map<Text, List<Change>>()
+  for row in db.issues.all() {
+    if not (1 <= row.key() <= db.issues.size()) { return false }
+    for story in row.value().stories {
+      printed_by_thread.get_or_insert(story.thread_id, []).extend(story.changes)
+    }
+  }
+
+  printed_by_thread.size == db.told.size() and printed_by_thread.all((id, changes) => {
+    history = db.history(id).map(it => it.change)
+    db.threads.has(id)
+      and db.told.get(id) == changes.size
+      and changes.size <= history.size
+      and history[..changes.size] == changes
+  })
+}
+
 // ## Proofs
 
 spec fn are_one_change(before: State, after: State) -> Bool {

@@ -16,19 +16,19 @@ fn story(thread_id: Str, verdicts: [Verdict]) -> Story {
   }
 }
 
-fn issue_of(stories: [Story]) -> Issue {
+pub fn issue_of(stories: [Story]) -> Issue {
   Issue { title: "News", introduction: "", editor: "Ed", published: Moment.epoch(), stories }
 }
 
 // Saves an issue without any of the checks that publishing makes.
-fn force_issue(edit db: State, stories: [Story]) {
+pub fn force_issue(edit db: State, stories: [Story]) {
   db.issues.insert(db.issues.size() + 1, issue_of(stories))
   for it in stories { db.told.put(it.thread_id, db.history(it.thread_id).size) }
 }
 
 // The first issue said that the bridge was resolved, and it has changed twice since. The pool has
 // never been featured.
-fn sample() -> State {
+pub fn sample() -> State {
   var db = State {}
   time = Moment.epoch()
   for id in ["bridge", "pool"] {
@@ -43,7 +43,7 @@ fn sample() -> State {
   db
 }
 
-fn follow_up() -> Story {
+pub fn follow_up() -> Story {
   Story { ..story("bridge", [:open, :fell_through]), previous_issue: 1, verdict_before: :resolved }
 }
 

@@ -206,4 +206,13 @@ pub State is saved_state.Stored {
       }
     }
   }
+
+  // A new release runs this as it starts, with an empty `before`. Once there's an issue, a change
+  // doesn't need the audit, since the rules are proved to be enough.
+  fn invariants(before: State, after: State, edit checks: saved_state.Checks) {
+    checks.guard_rule(
+      "the saved issues agree with the forum",
+      before.issues.size() > 0 or back_issues.pass_audit(after),
+    )
+  }
 }
