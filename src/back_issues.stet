@@ -10,7 +10,7 @@ pub spec fn are_faithful(db: State) -> Bool {
   are_numbered_from_one(db) and every id: Text { is_remembered(db, id) and is_told_once(db, id) }
 }
 
-spec fn are_numbered_from_one(db: State) -> Bool {
+pub spec fn are_numbered_from_one(db: State) -> Bool {
   every number: Int {
     (db.issues.row(number) is not none) == (1 <= number <= db.issues.size())
   }
