@@ -1,8 +1,10 @@
 // What each rule about the digest means. `State.rules` applies them to every change. They share no
 // helpers with the code that assembles an issue, so that one slip can't get into both.
+import server/private_rows { Private }
 import server/saved_state { Tx }
 import ./back_issues { is_last_issue_with }
 import ./issue { Issue, Story }
+import ./manuscript { Heading, Manuscript, Wording }
 import ./roles { Role }
 import ./state { State }
 
@@ -75,6 +77,43 @@ pub fn only_stories_settle(before: State, after: State) -> Bool {
     not before.issues.has(number)
       and after.issues.get(number) is some(issue)
       and mentions(issue, id)
+  })
+}
+
+pub fn publishers_sign(before: State, after: State, tx: Tx) -> Bool {
+  after.issues.all_changes(before.issues, (_, _, new_issue) => {
+    issue = new_issue else return true
+    issue.editor == (before.names.get(tx.user_id) else "") and issue.published == tx.now
+  })
+}
+
+// A manuscript is a private row, so `State.rules` lends these rules its way to `open` one.
+pub fn words_are_the_editors(
+  before: State,
+  after: State,
+  open: fn(Private<Manuscript>) -> Manuscript?,
+) -> Bool {
+  after.issues.all_changes(before.issues, (number, _, new_issue) => {
+    draft = open(before.manuscripts.get(number) else return false) else return false
+    Issue { title, introduction, stories, .. } = new_issue else return true
+    draft.heading == Heading { title, introduction } and stories.all(story => {
+      draft.write_ups.get(story.thread_id)?.wording
+        == Wording { headline: story.headline, line: story.line }
+    })
+  })
+}
+
+pub fn lines_are_current(
+  before: State,
+  after: State,
+  open: fn(Private<Manuscript>) -> Manuscript?,
+) -> Bool {
+  after.issues.all_changes(before.issues, (number, _, new_issue) => {
+    draft = open(before.manuscripts.get(number) else return false) else return false
+    (new_issue else return true).stories.all(story => {
+      draft.write_ups.get(story.thread_id)?.outcomes_seen
+        == (after.outcomes.get(story.thread_id)?.size else 0)
+    })
   })
 }
 

@@ -1,15 +1,16 @@
-import server/private_rows { Private }
 import ../share/verdicts { Change, Verdict }
-import ./manuscript { Manuscript }
+import ./manuscript { WriteUp }
 import ./state { Outcome, Thread, broken_rule }
+
+const wording = Wording { headline: "A headline", line: "A line." }
 
 fn change(verdict: Verdict) -> Change { Change { verdict, recorded: Moment.epoch() } }
 
 fn story(thread_id: Str, verdicts: [Verdict]) -> Story {
   Story {
     thread_id,
-    headline: "A headline",
-    line: "A line.",
+    headline: wording.headline,
+    line: wording.line,
     previous_issue: none,
     verdict_before: :open,
     changes: verdicts.map(change),
@@ -26,10 +27,25 @@ pub fn force_issue(edit db: State, stories: [Story]) {
   for it in stories { db.told.put(it.thread_id, db.history(it.thread_id).size) }
 }
 
+// A manuscript with an up-to-date line about every thread.
+fn full_draft(db: State) -> Manuscript {
+  Manuscript {
+    heading: Heading { title: "News", introduction: "" },
+    write_ups: Map.of(db.threads.all().keys(), id => {
+      (id, WriteUp { wording, outcomes_seen: db.history(id).size })
+    }),
+  }
+}
+
+fn force_draft(edit db: State, draft: Manuscript) {
+  db.manuscripts.put(db.issues.size() + 1, Private("editors", draft))
+}
+
 // The first issue said that the bridge was resolved, and it has changed twice since. The pool has
-// never been featured.
+// never been featured. The next issue's draft has a line about each.
 pub fn sample() -> State {
   var db = State {}
+  db.names.insert("ed", "Ed")
   time = Moment.epoch()
   for id in ["bridge", "pool"] {
     db.threads.insert(id, Thread { title: id, starter_id: "ann", started: time, last_active: time })
@@ -40,6 +56,7 @@ pub fn sample() -> State {
   db.outcomes.put("bridge", history[..1])
   force_issue(edit db, [story("bridge", [:resolved])])
   db.outcomes.put("bridge", history)
+  force_draft(edit db, full_draft(db))
   db
 }
 
@@ -54,9 +71,9 @@ fn broken_by_issue(stories: [Story]) -> Text { broken_by(db => force_issue(edit 
 test "only an editor drafts or publishes an issue" {
   (role, rule) =
     each((Role.editor, ""), (Role.member, "only an editor drafts or publishes an issue"))
-  expect broken_rule(sample(), "bo", role, db => force_issue(edit db, [follow_up()])) == rule
+  expect broken_rule(sample(), "ed", role, db => force_issue(edit db, [follow_up()])) == rule
   manuscript = Private("editors", Manuscript {})
-  expect broken_rule(sample(), "bo", role, db => db.manuscripts.put(2, manuscript)) == rule
+  expect broken_rule(sample(), "ed", role, db => db.manuscripts.put(2, manuscript)) == rule
 }
 
 test "a published issue never changes" {
@@ -137,6 +154,7 @@ test "a thread's first story can't make up an earlier one" {
 test "a thread's third story names its second, and not its first" {
   var db = sample()
   force_issue(edit db, [follow_up()])
+  force_draft(edit db, full_draft(db))
   (previous_issue, rule) = each((2, ""), (1, recalls_the_last))
   third = Story { ..story("bridge", []), previous_issue, verdict_before: :fell_through }
   expect broken_rule(db, "ed", :editor, it => force_issue(edit it, [third])) == rule
@@ -146,4 +164,47 @@ test "only a published story settles what is owed" {
   rule = "only a published story settles what is owed"
   expect broken_by(db => db.told.put("bridge", each(0, 3))) == rule
   expect broken_by(db => db.told.remove("bridge")) == rule
+}
+
+// Publishes the follow-up, after one slip in the issue.
+fn broken_by_slip(slip: fn(edit Issue)) -> Text {
+  broken_by(db => {
+    force_issue(edit db, [follow_up()])
+    _ = db.issues.update(2, slip)
+  })
+}
+
+// Publishes the follow-up from a draft that has been edited.
+fn broken_by_draft(make_edit: fn(edit Manuscript)) -> Text {
+  var db = sample(), draft = full_draft(db)
+  make_edit(edit draft)
+  force_draft(edit db, draft)
+  broken_rule(db, "ed", :editor, it => force_issue(edit it, [follow_up()]))
+}
+
+test "an issue can't be signed with another's name, or given another date" {
+  rule = "an issue has its publisher's name, and the time that it came out"
+  expect broken_by_slip(_ => {}) == ""
+  expect broken_by_slip(it => { it.editor = "Flo" }) == rule
+  expect broken_by_slip(it => { it.published = it.published + 24h }) == rule
+}
+
+const editors_words = "an issue has only the words that editors saved for it"
+
+test "a thread's title or its starter's note can't take the place of an editor's words" {
+  expect broken_by_slip(it => { it.title = "bridge" }) == editors_words
+  expect broken_by_slip(it => { it.introduction = "So." }) == editors_words
+  expect broken_by_slip(it => { it.stories[0].headline = "bridge" }) == editors_words
+  expect broken_by_slip(it => { it.stories[0].line = "So." }) == editors_words
+}
+
+test "a story can't borrow what was written about another thread" {
+  expect broken_by_draft(it => it.write_ups.retain((id, _) => id == "pool")) == editors_words
+}
+
+test "no line is published that's older than its thread's outcome" {
+  (outcomes_seen, rule) =
+    each((3, ""), (2, "no line is published that's older than its thread's outcome"))
+  expect broken_by_draft(it => { it.write_ups["bridge"] = WriteUp { wording, outcomes_seen } })
+    == rule
 }

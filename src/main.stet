@@ -17,9 +17,13 @@ import ./people
 import ./routes
 import ./state { database }
 
-// These are the only ways to look inside a private row. One needs a member, and the other an
-// editor.
-claim never uses private_rows.read_as except [access.read_post, access.next_manuscript]
+// These are the only ways to look inside a private row. One needs a member, another needs an
+// editor, and the rules can only refuse a change.
+claim never uses private_rows.read_as except [
+  access.read_post,
+  access.next_manuscript,
+  state.State.rules,
+]
 
 fn main() {
   system.private_file_modes()  // so that this machine's other users can't read what it saves

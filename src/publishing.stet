@@ -19,7 +19,7 @@ export query preview(editor: Staff, db: State) -> Preview {
   if not found.is_empty() { return :blocked(number, found) }
 
   // An issue's contents leave out its date, so any will do.
-  issue = assemble(db, manuscript, editor, Moment.epoch())
+  issue = assemble(db, manuscript, editor.id, Moment.epoch())
   :ready(digest.contents_of(number, issue))
 }
 
@@ -30,7 +30,7 @@ export mutation publish(editor: Staff, edit db: State, edit tx: Tx, seen: Seen<C
   manuscript = access.manuscript_for(db, editor, number)
   if obstacles(db, manuscript).first() is some(obstacle) { fail calls.invalid(obstacle) }
 
-  issue = assemble(db, manuscript, editor, tx.now)
+  issue = assemble(db, manuscript, tx.user_id, tx.now)
   seen.check_unchanged(
     digest.contents_of(number, issue),
     "The issue has changed since you read it. Read it again before you publish.",
@@ -74,7 +74,7 @@ fn story_obstacle(db: State, manuscript: Manuscript, id: Str) -> Text? {
   }
 }
 
-fn assemble(db: State, manuscript: Manuscript, editor: Staff, now: Moment) -> Issue {
+fn assemble(db: State, manuscript: Manuscript, editor_id: Str, now: Moment) -> Issue {
   // Readers never get a line that was saved before its thread's latest outcome.
   proved require every id in lineup.thread_ids(db, manuscript) {
     manuscript.write_ups.get(id)?.outcomes_seen == (db.outcomes.row(id)?.size else 0)
@@ -84,7 +84,7 @@ fn assemble(db: State, manuscript: Manuscript, editor: Staff, now: Moment) -> Is
   Issue {
     title: heading.title,
     introduction: heading.introduction,
-    editor: account.name_of(db, editor.id),
+    editor: account.name_of(db, editor_id),
     published: now,
     stories: stories_about(db, manuscript, lineup.thread_ids(db, manuscript)),
   }
@@ -96,6 +96,7 @@ fn stories_about(db: State, manuscript: Manuscript, ids: [Text]) -> List<Story> 
     result[i].thread_id == ids[i]
       and has_the_news(db, result[i])
       and has_the_background(db, result[i])
+      and has_the_wording(manuscript, result[i])
   }
 
   var stories = List<Story>()
@@ -119,8 +120,14 @@ spec fn has_the_background(db: State, story: Story) -> Bool {
     and story.verdict_before == (history.get(told - 1)?.change.verdict else :open)
 }
 
+spec fn has_the_wording(manuscript: Manuscript, story: Story) -> Bool {
+  manuscript.write_ups.get(story.thread_id) is some(write_up)
+    and (story.headline, story.line) == (write_up.wording.headline, write_up.wording.line)
+}
+
 fn story_about(db: State, manuscript: Manuscript, id: Str) -> Story {
   claim result.thread_id == id and has_the_news(db, result) and has_the_background(db, result)
+  claim has_the_wording(manuscript, result)
 
   write_up = manuscript.write_ups.get(id) else panic("a missing line is an obstacle")
   already_told = db.history(id)[..(db.told.get(id) else 0)]

@@ -195,6 +195,24 @@ pub State is saved_state.Stored {
     )
     proved require kept_debts
 
+    kept_signatures = tx.keeps_rule(
+      "an issue has its publisher's name, and the time that it came out",
+      digest_rules.publishers_sign(before, after, tx),
+    )
+    proved require kept_signatures
+
+    kept_wording = tx.keeps_rule(
+      "an issue has only the words that editors saved for it",
+      digest_rules.words_are_the_editors(before, after, open),
+    )
+    proved require kept_wording
+
+    kept_current = tx.keeps_rule(
+      "no line is published that's older than its thread's outcome",
+      digest_rules.lines_are_current(before, after, open),
+    )
+    proved require kept_current
+
     // Only the tests that break a rule on purpose skip the proofs.
     if not tx.skips_proof {
       proof {
@@ -215,4 +233,9 @@ pub State is saved_state.Stored {
       before.issues.size() > 0 or back_issues.pass_audit(after),
     )
   }
+}
+
+// A claim in main.stet keeps anything but the rules from calling this.
+fn open(stored: Private<Manuscript>) -> Manuscript? {
+  stored.read(private_rows.read_as(stored.owner))
 }
