@@ -23,6 +23,10 @@ pub data Entry {
 pub data Desk { number: Int, heading: Heading?, follow_ups: List<Entry>, picks: List<Entry> }
 
 export query overview(editor: Staff, db: State) -> Desk {
+  claim if succeeds {
+    every it in result.follow_ups + result.picks { shows_what_it_counts(db, it) }
+  }
+
   manuscript = access.next_manuscript(db, editor)
   Desk {
     number: lineup.next_number(db),
@@ -30,6 +34,20 @@ export query overview(editor: Staff, db: State) -> Desk {
     follow_ups: lineup.follow_ups(db).map(id => entry(db, editor, manuscript, id)),
     picks: lineup.picks(db, manuscript).map(id => entry(db, editor, manuscript, id)),
   }
+}
+
+// The page sends `outcome_count` back with a line, as what its editor was shown. So each outcome
+// that it counts has either been published, or is in `untold`.
+spec fn shows_what_it_counts(db: State, shown: Entry) -> Bool {
+  history = db.outcomes.row(shown.thread_id) else []
+  told = db.told.row(shown.thread_id) else 0
+  shown.outcome_count == history.size
+    and told + shown.untold.size == history.size
+    and every i in 0..shown.untold.size {
+      (outcome, saved) = (shown.untold[i], history[told + i])
+      (outcome.verdict, outcome.recorded, outcome.note)
+        == (saved.change.verdict, saved.change.recorded, saved.note)
+    }
 }
 
 fn entry(db: State, editor: Staff, manuscript: Manuscript, thread_id: Str) -> Entry {

@@ -18,7 +18,7 @@ export mutation set_heading(
 ) -> Heading? {
   manuscript = access.manuscript_for(db, editor, number)
   heading = change.over(manuscript.heading)
-  save(edit db, number, Manuscript { ..manuscript, heading })
+  save(edit db, editor, Manuscript { ..manuscript, heading })
   heading
 }
 
@@ -31,7 +31,7 @@ export mutation pick(editor: Staff, edit db: State, number: Int, thread_id: Text
   }
 
   manuscript.picks.push(thread_id)
-  save(edit db, number, manuscript)
+  save(edit db, editor, manuscript)
 }
 
 // What was written about the thread is kept, in case it's picked again for this issue.
@@ -42,7 +42,7 @@ export mutation take_out(editor: Staff, edit db: State, number: Int, thread_id: 
   }
 
   manuscript.picks.retain(id => id != thread_id)
-  save(edit db, number, manuscript)
+  save(edit db, editor, manuscript)
 }
 
 // Puts a pick in front of another, or last if `ahead_of` is none.
@@ -53,7 +53,7 @@ export mutation move(editor: Staff, edit db: State, number: Int, thread_id: Text
   }
 
   ordering.move(edit manuscript.picks, thread_id, ahead_of)
-  save(edit db, number, manuscript)
+  save(edit db, editor, manuscript)
 }
 
 // `seen_count` is how many of the thread's outcomes the editor had been shown.
@@ -65,6 +65,22 @@ export mutation write_up(
   seen_count: Seen<Int>,
   change: Edit<Wording?>,
 ) -> Wording? {
+  spec was = access.next_manuscript(old db, editor).write_ups
+
+  // The line is the one that the editor sent, and is marked with the outcomes that they were shown.
+  claim if succeeds {
+    access.next_manuscript(db, editor).write_ups.get(thread_id) is some(saved)
+      and saved.wording == change.over(was.get(thread_id)?.wording)
+      and saved.outcomes_seen == seen_count.value
+      and saved.outcomes_seen == (db.outcomes.row(thread_id)?.size else 0)
+  }
+
+  claim if succeeds {
+    every id: Text {
+      id == thread_id or access.next_manuscript(db, editor).write_ups.get(id) == was.get(id)
+    }
+  }
+
   var manuscript = access.manuscript_for(db, editor, number)
   if not lineup.thread_ids(db, manuscript).has(thread_id) {
     fail calls.invalid("That thread is no longer in this issue.")
@@ -79,10 +95,13 @@ export mutation write_up(
     else fail calls.invalid("Write a headline and a line.")
 
   manuscript.write_ups[thread_id] = WriteUp { wording, outcomes_seen }
-  save(edit db, number, manuscript)
+  db.manuscripts.put(number, Private("editors", manuscript))
   wording
 }
 
-fn save(edit db: State, number: Int, take manuscript: Manuscript) {
-  db.manuscripts.put(number, Private("editors", manuscript))
+// Saves anything but a line. So no other change can reword one, or mark it as up to date.
+fn save(edit db: State, editor: Staff, take manuscript: Manuscript) {
+  proved require manuscript.write_ups == access.next_manuscript(db, editor).write_ups
+
+  db.manuscripts.put(lineup.next_number(db), Private("editors", manuscript))
 }

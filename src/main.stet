@@ -13,7 +13,9 @@ import server/http
 import server/private_rows
 import server/saved_state
 import ./access
+import ./drafting
 import ./people
+import ./posts
 import ./routes
 import ./state { database }
 
@@ -23,6 +25,14 @@ claim never uses private_rows.read_as except [
   access.read_post,
   access.next_manuscript,
   state.State.rules,
+]
+
+// These are the only ways to write a private row, so every line is saved by `write_up`.
+claim never uses private_rows.Private.new except [
+  drafting.save,
+  drafting.write_up,
+  posts.add,
+  posts.update,
 ]
 
 fn main() {
