@@ -30,6 +30,7 @@ pub fn picks(db: State, manuscript: Manuscript) -> List<Text> {
 
 pub fn thread_ids(db: State, manuscript: Manuscript) -> List<Text> {
   claim result.all_distinct(id => id)
+  claim every id: Text { result.has(id) == has_a_place(db, manuscript, id) }
   claim every id: Text {
     if is_owed(db, id) { result.has(id) }
   }
@@ -39,6 +40,12 @@ pub fn thread_ids(db: State, manuscript: Manuscript) -> List<Text> {
   }
 
   follow_ups(db) + picks(db, manuscript)
+}
+
+// The next issue has the threads that are owed, and the picks that haven't been deleted.
+pub spec fn has_a_place(db: State, manuscript: Manuscript, id: Str) -> Bool {
+  (db.told.row(id) is some(told) and told < (db.outcomes.row(id)?.size else 0))
+    or (manuscript.picks.has(id) and db.threads.row(id) is not none)
 }
 
 // A line is outdated if the thread's outcome has changed since it was saved.

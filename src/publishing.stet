@@ -6,13 +6,15 @@ import ./account
 import ./back_issues { is_last_issue_with }
 import ./digest { Contents }
 import ./issue { Issue, Story }
-import ./lineup
+import ./lineup { has_a_place }
 import ./manuscript { Manuscript }
 import ./state { State }
 
 pub type Preview = ready(Contents) | blocked(number: Int, obstacles: List<Text>)
 
 export query preview(editor: Staff, db: State) -> Preview {
+  claim succeeds and (result is :ready(_)) == is_ready(db, access.next_manuscript(db, editor))
+
   number = lineup.next_number(db)
   manuscript = access.next_manuscript(db, editor)
   found = obstacles(db, manuscript)
@@ -23,9 +25,29 @@ export query preview(editor: Staff, db: State) -> Preview {
   :ready(digest.contents_of(number, issue))
 }
 
+// An issue is ready once it has a title and a story, and every story has an up-to-date line.
+spec fn is_ready(db: State, manuscript: Manuscript) -> Bool {
+  manuscript.heading is not none
+    and (any id: Text { has_a_place(db, manuscript, id) })
+    and every id: Text {
+      if has_a_place(db, manuscript, id) {
+        manuscript.write_ups.get(id)?.outcomes_seen == (db.outcomes.row(id)?.size else 0)
+      }
+    }
+}
+
 // The issue is assembled again here, in the change that saves it. So an outcome is either recorded
 // before that, and holds this issue up, or after it, and is owed by the next.
 export mutation publish(editor: Staff, edit db: State, edit tx: Tx, seen: Seen<Contents>) {
+  // What's saved is what the editor previewed, and a preview that's still current isn't refused.
+  claim if succeeds {
+    db.issues.row(seen.value.number) is some(saved) and digest.shows_issue(seen.value, saved)
+  }
+
+  claim if back_issues.are_numbered_from_one(old db) and editor.id == tx.user_id {
+    if preview(editor, old db) returns current { succeeds == (current == :ready(seen.value)) }
+  }
+
   number = seen.value.number
   manuscript = access.manuscript_for(db, editor, number)
   if obstacles(db, manuscript).first() is some(obstacle) { fail calls.invalid(obstacle) }
