@@ -16,6 +16,7 @@ import ./access
 import ./drafting
 import ./people
 import ./posts
+import ./privacy
 import ./routes
 import ./state { database }
 
