@@ -50,6 +50,16 @@ test "an editor picks each thread once, reorders them and takes one out" {
   })
 }
 
+test "a pick that's moved ahead of itself stays where it is" {
+  play(() => {
+    ed = people.editor("ed")
+    (a, b) = (started(ed, "A"), started(ed, "B"))
+    for id in [a, b] { add_pick(ed, id) }
+    ed.send(Server.drafting.move(1, a, a))
+    expect picked_titles(ed) == "A B"
+  })
+}
+
 test "two editors who pick at once get six picks between them, and a deleted thread frees a place" {
   play(() => {
     editors = [people.editor("ed"), people.editor("flo")]
