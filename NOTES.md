@@ -42,6 +42,7 @@ The brief leaves these open. Each says what the app does for now.
 - Changes from before a thread was first featured aren't owed. Its first story gives its outcome as it stands.
 - A thread's outcome can change at most ten times in 24 hours, so that no starter can hold up the digest for long.
 - Follow-ups are in the order that their threads were started. The editor orders the picks.
+- A pick that's moved ahead of one that has just been deleted, or become a follow-up, takes its place. If that one has just been taken out, it goes last.
 - Up to eight threads are suggested, and a tie goes to the one with the latest post. An editor can also pick any other thread, including one that has been featured and hasn't changed.
 - An issue is published only as its editor last previewed it, and is signed by whoever publishes it.
 - An outcome is Resolved, Partly resolved or Fell through, with a note. A later one can also reopen the thread.
