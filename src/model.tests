@@ -271,7 +271,11 @@ fn Model.publish(edit self, editor: Person) -> Answer {
   issue = @next_issue(editor)
   if @previews.get(editor) != issue { return :old_preview }
   for story in issue.stories { @threads[story.thread].unreported.clear() }
-  for edit thread in @threads { thread.line_time = none }
+  for edit thread in @threads {
+    thread.line_time = none
+    thread.is_line_current = false
+  }
+
   @issues.push(issue)
   @places.clear()
   @last_issue_time = @time

@@ -1,7 +1,9 @@
 // Has two editors and two members take generated steps, on both the server and the model in
 // model.tests. Each answer has to agree, and so does all that editors and visitors then see.
 import calls { Edit, Seen }
+import random { Rng }
 import server/scenarios { TestClient, anonymous, wait }
+import ../share/verdicts { Verdict }
 import ./account { joined }
 import ./digest { Contents, Mention, ShownStory }
 import ./drafting { desk_of, give_title }
@@ -9,7 +11,7 @@ import ./lineup { Progress }
 import ./main { play }
 import ./manuscript { Wording }
 import ./model {
-  Answer, Issue, Model, Person, Step, Story, Suggestion, Which, headline_at, line_at,
+  Action, Answer, Issue, Model, Person, Step, Story, Suggestion, Which, headline_at, line_at,
 }
 import ./outcomes { record_outcome }
 import ./people { editor }
@@ -39,7 +41,7 @@ fn Trial.new() -> Trial {
 
 fn Trial.ed(self) -> read TestClient { @clients[Int(Person.ed)] }
 
-fn Trial.take_step(edit self, step: Step) -> Answer {
+fn Trial.take_step(edit self, step: Step) {
   answer = @model.apply(step)
   message: Text = {
     @send(step)
@@ -50,7 +52,6 @@ fn Trial.take_step(edit self, step: Step) -> Answer {
 
   expect Answer.all.filter(it => message.contains(it.words)) == [answer]
   @compare_desk()
-  answer
 }
 
 // ## Acting on the server
@@ -182,14 +183,12 @@ fn Trial.story(self, shown: ShownStory) -> Story {
 
 // ## The sequences
 
-fn by_ed(actions: [model.Action]) -> List<Step> {
-  actions.map(action => Step { person: :ed, action })
-}
+fn by_ed(actions: [Action]) -> List<Step> { actions.map(action => Step { person: :ed, action }) }
 
 fn play_steps(steps: [Step]) {
   play(() => {
     var trial = Trial()
-    for step in steps { _ = trial.take_step(step) }
+    for step in steps { trial.take_step(step) }
     trial.compare_digest()
   })
 }
@@ -200,4 +199,67 @@ test "the server agrees with a plain model, whoever does what" (steps: List<Step
   // Two threads are featured and five are picked, so that even a short sequence meets the limits.
   first_issue = by_ed([:pick(1), :pick(0), :write(0), :write(1), :preview, :publish])
   play_steps(first_issue + by_ed([:pick(4), :pick(3), :pick(2), :pick(1), :pick(0)]) + steps)
+}
+
+// Steps that are drawn blindly seldom get an issue out. These lean toward what people would do.
+fn likely_step(edit rng: Rng, now: Model) -> Step {
+  any_thread = Which(rng.below(model.thread_count))
+  listed = rng.choice(now.lineup() + [any_thread]) else any_thread
+  unwritten = now.lineup().first_where(it => not now.threads[it].is_line_current)
+  verdict = Verdict.all[rng.below(Verdict.all.size)]
+  (writing, finishing) = if unwritten is none { (2.0, 30.0) } else { (36.0, 4.0) }
+  choices: List<(F64, Action)> = [
+    (20.0, :reply(any_thread)),
+    (5.0, :remove_last_post(any_thread)),
+    (5.0, :record(any_thread, verdict)),
+    (1.0, :delete(listed)),
+    (12.0, :pick(any_thread)),
+    (2.0, :take_out(listed)),
+    (6.0, :move(listed, rng.choice(now.places))),
+    (2.0, :move(listed, none)),
+    (10.0, :open_desk),
+    (writing, :write(unwritten else listed)),
+    (finishing, :preview),
+    (finishing, :publish),
+  ]
+
+  action = choices[rng.weighted(choices.map(it => it.0)) else panic("there are choices")].1
+  person = match action {
+    _ if rng.chance(0.1) => Person.all[rng.below(Person.all.size)]
+    :reply(_) | :remove_last_post(_) => Person.all[rng.below(Person.all.size)]
+    :record(which, _) => now.threads[which].starter
+    else => if rng.chance(0.7) { :ed } else { :flo }
+  }
+
+  Step { person, action }
+}
+
+const walk_count = 12
+
+data Walk { steps: List<Step> = [], answers: Set<Answer> = Set(), end: Model = Model() }
+
+fn long_walk(seed: Int) -> Walk {
+  var rng = random.new(seed), walk = Walk {}
+  for _ in 0..500 {
+    step = likely_step(edit rng, walk.end)
+    walk.answers.add(walk.end.apply(step))
+    walk.steps.push(step)
+  }
+
+  walk
+}
+
+test "the server agrees with the model through many issues" {
+  set_time_limit(5m)
+  play_steps(long_walk(each(0..walk_count)).steps)
+}
+
+test "those long walks meet every refusal, delete threads, and publish full issues with follow-ups" {
+  walks = List.filled_by(walk_count, long_walk)
+  expect Answer.all.filter(answer => not walks.any(it => it.answers.has(answer))).is_empty()
+  expect walks.all(it => it.end.issues.size >= 3)
+  expect walks.any(it => it.end.threads.any(thread => thread.is_deleted))
+  expect walks.any(it => it.end.issues.any(issue => {
+    issue.stories.size > 6 and issue.stories.count(story => not story.is_follow_up) == 6
+  }))
 }
