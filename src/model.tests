@@ -10,7 +10,8 @@ pub fn Person.is_editor(self) -> Bool { self is :ed | :flo }
 pub const thread_count = 10
 pub type Which = Int where 0 <= it < thread_count
 
-pub type Action = reply(Which)
+pub type Action =
+  | reply(Which)
   | remove_last_post(Which)
   | record(Which, Verdict)
   | delete(Which)
@@ -25,27 +26,27 @@ pub type Action = reply(Which)
 pub data Step { person: Person, action: Action }
 
 // `words` are in the server's message.
-pub table Answer | words: Str {
-  done | "Done"
-  not_an_editor | "permission"
-  may_not_delete | "Only an editor can delete"
+pub table Answer  | words: Str {
+  done            | "Done"
+  not_an_editor   | "permission"
+  may_not_delete  | "Only an editor can delete"
   not_the_starter | "Only the person who started"
-  not_the_author | "Only its author or an editor"
-  no_thread | "That thread isn't here"
-  no_post | "That post has been removed"
-  already_open | "already open"
-  featured | "has been in the digest"
-  full | "already has 6 picks"
-  owed | "has to stay in"
-  not_a_pick | "no longer among the picks"
-  not_in_issue | "no longer in this issue"
-  unseen_outcome | "Its outcome has just changed"
-  already_out | "has already been published"
-  no_follow_up | "needs its follow-up"
-  no_line | "needs a line"
-  old_line | "newer outcome than its line"
-  no_stories | "needs at least one story"
-  old_preview | "has changed since you read it"
+  not_the_author  | "Only its author or an editor"
+  no_thread       | "That thread isn't here"
+  no_post         | "That post has been removed"
+  already_open    | "already open"
+  featured        | "has been in the digest"
+  full            | "already has 6 picks"
+  owed            | "has to stay in"
+  not_a_pick      | "no longer among the picks"
+  not_in_issue    | "no longer in this issue"
+  unseen_outcome  | "Its outcome has just changed"
+  already_out     | "has already been published"
+  no_follow_up    | "needs its follow-up"
+  no_line         | "needs a line"
+  old_line        | "newer outcome than its line"
+  no_stories      | "needs at least one story"
+  old_preview     | "has changed since you read it"
 }
 
 pub data Story {
@@ -100,7 +101,9 @@ pub fn line_at(time: Int) -> Text { "Line {time}." }
 
 // Gives each story about the thread with its issue's number, oldest first.
 pub fn Model.mentions(self, which: Which) -> List<(Int, Story)> {
-  @issues.flat_map(issue => issue.stories.filter(it => it.thread == which).map(it => (issue.number, it)))
+  @issues.flat_map(
+    issue => issue.stories.filter(it => it.thread == which).map(it => (issue.number, it))
+  )
 }
 
 pub fn Model.open_stories(self) -> List<(Int, Story)> {
@@ -114,7 +117,8 @@ pub fn Model.open_stories(self) -> List<(Int, Story)> {
 }
 
 pub fn Model.follow_ups(self) -> List<Which> {
-  all_threads().filter(it => not @threads[it].unreported.is_empty() and not @mentions(it).is_empty())
+  all_threads()
+    .filter(it => not @threads[it].unreported.is_empty() and not @mentions(it).is_empty())
 }
 
 pub fn Model.picks(self) -> List<Which> {
