@@ -27,6 +27,12 @@ export mutation record(
   verdict: Verdict,
   note: Note,
 ) {
+  claim if succeeds {
+    added = Outcome { change: Change { verdict, recorded: tx.now }, note }
+    db.outcomes.row(thread_id) is some(saved)
+      and saved == ((old db.outcomes).row(thread_id) else []) + [added]
+  }
+
   thread = access.own_thread(db, user, thread_id)
   var history = db.history(thread_id)
   seen_count.check_unchanged(history.size)

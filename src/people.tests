@@ -61,3 +61,12 @@ test "an admin can disable another, even the first, but not themselves" with sce
     expect ann.send(Server.people.set_disabled(ann_id, true)) fails e and e.kind is :forbidden
   })
 }
+
+test "an editor can't put another name on a member's posts by inviting them again" with scenarios {
+  play(() => {
+    (ann, ed) = (invited("ann").0, editor("ed"))
+    expect ed.send(Server.people.invite("bo", "ann@example.com", :member)) fails e
+      and e.message == "That name or email address already has an account."
+    expect ann.send(Server.account.my_name()) == "ann"
+  })
+}
