@@ -34,11 +34,14 @@ The brief leaves these open. Each says what the app does for now.
 9. A published issue never changes. No story is added to it, edited or taken out.
 10. Follow-ups take the first places in an issue.
 11. No line is published that was written before its thread's latest change of outcome, until an editor has saved it again.
-12. Visitors see only what an editor wrote, with that editor's name and each change's verdict and date. No member can force their own words into the digest.
+12. Visitors see only what an editor wrote, with the publishing editor's name and each change's verdict and date. No member can force their own words into the digest.
+13. Issues come out one at a time, are numbered from 1, and have at least one story.
+14. A story is about a thread that exists, and names the last issue that had that thread and the verdict there. It's shown as a follow-up just if it was owed.
+15. A visitor is sent all of an issue's stories and changes, in order.
 
 ## Other rules that a user would notice
 - All the editors share one draft.
-- An issue needs a title and at least one story, and each story needs a headline and a line.
+- An issue needs a title, and each story needs a headline and a line.
 - Changes from before a thread was first featured aren't owed. Its first story gives its outcome as it stands.
 - A thread's outcome can change at most ten times in 24 hours, so that no starter can hold up the digest for long.
 - Follow-ups are in the order that their threads were started. The editor orders the picks.

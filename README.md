@@ -9,24 +9,41 @@ That serves it at http://127.0.0.1:8081, and needs Node 22.15 or later. Sign in 
 NOTES.md has the rules, and the choices that the brief left open. In the code, start at src/state.stet, which has the data and lists its rules. src/lineup.stet and src/publishing.stet make an issue, src/access.stet says who may do what, and site/ is the page.
 
 ## What's proved
-`stet prove` shows that no mutation can break these, and they're also checked as each change is saved. The proofs take Stet's store and sign-in on trust.
+`stet prove` shows all of this. The proofs take Stet's store and sign-in on trust, and say nothing of a call that panics, which saves nothing.
 
+**No mutation can break these.** They're also checked as each change is saved (src/state.stet).
 - No issue leaves out a featured thread whose outcome has changed, and those threads come first.
-- A saved story holds all of its thread's changes that no earlier story did, and no others, so none is skipped or mentioned twice. Nothing else settles what's owed.
+- A saved story holds all of its thread's changes that no earlier story did, and no others. Nothing else settles what's owed.
+- A story is about a thread that exists. It names the last issue that had that thread, and the verdict there.
+- An issue's title and introduction are the draft's, and each headline and line is the one that was saved for that thread, since its latest outcome. The issue has its publisher's name and the time that it came out.
+- Issues come out one at a time, are numbered from 1, and have at least one story.
 - A saved issue never changes, and a featured thread is never deleted.
 - Only an editor or an admin changes the draft or publishes.
 - Only a thread's starter records its outcome, and no outcome is rewritten.
 - Nobody posts in another's name or changes another's words, and only an editor or an admin removes them.
 
-It's also proved that an issue is only assembled from lines that are marked as written after their thread's latest outcome. Marking them is only tested.
+**Those rules are enough for a reader** (src/back_issues.stet). Read in order, the issues give each change of a featured thread once, up to those that are still owed. A story is marked as a follow-up just if it was owed. This proof begins with an empty store.
+
+**These are about today's queries and mutations.** They stop at a function's arguments and its result, so they don't cover the network or the page.
+- A visitor who asks for an issue, or for the latest, gets all of its stories and changes, in order and as they were saved. The archive lists every issue, and a story so far has every mention of its thread. Each of the front page's open stories is as it was published.
+- A line is saved as its editor sent it, and only if the count of outcomes that came with it is still right. Every outcome that the desk counts is either sent to the editor or already published. No other change to the draft rewords a line or marks it as current.
+- An issue can be previewed just when it has a title, a story, and a current line for each follow-up and pick. Publishing is refused just if the editor's preview is no longer the current one, and otherwise saves what they saw.
+- An outcome is saved as its starter sent it, with the time that they did.
+- The digest's six queries depend on nothing but the published issues, and the forum's four don't depend on the draft, even in a refusal (src/privacy.stet).
+
+## What's only checked
+- As each change is saved: that only an editor or an admin sets someone else's name.
+- As a new release starts: that the issues which were saved before it agree with the forum's outcomes and with what's owed. If they don't, it refuses to start (`stet doc STORE-RULES.invariants`).
+- By the compiler: that only the functions listed in src/main.stet open or make a saved post or draft, and that no change skips its proof.
 
 ## What's only tested
 Run `stet test --scripts` for these.
 
-- That an issue which is ready does get published, with the words that its editor previewed. Generated sequences of steps are compared with a plain model, and publishing is tried in races, through crashes, and with 624 follow-ups.
-- That visitors can't learn what's in the forum, and members can't learn what's in the draft. The compiler also checks that only two functions can open a saved post or draft.
-- The order of the suggestions, what a follow-up says of the earlier issue, and the limits on picks and on changes of outcome.
-- All that the queries return and the page shows.
+- That an issue has its editor's picks, in their order. Also the order among the follow-ups, the limit on picks, the suggestions, what the desk lists, and which open stories the front page has. Generated steps by two editors and two members, on ten threads, are compared with a plain model, and a test makes sure that they reach each of its refusals.
+- That publishing works in races, through crashes, and with 624 follow-ups.
+- That no other route tells a visitor what's in the forum, or a member what's in the draft.
+- That the draft's title and introduction are the ones that an editor typed, the limit on changes of outcome, and the rest of the forum and the accounts.
+- All that the page shows and sends, including that it sends back the count of outcomes that its editor was looking at.
 
 ## Parts
 The page uses Stet's look, dialog, menus, tabs, toasts, combobox, sortable, data_table and pagination. The lists of threads and issues aren't data tables, since each is read as headlines in one fixed order. The desk doesn't use panes, since it scrolls as one page and stacks on a phone. Outcomes aren't shown in diff_view, since each is a new statement and not an edit of the last.
