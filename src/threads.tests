@@ -1,7 +1,9 @@
 import test_tabs { css }
 import server/scenarios { TestClient, becomes_true }
 import ./account { joined }
+import ./desk { wait_for_desk }
 import ./main { play }
+import ./outcomes { record_outcome }
 import ./people { editor }
 import ./threads
 
@@ -66,5 +68,22 @@ test "only an editor deletes a thread, and not if it has grown since they looked
     tab.click("Delete it")
     expect tab.is_visible("Nobody has started a thread yet.")
     expect ann.send(Server.posts.page(spam)) fails e and e.kind is :not_found
+  })
+}
+
+test "deleting a thread doesn't destroy an outcome that its editor hasn't seen" with test_tabs {
+  play(() => {
+    ann = joined("ann")
+    bridge = started(ann, "The bridge")
+    tab = editor("ed").open_tab("/threads/{bridge}")
+    tab.click("Delete thread")
+    record_outcome(ann, bridge, :resolved, "It's mended.")
+    wait_for_desk()
+    tab.click("Delete it")
+    expect tab.is_visible("It's mended.")
+
+    tab.click("Delete thread")
+    tab.click("Delete it")
+    expect tab.is_visible("Nobody has started a thread yet.")
   })
 }
