@@ -6,6 +6,7 @@ import ./main { play }
 import ./outcomes { record_outcome }
 import ./people { editor }
 import ./threads
+import ./forum
 
 with scenarios
 
@@ -85,5 +86,43 @@ test "deleting a thread doesn't destroy an outcome that its editor hasn't seen" 
     tab.click("Delete thread")
     tab.click("Delete it")
     expect tab.is_visible("Nobody has started a thread yet.")
+  })
+}
+
+type Activity = reply | reword | remove_post | rename | record
+
+// `words` have to be new each time. A member who has no post to change writes one.
+fn take_part(starter: TestClient, id: Str, activity: Activity, words: Str) {
+  last = copy starter.send(Server.posts.page(id)).posts.last()
+  match (activity, last) {
+    (:reword, some(post)) =>
+      _ = starter.send(Server.posts.update(id, post.id, Edit.of(post.text, words)))
+    (:remove_post, some(post)) => starter.send(Server.posts.remove(id, post.id, Seen.of(post.text)))
+    (:rename, _) => {
+      title = copy starter.send(Server.threads.one(id)).title
+      _ = starter.send(Server.threads.rename(id, Edit.of(title, words)))
+    }
+    (:record, _) => record_outcome(starter, id, :resolved, words)
+    else => _ = starter.send(Server.posts.reply(id, words))
+  }
+}
+
+test "a thread is deleted just if nothing has happened in it since its editor looked"
+    with test_tabs {
+  set_time_limit(2m)
+  play(() => {
+    (ann, ed) = (joined("ann"), editor("ed"))
+    (bridge, pool) = (started(ann, "The bridge"), started(ann, "The pool"))
+    tab = ed.open_tab("/threads/{bridge}")
+    tab.click("Delete thread")
+
+    busy = each(bridge, pool)
+    for words in ["First.", "Second."] {
+      take_part(ann, busy, Activity.all[each(0..Activity.all.size)], words)
+    }
+
+    wait_for_desk()
+    tab.click("Delete it")
+    expect ed.send(Server.forum.list()).threads.any(it => it.id == bridge) == (busy == bridge)
   })
 }
