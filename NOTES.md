@@ -24,7 +24,7 @@ The brief leaves these open. Each says what the app does for now.
 1. Nobody posts or starts a thread in someone else's name, or changes someone else's words.
 2. Only the person who started a thread records its outcome.
 3. An outcome is never rewritten. A new one is added after it.
-4. A thread that has been featured is never deleted.
+4. A thread that has been featured is never deleted. Nor is one whose title, posts or outcomes have changed since the editor saw it.
 
 ### The digest
 5. Only an editor sees or writes the next issue, and only an editor publishes it.

@@ -125,6 +125,6 @@ fn use_forum(name: Str, member: TestClient, editor: TestClient) {
   _ = member.send(Server.posts.update(kept, first.id, Edit.of(first.text, "{name} asks")))
   member.send(Server.posts.remove(kept, second.id, Seen.of(second.text)))
   record_outcome(member, kept, :resolved, "{name} mended it")
-  editor.send(Server.threads.delete(spam, Seen.of(1)))
+  editor.send(Server.threads.delete(spam, Seen.of(0)))
   _ = published(editor, [kept])
 }

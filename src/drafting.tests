@@ -67,7 +67,7 @@ test "two editors who pick at once get six picks between them, and a deleted thr
     replies = tasks.map_index(8, i => editors[i % 2].post_call(Server.drafting.pick(1, ids[i])))
     expect replies.count(it => it.contains("This issue already has 6 picks.")) == 2
 
-    editors[0].send(Server.threads.delete(desk_of(editors[0]).picks[0].thread_id, Seen.of(1)))
+    editors[0].send(Server.threads.delete(desk_of(editors[0]).picks[0].thread_id, Seen.of(0)))
     expect desk_of(editors[1]).picks.size == 5
     add_pick(editors[1], started(editors[1], "One more"))
   })

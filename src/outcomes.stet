@@ -42,6 +42,7 @@ export mutation record(
   history.push(outcome)
   db.outcomes.put(thread_id, history)
   db.threads.put(thread_id, Thread { ..thread, last_active: tx.now })
+  db.add_revision(thread_id)
 }
 
 // Each outcome may oblige the editor to write a story, so one that changes nothing is refused.

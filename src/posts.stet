@@ -62,6 +62,7 @@ export mutation reply(
   thread.last_active = tx.now
   db.threads.put(thread_id, thread)
   add(edit db, edit tx, thread_id, text)
+  db.add_revision(thread_id)
   count_pages(db, thread_id)
 }
 
@@ -81,6 +82,7 @@ export mutation update(
   text = change.over(saved.text)
   if text != saved.text {
     db.posts.put((thread_id, id), Private(user.id, Post { ..saved, text, is_edited: true }))
+    db.add_revision(thread_id)
   }
 
   text
@@ -95,4 +97,5 @@ export mutation remove(
 ) {
   seen.check_unchanged(access.post(db, user, (thread_id, id), :remove).text)
   db.posts.remove((thread_id, id))
+  db.add_revision(thread_id)
 }

@@ -100,7 +100,7 @@ test "nothing that happens afterward changes a published issue" {
     too_late = "No. 1 has already been published, and can't be changed."
     expect ed.send(Server.publishing.publish(Seen.of(first))) fails e and e.message == too_late
     expect ed.send(Server.drafting.pick(1, bridge)) fails e and e.message == too_late
-    expect ed.send(Server.threads.delete(bridge, Seen.of(1))) fails e
+    expect ed.send(Server.threads.delete(bridge, Seen.of(0))) fails e
       and e.message == "This thread has been in the digest, so it has to stay."
 
     _ = ann.send(Server.threads.rename(bridge, Edit.of("Bridge", "Ford")))

@@ -66,8 +66,8 @@ fn Trial.send(edit self, step: Step) {
       record_outcome(client, @ids[which], verdict, "Note {@model.time}.")
     }
     :delete(which) => {
-      post_count = client.send(Server.threads.one(@ids[which])).post_count catch _ { 0 }
-      client.send(Server.threads.delete(@ids[which], Seen.of(post_count)))
+      revision = client.send(Server.threads.one(@ids[which])).revision catch _ { 0 }
+      client.send(Server.threads.delete(@ids[which], Seen.of(revision)))
     }
     :pick(which) => client.send(Server.drafting.pick(number, @ids[which]))
     :take_out(which) => client.send(Server.drafting.take_out(number, @ids[which]))

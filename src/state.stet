@@ -21,7 +21,13 @@ pub type Title = Text where writing.fits(it, 120), "Enter a title of up to 120 c
 pub type PostText = Text
   where writing.fits(it, 5_000), "Write something, in up to 5,000 characters."
 
-pub data Thread { title: Title, starter_id: Text, started: Moment, last_active: Moment }
+pub data Thread {
+  title: Title,
+  starter_id: Text,
+  started: Moment,
+  last_active: Moment,
+  revision: Int = 0,  // goes up with each change to its title, posts or outcomes
+}
 
 pub data ThreadIndexes { last_active: store.Index<Moment> }
 
@@ -73,6 +79,11 @@ pub fn State.history(self, thread_id: Str) -> List<Outcome> { @outcomes.get(thre
 
 pub fn State.verdict(self, thread_id: Str) -> Verdict {
   @history(thread_id).last()?.change.verdict else :open
+}
+
+pub fn State.add_revision(edit self, thread_id: Str) {
+  thread = @threads.get(thread_id) else panic("only a thread that exists can change")
+  @threads.put(thread_id, Thread { ..thread, revision: thread.revision + 1 })
 }
 
 pub const database = saved_state.Database<State>.new()

@@ -54,7 +54,7 @@ test "only posts that were written since the last issue, and are still there, co
     last = copy ed.send(Server.posts.page(pool)).posts[4]
     ed.send(Server.posts.remove(pool, last.id, Seen.of(last.text)))
     expect ranking(ed) == ["Pool 1/1"]
-    ed.send(Server.threads.delete(pool, Seen.of(4)))
+    ed.send(Server.threads.delete(pool, Seen.of(ed.send(Server.threads.one(pool)).revision)))
     expect ranking(ed).is_empty()
   })
 }

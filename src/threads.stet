@@ -14,6 +14,7 @@ pub data ShownThread {
   title: Title,
   starter: Text,
   started: Moment,
+  revision: Int,
   post_count: Int,
   outcomes: List<ShownOutcome>,  // oldest first
   mentions: List<Mention>,       // oldest first
@@ -29,6 +30,7 @@ export query one(user: User, db: State, id: Text) -> ShownThread {
     title: thread.title,
     starter: account.name_of(db, thread.starter_id),
     started: thread.started,
+    revision: thread.revision,
     post_count: db.posts.count_under(id),
     outcomes: outcomes.shown(db.history(id)),
     mentions: digest.mentions(db, id),
@@ -51,13 +53,13 @@ export mutation rename(user: User, edit db: State, id: Text, change: Edit<Title>
   thread = access.own_thread(db, user, id)
   title = change.over(thread.title)
   db.threads.put(id, Thread { ..thread, title })
+  db.add_revision(id)
   title
 }
 
-// This is for spam and mistakes. It's refused if the number of posts isn't what the editor saw.
-export mutation delete(user: User, edit db: State, id: Text, seen_post_count: Seen<Int>) {
-  _ = access.thread_to_delete(db, user, id)
-  seen_post_count.check_unchanged(db.posts.count_under(id))
+// This is for spam and mistakes. It's refused if the thread has changed since the editor saw it.
+export mutation delete(user: User, edit db: State, id: Text, seen_revision: Seen<Int>) {
+  seen_revision.check_unchanged(access.thread_to_delete(db, user, id).revision)
   for key in db.posts.all().under(id).keys() { db.posts.remove(key) }
   db.outcomes.remove(id)
   db.threads.remove(id)

@@ -57,7 +57,7 @@ test "only an editor deletes a thread, and not if it has grown since they looked
   play(() => {
     (ann, ed) = (joined("ann"), editor("ed"))
     spam = started(ann, "Cheap watches")
-    deletion = Server.threads.delete(spam, Seen.of(1))
+    deletion = Server.threads.delete(spam, Seen.of(0))
     expect not ann.open_tab("/threads/{spam}").is_visible("Delete thread")
     expect ann.send(deletion) fails e and e.message == "Only an editor can delete a thread."
     _ = ann.send(Server.posts.reply(spam, "Really cheap."))

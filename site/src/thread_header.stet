@@ -9,7 +9,7 @@ import ../../src/threads { ShownThread }
 import ./layout { Field }
 
 pub view ThreadHeader(thread: ShownThread) {
-  live decision = calls.deciding_on(thread.post_count)
+  live decision = calls.deciding_on(thread.revision)
   var is_renaming = false
 
   action delete() {
