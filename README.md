@@ -18,6 +18,7 @@ NOTES.md has the rules, and the choices that the brief left open. In the code, s
 - An issue's title and introduction are the draft's, and each headline and line is the one that was saved for that thread, since its latest outcome. The issue has its publisher's name and the time that it came out.
 - Issues come out one at a time, are numbered from 1, and have at least one story.
 - A saved issue never changes, and a featured thread is never deleted.
+- Each change to a thread's title, posts or outcomes raises its revision.
 - Only an editor or an admin changes the draft or publishes.
 - Only a thread's starter records its outcome, and no outcome is rewritten.
 - Nobody posts in another's name or changes another's words, and only an editor or an admin removes them.
@@ -29,6 +30,7 @@ NOTES.md has the rules, and the choices that the brief left open. In the code, s
 - A line is saved as its editor sent it, and only if the count of outcomes that came with it is still right. Every outcome that the desk counts is either sent to the editor or already published. No other change to the draft rewords a line or marks it as current.
 - An issue can be previewed just when it has a title, a story, and a current line for each follow-up and pick. Publishing is refused just if the editor's preview is no longer the current one, and otherwise saves what they saw.
 - An outcome is saved as its starter sent it, with the time that they did.
+- A thread is only deleted at the revision that its editor sent.
 - The digest's six queries depend on nothing but the published issues, and the forum's four don't depend on the draft, even in a refusal (src/privacy.stet).
 
 ## What's only checked

@@ -38,3 +38,23 @@ pub fn outcomes_are_only_added(before: State, after: State) -> Bool {
     was.size <= now.size and now[..was.size] == was
   })
 }
+
+// A deletion goes by the revision that its editor saw, so no change may leave that as it was.
+pub fn changes_raise_revisions(before: State, after: State) -> Bool {
+  threads_move_on = after.threads.all_changes(before.threads, (_, old_thread, new_thread) => {
+    was = old_thread else return true
+    now = new_thread else return true
+    now.revision > was.revision or (now.revision == was.revision and now.title == was.title)
+  })
+
+  threads_move_on
+    and after.posts.all_changes(before.posts, (key, _, _) => is_revised(before, after, key.0))
+    and after.outcomes.all_changes(before.outcomes, (id, _, _) => is_revised(before, after, id))
+}
+
+// A thread that's being started or deleted needs no new revision.
+fn is_revised(before: State, after: State, thread_id: Str) -> Bool {
+  was = before.threads.get(thread_id) else return true
+  now = after.threads.get(thread_id) else return true
+  now.revision > was.revision
+}

@@ -26,11 +26,19 @@ fn sample() -> State {
   db
 }
 
+// Makes the edit as a mutation would, which raises the thread's revision too.
+fn broken_by(user_id: Str, role: Role, make_edit: fn(edit State)) -> Text {
+  broken_rule(sample(), user_id, role, db => {
+    make_edit(edit db)
+    if db.threads.has("bridge") { db.add_revision("bridge") }
+  })
+}
+
 test "nobody writes in someone else's name" {
   (author, rule) = each(("bo", ""), ("ann", "nobody writes in someone else's name"))
   (thread, post) = (thread_by(author), post_by(author))
-  expect broken_rule(sample(), "bo", :admin, db => db.threads.put("pool", thread)) == rule
-  expect broken_rule(sample(), "bo", :admin, db => db.posts.put(("bridge", "2"), post)) == rule
+  expect broken_by("bo", :admin, db => db.threads.put("pool", thread)) == rule
+  expect broken_by("bo", :admin, db => db.posts.put(("bridge", "2"), post)) == rule
 }
 
 const own_words = "nobody changes someone else's words, and only an editor removes them"
@@ -38,28 +46,45 @@ const own_words = "nobody changes someone else's words, and only an editor remov
 test "nobody changes someone else's words" {
   (user, rule) = each(("ann", ""), ("bo", own_words))
   (renamed, reworded) = (Thread { ..thread_by("ann"), title: "The ford" }, post_by(user, "Open."))
-  expect broken_rule(sample(), user, :admin, db => db.threads.put("bridge", renamed)) == rule
-  expect broken_rule(sample(), user, :admin, db => db.posts.put(("bridge", "1"), reworded)) == rule
-  expect broken_rule(sample(), user, :admin, db => db.threads.put("bridge", thread_by(user)))
-    == rule
+  expect broken_by(user, :admin, db => db.threads.put("bridge", renamed)) == rule
+  expect broken_by(user, :admin, db => db.posts.put(("bridge", "1"), reworded)) == rule
+  expect broken_by(user, :admin, db => db.threads.put("bridge", thread_by(user))) == rule
 }
 
 test "only an editor removes someone else's words" {
   (role, rule) = each((Role.editor, ""), (Role.member, own_words))
-  expect broken_rule(sample(), "bo", role, db => db.posts.remove(("bridge", "1"))) == rule
-  expect broken_rule(sample(), "bo", role, db => db.threads.remove("bridge")) == rule
+  expect broken_by("bo", role, db => db.posts.remove(("bridge", "1"))) == rule
+  expect broken_by("bo", role, db => db.threads.remove("bridge")) == rule
 }
 
 test "only the person who started a thread records its outcome" {
   (user, rule) =
     each(("ann", ""), ("bo", "only the person who started a thread records its outcome"))
   longer = history(["Mended.", "Painted."])
-  expect broken_rule(sample(), user, :admin, db => db.outcomes.put("bridge", longer)) == rule
+  expect broken_by(user, :admin, db => db.outcomes.put("bridge", longer)) == rule
 }
 
 test "an outcome is never rewritten, even by the starter" {
   rule = "an outcome is never rewritten"
   rewritten = each(history([]), history(["Painted."]), history(["Painted.", "Mended."]))
-  expect broken_rule(sample(), "ann", :admin, db => db.outcomes.put("bridge", rewritten)) == rule
-  expect broken_rule(sample(), "ann", :admin, db => db.outcomes.remove("bridge")) == rule
+  expect broken_by("ann", :admin, db => db.outcomes.put("bridge", rewritten)) == rule
+  expect broken_by("ann", :admin, db => db.outcomes.remove("bridge")) == rule
+}
+
+const revises = "each change to a thread raises its revision"
+
+fn broken_without_revising(make_edit: fn(edit State)) -> Text {
+  broken_rule(sample(), "ann", :member, make_edit)
+}
+
+test "each change to a thread raises its revision" {
+  (post, longer) = (post_by("ann", "Open."), history(["Mended.", "Painted."]))
+  thread = each(
+    Thread { ..thread_by("ann"), title: "The ford" },
+    Thread { ..thread_by("ann"), revision: -1 },
+  )
+  expect broken_without_revising(db => db.threads.put("bridge", thread)) == revises
+  expect broken_without_revising(db => db.posts.put(("bridge", each("1", "2")), post)) == revises
+  expect broken_without_revising(db => db.posts.remove(("bridge", "1"))) == revises
+  expect broken_without_revising(db => db.outcomes.put("bridge", longer)) == revises
 }

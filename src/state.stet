@@ -140,6 +140,12 @@ pub State is saved_state.Stored {
     )
     proved require kept_outcomes
 
+    kept_revisions = tx.keeps_rule(
+      "each change to a thread raises its revision",
+      forum_rules.changes_raise_revisions(before, after),
+    )
+    proved require kept_revisions
+
     kept_publishers = tx.keeps_rule(
       "only an editor drafts or publishes an issue",
       digest_rules.editors_publish(before, after, tx),

@@ -59,8 +59,10 @@ export mutation rename(user: User, edit db: State, id: Text, change: Edit<Title>
 
 // This is for spam and mistakes. It's refused if the thread has changed since the editor saw it.
 export mutation delete(user: User, edit db: State, id: Text, seen_revision: Seen<Int>) {
+  claim if succeeds { (old db.threads).row(id)?.revision == seen_revision.value }
+
   seen_revision.check_unchanged(access.thread_to_delete(db, user, id).revision)
-  for key in db.posts.all().under(id).keys() { db.posts.remove(key) }
-  db.outcomes.remove(id)
   db.threads.remove(id)
+  db.outcomes.remove(id)
+  for key in db.posts.all().under(id).keys() { db.posts.remove(key) }
 }
