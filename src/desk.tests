@@ -78,6 +78,22 @@ test "an outcome that arrives while a line is being typed stops the first save" 
   })
 }
 
+const stale_warning = "This was written before the latest outcome. Check it, and save it again."
+
+test "an editor is warned about a line that they typed before its pick became a follow-up" {
+  play(() => {
+    (ann, ed) = (joined("ann"), people.editor("ed"))
+    bridge = started(ann, "Bridge")
+    _ = published(ed, [bridge])
+    add_pick(ed, bridge)
+    tab = ed.open_tab("/desk")
+    tab.type("Line for Bridge", "No news yet.")
+    record_outcome(ann, bridge, :resolved)
+    wait_for_desk()
+    expect tab.value("Line for Bridge") == "No news yet." and tab.is_visible(stale_warning)
+  })
+}
+
 test "one editor's line doesn't overwrite another's until they say so" {
   play(() => {
     (ed, flo) = (people.editor("ed"), people.editor("flo"))
