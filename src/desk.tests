@@ -94,6 +94,57 @@ test "an editor is warned about a line that they typed before its pick became a 
   })
 }
 
+type Place = new_pick | featured_pick | follow_up
+type Arrival = before_typing | after_typing
+type Break = stay | reload | read_the_thread | reopen
+
+test "typing is kept through any break, with a warning just if an outcome came after it" {
+  set_time_limit(2m)
+  play(() => {
+    (ann, ed) = (joined("ann"), people.editor("ed"))
+    bridge = started(ann, "Bridge")
+    place = each(Place.new_pick, :featured_pick, :follow_up)
+    if place != :new_pick { _ = published(ed, [bridge]) }
+    if place == :follow_up { record_outcome(ann, bridge, :fell_through) }
+    add_pick(ed, bridge)
+    has_line = each(false, true)
+    if has_line { write_line(ed, bridge, "It's closed.") }
+
+    var tab = ed.open_tab("/desk")
+    if has_line { tab.click("Edit Bridge") }
+    arrival = each(Arrival.before_typing, :after_typing)
+    if arrival == :before_typing { record_outcome(ann, bridge, :resolved) }
+    wait_for_desk()
+    tab.type("Line for Bridge", "My words.")
+    if arrival == :after_typing { record_outcome(ann, bridge, :resolved) }
+
+    match each(Break.stay, :reload, :read_the_thread, :reopen) {
+      :stay => {}
+      :reload => tab.reload()
+      :read_the_thread => {
+        tab.click(css(".source"))
+        tab.back()
+      }
+      :reopen => {
+        tab.close()
+        tab = ed.open_tab("/desk")
+      }
+    }
+
+    // A line that was saved before the outcome gets the warning too, until it's saved again.
+    wait_for_desk()
+    expect tab.value("Line for Bridge") == "My words."
+    expect tab.is_visible(stale_warning) == (arrival == :after_typing or has_line)
+
+    // The first press may be stopped.
+    tab.click("Save story about Bridge")
+    if not tab.is_visible("Ready") { tab.click("Save story about Bridge") }
+    tab.click("Edit Bridge")
+    expect tab.value("Line for Bridge") == "My words."
+    expect not tab.is_visible(stale_warning) and not tab.is_visible("Discard")
+  })
+}
+
 test "one editor's line doesn't overwrite another's until they say so" {
   play(() => {
     (ed, flo) = (people.editor("ed"), people.editor("flo"))
