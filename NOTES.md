@@ -33,7 +33,7 @@ The brief leaves these open. Each says what the app does for now.
 8. Only a published story settles what is owed.
 9. A published issue never changes. No story is added to it, edited or taken out.
 10. Follow-ups take the first places in an issue.
-11. No line is published that was written before its thread's latest change of outcome, until an editor has saved it again.
+11. No line is published that was saved before its thread's latest change of outcome, until an editor has saved it again. The desk warns about such a line, and about typing that began before the change, even after a reload.
 12. Visitors see only what an editor wrote, with the publishing editor's name and each change's verdict and date. No member can force their own words into the digest.
 13. Issues come out one at a time, are numbered from 1, and have at least one story.
 14. A story is about a thread that exists, and names the last issue that had that thread and the verdict there. It's shown as a follow-up just if it was owed.
