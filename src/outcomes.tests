@@ -121,3 +121,20 @@ test "an outcome can change ten times in a day, and again the next" {
     record_outcome(ann, bridge, :open)
   })
 }
+
+test "a stray click beside a dialog doesn't lose a starter's note or new title" with test_tabs {
+  play(() => {
+    ann = joined("ann")
+    tab = ann.open_tab("/threads/{started(ann, "The bridge")}")
+    (button, field) = each(("Record the outcome", "What happened?"), ("Rename", "Title"))
+    tab.click(button)
+    tab.type(field, "A long story.")
+    tab.point_at(css("dialog"), -20.0, -20.0)
+    tab.pointer_down()
+    tab.pointer_up()
+    expect tab.is_visible(field) and tab.value(field) == "A long story."
+
+    tab.press("escape")
+    expect not tab.is_visible(field)
+  })
+}
