@@ -55,7 +55,7 @@ table meaning(verdict: Verdict) -> Str {
 view OutcomeDialog(thread: ShownThread, on.close) {
   live decision = calls.deciding_on(Int(thread.outcomes.size))
 
-  <dialog.Dialog aria-label="How did it turn out?" on.close={on.close()}>
+  <dialog.AlertDialog aria-label="How did it turn out?" on.close={on.close()}>
     <form
       on.submit={
         await Server.outcomes.record(thread.id, @decision.seen, form)
@@ -89,5 +89,5 @@ view OutcomeDialog(thread: ShownThread, on.close) {
         <button class="primary">"Record it"</button>
       </footer>
     </form>
-  </dialog.Dialog>
+  </dialog.AlertDialog>
 }

@@ -49,7 +49,7 @@ pub view ThreadHeader(thread: ShownThread) {
 view RenameDialog(thread: ShownThread, on.close) {
   var draft = Draft.of(thread.title)
 
-  <dialog.Dialog aria-label="Rename the thread" on.close={on.close()}>
+  <dialog.AlertDialog aria-label="Rename the thread" on.close={on.close()}>
     <form
       edits={edit @draft}
       key={thread.id}
@@ -65,5 +65,5 @@ view RenameDialog(thread: ShownThread, on.close) {
         <button class="primary">"Save"</button>
       </footer>
     </form>
-  </dialog.Dialog>
+  </dialog.AlertDialog>
 }
