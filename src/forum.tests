@@ -61,3 +61,12 @@ test "the second page of threads starts where the first one ends" with test_tabs
     expect tab.texts(css(".thread-title")) == ["Thread 2", "Thread 1"]
   })
 }
+
+test "a link with too long a search in it still opens the forum" with test_tabs {
+  play(() => {
+    ann = joined("ann")
+    _ = started(ann, "The bridge")
+    expect ann.open_tab("/forum?search={"a".repeat(120)}").is_visible("No threads match.")
+    expect ann.open_tab("/forum?search={"a".repeat(121)}").is_visible("The bridge")
+  })
+}
