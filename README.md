@@ -33,6 +33,8 @@ NOTES.md has the rules, and the choices that the brief left open. In the code, s
 - A thread is only deleted at the revision that its editor sent.
 - The digest's six queries depend on nothing but the published issues, and the forum's four don't depend on the draft, even in a refusal (src/privacy.stet).
 
+**No index, sum or limit in the page's own code can make it panic,** whatever is in its address, its fields or a reply (site/src/app.stet). That doesn't cover Stet's parts.
+
 ## What's only checked
 - As each change is saved: that only an editor or an admin sets someone else's name.
 - As a new release starts: that the issues which were saved before it agree with the forum's outcomes and with what's owed. If they don't, it refuses to start (`stet doc STORE-RULES.invariants`).

@@ -3,7 +3,7 @@ import avatar { Avatar }
 import icons { Icon }
 import widgets/relative_time { RelativeTime }
 import widgets/tabs
-import ../../src/forum { Filter, ListedThread }
+import ../../src/forum { Filter, ListedThread, Search }
 import ./layout { Shell }
 import ./verdict_views { VerdictBadge }
 
@@ -16,7 +16,7 @@ table filter_label(filter: Filter) -> Str {
 
 view ForumScreen(
   edit show: Filter = :everything,
-  edit search: Text = "",
+  edit search: Search = "",
   edit after: Text = "",
 ) at "/forum" in Shell {
   live page = await Server.forum.list(@show, @search, @after)

@@ -3,10 +3,11 @@ import calls
 import icons { Icon }
 import widgets/combobox
 import ../../src/drafting
+import ../../src/forum { Search }
 import ../../src/suggestions { Suggestion }
 
 pub view SuggestionsPanel(number: Int, ranked: List<Suggestion>, is_full: Bool) {
-  live period: Text = if number == 1 { "so far" } else { "since No. {number - 1}" }
+  live period = period_before(number)
 
   <section class="card stack suggestions">
     <div class="captioned">
@@ -31,6 +32,10 @@ pub view SuggestionsPanel(number: Int, ranked: List<Suggestion>, is_full: Bool) 
   </section>
 }
 
+fn period_before(number: Int) -> Text {
+  if number > 1 { "since No. {number - 1}" } else { "so far" }
+}
+
 view SuggestionRow(suggestion: Suggestion, most_people: Int, is_full: Bool, on.add) {
   <div class="suggestion">
     <div class="captioned">
@@ -40,7 +45,7 @@ view SuggestionRow(suggestion: Suggestion, most_people: Int, is_full: Bool, on.a
         if suggestion.verdict != :open { " · {suggestion.verdict.label}" }
         if suggestion.was_featured { " · Featured before" }
       </small>
-      <div class="bar" style.width="{100 * suggestion.people / most_people}%"></div>
+      <div class="bar" style.width="{100.0 * F64(suggestion.people) / F64(most_people)}%"></div>
     </div>
     <button
       class="small"
@@ -54,7 +59,7 @@ view SuggestionRow(suggestion: Suggestion, most_people: Int, is_full: Bool, on.a
 }
 
 view ThreadFinder(number: Int) {
-  var search = ""
+  var search: Search = ""
   live answer = Server.suggestions.find(@search)
   live found = calls.keep_previous(@answer)
 
@@ -65,7 +70,7 @@ view ThreadFinder(number: Int) {
     text={@search}
     options={@found.value else []}
     no_options="No threads match."
-    on.input={@search = value}
+    on.input={if Search.of(value) is some(typed) { @search = typed }}
     on.pick={
       @search = ""
       await Server.drafting.pick(number, value.thread_id)
