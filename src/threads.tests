@@ -37,6 +37,16 @@ test "a member starts a thread, and sees another's reply arrive" with test_tabs 
   })
 }
 
+test "a title that's only a zero-width space is refused" with test_tabs {
+  play(() => {
+    tab = joined("ann").open_tab("/forum/new")
+    tab.type("Title", "\u{200b}")
+    tab.type("First post", "Cheap watches.")
+    tab.click("Start the thread")
+    expect tab.is_visible("A name or a title needs something that people can see.")
+  })
+}
+
 test "only its starter renames a thread" with test_tabs {
   play(() => {
     (ann, ed) = (joined("ann"), editor("ed"))
