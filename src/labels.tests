@@ -1,0 +1,46 @@
+// Names and titles, by every route that saves one.
+import calls { Edit }
+import server/scenarios { anonymous, checkpoint }
+import ./account { mailed_code, signed_in }
+import ./main { play }
+import ./people
+import ./threads { started }
+
+with scenarios
+
+type Route = join | invite | rename_account | start_thread | rename_thread
+
+fn save_by(route: Route, label: Str) {
+  admin = signed_in("admin")
+  match route {
+    :join => {
+      (since, email) = (checkpoint(), "ann@example.com")
+      anonymous().send(Server.account.join(label, email, "a-password", none))
+      anonymous().send(Server.account.join(label, email, "a-password", mailed_code("ann", since)))
+    }
+    :invite => admin.send(Server.people.invite(label, "ann@example.com", :member))
+    :rename_account => _ = admin.send(Server.account.rename(Edit.of("Admin", label)))
+    :start_thread => _ = started(admin, label)
+    :rename_thread =>
+      _ = admin.send(Server.threads.rename(started(admin, "A"), Edit.of("A", label)))
+  }
+}
+
+test "no route saves a name or a title that can't be seen" {
+  set_time_limit(2m)
+  play(() => {
+    route = Route.all[each(0..Route.all.size)]
+    unseen =
+      each("\u{200b}", "\u{feff} \u{2060}", "\u{ad}", "\u{202e}", "\u{3164}", "\u{2800}", "\u{7}")
+    expect save_by(route, unseen) fails e
+      and e.message == "A name or a title needs something that people can see."
+  })
+}
+
+test "every route saves one in any script, even with invisible characters in it" {
+  set_time_limit(2m)
+  play(() => {
+    route = Route.all[each(0..Route.all.size)]
+    save_by(route, each("?", "語", "⠁\u{2800}⠃", "نامه\u{200c}ها", "👩\u{200d}🔧"))
+  })
+}
