@@ -40,6 +40,7 @@ The brief leaves these open. Each says what the app does for now.
 15. A visitor is sent all of an issue's stories and changes, in order.
 
 ## Other rules that a user would notice
+- A person's name and a thread's title each need a character that can be seen.
 - All the editors share one draft.
 - An issue needs a title, and each story needs a headline and a line.
 - Changes from before a thread was first featured aren't owed. Its first story gives its outcome as it stands.

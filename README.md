@@ -36,7 +36,7 @@ NOTES.md has the rules, and the choices that the brief left open. In the code, s
 **No index, sum or limit in the page's own code can make it panic,** whatever is in its address, its fields or a reply (site/src/app.stet). That doesn't cover Stet's parts.
 
 ## What's only checked
-- As each change is saved: that only an editor or an admin sets someone else's name.
+- As each change is saved: that only an editor or an admin sets someone else's name, and that a new name or thread title has a character that can be seen.
 - As a new release starts: that the issues which were saved before it agree with the forum's outcomes and with what's owed. If they don't, it refuses to start (`stet doc STORE-RULES.invariants`).
 - By the compiler: that only the functions listed in src/main.stet open or make a saved post or draft, and that no change skips its proof.
 

@@ -1,5 +1,6 @@
 // What each rule about the forum means. `State.rules` applies them to every change.
 import server/saved_state { Tx }
+import ../share/writing
 import ./roles { Role }
 import ./state { State }
 
@@ -22,6 +23,16 @@ pub fn words_stay_their_authors(before: State, after: State, tx: Tx) -> Bool {
   })
 
   posts_are_safe and threads_are_safe
+}
+
+// This isn't in their types, since a row that an earlier release saved still has to be read.
+pub fn labels_can_be_seen(before: State, after: State) -> Bool {
+  after.names.all_new_values(before.names, it => it, name => writing.can_be_seen(name))
+    and after.threads.all_new_values(
+      before.threads,
+      it => it.title,
+      title => writing.can_be_seen(title),
+    )
 }
 
 pub fn starters_record_outcomes(before: State, after: State, tx: Tx) -> Bool {

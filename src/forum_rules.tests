@@ -88,3 +88,10 @@ test "each change to a thread raises its revision" {
   expect broken_without_revising(db => db.posts.remove(("bridge", "1"))) == revises
   expect broken_without_revising(db => db.outcomes.put("bridge", longer)) == revises
 }
+
+test "a thread that was saved with an invisible title can still be replied to, and renamed" {
+  var before = sample()
+  before.threads.put("bridge", Thread { ..thread_by("ann"), title: "\u{200b}" })
+  changed = Thread { ..thread_by("ann"), title: each("\u{200b}", "The bridge"), revision: 1 }
+  expect broken_rule(before, "ann", :member, db => db.threads.put("bridge", changed)) == ""
+}

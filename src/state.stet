@@ -116,6 +116,12 @@ pub State is saved_state.Stored {
       only_own_name or tx.role >= Role.editor.rank(),
     )
 
+    tx.guard_rule(
+      "a new name or thread title can be seen",
+      forum_rules.labels_can_be_seen(before, after),
+      message: "A name or a title needs something that people can see.",
+    )
+
     kept_authors = tx.keeps_rule(
       "nobody writes in someone else's name",
       forum_rules.authors_are_real(before, after, tx),
