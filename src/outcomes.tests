@@ -82,6 +82,18 @@ test "an outcome that changes nothing is refused, and so is one that arrives lat
   })
 }
 
+test "the same words aren't a change, however their spaces and accents were typed" {
+  play(() => {
+    ann = joined("ann")
+    cafe = started(ann, "The café")
+    record_outcome(ann, cafe, :resolved, "The café is open.")
+    same = each("The cafe\u{301} is open.", "The café\u{a0}is open.", "The  café\nis open.")
+    expect record_outcome(ann, cafe, :resolved, same) fails e
+      and e.message == "That's already this thread's outcome."
+    record_outcome(ann, cafe, :resolved, each("The cafe is open.", "The Café is open."))
+  })
+}
+
 test "a featured thread's starter is reminded, and sees when the digest owes a mention"
     with test_tabs {
   play(() => {
