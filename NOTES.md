@@ -4,7 +4,7 @@
 The brief leaves these open. Each says what the app does for now.
 
 - **Does an outcome that changes twice between issues get two stories?** No. It gets one story, which lists both changes. That holds even if the second change puts back what readers were last told.
-- **Is rewording an outcome a change?** Yes, since "we chose blue" and "we chose green" differ only in their words. So mending a typo is owed a mention too. Saving the same verdict and words again is refused.
+- **Is rewording an outcome a change?** Yes, since "we chose blue" and "we chose green" differ only in their words. So mending a typo is owed a mention too. Saving the same verdict and words again is refused, however they're spaced.
 - **Who has "joined in since the last issue"?** Everyone who has written a post in the thread since then, including its first post, and whether or not they had posted in it before. Editing a post or recording an outcome doesn't count, and nor does a post that was removed.
 - **How short is a short digest?** An editor picks up to six threads. Follow-ups come on top of those, so the limit can never crowd one out.
 - **May visitors read the forum?** No, only the digest. Anyone may join, though.

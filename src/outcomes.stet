@@ -49,14 +49,15 @@ export mutation record(
 fn check_is_news(history: [Outcome], outcome: Outcome) {
   verdict = outcome.change.verdict
   if history.last() is some(latest) {
-    if latest.change.verdict == verdict
-        and unicode.trim(latest.note) == unicode.trim(outcome.note) {
+    if latest.change.verdict == verdict and words_of(latest.note) == words_of(outcome.note) {
       fail calls.invalid("That's already this thread's outcome.")
     }
   } else if verdict == :open {
     fail calls.invalid("This thread is already open.")
   }
 }
+
+fn words_of(note: Str) -> Text { unicode.nfc(unicode.words(note).join(" ")) }
 
 const max_changes_per_day = 10
 
