@@ -1,8 +1,9 @@
 import tasks
 import test_tabs { css }
-import server/scenarios { anonymous, kill, start }
+import server/scenarios { anonymous, kill, start, wait }
 import ./account { joined }
 import ./main { play }
+import ./outcomes { record_outcome }
 import ./people { editor }
 import ./threads { started }
 
@@ -111,5 +112,17 @@ test "a reply that starts a new page takes its author there" with test_tabs {
     expect tab.texts(css(".post .typed")) == ["One more."]
     tab.click(css("main nav button", text: "1"))
     expect tab.count(css(".post")) == 40
+  })
+}
+
+test "the time of each post and outcome can be read without a mouse" with test_tabs {
+  play(() => {
+    ann = joined("ann")
+    bridge = started(ann, "The bridge")
+    wait(26h)
+    record_outcome(ann, bridge, :resolved)
+    tab = ann.open_tab("/threads/{bridge}")
+    expect tab.has_text(css(".post"), "Mar 1, 2027, 9:00")
+    expect tab.has_text(css(".outcome"), "Mar 2, 2027, 11:00")
   })
 }
