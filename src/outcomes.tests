@@ -33,7 +33,7 @@ test "a starter records an outcome and changes it, and the newest is shown first
     tab.click("Record it")
     expect tab.texts(css(".outcome .verdict, .outcome .typed"))
       == ["Fell through", "So did the deck.", "Resolved", "It's mended."]
-    expect tab.texts(css(".outcome small")) == ["Mar 2, 2027", "Mar 2, 2027"]
+    expect tab.texts(css(".outcome small")) == ["Mar 2, 2027, 9:00 AM", "Mar 2, 2027, 9:00 AM"]
   })
 }
 

@@ -27,7 +27,7 @@ pub view OutcomePanel(thread: ShownThread) {
           <li class.muted={i > 0}>
             <div class="row">
               <VerdictBadge verdict={outcome.verdict}/>
-              <small class="muted">{locale.moment_date(outcome.recorded)}</small>
+              <small class="muted">{locale.date_time(outcome.recorded)}</small>
             </div>
             <p class="typed">{outcome.note}</p>
           </li>

@@ -3,9 +3,9 @@ import avatar { Avatar }
 import calls
 import editing { Draft }
 import icons { Icon }
+import locale
 import widgets/dialog
 import widgets/menus
-import widgets/relative_time { RelativeTime }
 import ../../src/posts { ShownPost }
 import ./layout { TextField }
 
@@ -28,7 +28,7 @@ pub view PostView(thread_id: Text, post: ShownPost) {
         <strong>{post.author}</strong>
         if post.is_by_starter { <span class="badge">"Starter"</span> }
         <small class="muted">
-          <RelativeTime at={post.written} is_past={true}/>
+          {locale.date_time(post.written)}
           if post.is_edited { " · edited" }
         </small>
         if post.may_remove {
