@@ -1,5 +1,6 @@
 // The list of threads.
 import text_search
+import unicode
 import server/backend { User }
 import ../share/verdicts { Verdict }
 import ./access
@@ -32,6 +33,7 @@ export query list(
   search: Search = "",
   cursor: Text = "",
 ) -> ThreadList {
+  words = words_of(search)
   latest_first = db.threads.all_by(it => it.last_active).reversed()
   page = latest_first.page(cursor, page_size, (id, thread) => {
     is_wanted = match filter {
@@ -41,7 +43,7 @@ export query list(
       :mine => access.is_starter(user, thread)
     }
 
-    if is_wanted and has_words(thread.title, search) { some(listed(db, id, thread)) } else { none }
+    if is_wanted and has_words(thread.title, words) { some(listed(db, id, thread)) } else { none }
   })
 
   ThreadList { threads: page.items, next: page.next }
@@ -54,8 +56,12 @@ export query awaiting_my_outcome(user: User, db: State) -> List<ListedThread> {
     .map(((id, thread)) => listed(db, id, thread))
 }
 
-pub fn has_words(title: Str, search: Str) -> Bool {
-  search.words().list().all(word => text_search.contains(title, word))
+// Gives a search's words as `has_words` takes them, without case or accents.
+pub fn words_of(search: Str) -> List<Text> { unicode.words(search).map(text_search.fold) }
+
+pub fn has_words(title: Str, words: [Text]) -> Bool {
+  folded = text_search.fold(title)
+  words.all(word => folded.contains(word))
 }
 
 fn listed(db: State, id: Str, thread: Thread) -> ListedThread {

@@ -73,6 +73,6 @@ test "a link with too long a search in it still opens the forum" with test_tabs 
 
 test "a search's words can be parted by any kind of space" {
   space = each(" ", "\u{a0}", "\u{3000}")
-  expect has_words("古い橋の修理", "修理{space}橋")
-    and not has_words("古い橋の修理", "修理{space}川")
+  expect has_words("古い橋の修理", words_of("修理{space}橋"))
+    and not has_words("古い橋の修理", words_of("修理{space}川"))
 }

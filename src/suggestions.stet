@@ -61,9 +61,10 @@ pub data Match { thread_id: Text, title: Text }
 // Finds threads that aren't in the issue yet, however quiet they've been.
 export query find(editor: Staff, db: State, search: Search) -> List<Match> {
   taken = lineup.thread_ids(db, access.next_manuscript(db, editor))
+  words = forum.words_of(search)
   latest_first = db.threads.all_by(it => it.last_active).reversed()
   page = latest_first.page("", max_suggestions, (thread_id, thread) => {
-    if taken.has(thread_id) or not forum.has_words(thread.title, search) { return none }
+    if taken.has(thread_id) or not forum.has_words(thread.title, words) { return none }
     some(Match { thread_id, title: thread.title })
   })
 
