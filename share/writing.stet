@@ -9,9 +9,7 @@ pub fn fits(text: Str, limit: Int) -> Bool {
 expect fits("café", 4) and not fits("cafés", 4)
 expect not fits(each("", " \n", "\u{a0}\u{3000}"), 4)
 
-pub fn can_be_seen(text: Str) -> Bool {
-  not unicode.trim_where(text, leaves_no_mark).is_empty()
-}
+pub fn can_be_seen(text: Str) -> Bool { not unicode.trim_where(text, leaves_no_mark).is_empty() }
 
 const braille_blank: Char = '\u{2800}'
 
