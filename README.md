@@ -28,6 +28,7 @@ NOTES.md has the rules, and the choices that the brief left open. In the code, s
 **These are about today's queries and mutations.** They stop at a function's arguments and its result, so they don't cover the network or the page.
 - A visitor who asks for an issue, or for the latest, gets all of its stories and changes, in order and as they were saved. The archive lists every issue, and a story so far has every mention of its thread. Each of the front page's open stories is as it was published.
 - A line is saved as its editor sent it, and only if the count of outcomes that came with it is still right. Every outcome that the desk counts is either sent to the editor or already published. No other change to the draft rewords a line or marks it as current.
+- The desk's follow-ups are just the threads that are owed.
 - An issue can be previewed just when it has a title, a story, and a current line for each follow-up and pick. Publishing is refused just if the editor's preview is no longer the current one, and otherwise saves what they saw.
 - An outcome is saved as its starter sent it, with the time that they did.
 - A thread is only deleted at the revision that its editor sent.
@@ -43,7 +44,7 @@ NOTES.md has the rules, and the choices that the brief left open. In the code, s
 ## What's only tested
 Run `stet test --scripts` for these.
 
-- That an issue has its editor's picks, in their order. Also the order among the follow-ups, the limit on picks, the suggestions, what the desk lists, and which open stories the front page has. Generated steps by two editors and two members, on ten threads, are compared with a plain model, and a test makes sure that they reach each of its refusals.
+- That an issue has its editor's picks, in their order. Also the order among the follow-ups, the limit on picks, the suggestions, which picks the desk lists, and which open stories the front page has. Generated steps by two editors and two members, on ten threads, are compared with a plain model, and a test makes sure that they reach each of its refusals.
 - That publishing works in races, through crashes, and with 624 follow-ups.
 - That no other route tells a visitor what's in the forum, or a member what's in the draft.
 - That the draft's title and introduction are the ones that an editor typed, the limit on changes of outcome, and the rest of the forum and the accounts.

@@ -3,6 +3,7 @@ import server/backend { Staff, User }
 import ./access
 import ./account
 import ./digest { Mention }
+import ./digest_rules
 import ./lineup { Progress }
 import ./manuscript { Heading, Manuscript, Wording }
 import ./outcomes { ShownOutcome }
@@ -27,12 +28,19 @@ export query overview(editor: Staff, db: State) -> Desk {
     every it in result.follow_ups + result.picks { shows_what_it_counts(db, it) }
   }
 
+  // An editor couldn't write about an owed thread that wasn't listed, and so could never publish.
+  claim if succeeds {
+    every id: Text {
+      result.follow_ups.any(it => it.thread_id == id) == digest_rules.was_owed(db, db, id)
+    }
+  }
+
   manuscript = access.next_manuscript(db, editor)
   Desk {
     number: lineup.next_number(db),
     heading: manuscript.heading,
-    follow_ups: lineup.follow_ups(db).map(id => entry(db, editor, manuscript, id)),
-    picks: lineup.picks(db, manuscript).map(id => entry(db, editor, manuscript, id)),
+    follow_ups: entries(db, editor, manuscript, lineup.follow_ups(db)),
+    picks: entries(db, editor, manuscript, lineup.picks(db, manuscript)),
   }
 }
 
@@ -48,6 +56,16 @@ spec fn shows_what_it_counts(db: State, shown: Entry) -> Bool {
       (outcome.verdict, outcome.recorded, outcome.note)
         == (saved.change.verdict, saved.change.recorded, saved.note)
     }
+}
+
+fn entries(db: State, editor: Staff, manuscript: Manuscript, ids: [Text]) -> List<Entry> {
+  claim if succeeds {
+    result.size == ids.size and every i in 0..ids.size {
+      result[i].thread_id == ids[i] and shows_what_it_counts(db, result[i])
+    }
+  }
+
+  ids.map(id => entry(db, editor, manuscript, id))
 }
 
 fn entry(db: State, editor: Staff, manuscript: Manuscript, thread_id: Str) -> Entry {

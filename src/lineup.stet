@@ -17,6 +17,7 @@ pub fn untold(db: State, thread_id: Str) -> List<Outcome> {
 // The oldest thread comes first.
 pub fn follow_ups(db: State) -> List<Text> {
   claim result.all_distinct(id => id)
+  claim every id: Text { result.has(id) == is_owed(db, id) }
 
   db.told.all().keys().filter(id => is_owed(db, id))
 }
