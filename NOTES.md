@@ -3,6 +3,11 @@
 ## Open questions
 The brief leaves these open. Each says what the app does for now.
 
+- **How much may one member post?** Any amount, so one account can fill the server's memory, which stops posts, outcomes and publishing for everyone. With 256 MB, that takes 9,000 long posts and ten seconds. Deleting a huge thread may then need a restart with more memory. A daily limit would slow this, but only joining by invitation would stop a stranger from using many accounts. Decide before opening the site to the public.
+- **May two people have the same name?** Yes, and nothing on the page tells them apart. So a member can take an editor's name and post under it. Names could be unique instead, or editors could have a badge.
+- **Who can take down an abusive title, note or name?** Only its writer can change a title or a name, and nobody can change a note. An editor can disable the writer, but their words stay, and a featured thread can't be deleted. Editors could be allowed to hide such words.
+- **How often may one starter hold up an issue?** Ten times a day for each featured thread of theirs, so 60 times with six. An editor's only remedy is to disable them. The limit could be for each person instead.
+- **Should a first story give the changes from before it?** The page and the preview show only the latest verdict, but a visitor's browser is sent the earlier verdicts and dates too. They could be shown, or left out.
 - **Does an outcome that changes twice between issues get two stories?** No. It gets one story, which lists both changes. That holds even if the second change puts back what readers were last told.
 - **Is rewording an outcome a change?** Yes, since "we chose blue" and "we chose green" differ only in their words. So mending a typo is owed a mention too. Saving the same verdict and words again is refused, however they're spaced.
 - **Who has "joined in since the last issue"?** Everyone who has written a post in the thread since then, including its first post, and whether or not they had posted in it before. Editing a post or recording an outcome doesn't count, and nor does a post that was removed.
@@ -21,7 +26,7 @@ The brief leaves these open. Each says what the app does for now.
 | An admin | Also give out roles |
 
 ### The forum
-1. Nobody posts or starts a thread in someone else's name, or changes someone else's words.
+1. Nobody posts or starts a thread under someone else's account, or changes someone else's words.
 2. Only the person who started a thread records its outcome.
 3. An outcome is never rewritten. A new one is added after it.
 4. A thread that has been featured is never deleted. Nor is one whose title, posts or outcomes have changed since the editor saw it.
@@ -44,7 +49,8 @@ The brief leaves these open. Each says what the app does for now.
 - All the editors share one draft.
 - An issue needs a title, and each story needs a headline and a line.
 - Changes from before a thread was first featured aren't owed. Its first story gives its outcome as it stands.
-- A thread's outcome can change at most ten times in 24 hours, so that no starter can hold up the digest for long.
+- A thread's outcome can change at most ten times in 24 hours.
+- An issue can't be published if it's over 2 MB, which takes over 1,000 stories of the greatest length. Its editor then has to shorten them.
 - Follow-ups are in the order that their threads were started. The editor orders the picks.
 - A pick that's moved ahead of one that has just been deleted, or become a follow-up, takes its place. If that one has just been taken out, it goes last.
 - Up to eight threads are suggested, and a tie goes to the one with the latest post. An editor can also pick any other thread, including one that has been featured and hasn't changed.

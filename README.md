@@ -21,9 +21,9 @@ NOTES.md has the rules, and the choices that the brief left open. In the code, s
 - Each change to a thread's title, posts or outcomes raises its revision.
 - Only an editor or an admin changes the draft or publishes.
 - Only a thread's starter records its outcome, and no outcome is rewritten.
-- Nobody posts in another's name or changes another's words, and only an editor or an admin removes them.
+- Nobody posts under another's account or changes another's words, and only an editor or an admin removes them. Two accounts can have the same name, though.
 
-**Those rules are enough for a reader** (src/back_issues.stet). Read in order, the issues give each change of a featured thread once, up to those that are still owed. A story is marked as a follow-up just if it was owed. This proof begins with an empty store.
+**Those rules are enough for a reader** (src/back_issues.stet). Read in order, the issues give each change of a featured thread once, up to those that are still owed. That includes the changes before its first story, of which the page shows only the last verdict. A story is marked as a follow-up just if it was owed. This proof begins with an empty store.
 
 **These are about today's queries and mutations.** They stop at a function's arguments and its result, so they don't cover the network or the page.
 - A visitor who asks for an issue, or for the latest, gets all of its stories and changes, in order and as they were saved. The archive lists every issue, and a story so far has every mention of its thread. Each of the front page's open stories is as it was published.
@@ -45,16 +45,17 @@ NOTES.md has the rules, and the choices that the brief left open. In the code, s
 Run `stet test --scripts` for these.
 
 - That an issue has its editor's picks, in their order. Also the order among the follow-ups, the limit on picks, the suggestions, which picks the desk lists, and which open stories the front page has. Generated steps by two editors and two members, on ten threads, are compared with a plain model, and a test makes sure that they reach each of its refusals.
+- That the desk loads, and that a valid line, outcome or deletion isn't refused.
 - That publishing works in races, through crashes, and with 624 follow-ups.
 - That no other route tells a visitor what's in the forum, or a member what's in the draft.
 - That the draft's title and introduction are the ones that an editor typed, the limit on changes of outcome, and the rest of the forum and the accounts.
-- All that the page shows and sends, including that it sends back the count of outcomes that its editor was looking at.
+- All that the page shows and sends, including that it sends back the count of outcomes or the revision that its editor was looking at, and warns about typing that's older than an outcome.
 
 ## Parts
 The page uses Stet's look, dialog, menus, tabs, toasts, combobox, sortable, data_table and pagination. The lists of threads and issues aren't data tables, since each is read as headlines in one fixed order. The desk doesn't use panes, since it scrolls as one page and stacks on a phone. Outcomes aren't shown in diff_view, since each is a new statement and not an edit of the last. A thread's posts don't use relative_time, which gives the exact time only to a mouse.
 
 ## Putting it online
-Stet's pages are experimental, and `stet doc KNOWN.pages` lists their known bugs.
+Read the first open question in NOTES.md before you let strangers join. Stet's pages are experimental, and `stet doc KNOWN.pages` lists their known bugs.
 
 After changing a saved type, run `stet accept`. For a hosting service, run `stet release --verify --target x86_64-linux-gnu` and then `stet deploy docker`, which adds a Dockerfile and out/backup. Ship everything in out/, and give it these settings. `stet doc DEPLOY BACKUPS` has the rest.
 - HOST=0.0.0.0 serves other machines, and PORT is 8080 by default. HOSTS lists the names that people call it by, separated by commas, such as notes.example.com or a router's nas.lan or nas.fritz.box. The server refuses any other, apart from an address or a local name such as localhost.

@@ -61,7 +61,7 @@ fn words_of(note: Str) -> Text { unicode.nfc(unicode.words(note).join(" ")) }
 
 const max_changes_per_day = 10
 
-// Each change holds up the next issue and is printed in it for good. Without a limit, one starter
+// Each change holds up the next issue and is printed in it for good. Without a limit, one thread
 // could keep the digest from ever coming out.
 fn check_pace(history: [Outcome], now: Moment) {
   if history.count(it => now - it.change.recorded < 24h) >= max_changes_per_day {
