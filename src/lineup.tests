@@ -4,6 +4,7 @@
 import calls { Seen }
 import server/scenarios { wait }
 import ../share/verdicts { Verdict }
+import ./account { signed_in }
 import ./digest { Contents }
 import ./drafting { add_pick, desk_of }
 import ./main { play }
@@ -66,7 +67,7 @@ test "the server publishes just the issues that a plain model does" (steps: List
     with scenarios {
   set_time_limit(5m)
   play(() => {
-    ed = editor("ed")
+    var ed = editor("ed")
     var model = Model { threads: ["A", "B", "C"].map(title => ModelThread { title }) }
     ids = model.threads.map(thread => started(ed, thread.title))
     var seen: Seen<Contents>? = none, seen_state = model.state()
@@ -77,6 +78,7 @@ test "the server publishes just the issues that a plain model does" (steps: List
       match step {
         :change(i) => {
           wait(3h)  // to stay within the daily limit
+          ed = signed_in("ed")  // since a long sequence outlasts a session
           model.change(i)
           record_outcome(ed, ids[i], model.threads[i].verdict())
         }

@@ -4,7 +4,7 @@ import calls { Edit, Seen }
 import random { Rng }
 import server/scenarios { TestClient, anonymous, wait }
 import ../share/verdicts { Verdict }
-import ./account { joined }
+import ./account { joined, signed_in }
 import ./digest { Contents, Mention, ShownStory }
 import ./drafting { desk_of, give_title }
 import ./lineup { Progress }
@@ -62,7 +62,8 @@ fn Trial.send(edit self, step: Step) {
     :reply(which) => _ = client.send(Server.posts.reply(@ids[which], "A member's post."))
     :remove_last_post(which) => remove_last_post(client, @ids[which])
     :record(which, verdict) => {
-      wait(3h)  // to stay within the daily limit
+      wait(3h)                                             // to stay within the daily limit
+      @clients = Person.all.map(it => signed_in(it.name))  // since a long walk outlasts a session
       record_outcome(client, @ids[which], verdict, "Note {@model.time}.")
     }
     :delete(which) => {
