@@ -77,7 +77,7 @@ test "the server publishes just the issues that a plain model does" (steps: List
     for step in opening + steps {
       match step {
         :change(i) => {
-          wait(3h)  // to stay within the daily limit
+          wait(3h)              // to stay within the daily limit
           ed = signed_in("ed")  // since a long sequence outlasts a session
           model.change(i)
           record_outcome(ed, ids[i], model.threads[i].verdict())
