@@ -6,14 +6,6 @@ The brief leaves these open. Each says what the app does for now.
 - **How much may one member post?** Any amount, so one account can fill the server's memory, which stops posts, outcomes and publishing for everyone. With 256 MB, that takes 9,000 long posts and ten seconds. Deleting a huge thread may then need a restart with more memory. A daily limit would slow this, but only joining by invitation would stop a stranger from using many accounts. Decide before opening the site to the public.
 - **May two people have the same name?** Yes, and nothing on the page tells them apart. So a member can take an editor's name and post under it. Names could be unique instead, or editors could have a badge.
 - **Who can take down an abusive title, note or name?** Only its writer can change a title or a name, and nobody can change a note. An editor can disable the writer, but their words stay, and a featured thread can't be deleted. Editors could be allowed to hide such words.
-- **How often may one starter hold up an issue?** Ten times a day for each featured thread of theirs, so 60 times with six. An editor's only remedy is to disable them. The limit could be for each person instead.
-- **Should a first story give the changes from before it?** The page and the preview show only the latest verdict, but a visitor's browser is sent the earlier verdicts and dates too. They could be shown, or left out.
-- **Does an outcome that changes twice between issues get two stories?** No. It gets one story, which lists both changes. That holds even if the second change puts back what readers were last told.
-- **Is rewording an outcome a change?** Yes, since "we chose blue" and "we chose green" differ only in their words. So mending a typo is owed a mention too. Saving the same verdict and words again is refused, however they're spaced.
-- **Who has "joined in since the last issue"?** Everyone who has written a post in the thread since then, including its first post, and whether or not they had posted in it before. Editing a post or recording an outcome doesn't count, and nor does a post that was removed.
-- **How short is a short digest?** An editor picks up to six threads. Follow-ups come on top of those, so the limit can never crowd one out.
-- **May visitors read the forum?** No, only the digest. Anyone may join, though.
-- **What if a starter leaves without recording an outcome?** The thread stays open. Nobody can record one for them.
 
 ## Rules that always hold
 
@@ -45,14 +37,20 @@ The brief leaves these open. Each says what the app does for now.
 15. A visitor is sent all of an issue's stories and changes, in order.
 
 ## Other rules that a user would notice
+- Visitors read only the digest, and not the forum. Anyone may join, though.
 - A person's name and a thread's title each need a character that can be seen.
 - All the editors share one draft.
 - An issue needs a title, and each story needs a headline and a line.
-- Changes from before a thread was first featured aren't owed. Its first story gives its outcome as it stands.
-- A thread's outcome can change at most ten times in 24 hours.
+- An editor picks up to six threads. Follow-ups come on top of those, so the limit can never crowd one out.
+- Changes from before a thread was first featured aren't owed. Its first story gives its outcome as it stands. The page and the preview show only that verdict, though a visitor's browser is sent the earlier verdicts and dates too.
+- An outcome that changes twice between issues gets one story, which lists both changes. That holds even if the second puts back what readers were last told.
+- Rewording an outcome is a change, so mending a typo is owed a mention too. Saving the same verdict and words again is refused, however they're spaced.
+- A thread's outcome can change at most ten times in 24 hours. The limit is for each thread, so a starter with six featured threads can hold up an issue 60 times a day. An editor's remedy is to disable them.
+- If a starter leaves without recording an outcome, the thread stays open.
 - An issue can't be published if it's over 2 MB, which takes over 1,000 stories of the greatest length. Its editor then has to shorten them.
 - Follow-ups are in the order that their threads were started. The editor orders the picks.
 - A pick that's moved ahead of one that has just been deleted, or become a follow-up, takes its place. If that one has just been taken out, it goes last.
+- Someone has "joined in since the last issue" if they've written a post in the thread since then, including its first, and whether or not they had posted in it before. Editing a post or recording an outcome doesn't count, and nor does a post that was removed.
 - Up to eight threads are suggested, and a tie goes to the one with the latest post. An editor can also pick any other thread, including one that has been featured and hasn't changed.
 - An issue is published only as its editor last previewed it, and is signed by whoever publishes it.
 - An outcome is Resolved, Partly resolved or Fell through, with a note. A later one can also reopen the thread.
