@@ -3,7 +3,6 @@
 ## Open questions
 The brief leaves these open. Each says what the app does for now.
 
-- **How much may one member post?** Any amount, so one account can fill the server's memory, which stops posts, outcomes and publishing for everyone. With 256 MB, that takes 9,000 long posts and ten seconds. Deleting a huge thread may then need a restart with more memory. A daily limit would slow this, but only joining by invitation would stop a stranger from using many accounts. Decide before opening the site to the public.
 - **May two people have the same name?** Yes, and nothing on the page tells them apart. So a member can take an editor's name and post under it. Names could be unique instead, or editors could have a badge.
 - **Who can take down an abusive title, note or name?** Only its writer can change a title or a name, and nobody can change a note. An editor can disable the writer, but their words stay, and a featured thread can't be deleted. Editors could be allowed to hide such words.
 
@@ -36,9 +35,14 @@ The brief leaves these open. Each says what the app does for now.
 14. A story is about a thread that exists, and names the last issue that had that thread and the verdict there. It's shown as a follow-up just if it was owed.
 15. A visitor is sent all of an issue's stories and changes, in order.
 
+### Abuse
+16. No member writes more than 100 posts in any 24 hours, counting a thread's first post. Removing a post, deleting its thread or restarting gives none back. Editors and admins have no limit.
+
 ## Other rules that a user would notice
 - Visitors read only the digest, and not the forum. Anyone may join, though.
 - A person's name and a thread's title each need a character that can be seen.
+- A post that's over the limit saves nothing and keeps its typing, and its author is told how long to wait, to the minute. They can still edit and remove posts, and record outcomes.
+- What an editor wrote in the last 24 hours counts toward the limit if they become a member.
 - All the editors share one draft.
 - An issue needs a title, and each story needs a headline and a line.
 - An editor picks up to six threads. Follow-ups come on top of those, so the limit can never crowd one out.

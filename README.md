@@ -19,6 +19,7 @@ NOTES.md has the rules, and the choices that the brief left open. In the code, s
 - Issues come out one at a time, are numbered from 1, and have at least one story.
 - A saved issue never changes, and a featured thread is never deleted.
 - Each change to a thread's title, posts or outcomes raises its revision.
+- Each new post is counted against its author until it's 24 hours old, and a member's post never takes their count over 100.
 - Only an editor or an admin changes the draft or publishes.
 - Only a thread's starter records its outcome, and no outcome is rewritten.
 - Nobody posts under another's account or changes another's words, and only an editor or an admin removes them. Two accounts can have the same name, though.
@@ -46,6 +47,7 @@ Run `stet test --scripts` for these.
 
 - That an issue has its editor's picks, in their order. Also the order among the follow-ups, the limit on picks, the suggestions, which picks the desk lists, and which open stories the front page has. Generated steps by two editors and two members, on ten threads, are compared with a plain model, and a test makes sure that they reach each of its refusals.
 - That the desk loads, and that a valid line, outcome or deletion isn't refused.
+- That a post within the limit is accepted, the wait that a refusal gives, and that posts from before there was a limit are counted too.
 - That publishing works in races, through crashes, and with 624 follow-ups.
 - That no other route tells a visitor what's in the forum, or a member what's in the draft.
 - That the draft's title and introduction are the ones that an editor typed, the limit on changes of outcome, and the rest of the forum and the accounts.
@@ -55,7 +57,9 @@ Run `stet test --scripts` for these.
 The page uses Stet's look, dialog, menus, tabs, toasts, combobox, sortable, data_table and pagination. The lists of threads and issues aren't data tables, since each is read as headlines in one fixed order. The desk doesn't use panes, since it scrolls as one page and stacks on a phone. Outcomes aren't shown in diff_view, since each is a new statement and not an edit of the last. A thread's posts don't use relative_time, which gives the exact time only to a mouse.
 
 ## Putting it online
-Read the first open question in NOTES.md before you let strangers join. Stet's pages are experimental, and `stet doc KNOWN.pages` lists their known bugs.
+A member may write 100 posts in 24 hours. That doesn't stop someone with many accounts, who can still fill the server's memory. To admit people by invitation only, set `anyone_may_join` to false in share/joining.stet, and release again. Editors then invite each person under People.
+
+Stet's pages are experimental, and `stet doc KNOWN.pages` lists their known bugs.
 
 After changing a saved type, run `stet accept`. For a hosting service, run `stet release --verify --target x86_64-linux-gnu` and then `stet deploy docker`, which adds a Dockerfile and out/backup. Ship everything in out/, and give it these settings. `stet doc DEPLOY BACKUPS` has the rest.
 - HOST=0.0.0.0 serves other machines, and PORT is 8080 by default. HOSTS lists the names that people call it by, separated by commas, such as notes.example.com or a router's nas.lan or nas.fritz.box. The server refuses any other, apart from an address or a local name such as localhost.

@@ -2,7 +2,7 @@
 // test the user themselves. One that takes a User can't be called for a visitor, and one that takes
 // Staff can only be called for an editor.
 import calls
-import server/backend { Staff, User }
+import server/backend { Staff, Tx, User }
 import server/private_rows { Private }
 import ./lineup
 import ./manuscript { Manuscript }
@@ -41,6 +41,8 @@ pub fn deletion_refusal(db: State, user: User, thread_id: Str) -> Str? {
 
   none
 }
+
+pub fn has_post_limit(tx: Tx) -> Bool { tx.role < Role.editor.rank() }
 
 // Every member may read every post.
 pub fn read_post(_member: User, stored: Private<Post>) -> Post {

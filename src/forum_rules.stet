@@ -9,6 +9,25 @@ pub fn authors_are_real(before: State, after: State, tx: Tx) -> Bool {
     and after.posts.all_new_values(before.posts, it => it.owner, id => id == tx.user_id)
 }
 
+// Each new post gets a row of its own, which nothing can take away until it's a day old.
+pub fn posts_are_counted(before: State, after: State, tx: Tx) -> Bool {
+  new_posts_count = after.posts.all_changes(before.posts, (key, old_post, _) => {
+    counted = (copy tx.user_id, tx.now, copy key.1)
+    old_post is not none
+      or (not before.recent_posts.has(counted) and after.recent_posts.get(counted) == key.0)
+  })
+
+  new_posts_count and after.recent_posts.all_changes(before.recent_posts, (key, old_row, _) => {
+    old_row is none or tx.now - key.1 >= 24h
+  })
+}
+
+pub fn members_keep_to_the_limit(before: State, after: State, tx: Tx) -> Bool {
+  tx.role >= Role.editor.rank() or after.posts.all_changes(before.posts, (_, old_post, _) => {
+    old_post is not none or after.recent_posts.count_under(tx.user_id) <= 100
+  })
+}
+
 pub fn words_stay_their_authors(before: State, after: State, tx: Tx) -> Bool {
   is_editor = tx.role >= Role.editor.rank()
   posts_are_safe = after.posts.all_changes(before.posts, (_, old_post, new_post) => {

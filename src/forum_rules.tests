@@ -17,6 +17,11 @@ fn history(notes: [Str]) -> List<Outcome> {
   })
 }
 
+fn add_post(edit db: State, id: Str, post: Private<Post>) {
+  db.posts.put(("bridge", id), post)
+  db.recent_posts.put((post.owner, Moment.epoch(), id), "bridge")
+}
+
 // Ann has started a thread, which has one post and one outcome.
 fn sample() -> State {
   var db = State {}
@@ -38,7 +43,36 @@ test "nobody writes in someone else's name" {
   (author, rule) = each(("bo", ""), ("ann", "nobody writes in someone else's name"))
   (thread, post) = (thread_by(author), post_by(author))
   expect broken_by("bo", :admin, db => db.threads.put("pool", thread)) == rule
-  expect broken_by("bo", :admin, db => db.posts.put(("bridge", "2"), post)) == rule
+  expect broken_by("bo", :admin, db => add_post(edit db, "2", post)) == rule
+}
+
+const counts = "each post is counted for 24 hours"
+
+test "no post goes uncounted, or shares its count with another" {
+  expect broken_by("ann", :member, db => db.posts.put(("bridge", "2"), post_by("ann"))) == counts
+  expect broken_by("ann", :member, db => {
+    add_post(edit db, "2", post_by("ann"))
+    db.posts.put(("pool", "2"), post_by("ann"))
+  }) == counts
+}
+
+test "not even an admin can give a post back before its 24 hours are up" {
+  (age, rule) = each((24h, ""), (24h - 1ms, counts), (-48h, counts))
+  key: (Text, Moment, Text) = ("ann", Moment.epoch() - age, "1")
+  var before = sample()
+  before.recent_posts.put(key, "bridge")
+  expect broken_rule(before, "bo", :admin, db => db.recent_posts.remove(key)) == rule
+}
+
+test "no member writes more than 100 posts in 24 hours" {
+  (role, count, rule) = each(
+    (Role.member, 100, ""),
+    (Role.member, 101, "no member writes more than 100 posts in 24 hours"),
+    (Role.editor, 101, ""),
+  )
+  expect broken_by("bo", role, db => {
+    for number in 0..count { add_post(edit db, "bo's {number}", post_by("bo")) }
+  }) == rule
 }
 
 const own_words = "nobody changes someone else's words, and only an editor removes them"
@@ -84,7 +118,7 @@ test "each change to a thread raises its revision" {
     Thread { ..thread_by("ann"), revision: -1 },
   )
   expect broken_without_revising(db => db.threads.put("bridge", thread)) == revises
-  expect broken_without_revising(db => db.posts.put(("bridge", each("1", "2")), post)) == revises
+  expect broken_without_revising(db => add_post(edit db, each("1", "2"), post)) == revises
   expect broken_without_revising(db => db.posts.remove(("bridge", "1"))) == revises
   expect broken_without_revising(db => db.outcomes.put("bridge", longer)) == revises
 }

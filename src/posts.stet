@@ -4,6 +4,7 @@ import server/backend { Tx, User }
 import server/private_rows { Private }
 import ./access
 import ./account
+import ./allowance
 import ./lineup
 import ./state { Post, PostText, State }
 
@@ -67,8 +68,10 @@ export mutation reply(
 }
 
 pub fn add(edit db: State, edit tx: Tx, thread_id: Str, text: PostText) {
+  id = tx.new_id()
+  allowance.spend(edit db, tx, thread_id, id)
   post = Post { text, written: tx.now, next_issue: lineup.next_number(db) }
-  db.posts.insert((thread_id, tx.new_id()), Private(tx.user_id, post))
+  db.posts.insert((thread_id, id), Private(tx.user_id, post))
 }
 
 export mutation update(

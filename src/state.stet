@@ -39,11 +39,12 @@ pub ThreadIndexes is store.Indexes<Text, Thread> {
 // being prepared when it was written, so "since the last issue" doesn't depend on the clock.
 pub data Post { text: PostText, written: Moment, next_issue: Int, is_edited: Bool = false }
 
-pub data PostIndexes { next_issue: store.Index<Int> }
+pub data PostIndexes { next_issue: store.Index<Int>, written: store.Index<Moment> }
 
 pub PostIndexes is store.Indexes<(Text, Text), Private<Post>> {
   fn add_keys(edit self, _key: (Text, Text), post: Private<Post>) {
     @next_issue.add(post.read_for_index(@next_issue).next_issue)
+    @written.add(post.read_for_index(@written).written)
   }
 }
 
@@ -58,6 +59,10 @@ pub type State {
 
   // By the thread's id and then the post's, which puts them in the order that they were written.
   pub posts: store.Table<(Text, Text), Private<Post>, store.InMemory, PostIndexes> = store.Table(),
+
+  // Each post of the last 24 hours, even one that has been removed. The key is its author's id, its
+  // time and its id, and the row is its thread's id. Older ones go when their author next posts.
+  pub recent_posts: store.Table<(Text, Moment, Text), Text> = store.Table(),
 
   // Every outcome that has been recorded, oldest first, by the thread's id.
   pub outcomes: store.Table<Text, List<Outcome>> = store.Table(),
@@ -108,7 +113,7 @@ pub State is saved_state.Stored {
   // nothing is saved.
   fn rules(before: State, after: State, edit tx: saved_state.Tx) {
     // A new table won't compile until it's listed here, as a reminder to give it rules.
-    State { names, threads: _, posts: _, outcomes: _, issues: _, told: _, manuscripts: _ } = after
+    State { names, threads: _, posts: _, recent_posts: _, outcomes: _, issues: _, told: _, manuscripts: _ } = after
 
     only_own_name = names.all_changes(before.names, (member_id, _, _) => member_id == tx.user_id)
     tx.guard_rule(
@@ -127,6 +132,18 @@ pub State is saved_state.Stored {
       forum_rules.authors_are_real(before, after, tx),
     )
     proved require kept_authors
+
+    kept_counts = tx.keeps_rule(
+      "each post is counted for 24 hours",
+      forum_rules.posts_are_counted(before, after, tx),
+    )
+    proved require kept_counts
+
+    kept_limit = tx.keeps_rule(
+      "no member writes more than 100 posts in 24 hours",
+      forum_rules.members_keep_to_the_limit(before, after, tx),
+    )
+    proved require kept_limit
 
     kept_words = tx.keeps_rule(
       "nobody changes someone else's words, and only an editor removes them",
