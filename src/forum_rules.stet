@@ -2,7 +2,20 @@
 import server/saved_state { Tx }
 import ../share/writing
 import ./roles { Role }
+import ./spelling
 import ./state { State }
+
+// An account may respell a name that it already shares. The only account that gives itself its
+// first name as an admin is one that's added as the server starts.
+pub fn names_are_not_borrowed(before: State, after: State, tx: Tx) -> Bool {
+  after.names.all_changes(before.names, (id, old_name, new_name) => {
+    if old_name is none and id == tx.user_id and tx.role >= Role.admin.rank() { return true }
+    spelling.keys(new_name else return true).all(key => {
+      (old_name is some(was) and spelling.keys(was).has(key))
+        or after.names.all_with_key(it => it.spelling, key).keys().all(holder => holder == id)
+    })
+  })
+}
 
 pub fn authors_are_real(before: State, after: State, tx: Tx) -> Bool {
   after.threads.all_new_values(before.threads, it => it.starter_id, id => id == tx.user_id)

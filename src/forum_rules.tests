@@ -129,3 +129,18 @@ test "a thread that was saved with an invisible title can still be replied to, a
   changed = Thread { ..thread_by("ann"), title: each("\u{200b}", "The bridge"), revision: 1 }
   expect broken_rule(before, "ann", :member, db => db.threads.put("bridge", changed)) == ""
 }
+
+test "nobody gets another account's name, apart from an admin who's added at a start" {
+  var before = State {}
+  for (id, name) in [("ann", "Admin"), ("bo", "admin"), ("cy", "Cy")] { before.names.put(id, name) }
+  borrowed = "nobody gets another account's name"
+  (user, role, id, rule) = each(
+    ("cy", Role.member, "cy", borrowed),
+    ("cy", Role.admin, "cy", borrowed),
+    ("di", Role.member, "di", borrowed),
+    ("cy", Role.admin, "di", borrowed),
+    ("bo", Role.member, "bo", ""),
+    ("di", Role.admin, "di", ""),
+  )
+  expect broken_rule(before, user, role, db => db.names.put(id, "ADMIN")) == rule
+}

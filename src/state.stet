@@ -12,9 +12,21 @@ import ./forum_rules
 import ./issue { Issue, IssueIndexes }
 import ./manuscript { Manuscript }
 import ./roles { Role }
+import ./spelling
 
 // A form shows the message that follows each `where`.
 pub type UserName = Text where writing.fits(it, 100), "Enter a name of up to 100 characters."
+
+// This isn't a unique index, since some accounts already shared a name before that was refused.
+pub data NameIndexes { spelling: store.Index<Text> }
+
+pub NameIndexes is store.Indexes<Text, UserName> {
+  fn add_keys(edit self, _id: Text, name: UserName) {
+    keys = spelling.keys(name)
+    @spelling.add(keys[0])
+    @spelling.add(keys[1])
+  }
+}
 
 pub type Title = Text where writing.fits(it, 120), "Enter a title of up to 120 characters."
 
@@ -54,7 +66,7 @@ pub data Outcome { change: Change, note: Note }
 
 pub type State {
   // By user id. Show these to others, and not email addresses.
-  pub names: store.Table<Text, UserName> = store.Table(),
+  pub names: store.Table<Text, UserName, store.InMemory, NameIndexes> = store.Table(),
   pub threads: store.Table<Text, Thread, store.InMemory, ThreadIndexes> = store.Table(),  // by id
 
   // By the thread's id and then the post's, which puts them in the order that they were written.
@@ -126,6 +138,12 @@ pub State is saved_state.Stored {
       forum_rules.labels_can_be_seen(before, after),
       message: "A name or a title needs something that people can see.",
     )
+
+    kept_names = tx.keeps_rule(
+      "nobody gets another account's name",
+      forum_rules.names_are_not_borrowed(before, after, tx),
+    )
+    proved require kept_names
 
     kept_authors = tx.keeps_rule(
       "nobody writes in someone else's name",
