@@ -3,7 +3,6 @@
 ## Open questions
 The brief leaves these open. Each says what the app does for now.
 
-- **May two people have the same name?** Yes, and nothing on the page tells them apart. So a member can take an editor's name and post under it. Names could be unique instead, or editors could have a badge.
 - **Who can take down an abusive title, note or name?** Only its writer can change a title or a name, and nobody can change a note. An editor can disable the writer, but their words stay, and a featured thread can't be deleted. Editors could be allowed to hide such words.
 
 ## Rules that always hold
@@ -37,10 +36,13 @@ The brief leaves these open. Each says what the app does for now.
 
 ### Abuse
 16. No member writes more than 100 posts in any 24 hours, counting a thread's first post. Removing a post, deleting its thread or restarting gives none back. Editors and admins have no limit.
+17. Nobody gets another account's name by joining, invitation or renaming, even a disabled or invited one's. Capitals, invisible characters, how an accent is encoded, spaces at either end, and the kind and number of spaces between words make no difference. Anyone may respell their own name, accounts that already share one keep it, and an admin who's added as the server starts is never refused.
 
 ## Other rules that a user would notice
 - Visitors read only the digest, and not the forum. Anyone may join, though.
 - A person's name and a thread's title each need a character that can be seen.
+- In a name, a blank Braille cell or a Hangul filler counts both as a space and as nothing.
+- Someone who joins is told that their name is taken once they've entered their code, so a visitor can't look up members' names. The code still works for another name.
 - A post that's over the limit saves nothing and keeps its typing, and its author is told how long to wait, to the minute. They can still edit and remove posts, and record outcomes.
 - What an editor wrote in the last 24 hours counts toward the limit if they become a member.
 - All the editors share one draft.

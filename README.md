@@ -22,7 +22,8 @@ NOTES.md has the rules, and the choices that the brief left open. In the code, s
 - Each new post is counted against its author until it's 24 hours old, and a member's post never takes their count over 100.
 - Only an editor or an admin changes the draft or publishes.
 - Only a thread's starter records its outcome, and no outcome is rewritten.
-- Nobody posts under another's account or changes another's words, and only an editor or an admin removes them. Two accounts can have the same name, though.
+- Nobody posts under another's account or changes another's words, and only an editor or an admin removes them.
+- Nobody gets another account's name, apart from an admin who's added as the server starts. Which spellings count as one name is only tested.
 
 **Those rules are enough for a reader** (src/back_issues.stet). Read in order, the issues give each change of a featured thread once, up to those that are still owed. That includes the changes before its first story, of which the page shows only the last verdict. A story is marked as a follow-up just if it was owed. This proof begins with an empty store.
 
@@ -48,6 +49,7 @@ Run `stet test --scripts` for these.
 - That an issue has its editor's picks, in their order. Also the order among the follow-ups, the limit on picks, the suggestions, which picks the desk lists, and which open stories the front page has. Generated steps by two editors and two members, on ten threads, are compared with a plain model, and a test makes sure that they reach each of its refusals.
 - That the desk loads, and that a valid line, outcome or deletion isn't refused.
 - That a post within the limit is accepted, the wait that a refusal gives, and that posts from before there was a limit are counted too.
+- Which spellings count as one name, and that a free name is accepted.
 - That publishing works in races, through crashes, and with 624 follow-ups.
 - That no other route tells a visitor what's in the forum, or a member what's in the draft.
 - That the draft's title and introduction are the ones that an editor typed, the limit on changes of outcome, and the rest of the forum and the accounts.
@@ -58,6 +60,8 @@ The page uses Stet's look, dialog, menus, tabs, toasts, combobox, sortable, data
 
 ## Putting it online
 A member may write 100 posts in 24 hours. That doesn't stop someone with many accounts, who can still fill the server's memory. To admit people by invitation only, set `anyone_may_join` to false in share/joining.stet, and release again. Editors then invite each person under People.
+
+Nobody can take a name that's in use, but lookalike letters aren't guessed at. "Admin" with a Cyrillic А is another name, and so is one that's typed backward and turned round by a direction mark.
 
 Stet's pages are experimental, and `stet doc KNOWN.pages` lists their known bugs.
 

@@ -1,10 +1,12 @@
 // Joining, signing in, and a user's own account.
 import calls { Edit }
+import error
 import server/backend { Password, Session, User }
 import ../share/joining { anyone_may_join }
 import ./access
 import ./account_mail
 import ./roles { Role }
+import ./spelling
 import ./state { database, State }
 
 pub type UserName = state.UserName
@@ -15,8 +17,21 @@ export query my_name(user: User, db: State) -> UserName { name_of(db, user.id) }
 
 export mutation rename(user: User, edit db: State, change: Edit<UserName>) -> UserName {
   name = change.over(name_of(db, user.id))
-  db.names.put(user.id, name)
+  set_name(edit db, user.id, name)
   name
+}
+
+// Refuses another account's name. Anyone may respell their own, even one that they already share.
+pub fn set_name(edit db: State, user_id: Str, name: UserName) {
+  current = db.names.get(user_id)
+  for key in spelling.keys(name) {
+    is_theirs = current is some(was) and spelling.keys(was).has(key)
+    if not is_theirs and db.names.count_by(it => it.spelling, key) > 0 {
+      fail error.bad_request("Someone else already has that name.")
+    }
+  }
+
+  db.names.put(user_id, name)
 }
 
 // What the page needs to know about whoever is signed in.
@@ -46,7 +61,7 @@ export mutation join(
   if not anyone_may_join { fail calls.forbidden("You need an invitation to join.") }
   account_mail.check_can_send()
   backend.sign_up_with_code(edit session, email, password, code, database, (draft, user) => {
-    draft.state.names.insert(user.id, name)
+    set_name(edit draft.state, user.id, name)
   })
 }
 

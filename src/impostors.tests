@@ -1,9 +1,12 @@
 // Nobody passes as someone else.
 import calls { Edit }
-import test_tabs { css }
-import server/scenarios
-import ./account { joined, signed_in }
+import tasks
+import test_tabs { css, open_tab }
+import server/scenarios { anonymous, checkpoint }
+import ./account { joined, mailed_code, signed_in }
+import ./labels { Route, save_by }
 import ./main { play }
+import ./people { invited }
 import ./posts
 import ./threads { started }
 
@@ -13,6 +16,86 @@ test "a member can't take the admin's name" {
   play(() => {
     expect joined("ann").send(Server.account.rename(Edit.of("ann", "Admin"))) fails e
       and e.kind is :invalid
+  })
+}
+
+const taken = "Someone else already has that name."
+
+type Standing = active | disabled | only_invited
+
+test "no route gives out another account's name, even a disabled or an invited one's" {
+  set_time_limit(2m)
+  play(() => {
+    admin = signed_in("admin")
+    standing = each(Standing.active, :disabled, :only_invited)
+    if standing == :only_invited {
+      admin.send(Server.people.invite("Ann Lee", "lee@example.com", :member))
+    } else {
+      (lee, id) = invited("lee")
+      _ = lee.send(Server.account.rename(Edit.of("lee", "Ann Lee")))
+      admin.send(Server.people.set_disabled(id, standing == :disabled))
+    }
+
+    (route, everyone) =
+      (each(Route.join, :invite, :rename_account), admin.send(Server.people.list()))
+    name = each("ann  LEE", "Ann\u{a0}Lee", "Ann Lee\u{200b}", "Ann Leeds")
+    if name == "Ann Leeds" { return save_by(route, name) }
+    expect save_by(route, name) fails e and e.message == taken
+    expect admin.send(Server.people.list()) == everyone
+  })
+}
+
+test "someone can respell their name, and it's free once they've left it" {
+  play(() => {
+    (ann, bo) = (joined("ann"), joined("bo"))
+    _ = ann.send(Server.account.rename(Edit.of("ann", "Ann Lee")))
+    _ = ann.send(Server.account.rename(Edit.of("Ann Lee", "ANN LEE")))
+    _ = ann.send(Server.account.rename(Edit.of("ANN LEE", "Ann B")))
+    expect bo.send(Server.account.rename(Edit.of("bo", "Ann Lee"))) == "Ann Lee"
+  })
+}
+
+test "an invitation can be sent again under its name, which is free once it's withdrawn" {
+  play(() => {
+    admin = signed_in("admin")
+    for _ in 0..2 {
+      admin.send(Server.people.invite("ann", "lee@example.com", :member))
+    }
+
+    admin.send(Server.people.withdraw(admin.send(Server.people.list())[1].id))
+    expect joined("ann").send(Server.account.my_name()) == "ann"
+  })
+}
+
+test "if several people ask for a name at once, one gets it" {
+  play(() => {
+    names = ["ann", "bo", "cy"]
+    members = names.map(name => joined(name))
+    replies =
+      tasks.map_index(3, i => members[i].post_call(Server.account.rename(Edit.of(names[i], "Lee"))))
+    expect replies.count(it => it.status() == 200) == 1
+    expect replies.count(it => it.contains(taken)) == 2
+  })
+}
+
+test "someone whose name is refused as they join picks another, with the same code" with test_tabs {
+  play(() => {
+    (tab, since) = (open_tab("/account"), checkpoint())
+    tab.click("Create an account")
+    tab.type("Email", "ann@example.com")
+    tab.type("Name", "admin")
+    tab.type("Password", "a-password")
+    tab.click("Join")
+    tab.type("Code", mailed_code("ann", since))
+    tab.click("Join")
+    expect tab.is_visible(taken)
+    tab.type("Name", "Ann")
+    tab.click("Join")
+    expect tab.value("Your name") == "Ann"
+
+    tab.type("Your name", "Admin")
+    tab.click("Change name")
+    expect tab.is_visible(taken)
   })
 }
 

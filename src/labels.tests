@@ -8,9 +8,9 @@ import ./threads { started }
 
 with scenarios
 
-type Route = join | invite | rename_account | start_thread | rename_thread
+pub type Route = join | invite | rename_account | start_thread | rename_thread
 
-fn save_by(route: Route, label: Str) {
+pub fn save_by(route: Route, label: Str) {
   admin = signed_in("admin")
   match route {
     :join => {

@@ -23,8 +23,15 @@ pub fn add_first_admin() {
     "ADMIN_PASSWORD",
     database,
     Role.admin.rank(),
-    (draft, admin) => { draft.state.names.insert(admin.id, "Admin") },
+    (draft, _) => name_first_admin(edit draft.state, draft.tx),
   )
+}
+
+// The name may be taken, but a refusal would let a member lock the site's owner out.
+fn name_first_admin(edit db: State, tx: Tx) {
+  require tx.role >= Role.admin.rank()
+
+  db.names.insert(tx.user_id, "Admin")
 }
 
 pub data Person {
@@ -67,7 +74,7 @@ Invitation is backend.Change {
     if @role is not :member { roles.check_at_least(staff.role, :admin) }
     member = password_reset.invite(edit tx, @email, members.as_staff(staff), database)
     members.set_role(edit tx, member.id, @role.rank(), members.as_staff(staff), database)
-    db.names.put(member.id, @name)
+    account.set_name(edit db, member.id, @name)
   }
 }
 
