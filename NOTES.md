@@ -41,6 +41,7 @@ The brief leaves these open. Each says what the app does for now.
 ## Other rules that a user would notice
 - Visitors read only the digest, and not the forum. Anyone may join, though.
 - A person's name and a thread's title each need a character that can be seen.
+- A post has an "Editor" badge if its author is now an editor or an admin, even a disabled one.
 - In a name, a blank Braille cell or a Hangul filler counts both as a space and as nothing.
 - Someone who joins is told that their name is taken once they've entered their code, so a visitor can't look up members' names. The code still works for another name.
 - A post that's over the limit saves nothing and keeps its typing, and its author is told how long to wait, to the minute. They can still edit and remove posts, and record outcomes.

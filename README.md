@@ -61,7 +61,7 @@ The page uses Stet's look, dialog, menus, tabs, toasts, combobox, sortable, data
 ## Putting it online
 A member may write 100 posts in 24 hours. That doesn't stop someone with many accounts, who can still fill the server's memory. To admit people by invitation only, set `anyone_may_join` to false in share/joining.stet, and release again. Editors then invite each person under People.
 
-Nobody can take a name that's in use, but lookalike letters aren't guessed at. "Admin" with a Cyrillic А is another name, and so is one that's typed backward and turned round by a direction mark.
+Nobody can take a name that's in use, but lookalike letters aren't guessed at. "Admin" with a Cyrillic А is another name, and so is one that's typed backward and turned round by a direction mark. Only an editor's or an admin's posts have the "Editor" badge.
 
 Stet's pages are experimental, and `stet doc KNOWN.pages` lists their known bugs.
 

@@ -45,6 +45,12 @@ export query me(user: User?, db: State) -> Me? by anyone {
 
 export query is_admin(user: User) -> Bool { user.role >= Role.admin.rank() }
 
+// Those who are now editors or admins. A query that takes `db` can't see roles, so this is apart from
+// the one for posts.
+export query editor_ids(_: User) -> List<Text> {
+  database.members().list().items.filter(it => it.role >= Role.editor.rank()).map(it => it.id)
+}
+
 // The page calls this twice: the first call mails a code, and the second brings it. Without that, a
 // stranger could take someone's address, and be given their records by editors who go by it. The
 // function that's passed last runs in the transaction that adds the user. It can refuse them or

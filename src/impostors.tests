@@ -2,7 +2,7 @@
 import calls { Edit }
 import tasks
 import test_tabs { css, open_tab }
-import server/scenarios { anonymous, checkpoint }
+import server/scenarios { anonymous, becomes_true, checkpoint, start }
 import ./account { joined, mailed_code, signed_in }
 import ./labels { Route, save_by }
 import ./main { play }
@@ -106,5 +106,36 @@ test "a reader can tell the admin's post from a member's" with test_tabs {
     _ = signed_in("admin").send(Server.posts.reply(bridge, "It's closed."))
     expect ann.open_tab("/threads/{bridge}").texts(css(".post strong, .post .badge"))
       == ["ann", "Starter", "Admin", "Editor"]
+  })
+}
+
+test "the badge follows its author's role, which a visitor can't ask about" with test_tabs {
+  play(() => {
+    ((bo, id), admin) = (invited("bo"), signed_in("admin"))
+    tab = joined("ann").open_tab("/threads/{started(bo, "Bridge")}")
+    expect not tab.is_visible("Editor")
+    admin.send(Server.people.set_role(id, :editor))
+    expect becomes_true(3s, () => tab.is_visible("Editor"))
+    admin.send(Server.people.set_role(id, :member))
+    expect becomes_true(3s, () => not tab.is_visible("Editor"))
+    expect anonymous().send(Server.account.editor_ids()) fails e and e.kind is :signed_out
+  })
+}
+
+test "an admin is added though a member is called Admin, and only the admin has the badge"
+    with test_tabs {
+  play(() => {
+    _ = signed_in("admin").send(Server.account.rename(Edit.of("Admin", "Margaret")))
+    _ = joined("ann").send(Server.account.rename(Edit.of("ann", "Admin")))
+    start(["ADMIN_EMAIL=owner@example.com"])
+    (ann, owner) = (signed_in("ann"), signed_in("owner"))
+    bridge = started(ann, "Bridge")
+    _ = owner.send(Server.posts.reply(bridge, "It's closed."))
+    expect ann.open_tab("/threads/{bridge}").texts(css(".post strong, .post .badge"))
+      == ["Admin", "Starter", "Admin", "Editor"]
+
+    _ = ann.send(Server.account.rename(Edit.of("Admin", "ADMIN")))
+    _ = ann.send(Server.account.rename(Edit.of("ADMIN", "Ann")))
+    expect ann.send(Server.account.rename(Edit.of("Ann", "Admin"))) fails e and e.message == taken
   })
 }

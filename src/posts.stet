@@ -12,6 +12,7 @@ pub data ShownPost {
   key id: Text,
   text: PostText,
   author: Text,
+  author_id: Text,
   written: Moment,
   is_edited: Bool,
   is_by_starter: Bool,
@@ -36,6 +37,7 @@ export query page(user: User, db: State, thread_id: Text, wanted: Int = 1) -> Po
       id: key.1,
       text: post.text,
       author: account.name_of(db, stored.owner),
+      author_id: stored.owner,
       written: post.written,
       is_edited: post.is_edited,
       is_by_starter: stored.owner == thread.starter_id,

@@ -9,7 +9,7 @@ import widgets/menus
 import ../../src/posts { ShownPost }
 import ./layout { TextField }
 
-pub view PostView(thread_id: Text, post: ShownPost) {
+pub view PostView(thread_id: Text, post: ShownPost, is_by_editor: Bool) {
   live decision = calls.deciding_on(post.text)
   var is_editing = false
 
@@ -26,6 +26,7 @@ pub view PostView(thread_id: Text, post: ShownPost) {
     <div>
       <div class="row byline">
         <strong>{post.author}</strong>
+        if is_by_editor { <span class="badge primary">"Editor"</span> }
         if post.is_by_starter { <span class="badge">"Starter"</span> }
         <small class="muted">
           {locale.date_time(post.written)}

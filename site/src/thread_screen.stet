@@ -1,6 +1,7 @@
 // One thread.
 import router
 import extra/data_table/pagination { Pagination }
+import ../../src/account
 import ../../src/posts
 import ../../src/threads { ShownThread }
 import ./layout { Shell }
@@ -11,12 +12,13 @@ import ./thread_header { ThreadHeader }
 view ThreadScreen(id: Text, edit page: Int = 1) at "/threads/{id}" in Shell {
   live thread = await Server.threads.one(id)
   live shown = await Server.posts.page(id, @page)
+  live editor_ids = await Server.account.editor_ids()
 
   <title>"{@thread.title} · The Follow-Up"</title>
   <ThreadHeader thread={@thread}/>
   <div class="with-sidebar">
     <div class="stack">
-      for post in @shown.posts { <PostView thread_id={id} post={post}/> }
+      for post in @shown.posts { <PostView thread_id={id} post={post} is_by_editor={@editor_ids.has(post.author_id)}/> }
       if @shown.page_count > 1 {
         <Pagination
           page={@shown.number}
