@@ -1,9 +1,11 @@
 // Taking down what a member has written, from the page.
 import calls { Edit }
-import test_tabs { css }
-import server/scenarios
+import test_tabs { BrowserTab, css }
+import server/scenarios { TestClient, stored_rows }
 import ./account { joined, signed_in }
 import ./main { play }
+import ./outcomes { record_outcome }
+import ./people { editor }
 import ./publishing { published }
 import ./threads { started }
 
@@ -20,4 +22,61 @@ test "an admin can get rid of a featured thread's abusive title" {
     tab.click("Take it down")
     expect tab.texts(css("h1")) == ["Title removed"]
   })
+}
+
+// Every kind of words that a member can show to others, apart from a post, which an editor removes.
+table Words   | stand_in: Str {
+  title       | "Title removed"
+  first_note  | "Note removed"
+  latest_note | "Note removed"
+  name        | "Name removed"
+}
+
+// Ann's thread is featured, and she then puts "Zebra" in one place. Returns the thread's id.
+fn abused_thread(ann: TestClient, ed: TestClient, words: Words) -> Text {
+  id = started(ann, "Bridge")
+  _ = published(ed, [id])
+  record_outcome(ann, id, :fell_through, if words == :first_note { "Zebra" } else { "No money." })
+  record_outcome(ann, id, :resolved, if words == :latest_note { "Zebra" } else { "Mended." })
+  match words {
+    :title => _ = ann.send(Server.threads.rename(id, Edit.of("Bridge", "Zebra")))
+    :name => _ = ann.send(Server.account.rename(Edit.of("ann", "Zebra")))
+    else => {}
+  }
+
+  id
+}
+
+// Returns a tab that's asking its editor to confirm.
+fn begin_taking_down(ed: TestClient, thread_id: Str, words: Words) -> BrowserTab {
+  tab = ed.open_tab(if words == :name { "/people" } else { "/threads/{thread_id}" })
+  tab.click(match words {
+    :title => "Take down title"
+    :first_note => "Take down note 1"
+    :latest_note => "Take down note 2"
+    :name => "Take down name of ann@example.com"
+  })
+
+  tab
+}
+
+test "an editor can take down any of a member's words, which are then nowhere to be read" {
+  set_time_limit(2m)
+  play(() => {
+    (ann, ed, words) = (joined("ann"), editor("ed"), Words.all[each(0..Words.all.size)])
+    id = abused_thread(ann, ed, words)
+    tab = begin_taking_down(ed, id, words)
+    expect is_saved("Zebra")
+    tab.click("Take it down")
+    expect tab.is_visible(words.stand_in) and not is_saved("Zebra")
+    for address in ["/forum", "/threads/{id}", "/desk", "/desk/preview", "/people"] {
+      tab.visit(address)
+      expect not tab.screen().contains("Zebra")
+    }
+  })
+}
+
+// This leaves out Stet's own tables, which keep each reply for a day in case its call is repeated.
+fn is_saved(text: Str) -> Bool {
+  stored_rows().any(it => not it.table.starts_with("kit_") and it.value.contains(text))
 }
