@@ -1,9 +1,7 @@
 # Notes
 
 ## Open questions
-The brief leaves these open. Each says what the app does for now.
-
-- **Who can take down an abusive title, note or name?** Only its writer can change a title or a name, and nobody can change a note. An editor can disable the writer, but their words stay, and a featured thread can't be deleted. Editors could be allowed to hide such words.
+There are none.
 
 ## Rules that always hold
 
@@ -12,13 +10,13 @@ The brief leaves these open. Each says what the app does for now.
 |-|-|
 | A visitor | Read every published issue, and follow one story from issue to issue |
 | A member | Also read the forum, start threads and reply. Edit and remove their own posts. Rename the threads that they started, and record their outcomes |
-| An editor | Also see and write the next issue, and publish it. Remove any post, and delete a thread that has never been featured. Invite and disable members |
+| An editor | Also see and write the next issue, and publish it. Remove any post, and delete a thread that has never been featured. Invite and disable members. Take down a thread's title, any outcome's note, or the name of anyone whom they may disable |
 | An admin | Also give out roles |
 
 ### The forum
-1. Nobody posts or starts a thread under someone else's account, or changes someone else's words.
+1. Nobody posts or starts a thread under someone else's account, or changes someone else's words. An editor can take words down, but never put in their own.
 2. Only the person who started a thread records its outcome.
-3. An outcome is never rewritten. A new one is added after it.
+3. An outcome is never rewritten. A new one is added after it. An editor can take its note down, but never put in their own.
 4. A thread that has been featured is never deleted. Nor is one whose title, posts or outcomes have changed since the editor saw it.
 
 ### The digest
@@ -37,6 +35,8 @@ The brief leaves these open. Each says what the app does for now.
 ### Abuse
 16. No member writes more than 100 posts in any 24 hours, counting a thread's first post. Removing a post, deleting its thread or restarting gives none back. Editors and admins have no limit.
 17. Nobody gets another account's name by joining, invitation or renaming, even a disabled or invited one's. Capitals, invisible characters, how an accent is encoded, spaces at either end, and the kind and number of spaces between words make no difference. Anyone may respell their own name, accounts that already share one keep it, and an admin who's added as the server starts is never refused.
+18. Only an editor or an admin takes words down, and only as they saw them. It can't be undone. The words become "Title removed", "Note removed" or "Name removed", and are then neither sent to anyone nor found by a search. Any number of people can be "Name removed".
+19. Taking words down never changes a verdict, its date, what's owed, a published issue or what's saved in the draft, and no line needs saving again.
 
 ## Other rules that a user would notice
 - Visitors read only the digest, and not the forum. Anyone may join, though.
@@ -46,6 +46,8 @@ The brief leaves these open. Each says what the app does for now.
 - Someone who joins is told that their name is taken once they've entered their code, so a visitor can't look up members' names. The code still works for another name.
 - A post that's over the limit saves nothing and keeps its typing, and its author is told how long to wait, to the minute. They can still edit and remove posts, and record outcomes.
 - What an editor wrote in the last 24 hours counts toward the limit if they become a member.
+- Someone whose title or name was taken down may choose a new one. The old words aren't remembered, so they could write them again, and a note that's written again is a new outcome. An editor's remedy is to disable them.
+- Taking words down doesn't bring a thread to the top of the forum.
 - All the editors share one draft.
 - An issue needs a title, and each story needs a headline and a line.
 - An editor picks up to six threads. Follow-ups come on top of those, so the limit can never crowd one out.

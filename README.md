@@ -21,8 +21,8 @@ NOTES.md has the rules, and the choices that the brief left open. In the code, s
 - Each change to a thread's title, posts or outcomes raises its revision.
 - Each new post is counted against its author until it's 24 hours old, and a member's post never takes their count over 100.
 - Only an editor or an admin changes the draft or publishes.
-- Only a thread's starter records its outcome, and no outcome is rewritten.
-- Nobody posts under another's account or changes another's words, and only an editor or an admin removes them.
+- Only a thread's starter records its outcome, and no outcome is rewritten, except that an editor or an admin can make its note "Note removed".
+- Nobody posts under another's account or changes another's words, and only an editor or an admin removes them, or makes another's title "Title removed".
 - Nobody gets another account's name, apart from an admin who's added as the server starts. Which spellings count as one name is only tested.
 
 **Those rules are enough for a reader** (src/back_issues.stet). Read in order, the issues give each change of a featured thread once, up to those that are still owed. That includes the changes before its first story, of which the page shows only the last verdict. A story is marked as a follow-up just if it was owed. This proof begins with an empty store.
@@ -34,12 +34,13 @@ NOTES.md has the rules, and the choices that the brief left open. In the code, s
 - An issue can be previewed just when it has a title, a story, and a current line for each follow-up and pick. Publishing is refused just if the editor's preview is no longer the current one, and otherwise saves what they saw.
 - An outcome is saved as its starter sent it, with the time that they did.
 - A thread is only deleted at the revision that its editor sent.
+- A title, note or name is taken down only if it's the one that its editor sent. That leaves every verdict and date, what's owed, the draft and the published issues as they were.
 - The digest's six queries depend on nothing but the published issues, and the forum's four don't depend on the draft, even in a refusal (src/privacy.stet).
 
 **No index, sum or limit in the page's own code can make it panic,** whatever is in its address, its fields or a reply (site/src/app.stet). That doesn't cover Stet's parts.
 
 ## What's only checked
-- As each change is saved: that only an editor or an admin sets someone else's name, and that a new name or thread title has a character that can be seen.
+- As each change is saved: that only an editor or an admin sets someone else's name, that they can only change it to "Name removed" unless its owner has yet to accept an invitation, and that a new name or thread title has a character that can be seen.
 - As a new release starts: that the issues which were saved before it agree with the forum's outcomes and with what's owed. If they don't, it refuses to start (`stet doc STORE-RULES.invariants`).
 - By the compiler: that only the functions listed in src/main.stet open or make a saved post or draft, and that no change skips its proof.
 
@@ -50,6 +51,7 @@ Run `stet test --scripts` for these.
 - That the desk loads, and that a valid line, outcome or deletion isn't refused.
 - That a post within the limit is accepted, the wait that a refusal gives, and that posts from before there was a limit are counted too.
 - Which spellings count as one name, and that a free name is accepted.
+- Whose name an editor may take down, and that no copy is left of words that were taken down, outside the draft and the issues.
 - That publishing works in races, through crashes, and with 624 follow-ups.
 - That no other route tells a visitor what's in the forum, or a member what's in the draft.
 - That the draft's title and introduction are the ones that an editor typed, the limit on changes of outcome, and the rest of the forum and the accounts.

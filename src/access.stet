@@ -3,6 +3,7 @@
 // Staff can only be called for an editor.
 import calls
 import server/backend { Staff, Tx, User }
+import server/members { Member }
 import server/private_rows { Private }
 import ./lineup
 import ./manuscript { Manuscript }
@@ -10,6 +11,21 @@ import ./roles { Role }
 import ./state { Post, State, Thread }
 
 pub fn is_editor(user: User) -> Bool { user.role >= Role.editor.rank() }
+
+// These are the accounts that Stet lets them disable.
+pub fn may_change(staff: Staff, member: Member) -> Bool {
+  member.role < staff.role
+    or (member.role == staff.role and staff.role >= Role.admin.rank() and member.id != staff.id)
+}
+
+pub fn name_to_take_down(db: State, tx: Tx, editor: Staff, user_id: Str) -> Text {
+  member = tx.members.get(user_id) else fail calls.not_found()
+  if not may_change(editor, member) {
+    fail calls.forbidden("You can only take down the name of someone whom you may disable.")
+  }
+
+  db.names.get(user_id) else fail calls.not_found()
+}
 
 // Every member may read every thread, and reply to it.
 pub fn thread(db: State, _member: User, id: Str) -> Thread {

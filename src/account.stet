@@ -3,6 +3,7 @@ import calls { Edit }
 import error
 import server/backend { Password, Session, User }
 import ../share/joining { anyone_may_join }
+import ../share/removed
 import ./access
 import ./account_mail
 import ./roles { Role }
@@ -21,17 +22,18 @@ export mutation rename(user: User, edit db: State, change: Edit<UserName>) -> Us
   name
 }
 
-// Refuses another account's name. Anyone may respell their own, even one that they already share.
 pub fn set_name(edit db: State, user_id: Str, name: UserName) {
-  current = db.names.get(user_id)
-  for key in spelling.keys(name) {
-    is_theirs = current is some(was) and spelling.keys(was).has(key)
-    if not is_theirs and db.names.count_by(it => it.spelling, key) > 0 {
-      fail error.bad_request("Someone else already has that name.")
-    }
-  }
-
+  if is_taken(db, user_id, name) { fail error.bad_request("Someone else already has that name.") }
   db.names.put(user_id, name)
+}
+
+// Anyone may respell their own name, even one that they already share.
+fn is_taken(db: State, user_id: Str, name: Str) -> Bool {
+  current = db.names.get(user_id)
+  name != removed.name and spelling.keys(name).any(key => {
+    is_theirs = current is some(was) and spelling.keys(was).has(key)
+    not is_theirs and db.names.count_by(it => it.spelling, key) > 0
+  })
 }
 
 // What the page needs to know about whoever is signed in.

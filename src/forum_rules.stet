@@ -1,15 +1,29 @@
 // What each rule about the forum means. `State.rules` applies them to every change.
 import server/saved_state { Tx }
+import ../share/removed
 import ../share/writing
 import ./roles { Role }
 import ./spelling
 import ./state { State }
+
+// An editor names only those who have yet to accept an invitation, and can take down any other
+// name.
+pub fn names_stay_their_owners(before: State, after: State, tx: Tx) -> Bool {
+  after.names.all_changes(before.names, (id, old_name, new_name) => {
+    id == tx.user_id
+      or old_name is none
+      or new_name is none
+      or new_name == removed.name
+      or tx.members.get(id)?.invited == true
+  })
+}
 
 // An account may respell a name that it already shares. The only account that gives itself its
 // first name as an admin is one that's added as the server starts.
 pub fn names_are_not_borrowed(before: State, after: State, tx: Tx) -> Bool {
   after.names.all_changes(before.names, (id, old_name, new_name) => {
     if old_name is none and id == tx.user_id and tx.role >= Role.admin.rank() { return true }
+    if new_name == removed.name { return true }
     spelling.keys(new_name else return true).all(key => {
       (old_name is some(was) and spelling.keys(was).has(key))
         or after.names.all_with_key(it => it.spelling, key).keys().all(holder => holder == id)
@@ -51,7 +65,9 @@ pub fn words_stay_their_authors(before: State, after: State, tx: Tx) -> Bool {
   threads_are_safe = after.threads.all_changes(before.threads, (_, old_thread, new_thread) => {
     was = old_thread else return true
     now = new_thread else return is_editor
-    now.starter_id == was.starter_id and (now.title == was.title or was.starter_id == tx.user_id)
+    is_taken_down = is_editor and now.title == removed.title
+    now.starter_id == was.starter_id
+      and (now.title == was.title or was.starter_id == tx.user_id or is_taken_down)
   })
 
   posts_are_safe and threads_are_safe
@@ -68,17 +84,30 @@ pub fn labels_can_be_seen(before: State, after: State) -> Bool {
 }
 
 pub fn starters_record_outcomes(before: State, after: State, tx: Tx) -> Bool {
-  after.outcomes.all_changes(before.outcomes, (id, _, history) => {
-    history is none or after.threads.get(id)?.starter_id == tx.user_id
+  after.outcomes.all_changes(before.outcomes, (id, old_history, history) => {
+    history is none
+      or history?.size == old_history?.size
+      or after.threads.get(id)?.starter_id == tx.user_id
   })
 }
 
-// A history only goes when its thread is deleted.
+// Each verdict and date stays. A history only goes when its thread is deleted.
 pub fn outcomes_are_only_added(before: State, after: State) -> Bool {
   after.outcomes.all_changes(before.outcomes, (id, old_history, new_history) => {
     was = old_history else return true
     now = new_history else return not after.threads.has(id)
-    was.size <= now.size and now[..was.size] == was
+    was.size <= now.size and every i in 0..was.size { now[i].change == was[i].change }
+  })
+}
+
+pub fn notes_are_only_taken_down(before: State, after: State, tx: Tx) -> Bool {
+  is_editor = tx.role >= Role.editor.rank()
+  after.outcomes.all_changes(before.outcomes, (_, old_history, new_history) => {
+    was = old_history else return true
+    now = new_history else return true
+    every i in 0..min(was.size, now.size) {
+      now[i].note == was[i].note or (is_editor and now[i].note == removed.note)
+    }
   })
 }
 

@@ -105,6 +105,39 @@ test "an outcome is never rewritten, even by the starter" {
   expect broken_by("ann", :admin, db => db.outcomes.remove("bridge")) == rule
 }
 
+test "only an editor takes down a title or a note" {
+  (thread, notes) =
+    (Thread { ..thread_by("ann"), title: "Title removed" }, history(["Note removed"]))
+  (role, title_rule, note_rule) =
+    each((Role.editor, "", ""), (Role.member, own_words, "an outcome is never rewritten"))
+  expect broken_by("bo", role, db => db.threads.put("bridge", thread)) == title_rule
+  expect broken_by(each("ann", "bo"), role, db => db.outcomes.put("bridge", notes)) == note_rule
+}
+
+test "an editor can't put in a note of their own, or change a verdict or its date" {
+  var notes = history(["Note removed"])
+  match each(0..3) {
+    0 => notes[0].note = "Painted."
+    1 => notes[0].change.verdict = :open
+    else => notes[0].change.recorded = Moment.epoch() + 1h
+  }
+
+  expect broken_by("bo", :admin, db => db.outcomes.put("bridge", notes))
+    == "an outcome is never rewritten"
+}
+
+test "only an editor takes down a name, and they can't put in another" {
+  var before = State {}
+  before.names.put("ann", "Ann")
+  before.names.put("cy", "Name removed")
+  (role, name, rule) = each(
+    (Role.editor, "Name removed", ""),
+    (Role.member, "Name removed", "only an editor can set someone else's name"),
+    (Role.admin, "Fool", "an editor never puts their own words in a member's name"),
+  )
+  expect broken_rule(before, "bo", role, db => db.names.put("ann", name)) == rule
+}
+
 const revises = "each change to a thread raises its revision"
 
 fn broken_without_revising(make_edit: fn(edit State)) -> Text {

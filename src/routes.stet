@@ -14,6 +14,7 @@ import ./publishing
 import ./reset
 import ./state { database }
 import ./suggestions
+import ./takedowns
 import ./threads
 
 // To keep one user from filling the server, add `calls_per_tenant` (`stet doc OVERLOAD`).
@@ -36,6 +37,7 @@ pub fn add(edit router: backend.Router) {
   publishing.add_routes(edit router)
   reset.add_routes(edit router)
   suggestions.add_routes(edit router)
+  takedowns.add_routes(edit router)
   threads.add_routes(edit router)
   backend.add_sign_out(edit router, database)
   router.background(() => account_mail.send_codes(database))

@@ -134,6 +134,11 @@ pub State is saved_state.Stored {
     )
 
     tx.guard_rule(
+      "an editor never puts their own words in a member's name",
+      forum_rules.names_stay_their_owners(before, after, tx),
+    )
+
+    tx.guard_rule(
       "a new name or thread title can be seen",
       forum_rules.labels_can_be_seen(before, after),
       message: "A name or a title needs something that people can see.",
@@ -177,7 +182,8 @@ pub State is saved_state.Stored {
 
     kept_outcomes = tx.keeps_rule(
       "an outcome is never rewritten",
-      forum_rules.outcomes_are_only_added(before, after),
+      forum_rules.outcomes_are_only_added(before, after)
+        and forum_rules.notes_are_only_taken_down(before, after, tx),
     )
     proved require kept_outcomes
 
