@@ -9,7 +9,7 @@
   --radius: 6px;
 }
 
-main { overflow-wrap: anywhere }
+main, dialog { overflow-wrap: anywhere }
 form > footer { align-items: center; padding-top: 0; border-top: 0 }
 h1 { font-size: 2rem }
 .brand { font: 700 1.25rem var(--font-heading) }

@@ -3,6 +3,7 @@ import calls { Edit }
 import test_tabs { BrowserTab, css }
 import server/scenarios { TestClient, stored_rows }
 import ./account { joined, signed_in }
+import ./desk { wait_for_desk }
 import ./main { play }
 import ./outcomes { record_outcome }
 import ./people { editor }
@@ -79,4 +80,59 @@ test "an editor can take down any of a member's words, which are then nowhere to
 // This leaves out Stet's own tables, which keep each reply for a day in case its call is repeated.
 fn is_saved(text: Str) -> Bool {
   stored_rows().any(it => not it.table.starts_with("kit_") and it.value.contains(text))
+}
+
+test "nothing is taken down if its editor doesn't confirm, and a member isn't offered it" {
+  play(() => {
+    (ann, ed, words) = (joined("ann"), editor("ed"), Words.all[each(0..Words.all.size)])
+    id = abused_thread(ann, ed, words)
+    begin_taking_down(ed, id, words).click("Cancel")
+    screen = ann.open_tab("/threads/{id}").screen()
+    expect screen.contains("Zebra") and not screen.contains("Take down")
+  })
+}
+
+test "a title or a name that changes while its editor is confirming stays up" {
+  play(() => {
+    (ann, ed, words) = (joined("ann"), editor("ed"), each(Words.title, :name))
+    id = abused_thread(ann, ed, words)
+    tab = begin_taking_down(ed, id, words)
+    if words == :title {
+      _ = ann.send(Server.threads.rename(id, Edit.of("Zebra", "Bridget")))
+    } else {
+      _ = ann.send(Server.account.rename(Edit.of("Zebra", "Bridget")))
+    }
+
+    if each(false, true) { wait_for_desk() }
+    tab.click("Take it down")
+    expect tab.screen().contains("changed")
+    screen = ann.open_tab("/threads/{id}").screen()
+    expect screen.contains("Bridget") and not screen.contains(words.stand_in)
+  })
+}
+
+test "a note that arrives while an editor is confirming isn't taken down in place of theirs" {
+  play(() => {
+    (ann, ed) = (joined("ann"), editor("ed"))
+    id = abused_thread(ann, ed, :latest_note)
+    tab = begin_taking_down(ed, id, :latest_note)
+    record_outcome(ann, id, :open, "Closed again.")
+    wait_for_desk()
+    tab.click("Take it down")
+    expect tab.texts(css(".outcome .verdict, .outcome .typed"))
+      == ["Open", "Closed again.", "Resolved", "Note removed", "Fell through", "No money."]
+    tab.visit("/desk")
+    expect tab.is_visible("Note removed (ann, Mar 1)")
+  })
+}
+
+test "an open desk stops offering a title as a headline once it's taken down" {
+  play(() => {
+    ed = editor("ed")
+    id = abused_thread(joined("ann"), ed, :title)
+    desk_tab = ed.open_tab("/desk")
+    begin_taking_down(signed_in("admin"), id, :title).click("Take it down")
+    wait_for_desk()
+    expect desk_tab.value("Headline for Title removed") == "Title removed"
+  })
 }

@@ -23,7 +23,10 @@ export mutation rename(user: User, edit db: State, change: Edit<UserName>) -> Us
 }
 
 pub fn set_name(edit db: State, user_id: Str, name: UserName) {
-  if is_taken(db, user_id, name) { fail error.bad_request("Someone else already has that name.") }
+  if is_taken(db, user_id, name) {
+    fail error.bad_request("Someone else already has that name.")
+  }
+
   db.names.put(user_id, name)
 }
 
@@ -47,8 +50,8 @@ export query me(user: User?, db: State) -> Me? by anyone {
 
 export query is_admin(user: User) -> Bool { user.role >= Role.admin.rank() }
 
-// Those who are now editors or admins. A query that takes `db` can't see roles, so this is apart from
-// the one for posts.
+// Those who are now editors or admins. A query that takes `db` can't see roles, so this is apart
+// from the one for posts.
 export query editor_ids(_: User) -> List<Text> {
   database.members().list().items.filter(it => it.role >= Role.editor.rank()).map(it => it.id)
 }

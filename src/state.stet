@@ -125,7 +125,16 @@ pub State is saved_state.Stored {
   // nothing is saved.
   fn rules(before: State, after: State, edit tx: saved_state.Tx) {
     // A new table won't compile until it's listed here, as a reminder to give it rules.
-    State { names, threads: _, posts: _, recent_posts: _, outcomes: _, issues: _, told: _, manuscripts: _ } = after
+    State {
+      names,
+      threads: _,
+      posts: _,
+      recent_posts: _,
+      outcomes: _,
+      issues: _,
+      told: _,
+      manuscripts: _,
+    } = after
 
     only_own_name = names.all_changes(before.names, (member_id, _, _) => member_id == tx.user_id)
     tx.guard_rule(

@@ -21,6 +21,7 @@ pub data ShownThread {
   is_owed: Bool,
   is_mine: Bool,
   may_delete: Bool,
+  may_take_down: Bool,
 }
 
 export query one(user: User, db: State, id: Text) -> ShownThread {
@@ -37,6 +38,7 @@ export query one(user: User, db: State, id: Text) -> ShownThread {
     is_owed: lineup.is_owed(db, id),
     is_mine: access.is_starter(user, thread),
     may_delete: access.deletion_refusal(db, user, id) is none,
+    may_take_down: access.is_editor(user),
   }
 }
 

@@ -2,10 +2,13 @@
 import calls
 import locale
 import widgets/dialog
+import ../../share/removed
 import ../../share/verdicts { Verdict }
 import ../../src/outcomes
+import ../../src/takedowns
 import ../../src/threads { ShownThread }
 import ./layout { TextField }
+import ./take_down_button { TakeDownButton }
 import ./verdict_views { VerdictBadge }
 
 pub view OutcomePanel(thread: ShownThread) {
@@ -23,13 +26,24 @@ pub view OutcomePanel(thread: ShownThread) {
       </p>
     } else {
       <ol class="timeline">
-        for i, outcome in thread.outcomes.reversed() key i {
-          <li class.muted={i > 0}>
+        for place, outcome in reverse thread.outcomes key place {
+          <li class.muted={place < thread.outcomes.size - 1}>
             <div class="row">
               <VerdictBadge verdict={outcome.verdict}/>
               <small class="muted">{locale.date_time(outcome.recorded)}</small>
             </div>
             <p class="typed">{outcome.note}</p>
+            if thread.may_take_down and outcome.note != removed.note {
+              <div>
+                <TakeDownButton
+                  what="note"
+                  words={outcome.note}
+                  class="small"
+                  aria-label="Take down note {place + 1}"
+                  on.confirm={await Server.takedowns.note(thread.id, place, value)}
+                />
+              </div>
+            }
           </li>
         }
       </ol>

@@ -1,9 +1,12 @@
 // The editors' list of accounts. For anyone else the query is refused, and they get the error page.
 import extra/data_table { DataTable }
+import ../../share/removed
 import ../../src/account
 import ../../src/people { Person }
 import ../../src/roles { Role }
+import ../../src/takedowns
 import ./layout { Field, Shell }
+import ./take_down_button { TakeDownButton }
 
 view PeopleScreen() at "/people" in Shell {
   live everyone = await Server.people.list()
@@ -12,7 +15,7 @@ view PeopleScreen() at "/people" in Shell {
     data_table.column("name", "Name"),
     data_table.column("email", "Email"),
     data_table.column("role", "Role", filter: true),
-    data_table.actions_column("Actions", width: 360),
+    data_table.actions_column("Actions", width: 560),
   ]
   live table = data_table.table(@everyone, person => person.id, @columns, default_sort: "name")
 
@@ -79,6 +82,15 @@ view Actions(person: Person, is_admin: Bool) {
     >
       {verb}
     </button>
+    if person.name != removed.name {
+      <TakeDownButton
+        what="name"
+        words={person.name}
+        class="small"
+        aria-label="Take down name of {person.email}"
+        on.confirm={await Server.takedowns.name(person.id, value)}
+      />
+    }
     if person.is_invited {
       <button
         class="small"

@@ -1,12 +1,15 @@
-// A thread's title, with the ways to rename or delete it.
+// A thread's title, with the ways to rename it, take it down or delete the thread.
 import calls
 import editing { Draft }
 import icons { Icon }
 import locale
 import router
 import widgets/dialog
+import ../../share/removed
+import ../../src/takedowns
 import ../../src/threads { ShownThread }
 import ./layout { Field }
+import ./take_down_button { TakeDownButton }
 
 pub view ThreadHeader(thread: ShownThread) {
   live decision = calls.deciding_on(thread.revision)
@@ -36,6 +39,14 @@ pub view ThreadHeader(thread: ShownThread) {
       <button class="ghost" on.click={@is_renaming = true}>
         <Icon name={icons.pencil}/>"Rename"
       </button>
+    }
+    if thread.may_take_down and thread.title != removed.title {
+      <TakeDownButton
+        what="title"
+        words={thread.title}
+        class="ghost"
+        on.confirm={await Server.takedowns.title(thread.id, value)}
+      />
     }
     if thread.may_delete {
       <button class="ghost" on.click={delete()}><Icon name={icons.trash}/>"Delete thread"</button>

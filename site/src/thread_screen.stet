@@ -18,7 +18,9 @@ view ThreadScreen(id: Text, edit page: Int = 1) at "/threads/{id}" in Shell {
   <ThreadHeader thread={@thread}/>
   <div class="with-sidebar">
     <div class="stack">
-      for post in @shown.posts { <PostView thread_id={id} post={post} is_by_editor={@editor_ids.has(post.author_id)}/> }
+      for post in @shown.posts {
+        <PostView thread_id={id} post={post} is_by_editor={@editor_ids.has(post.author_id)}/>
+      }
       if @shown.page_count > 1 {
         <Pagination
           page={@shown.number}
