@@ -15,6 +15,7 @@ pub type Action =
   | remove_last_post(Which)
   | record(Which, Verdict)
   | delete(Which)
+  | take_down(Which)  // its title, and its latest note if it has one
   | pick(Which)
   | take_out(Which)
   | move(Which, ahead_of: Which?)
@@ -184,6 +185,7 @@ pub fn Model.apply(edit self, step: Step) -> Answer {
     :delete(_) if not person.is_editor() => :may_not_delete
     _ if not person.is_editor() => :not_an_editor
     :delete(which) => @delete(which)
+    :take_down(which) => if @threads[which].is_deleted { :no_thread } else { :done }
     :pick(which) => @pick(which)
     :take_out(which) => @take_out(which)
     :move(which, ahead_of) => @move(which, ahead_of)

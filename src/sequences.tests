@@ -18,6 +18,7 @@ import ./people { editor }
 import ./posts
 import ./publishing
 import ./suggestions
+import ./takedowns
 import ./threads { started }
 
 with scenarios
@@ -70,6 +71,7 @@ fn Trial.send(edit self, step: Step) {
       revision = client.send(Server.threads.one(@ids[which])).revision catch _ { 0 }
       client.send(Server.threads.delete(@ids[which], Seen.of(revision)))
     }
+    :take_down(which) => take_down(client, @ids[which])
     :pick(which) => client.send(Server.drafting.pick(number, @ids[which]))
     :take_out(which) => client.send(Server.drafting.take_out(number, @ids[which]))
     :move(which, ahead_of) =>
@@ -92,6 +94,14 @@ fn Trial.send(edit self, step: Step) {
 fn remove_last_post(client: TestClient, id: Str) {
   last = copy client.send(Server.posts.page(id, Int.max_value())).posts.last()
   client.send(Server.posts.remove(id, last?.id else "gone", Seen.of(last?.text else "Gone.")))
+}
+
+fn take_down(client: TestClient, id: Str) {
+  title: Text = client.send(Server.threads.one(id)).title catch _ { "Gone" }
+  client.send(Server.takedowns.title(id, Seen.of(title)))
+  history = copy client.send(Server.threads.one(id)).outcomes
+  latest = history.last() else return
+  client.send(Server.takedowns.note(id, history.size - 1, Seen.of(latest.note)))
 }
 
 fn Trial.write(self, person: Person, id: Text) {
@@ -214,6 +224,7 @@ fn likely_step(edit rng: Rng, now: Model) -> Step {
     (5.0, :remove_last_post(any_thread)),
     (5.0, :record(any_thread, verdict)),
     (1.0, :delete(listed)),
+    (3.0, :take_down(listed)),
     (12.0, :pick(any_thread)),
     (2.0, :take_out(listed)),
     (6.0, :move(listed, rng.choice(now.places))),
