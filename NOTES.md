@@ -38,6 +38,9 @@ There are none.
 18. Only an editor or an admin takes words down, and only as they saw them. It can't be undone. The words become "Title removed", "Note removed" or "Name removed", and are then neither sent to anyone nor found by a search. Any number of people can be "Name removed".
 19. Taking words down never changes a verdict, its date, what's owed, a published issue or what's saved in the draft, and no line needs saving again.
 
+### Unsaved typing
+20. While an editor's browser has unsaved changes to the issue's title or introduction, or to the headline or line of one of its stories, the preview names each and doesn't offer Publish, even after a reload. The desk still has the typing, to save or discard. Typing for a story that has left the issue, or for an issue that's out, holds nothing up.
+
 ## Other rules that a user would notice
 - Visitors read only the digest, and not the forum. Anyone may join, though.
 - A person's name and a thread's title each need a character that can be seen.
@@ -61,6 +64,7 @@ There are none.
 - A pick that's moved ahead of one that has just been deleted, or become a follow-up, takes its place. If that one has just been taken out, it goes last.
 - Someone has "joined in since the last issue" if they've written a post in the thread since then, including its first, and whether or not they had posted in it before. Editing a post or recording an outcome doesn't count, and nor does a post that was removed.
 - Up to eight threads are suggested, and a tie goes to the one with the latest post. An editor can also pick any other thread, including one that has been featured and hasn't changed.
+- Unsaved typing belongs to one editor in one browser, and counts in all of its tabs. If another editor saves a story's first line meanwhile, the desk may only show the typing, to copy or discard.
 - An issue is published only as its editor last previewed it, and is signed by whoever publishes it.
 - An outcome is Resolved, Partly resolved or Fell through, with a note. A later one can also reopen the thread.
 - A reply or an outcome brings its thread to the top of the forum.

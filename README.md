@@ -55,7 +55,7 @@ Run `stet test --scripts` for these.
 - That publishing works in races, through crashes, and with 624 follow-ups.
 - That no other route tells a visitor what's in the forum, or a member what's in the draft.
 - That the draft's title and introduction are the ones that an editor typed, the limit on changes of outcome, and the rest of the forum and the accounts.
-- All that the page shows and sends, including that it sends back the count of outcomes or the revision that its editor was looking at, and warns about typing that's older than an outcome.
+- All that the page shows and sends, including that it sends back the count of outcomes or the revision that its editor was looking at, warns about typing that's older than an outcome, holds Publish back while typing is unsaved, and gives editors their badge.
 
 ## Parts
 The page uses Stet's look, dialog, menus, tabs, toasts, combobox, sortable, data_table and pagination. The lists of threads and issues aren't data tables, since each is read as headlines in one fixed order. The desk doesn't use panes, since it scrolls as one page and stacks on a phone. Outcomes aren't shown in diff_view, since each is a new statement and not an edit of the last. A thread's posts don't use relative_time, which gives the exact time only to a mouse.

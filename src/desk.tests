@@ -231,3 +231,20 @@ test "an outcome that overtakes the press of Publish stops the issue, and the ed
     expect desk_of(ed).number == 2
   })
 }
+
+test "a line that changes while an editor is confirming stops the issue until they press again" {
+  play(() => {
+    (ed, flo) = (people.editor("ed"), people.editor("flo"))
+    bridge = started(ed, "Bridge")
+    _ = prepare(ed, [bridge])
+    tab = ed.open_tab("/desk/preview")
+    for button in ["Publish No. 1", "Cancel", "Publish No. 1"] { tab.click(button) }
+    write_line(flo, bridge, "Flo's line.")
+    if each(false, true) { wait_for_desk() }
+    tab.click("Publish it")
+    wait_for_desk()
+    expect desk_of(ed).number == 1 and tab.screen().contains("changed")
+    for button in ["Publish No. 1", "Publish it"] { tab.click(button) }
+    expect tab.address() == "/issues/1"
+  })
+}

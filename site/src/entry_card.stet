@@ -7,11 +7,12 @@ import ../../share/limits { max_line_length }
 import ../../src/desk { Entry }
 import ../../src/drafting
 import ./layout { Field, TextField }
+import ./typing
 import ./verdict_views { VerdictBadge }
 
 pub view EntryCard(number: Int, entry: Entry, is_owed: Bool) {
   var is_editing = false
-  live is_writing = @is_editing or entry.progress != :ready
+  live is_writing = @is_editing or entry.progress != :ready or typing.is_in_story(number, entry)
 
   <div class="stack entry">
     <div class="row">
@@ -72,7 +73,7 @@ view Background(entry: Entry) {
 // Typing sets `is_open`, so that the form stays if another editor saves a line meanwhile.
 view LineForm(number: Int, entry: Entry, edit is_open: Bool) {
   live decision = calls.deciding_on(entry.outcome_count)
-  live typed_for = outcomes_when_typed(number, entry)
+  live typed_for = typing.outcomes_when_typed(number, entry) else entry.outcome_count
   var draft = Draft.of(entry.wording).preset((edit new) => {
     if entry.wording is none { new.headline.set(entry.title) }
   })
@@ -100,7 +101,7 @@ view LineForm(number: Int, entry: Entry, edit is_open: Bool) {
     />
     <TextField label="Line" aria-label="Line for {entry.title}" value={edit @draft.line} required/>
     // This carries the typing over if a pick turns into a follow-up, which draws a new form.
-    <drafts.Autosave name={draft_name(number, entry, @typed_for)}/>
+    <drafts.Autosave name={typing.story_name(number, entry, @typed_for)}/>
     <footer>
       length = @draft.line.text().char_count()
       <small class="count {if length > max_line_length { "danger" } else { "muted" }}">
@@ -120,18 +121,4 @@ view LineForm(number: Int, entry: Entry, edit is_open: Bool) {
       <button aria-label="Save story about {entry.title}">"Save story"</button>
     </footer>
   </form>
-}
-
-// Typing outlives its form, so it's kept under the count of outcomes that it began with.
-fn draft_name(number: Int, entry: Entry, outcome_count: Int) -> Text {
-  "line {number} {entry.thread_id} {outcome_count}"
-}
-
-// If nothing has been typed, this is the count as it is now.
-fn outcomes_when_typed(number: Int, entry: Entry) -> Int {
-  for count in 0..entry.outcome_count {
-    if drafts.exists(draft_name(number, entry, count)) { return count }
-  }
-
-  entry.outcome_count
 }

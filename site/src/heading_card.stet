@@ -1,14 +1,16 @@
 // The next issue's title and introduction.
+import drafts
 import editing { Draft }
 import ../../src/drafting
 import ../../src/manuscript { Heading }
 import ./layout { Field, TextField }
+import ./typing
 
 pub view HeadingCard(number: Int, heading: Heading?) {
   var is_editing = false
 
   <section class="card stack">
-    if heading is some(saved) and not @is_editing {
+    if heading is some(saved) and not @is_editing and not typing.is_in_heading(number) {
       <div class="row">
         <h2 class="headline">{saved.title}</h2>
         <button class="small end" on.click={@is_editing = true}>"Edit title"</button>
@@ -35,9 +37,18 @@ view HeadingForm(number: Int, heading: Heading?, edit is_open: Bool) {
   >
     <Field label="Title of the issue" value={edit @draft.title} required autocomplete="off"/>
     <TextField label="Introduction (optional)" value={edit @draft.introduction}/>
+    <drafts.Autosave name={typing.heading_name(number)}/>
     <footer>
       if heading is not none {
-        <button type="button" on.click={@is_open = false}>"Cancel"</button>
+        <button
+          type="button"
+          on.click={
+            form.reset()
+            @is_open = false
+          }
+        >
+          "Cancel"
+        </button>
       }
       <button>"Save title"</button>
     </footer>

@@ -3,21 +3,29 @@ import calls
 import router
 import widgets/dialog
 import widgets/toasts
+import ../../src/desk
 import ../../src/digest { Contents }
 import ../../src/publishing
 import ./issue_view { IssueView }
 import ./layout { Column }
+import ./typing
 
 view PreviewScreen() at "/desk/preview" in Column {
   live preview = await Server.publishing.preview()
+  live next = await Server.desk.overview()
+  live unsaved = typing.obstacles(@next)
 
   <title>"Preview · The Follow-Up"</title>
   match @preview {
+    :ready(contents) if not @unsaved.is_empty() => <Obstacles
+      number={contents.number}
+      obstacles={@unsaved}
+    />
     :ready(contents) => {
       <PublishBar contents={contents}/>
       <IssueView contents={contents} published={none}/>
     }
-    :blocked(number, obstacles) => <Obstacles number={number} obstacles={obstacles}/>
+    :blocked(number, obstacles) => <Obstacles number={number} obstacles={@unsaved + obstacles}/>
   }
 }
 
@@ -31,21 +39,33 @@ view Obstacles(number: Int, obstacles: List<Text>) {
 
 view PublishBar(contents: Contents) {
   live decision = calls.deciding_on(contents)
+  var is_confirming = false
+
+  // A task ends with its view, so the question goes if the issue stops being ready.
+  task confirm {
+    run while @is_confirming
+
+    detail = "Anyone will be able to read it, and it can never be changed."
+    if await dialog.confirm("Publish No. {contents.number}?", detail, accept: "Publish it") {
+      publish()
+    }
+
+    @is_confirming = false
+  }
 
   action publish() {
     skip if running
 
     number = contents.number
-    detail = "Anyone will be able to read it, and it can never be changed."
-    if await dialog.confirm("Publish No. {number}?", detail, accept: "Publish it") {
-      await Server.publishing.publish(@decision.seen)
-      toasts.show("No. {number} is published.", kind: :success)
-      router.replace("/issues/{number}")
-    }
+    await Server.publishing.publish(@decision.seen)
+    toasts.show("No. {number} is published.", kind: :success)
+    router.replace("/issues/{number}")
   }
 
   <div class="row">
     <a class="button" href="/desk">"Back to the desk"</a>
-    <button class="primary end" on.click={publish()}>"Publish No. {contents.number}"</button>
+    <button class="primary end" disabled={publish.running} on.click={@is_confirming = true}>
+      "Publish No. {contents.number}"
+    </button>
   </div>
 }
