@@ -11,15 +11,23 @@ const period = 24h
 
 // Counts a new post, or refuses it if its author has to wait.
 pub fn spend(edit db: State, tx: Tx, thread_id: Str, post_id: Str) {
-  for key in db.recent_posts.all().under(tx.user_id).through((tx.user_id, tx.now - period)).keys() {
-    db.recent_posts.remove(key)
-  }
-
+  for key in expired(db, tx) { db.recent_posts.remove(key) }
   if access.has_post_limit(tx) and db.recent_posts.count_under(tx.user_id) >= max_posts {
     fail refusal(db, tx)
   }
 
   db.recent_posts.insert((tx.user_id, tx.now, post_id), thread_id)
+}
+
+fn expired(db: State, tx: Tx) -> List<(Text, Moment, Text)> {
+  var keys = List<(Text, Moment, Text)>()
+  for row in db.recent_posts.all().under(tx.user_id) {
+    key = row.key()
+    if tx.now - key.1 < period { break }
+    keys.push(key)
+  }
+
+  keys
 }
 
 // Someone who was lately an editor may be over the limit, so this counts back from their latest

@@ -96,7 +96,7 @@ pub fn outcomes_are_only_added(before: State, after: State) -> Bool {
   after.outcomes.all_changes(before.outcomes, (id, old_history, new_history) => {
     was = old_history else return true
     now = new_history else return not after.threads.has(id)
-    was.size <= now.size and every i in 0..was.size { now[i].change == was[i].change }
+    was.size <= now.size and now[..was.size].map(it => it.change) == was.map(it => it.change)
   })
 }
 
