@@ -1,5 +1,6 @@
 import test_tabs { css, open_tab }
 import server/scenarios { anonymous, wait }
+import ../share/joining { anyone_may_join }
 import ./account { join_by_form, joined }
 import ./main { play }
 import ./threads { started }
@@ -20,7 +21,8 @@ test "a visitor joins to read the forum, and signing out clears every tab" with 
     other = open_tab("/forum")
     other.click("Account menu")
     other.click("Sign out")
-    expect tab.is_visible("Create an account") and not tab.is_visible("The bridge")
+    expect tab.is_visible("Sign in") and not tab.is_visible("The bridge")
+    expect tab.is_visible("Create an account") == anyone_may_join
   })
 }
 

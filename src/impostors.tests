@@ -3,6 +3,7 @@ import calls { Edit }
 import tasks
 import test_tabs { css, open_tab }
 import server/scenarios { anonymous, becomes_true, checkpoint, start }
+import ../share/joining { anyone_may_join }
 import ./account { joined, mailed_code, signed_in }
 import ./labels { Route, save_by }
 import ./main { play }
@@ -79,6 +80,7 @@ test "if several people ask for a name at once, one gets it" {
 }
 
 test "someone whose name is refused as they join picks another, with the same code" with test_tabs {
+  if not anyone_may_join { return }
   play(() => {
     (tab, since) = (open_tab("/account"), checkpoint())
     tab.click("Create an account")

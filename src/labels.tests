@@ -1,6 +1,7 @@
 // Names and titles, by every route that saves one.
 import calls { Edit }
 import server/scenarios { anonymous, checkpoint }
+import ../share/joining { anyone_may_join }
 import ./account { mailed_code, signed_in }
 import ./main { play }
 import ./people
@@ -13,12 +14,12 @@ pub type Route = join | invite | rename_account | start_thread | rename_thread
 pub fn save_by(route: Route, label: Str) {
   admin = signed_in("admin")
   match route {
-    :join => {
+    :join if anyone_may_join => {
       (since, email) = (checkpoint(), "ann@example.com")
       anonymous().send(Server.account.join(label, email, "a-password", none))
       anonymous().send(Server.account.join(label, email, "a-password", mailed_code("ann", since)))
     }
-    :invite => admin.send(Server.people.invite(label, "ann@example.com", :member))
+    :join | :invite => admin.send(Server.people.invite(label, "ann@example.com", :member))
     :rename_account => _ = admin.send(Server.account.rename(Edit.of("Admin", label)))
     :start_thread => _ = started(admin, label)
     :rename_thread =>
