@@ -84,6 +84,8 @@ fn try_other_calls(outsiders: [TestClient], thread_id: Str) {
   for outsider in outsiders {
     expect outsider.send(Server.drafting.write_up(2, thread_id, Seen.of(0), wording)) fails e
       and e.kind is :forbidden | :signed_out
+    expect outsider.send(Server.people.withdraw("anyone")) fails e
+      and e.kind is :forbidden | :signed_out
     expect outsider.send(Server.publishing.publish(Seen.of(contents))) fails e
       and e.kind is :forbidden | :signed_out
   }

@@ -56,11 +56,11 @@ test "someone can respell their name, and it's free once they've left it" {
   })
 }
 
-test "an invitation can be sent again under its name, which is free once it's withdrawn" {
+test "an invitation can be sent again under its name or a new one, which is free once it's withdrawn" {
   play(() => {
     admin = signed_in("admin")
-    for _ in 0..2 {
-      admin.send(Server.people.invite("ann", "lee@example.com", :member))
+    for name in ["an", "ann", "ann"] {
+      admin.send(Server.people.invite(name, "lee@example.com", :member))
     }
 
     admin.send(Server.people.withdraw(admin.send(Server.people.list())[1].id))
