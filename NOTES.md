@@ -1,7 +1,7 @@
 # Notes
 
 ## Open questions
-There are none.
+- **Should a member's outcomes have a daily limit too?** For now the limit is ten for each thread, and a member can start 100 more threads each day. So by arithmetic, one account that wrote all that it could would still fill a 256 MB server in about two weeks, unless an editor disabled it.
 
 ## Rules that always hold
 
@@ -45,6 +45,7 @@ There are none.
 - Visitors read only the digest, and not the forum. Anyone may join, though.
 - A person's name and a thread's title each need a character that can be seen.
 - A post has an "Editor" badge if its author is now an editor or an admin, even a disabled one.
+- "Name removed" is nobody's name, so anyone may also choose it.
 - In a name, a blank Braille cell or a Hangul filler counts both as a space and as nothing.
 - Someone who joins is told that their name is taken once they've entered their code, so a visitor can't look up members' names. The code still works for another name.
 - A post that's over the limit saves nothing and keeps its typing, and its author is told how long to wait, to the minute. They can still edit and remove posts, and record outcomes.

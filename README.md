@@ -19,11 +19,11 @@ NOTES.md has the rules, and the choices that the brief left open. In the code, s
 - Issues come out one at a time, are numbered from 1, and have at least one story.
 - A saved issue never changes, and a featured thread is never deleted.
 - Each change to a thread's title, posts or outcomes raises its revision.
-- Each new post is counted against its author until it's 24 hours old, and a member's post never takes their count over 100.
+- Each new post is counted against its author until it's 24 hours old, even if it's removed, and a member's post never takes their count over 100.
 - Only an editor or an admin changes the draft or publishes.
 - Only a thread's starter records its outcome, and no outcome is rewritten, except that an editor or an admin can make its note "Note removed".
 - Nobody posts under another's account or changes another's words, and only an editor or an admin removes them, or makes another's title "Title removed".
-- Nobody gets another account's name, apart from an admin who's added as the server starts. Which spellings count as one name is only tested.
+- Nobody gets another account's name, apart from an admin who's added as the server starts. "Name removed" can be shared, and so can a name that already was. Which spellings count as one name is only tested.
 
 **Those rules are enough for a reader** (src/back_issues.stet). Read in order, the issues give each change of a featured thread once, up to those that are still owed. That includes the changes before its first story, of which the page shows only the last verdict. A story is marked as a follow-up just if it was owed. This proof begins with an empty store.
 
@@ -51,7 +51,7 @@ Run `stet test --scripts` for these.
 - That the desk loads, and that a valid line, outcome or deletion isn't refused.
 - That a post within the limit is accepted, the wait that a refusal gives, and that posts from before there was a limit are counted too.
 - Which spellings count as one name, and that a free name is accepted.
-- Whose name an editor may take down, and that no copy is left of words that were taken down, outside the draft and the issues.
+- Whose name an editor may take down, and that words which were taken down are on no screen and in none of the forum's rows. The draft and the issues keep their own copies, as do backups, and the store's files do for a day or two.
 - That publishing works in races, through crashes, and with 624 follow-ups.
 - That no other route tells a visitor what's in the forum, or a member what's in the draft.
 - That the draft's title and introduction are the ones that an editor typed, the limit on changes of outcome, and the rest of the forum and the accounts.
