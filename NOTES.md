@@ -1,16 +1,17 @@
 # Notes
 
 ## Open questions
-- **Should a member's outcomes have a daily limit too?** For now the limit is ten for each thread, and a member can start 100 more threads each day. So by arithmetic, one account that wrote all that it could would still fill a 256 MB server in about two weeks, unless an editor disabled it.
+- **Is "Had fallen through in No. 1" the right wording?** The ticket says "Was open in No. 1", and likewise for other verdicts, but "Was fell through" isn't English. The others are "Was resolved" and "Was partly resolved".
+- **Should one visitor be able to use up all 1,000 waiting requests?** The ticket limits requests for each address, and not for each visitor. So for now, someone who enters 1,000 addresses closes the form for a day, and those addresses each get a mail. Readers who have confirmed aren't affected.
 
 ## Rules that always hold
 
 ### Who may see and do what
 | Person | May |
 |-|-|
-| A visitor | Read every published issue, and follow one story from issue to issue |
+| A visitor | Read every published issue, and follow one story from issue to issue. Ask for every issue or one story's follow-ups by mail, even on an invitation-only site |
 | A member | Also read the forum, start threads and reply. Edit and remove their own posts. Rename the threads that they started, and record their outcomes |
-| An editor | Also see and write the next issue, and publish it. Remove any post, and delete a thread that has never been featured. Invite and disable members. Take down a thread's title, any outcome's note, or the name of anyone whom they may disable |
+| An editor | Also see and write the next issue, and publish it. See how many get mail, but not who. Remove any post, and delete a thread that has never been featured. Invite and disable members. Take down a thread's title, any outcome's note, or the name of anyone whom they may disable |
 | An admin | Also give out roles |
 
 ### The forum
@@ -41,6 +42,19 @@
 ### Unsaved typing
 20. While an editor's browser has unsaved changes to the issue's title or introduction, or to the headline or line of one of its stories, the preview names each and doesn't offer Publish, even after a reload. The desk still has the typing, to save or discard. Typing for a story that has left the issue, or for an issue that's out, holds nothing up.
 
+### Mail to readers
+21. An address gets something only once Confirm has been pressed on a link that was mailed to it. A link works once, for 24 hours. Capitals don't distinguish addresses.
+22. An address gets at most three such links in 24 hours, and at most 1,000 unexpired requests wait. The form answers alike for every valid address, and refuses a thread that was never featured like one that doesn't exist.
+23. A published issue is owed exactly once to each address that had confirmed that it wants some of it, and to no other. One that takes every issue gets it whole, and any other gets the follow-ups of the stories that it follows. Following outlasts any verdict.
+24. Publishing never waits for mail or fails because of it, and a change in who would get an issue never holds it up.
+25. No crash loses mail that's owed. It's retried for three days and then fails, or fails at once if the relay refuses it for good, and its address stays subscribed. A reader gets a second copy only if the relay's acceptance was lost.
+26. Neither a bad address nor a large mailing holds up confirmations or account mail.
+27. No sending begins of what a reader has stopped. Waiting mail loses it, and is dropped if nothing's left. Stopping everything also cancels the address's unconfirmed requests.
+28. Opening a link from a mail changes nothing. The link for stopping needs no sign-in, and works for as long as the address gets anything.
+29. An address that gets nothing is forgotten within two days, apart from backups and the store's old files.
+30. Mail to a reader, and the pages that its links open, tell nothing of the forum or the draft that a visitor can't read. A mail has one recipient.
+31. The site tells nobody who else subscribes. Only editors and admins see the numbers, and an issue's sent, waiting, failed and dropped mails always add up to the number that were owed.
+
 ## Other rules that a user would notice
 - Visitors read only the digest, and not the forum. Anyone may join, though.
 - A person's name and a thread's title each need a character that can be seen.
@@ -58,7 +72,7 @@
 - Changes from before a thread was first featured aren't owed. Its first story gives its outcome as it stands. The page and the preview show only that verdict, though a visitor's browser is sent the earlier verdicts and dates too.
 - An outcome that changes twice between issues gets one story, which lists both changes. That holds even if the second puts back what readers were last told.
 - Rewording an outcome is a change, so mending a typo is owed a mention too. Saving the same verdict and words again is refused, however they're spaced.
-- A thread's outcome can change at most ten times in 24 hours. The limit is for each thread, so a starter with six featured threads can hold up an issue 60 times a day. An editor's remedy is to disable them.
+- A thread's outcome can change at most ten times in 24 hours. The limit is for each thread, so a starter with six featured threads can hold up an issue 60 times a day. Outcomes have no further limit, since an editor can disable the account.
 - If a starter leaves without recording an outcome, the thread stays open.
 - An issue can't be published if it's over 2 MB, which takes over 1,000 stories of the greatest length. Its editor then has to shorten them.
 - Follow-ups are in the order that their threads were started. The editor orders the picks.
@@ -70,3 +84,14 @@
 - An outcome is Resolved, Partly resolved or Fell through, with a note. A later one can also reopen the thread.
 - A reply or an outcome brings its thread to the top of the forum.
 - A starter is reminded of their featured threads that are still open.
+- A follow-up says what readers were last told, as in "Was open in No. 1", in mail and on the page.
+- Mail is plain text. It calls a followed story by its latest published headline.
+- A link to confirm is good for 24 hours from the request, and isn't sent after that. It counts toward its address's three until 24 hours after it was sent, even if it's used or canceled.
+- Asking for something that the address already gets mails a link like any other, and confirming it changes nothing.
+- The mail that asks for a confirmation has the link for stopping too, so someone who follows a quiet story can stop before its first follow-up.
+- Stopping the last thing that an address gets counts as stopping everything.
+- What's confirmed after an issue came out adds nothing to that issue's waiting mail, even if it had been stopped since.
+- A mail that's stopped while the relay is taking it counts as dropped, though it may arrive.
+- A mail's three days run from when its issue came out, and it gets one last try after that. While mail isn't set up, it just waits.
+- A story's followers include those who also take every issue. An issue that was owed to nobody has no numbers.
+- Neither the page for confirming nor the one for stopping shows the address.
