@@ -1,5 +1,6 @@
 import test_tabs { css, open_tab }
 import server/scenarios { wait }
+import ../share/verdicts { Verdict }
 import ./account { joined }
 import ./main { play }
 import ./outcomes { record_outcome }
@@ -41,7 +42,7 @@ test "the front page has the latest issue, and the stories that are still open" 
       == ["No. 2", "Wednesday, March 3, 2027", "News 2", "Edited by ed"]
     expect tab.texts(css(".follow-ups a, .follow-ups p, .follow-ups .verdict, .follow-ups time"))
       == [
-        "Bridge", "Bridge in No. 2.", "Open in No. 1", "Partly resolved", "Mar 2", "Resolved",
+        "Bridge", "Bridge in No. 2.", "Was open in No. 1", "Partly resolved", "Mar 2", "Resolved",
         "Mar 2",
       ]
     expect tab.texts(css(".picks a, .picks .verdict"))
@@ -85,7 +86,15 @@ test "a follow-up starts from the last verdict in the last issue that had the st
 
     standing = css(".standing a, .standing .verdict")
     expect open_tab("/issues/1").texts(standing) == ["Partly resolved"]
-    expect open_tab("/issues/4").texts(standing) == ["Partly resolved in No. 2", "Resolved"]
+    expect open_tab("/issues/4").texts(standing) == ["Was partly resolved in No. 2", "Resolved"]
+
+    for verdict in [Verdict.fell_through, :open] {
+      record_outcome(ed, bridge, verdict)
+      _ = published(ed)
+    }
+
+    expect open_tab("/issues/5").texts(standing) == ["Was resolved in No. 4", "Fell through"]
+    expect open_tab("/issues/6").texts(standing) == ["Had fallen through in No. 5", "Open"]
   })
 }
 

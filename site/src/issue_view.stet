@@ -54,7 +54,7 @@ view StoryGroup(label: Str, stories: List<ShownStory>, ...section) {
 pub view Standing(story: ShownStory) {
   <div class="row standing">
     if story.is_follow_up and story.previous_issue is some(number) {
-      <a href="/issues/{number}">"{story.verdict_before.label} in No. {number}"</a>
+      <a href="/issues/{number}">"{story.verdict_before.past} in No. {number}"</a>
       for i, change in story.changes key i {
         <span class="row change">
           <Icon name={icons.arrow_right}/>
