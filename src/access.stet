@@ -7,6 +7,7 @@ import server/members { Member }
 import server/private_rows { Private }
 import ./lineup
 import ./manuscript { Manuscript }
+import ./reader { Request }
 import ./roles { Role }
 import ./state { Post, State, Thread }
 
@@ -98,4 +99,10 @@ pub fn manuscript_for(db: State, editor: Staff, number: Int) -> Manuscript {
 
   if number != lineup.next_number(db) { fail calls.not_found("That isn't the next issue.") }
   next_manuscript(db, editor)
+}
+
+// Whoever has a request's link may confirm it.
+pub fn waiting_request(db: State, code: Str, now: Moment) -> Request? {
+  request = try db.requests.get(reader.key_of(code))
+  if request.is_waiting(now) { request } else { none }
 }

@@ -22,6 +22,7 @@ test "each route keeps users apart" with scenarios {
     :shared("/_calls/account/join"),
     :shared("/_calls/reset/*"),
     :shared("/_calls/digest/*"),
+    :shared("/_calls/subscribing/*"),
     :shared("/_calls/forum/list"),
     :shared("/_calls/threads/one"),
     :shared("/_calls/posts/page"),

@@ -1,8 +1,10 @@
 // The server's routes.
 import server/backend
 import server/http
+import server/jobs
 import ./account
 import ./account_mail
+import ./delivery
 import ./desk
 import ./digest
 import ./drafting
@@ -13,6 +15,7 @@ import ./posts
 import ./publishing
 import ./reset
 import ./state { database }
+import ./subscribing
 import ./suggestions
 import ./takedowns
 import ./threads
@@ -36,12 +39,17 @@ pub fn add(edit router: backend.Router) {
   posts.add_routes(edit router)
   publishing.add_routes(edit router)
   reset.add_routes(edit router)
+  subscribing.add_routes(edit router)
   suggestions.add_routes(edit router)
   takedowns.add_routes(edit router)
   threads.add_routes(edit router)
   backend.add_sign_out(edit router, database)
   router.background(() => account_mail.send_codes(database))
   router.background(() => account_mail.send_links(database))
+  router.background(() => delivery.send_confirmations())
+  router.background(() => {
+    jobs.when_due(database, db => db.requests.times(it => it.forgotten), subscribing.forget_request)
+  })
 }
 
 // Says who sent each request.

@@ -11,6 +11,7 @@ import ./digest_rules
 import ./forum_rules
 import ./issue { Issue, IssueIndexes }
 import ./manuscript { Manuscript }
+import ./reader { Reader, Request, RequestIndexes }
 import ./roles { Role }
 import ./spelling
 
@@ -88,6 +89,12 @@ pub type State {
 
   // By the issue's number. Only the next issue has one.
   pub manuscripts: store.Table<Int, Private<Manuscript>> = store.Table(),
+
+  // By address, in lower case. No query sends anyone an address.
+  pub readers: store.Table<Text, Reader> = store.Table(),
+
+  // By the hash of the code in the request's link.
+  pub requests: store.Table<Text, Request, store.InMemory, RequestIndexes> = store.Table(),
 }
 
 pub State is store.Tables
@@ -134,6 +141,8 @@ pub State is saved_state.Stored {
       issues: _,
       told: _,
       manuscripts: _,
+      readers: _,
+      requests: _,
     } = after
 
     only_own_name = names.all_changes(before.names, (member_id, _, _) => member_id == tx.user_id)

@@ -1,0 +1,72 @@
+// Hands readers' mail to the relay. Each kind has a queue of its own, apart from account mail, so
+// none waits for another.
+import error
+import smtp
+import server/backend { Tx }
+import server/jobs { Queue }
+import server/mail
+import ./account_mail
+import ./letters { Letter }
+import ./mail_settings { Mailer }
+import ./state { database, State }
+import ./subscribing { Confirmations }
+
+// A queue never gives up by itself, since it wouldn't tell our rows, and would keep the job for a
+// month. Each handler ends its own.
+const options = jobs.Options { give_up: :not_ever, try_timeout: mail.try_timeout }
+
+// Anyone can type an address at which the relay hangs, so each address is paced by itself.
+pub fn send_confirmations() {
+  (mailer, site_url) = account_mail.read_settings() catch _ { return }
+  Confirmations {}.run(
+    database,
+    :peer_per_owner,
+    job => send_confirmation(mailer, site_url, job),
+    save_confirmation,
+    options: jobs.Options { ..options, max_concurrent: 32 },
+  )
+}
+
+// Returns whether the relay took it.
+fn send_confirmation(mailer: Mailer, site_url: Href, job: jobs.Job<Text>) -> Bool {
+  message = confirmation(database.state(), site_url, job.value, Clock.now()) else return false
+  verdict = hand_over(mailer, job.idempotency_key, message, () => {
+    confirmation(database.state(), site_url, job.value, Clock.now()) is not none
+  })
+
+  if verdict is :give_up(_, _) { return false }
+  jobs.require_sent(verdict)
+  true
+}
+
+fn save_confirmation(edit db: State, edit tx: Tx, key: Text, was_sent: Bool) {
+  if was_sent { subscribing.count_as_mailed(edit db, tx, key) }
+}
+
+pub data Message { to: Text, letter: Letter }
+
+// Returns none once its link wouldn't work.
+pub fn confirmation(db: State, site_url: Href, key: Str, now: Moment) -> Message? {
+  request = try db.requests.get(key)
+  if not request.is_waiting(now) { return none }
+  wanted = subscribing.shown_topic(db, request.topic)
+  Message { to: request.address, letter: letters.confirmation(site_url, wanted, request.code) }
+}
+
+// `is_still_wanted` is asked just before the line that completes the mail.
+fn hand_over(
+  mailer: Mailer,
+  key: Str,
+  message: Message,
+  is_still_wanted: fn() -> Bool,
+) -> error.Verdict<Text> {
+  address = smtp.Address.parse(message.to) else panic("smtp can send to every Email")
+  outgoing = smtp.Mail {
+    sender: smtp.Mailbox { name: "The Follow-Up", address: mailer.sender },
+    to: [smtp.Mailbox { name: "", address }],
+    subject: message.letter.subject,
+    text: message.letter.text,
+  }
+
+  mail.try_send_smtp_if(mailer.relay, key, outgoing, confirm: () => is_still_wanted())
+}

@@ -1,0 +1,43 @@
+// What's saved about people who get the digest by mail. They have an address, and no account.
+import codec
+import sha256
+import server/store
+
+pub type Topic = every_issue | story(thread_id: Text)
+
+// An address has one of these for as long as it gets anything, or has a request.
+pub data Reader {
+  stop_code: Text,
+  since: Map<Topic, Int> = Map(),  // what it has confirmed, and the first issue that each is for
+}
+
+// A request outlasts its link, since it still counts toward its address's limit.
+pub data Request {
+  address: Text,
+  topic: Topic,
+  code: Text,
+  expires: Moment,
+  counts_until: Moment,
+  is_open: Bool = true,  // false once it has been confirmed or canceled
+}
+
+pub fn Request.is_waiting(self, now: Moment) -> Bool { @is_open and now < @expires }
+
+pub data RequestIndexes {
+  address: store.Index<Text>,
+  open_until: store.Index<Moment>,
+  forgotten: store.Due,
+}
+
+pub RequestIndexes is store.Indexes<Text, Request> {
+  fn add_keys(edit self, _key: Text, request: Request) {
+    @address.add(request.address)
+    if request.is_open { @open_until.add(request.expires) }
+    @forgotten.add(request.counts_until)
+  }
+}
+
+pub fn new_code() -> Text { codec.hex(Random.bytes(16)) }
+
+// Rows are found by a code's hash, so the time that a search takes gives none of the code away.
+pub fn key_of(code: Str) -> Text { codec.hex(sha256.sha256(code)) }
