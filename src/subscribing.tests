@@ -1,4 +1,5 @@
 import tasks
+import test_tabs { BrowserTab, css, open_tab }
 import server/scenarios {
   Checkpoint, OutgoingCall, anonymous, becomes_true, checkpoint, kill, move_clock, set_peer, start,
   stored_rows, wait,
@@ -187,5 +188,67 @@ test "an address that's never confirmed is forgotten, and a subscriber's is kept
     expect is_saved("kim@")
     wait(24h + 1m)
     expect not is_saved("kim@") and is_saved("lee@")
+  })
+}
+
+// Returns the link that comes.
+fn ask_by_form(tab: BrowserTab, name: Str) -> Text {
+  since = checkpoint()
+  tab.type("Your email", "{name}@example.com")
+  tab.click("Send me a link")
+  expect tab.has_text(css(".subscribe"), "Check your email for a link")
+  expect becomes_true(20s, () => not mails_to(name, since).is_empty())
+  link_in(mails_to(name, since)[0], "/confirm")
+}
+
+test "a visitor asks on each page, and opening the link saves nothing until they press Confirm"
+    with test_tabs {
+  play(() => {
+    ed = people.editor("ed")
+    bridge = started(ed, "Bridge")
+    _ = published(ed, [bridge])
+    (path, what) = each(
+      ("/", "every issue"),
+      ("/issues/1", "every issue"),
+      ("/stories/{bridge}", "the follow-ups of “Bridge”"),
+    )
+
+    tab = open_tab(path)
+    link = ask_by_form(tab, "Kim")
+    wait(1s)
+    before = stored_rows()
+    tab.visit(link)
+    expect tab.is_visible("Press Confirm to get {what} by email.") and stored_rows() == before
+
+    tab.click("Confirm")
+    expect tab.is_visible("From the next issue on, you'll get {what} by email.")
+    tab.reload()
+    expect tab.is_visible("This link no longer works")
+  })
+}
+
+test "an expired link's page offers to ask again for the same story" with test_tabs {
+  play(() => {
+    ed = people.editor("ed")
+    bridge = started(ed, "Bridge")
+    _ = published(ed, [bridge])
+    link = link_in(asked("kim", :story(bridge)), "/confirm")
+    wait(24h)
+    tab = open_tab(link)
+    expect tab.is_visible("This link no longer works") and not tab.is_visible("Confirm")
+    tab.visit(ask_by_form(tab, "kim"))
+    expect tab.is_visible("Press Confirm to get the follow-ups of “Bridge” by email.")
+  })
+}
+
+test "the form shows why it's refused, and keeps the address" with test_tabs {
+  play(() => {
+    kill()
+    start(["MAIL_FROM="])
+    tab = open_tab("/")
+    tab.type("Your email", "kim@example.com")
+    tab.click("Send me a link")
+    expect tab.is_visible("This site can't send email yet.")
+    expect tab.value("Your email") == "kim@example.com"
   })
 }

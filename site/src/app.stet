@@ -7,6 +7,7 @@ import calls { CallError }
 import site
 import ./layout { Shell }
 import ./account_screen
+import ./confirm_screen
 import ./desk_screen
 import ./digest_screens
 import ./forum_screen

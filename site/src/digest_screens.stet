@@ -3,6 +3,7 @@ import locale
 import ../../src/digest { ListedIssue, Mention }
 import ./issue_view { IssueView }
 import ./layout { Column, Shell }
+import ./subscribe_form { SubscribeForm }
 
 view FrontPage() at "/" in Shell {
   live latest = await Server.digest.latest()
@@ -28,6 +29,7 @@ view FrontPage() at "/" in Shell {
         </p>
         <a href="/forum">"Go to the forum"</a>
       </section>
+      <SubscribeForm topic={:every_issue}/>
       if not @open_stories.is_empty() { <OpenStories mentions={@open_stories}/> }
     </aside>
   </div>
@@ -54,6 +56,7 @@ view IssueScreen(number: Int) at "/issues/{number}" in Column {
   <title>"No. {number}: {@issue.contents.title} · The Follow-Up"</title>
   <IssueView contents={@issue.contents} published={@issue.published}/>
   <Neighbors number={number} issue_count={@issue_count}/>
+  <SubscribeForm topic={:every_issue}/>
 }
 
 view Neighbors(number: Int, issue_count: Int) {

@@ -3,6 +3,7 @@ import locale
 import ../../src/digest
 import ./issue_view { Standing }
 import ./layout { Column }
+import ./subscribe_form { SubscribeForm }
 
 view StoryScreen(id: Text) at "/stories/{id}" in Column {
   live mentions = await Server.digest.story_so_far(id)
@@ -26,6 +27,7 @@ view StoryScreen(id: Text) at "/stories/{id}" in Column {
       }
       <li class="muted">"If its outcome changes, the next issue will say so."</li>
     </ol>
+    <SubscribeForm topic={:story(id)}/>
     <p><a class="button" href="/threads/{id}">"Read the thread in the forum"</a></p>
   </div>
 }
