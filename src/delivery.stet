@@ -6,14 +6,21 @@ import server/backend { Tx }
 import server/jobs { Queue }
 import server/mail
 import ./account_mail
+import ./digest
 import ./letters { Letter }
 import ./mail_settings { Mailer }
+import ./mailing { IssueMails, Owed }
+import ./reader { Fate }
 import ./state { database, State }
 import ./subscribing { Confirmations }
 
 // A queue never gives up by itself, since it wouldn't tell our rows, and would keep the job for a
 // month. Each handler ends its own.
 const options = jobs.Options { give_up: :not_ever, try_timeout: mail.try_timeout }
+
+pub data Message { to: Text, letter: Letter }
+
+// ## Confirmations
 
 // Anyone can type an address at which the relay hangs, so each address is paced by itself.
 pub fn send_confirmations() {
@@ -43,8 +50,6 @@ fn save_confirmation(edit db: State, edit tx: Tx, key: Text, was_sent: Bool) {
   if was_sent { subscribing.count_as_mailed(edit db, tx, key) }
 }
 
-pub data Message { to: Text, letter: Letter }
-
 // Returns none once its link wouldn't work.
 pub fn confirmation(db: State, site_url: Href, key: Str, now: Moment) -> Message? {
   request = try db.requests.get(key)
@@ -52,6 +57,59 @@ pub fn confirmation(db: State, site_url: Href, key: Str, now: Moment) -> Message
   wanted = subscribing.shown_topic(db, request.topic)
   Message { to: request.address, letter: letters.confirmation(site_url, wanted, request.code) }
 }
+
+// ## Issues
+
+const retry_for = 72h
+
+pub fn send_issues() {
+  (mailer, site_url) = account_mail.read_settings() catch _ { return }
+  IssueMails {}.run(
+    database,
+    :one_peer,
+    job => send_issue(mailer, site_url, job),
+    save_fate,
+    options: options,
+  )
+}
+
+// A failure has it tried again.
+fn send_issue(mailer: Mailer, site_url: Href, job: jobs.Job<Owed>) -> Fate {
+  message = issue_mail(database.state(), site_url, job.value) else return :dropped
+  verdict = hand_over(mailer, job.idempotency_key, message, () => {
+    issue_mail(database.state(), site_url, job.value) == message
+  })
+
+  if verdict is :done(_) { return :sent }
+  if verdict is :give_up(_, _) or Clock.now() - job.added_at >= retry_for { return :failed }
+  jobs.require_sent(verdict)
+  :sent
+}
+
+fn save_fate(edit db: State, edit _tx: Tx, owed: Owed, fate: Fate) {
+  (address, _) = db.readers.find(it => it.stop_key, owed.reader) else return
+  mailing.settle(edit db, owed.number, address, fate)
+}
+
+// Returns none if the mail is no longer waiting.
+pub fn issue_mail(db: State, site_url: Href, owed: Owed) -> Message? {
+  (address, saved) = try db.readers.find(it => it.stop_key, owed.reader)
+  if not db.outbox.has((owed.number, address)) { return none }
+  issue = digest.read_issue(db, owed.number) catch _ { panic("only a published issue is owed") }
+  letter = if saved.gets(:every_issue, owed.number) {
+    letters.whole_issue(site_url, issue)
+  } else {
+    followed = issue.contents.stories.filter(it => {
+      it.is_follow_up and saved.gets(:story(it.thread_id), owed.number)
+    })
+
+    letters.part_of_issue(site_url, issue, followed)
+  }
+
+  Message { to: address, letter }
+}
+
+// ## The relay
 
 // `is_still_wanted` is asked just before the line that completes the mail.
 fn hand_over(

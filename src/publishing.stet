@@ -7,6 +7,7 @@ import ./back_issues { is_last_issue_with }
 import ./digest { Contents }
 import ./issue { Issue, Story }
 import ./lineup { has_a_place }
+import ./mailing
 import ./manuscript { Manuscript }
 import ./state { State }
 
@@ -59,6 +60,7 @@ export mutation publish(editor: Staff, edit db: State, edit tx: Tx, seen: Seen<C
   )
 
   mark_as_told(edit db, issue.stories)
+  mailing.owe(edit db, edit tx, number, issue)
   db.issues.insert(number, issue)
   db.manuscripts.remove(number)
 }

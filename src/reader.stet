@@ -11,6 +11,18 @@ pub data Reader {
   since: Map<Topic, Int> = Map(),  // what it has confirmed, and the first issue that each is for
 }
 
+pub fn Reader.gets(self, topic: Topic, number: Int) -> Bool {
+  @since.get(topic) is some(first) and first <= number
+}
+
+pub data ReaderIndexes { stop_key: store.Index<Text> }
+
+pub ReaderIndexes is store.Indexes<Text, Reader> {
+  fn add_keys(edit self, _address: Text, saved: Reader) {
+    @stop_key.add_unique(key_of(saved.stop_code))
+  }
+}
+
 // A request outlasts its link, since it still counts toward its address's limit.
 pub data Request {
   address: Text,
@@ -36,6 +48,11 @@ pub RequestIndexes is store.Indexes<Text, Request> {
     @forgotten.add(request.counts_until)
   }
 }
+
+pub type Fate = sent | failed | dropped
+
+// What has become of an issue's mail. The rest of what's owed is in the outbox.
+pub data Tally { owed: Int, sent: Int = 0, failed: Int = 0, dropped: Int = 0 }
 
 pub fn new_code() -> Text { codec.hex(Random.bytes(16)) }
 

@@ -47,6 +47,7 @@ pub fn add(edit router: backend.Router) {
   router.background(() => account_mail.send_codes(database))
   router.background(() => account_mail.send_links(database))
   router.background(() => delivery.send_confirmations())
+  router.background(() => delivery.send_issues())
   router.background(() => {
     jobs.when_due(database, db => db.requests.times(it => it.forgotten), subscribing.forget_request)
   })

@@ -11,7 +11,7 @@ import ./digest_rules
 import ./forum_rules
 import ./issue { Issue, IssueIndexes }
 import ./manuscript { Manuscript }
-import ./reader { Reader, Request, RequestIndexes }
+import ./reader { Reader, ReaderIndexes, Request, RequestIndexes, Tally }
 import ./roles { Role }
 import ./spelling
 
@@ -91,10 +91,17 @@ pub type State {
   pub manuscripts: store.Table<Int, Private<Manuscript>> = store.Table(),
 
   // By address, in lower case. No query sends anyone an address.
-  pub readers: store.Table<Text, Reader> = store.Table(),
+  pub readers: store.Table<Text, Reader, store.InMemory, ReaderIndexes> = store.Table(),
 
   // By the hash of the code in the request's link.
   pub requests: store.Table<Text, Request, store.InMemory, RequestIndexes> = store.Table(),
+
+  // Each mail that's waiting, by its issue's number and its address. What goes in it is worked out
+  // as it's sent, so it can't have anything that its reader has stopped.
+  pub outbox: store.Table<(Int, Text), ()> = store.Table(),
+
+  // By the issue's number, for each that was owed to someone.
+  pub tallies: store.Table<Int, Tally> = store.Table(),
 }
 
 pub State is store.Tables
@@ -143,6 +150,8 @@ pub State is saved_state.Stored {
       manuscripts: _,
       readers: _,
       requests: _,
+      outbox: _,
+      tallies: _,
     } = after
 
     only_own_name = names.all_changes(before.names, (member_id, _, _) => member_id == tx.user_id)
