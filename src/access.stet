@@ -7,7 +7,7 @@ import server/members { Member }
 import server/private_rows { Private }
 import ./lineup
 import ./manuscript { Manuscript }
-import ./reader { Request }
+import ./reader { Reader, Request }
 import ./roles { Role }
 import ./state { Post, State, Thread }
 
@@ -105,4 +105,10 @@ pub fn manuscript_for(db: State, editor: Staff, number: Int) -> Manuscript {
 pub fn waiting_request(db: State, code: Str, now: Moment) -> Request? {
   request = try db.requests.get(reader.key_of(code))
   if request.is_waiting(now) { request } else { none }
+}
+
+// Whoever has an address's link for stopping may see what it gets, and stop that. This also returns
+// the address.
+pub fn reader_with_link(db: State, code: Str) -> (Text, Reader)? {
+  db.readers.find(it => it.stop_key, reader.key_of(code))
 }

@@ -12,6 +12,8 @@ import ./outcomes { record_outcome }
 import ./people { invited }
 import ./posts
 import ./publishing { prepare, published }
+import ./stopping { stop_code_in }
+import ./subscribing { subscribed }
 import ./threads { started }
 
 // This fails if a member can see or change what's another's, or use what's only for editors. It
@@ -23,6 +25,8 @@ test "each route keeps users apart" with scenarios {
     :shared("/_calls/reset/*"),
     :shared("/_calls/digest/*"),
     :shared("/_calls/subscribing/*"),
+    :shared_input("/_calls/stopping/*", "code"),
+    :shared_input("/unsubscribe/:code", "code"),
     :shared("/_calls/forum/list"),
     :shared("/_calls/threads/one"),
     :shared("/_calls/posts/page"),
@@ -106,6 +110,7 @@ fn set_up_users(name: Str) -> Customer {
   ((clerk, _), (leaver, leaver_id)) =
     (invited("clerk-{name}", :editor), invited("left-{name}", :editor))
   use_forum(name, user, clerk)
+  use_mail(name, user)
   Customer {
     people: [user],
     staff: [copy admin, copy clerk],  // They may see every user's data.
@@ -130,4 +135,13 @@ fn use_forum(name: Str, member: TestClient, editor: TestClient) {
   record_outcome(member, kept, :resolved, "{name} mended it")
   editor.send(Server.threads.delete(spam, Seen.of(0)))
   _ = published(editor, [kept])
+}
+
+// The test can't find the link for stopping by itself.
+fn use_mail(name: Str, member: TestClient) {
+  code = stop_code_in(subscribed("reader-{name}"))
+  _ = member.send(Server.stopping.topics(code))
+  member.send(Server.stopping.one(code, :every_issue))
+  member.send(Server.stopping.everything(code))
+  expect member.post("/unsubscribe/{code}", "").status() == 200
 }

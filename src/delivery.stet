@@ -18,7 +18,7 @@ import ./subscribing { Confirmations }
 // month. Each handler ends its own.
 const options = jobs.Options { give_up: :not_ever, try_timeout: mail.try_timeout }
 
-pub data Message { to: Text, letter: Letter }
+pub data Message { to: Text, stop_code: Text, letter: Letter }
 
 // ## Confirmations
 
@@ -37,7 +37,7 @@ pub fn send_confirmations() {
 // Returns whether the relay took it.
 fn send_confirmation(mailer: Mailer, site_url: Href, job: jobs.Job<Text>) -> Bool {
   message = confirmation(database.state(), site_url, job.value, Clock.now()) else return false
-  verdict = hand_over(mailer, job.idempotency_key, message, () => {
+  verdict = hand_over(mailer, site_url, job.idempotency_key, message, () => {
     confirmation(database.state(), site_url, job.value, Clock.now()) is not none
   })
 
@@ -54,8 +54,9 @@ fn save_confirmation(edit db: State, edit tx: Tx, key: Text, was_sent: Bool) {
 pub fn confirmation(db: State, site_url: Href, key: Str, now: Moment) -> Message? {
   request = try db.requests.get(key)
   if not request.is_waiting(now) { return none }
-  wanted = subscribing.shown_topic(db, request.topic)
-  Message { to: request.address, letter: letters.confirmation(site_url, wanted, request.code) }
+  saved = db.readers.get(request.address) else panic("a request's address has a row")
+  letter = letters.confirmation(site_url, subscribing.shown_topic(db, request.topic), request.code)
+  Message { to: request.address, stop_code: saved.stop_code, letter }
 }
 
 // ## Issues
@@ -76,7 +77,7 @@ pub fn send_issues() {
 // A failure has it tried again.
 fn send_issue(mailer: Mailer, site_url: Href, job: jobs.Job<Owed>) -> Fate {
   message = issue_mail(database.state(), site_url, job.value) else return :dropped
-  verdict = hand_over(mailer, job.idempotency_key, message, () => {
+  verdict = hand_over(mailer, site_url, job.idempotency_key, message, () => {
     issue_mail(database.state(), site_url, job.value) == message
   })
 
@@ -106,7 +107,7 @@ pub fn issue_mail(db: State, site_url: Href, owed: Owed) -> Message? {
     letters.part_of_issue(site_url, issue, followed)
   }
 
-  Message { to: address, letter }
+  Message { to: address, stop_code: saved.stop_code, letter }
 }
 
 // ## The relay
@@ -114,16 +115,22 @@ pub fn issue_mail(db: State, site_url: Href, owed: Owed) -> Message? {
 // `is_still_wanted` is asked just before the line that completes the mail.
 fn hand_over(
   mailer: Mailer,
+  site_url: Href,
   key: Str,
   message: Message,
   is_still_wanted: fn() -> Bool,
 ) -> error.Verdict<Text> {
   address = smtp.Address.parse(message.to) else panic("smtp can send to every Email")
+  one_click: Href = "{site_url}/unsubscribe/{message.stop_code}"
   outgoing = smtp.Mail {
     sender: smtp.Mailbox { name: "The Follow-Up", address: mailer.sender },
     to: [smtp.Mailbox { name: "", address }],
     subject: message.letter.subject,
-    text: message.letter.text,
+    text: message.letter.text + letters.footer(site_url, message.stop_code),
+    headers: [
+      smtp.Header { name: "List-Unsubscribe", value: "<{one_click}>" },
+      smtp.Header { name: "List-Unsubscribe-Post", value: "List-Unsubscribe=One-Click" },
+    ],
   }
 
   mail.try_send_smtp_if(mailer.relay, key, outgoing, confirm: () => is_still_wanted())

@@ -32,6 +32,12 @@ pub fn confirmation(site_url: Href, wanted: ShownTopic, code: Str) -> Letter {
   }
 }
 
+// This ends every mail.
+pub fn footer(site_url: Href, stop_code: Str) -> Text {
+  link: Href = "{site_url}/stop#{stop_code}"
+  "\nTo see what this address gets, or to stop any of it, open this private link:\n{link}\n"
+}
+
 pub fn whole_issue(site_url: Href, issue: ShownIssue) -> Letter {
   contents = issue.contents
   var opening = List<Text>()

@@ -15,6 +15,7 @@ import ./posts
 import ./publishing
 import ./reset
 import ./state { database }
+import ./stopping
 import ./subscribing
 import ./suggestions
 import ./takedowns
@@ -39,10 +40,12 @@ pub fn add(edit router: backend.Router) {
   posts.add_routes(edit router)
   publishing.add_routes(edit router)
   reset.add_routes(edit router)
+  stopping.add_routes(edit router)
   subscribing.add_routes(edit router)
   suggestions.add_routes(edit router)
   takedowns.add_routes(edit router)
   threads.add_routes(edit router)
+  stopping.add_one_click(edit router)
   backend.add_sign_out(edit router, database)
   router.background(() => account_mail.send_codes(database))
   router.background(() => account_mail.send_links(database))

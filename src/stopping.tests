@@ -1,0 +1,129 @@
+import tasks
+import server/scenarios { OutgoingCall, Reply, anonymous, checkpoint, set_peer, stored_rows, wait }
+import ./mailing { headlines_in, only_mail_to, town_with_readers }
+import ./main { play }
+import ./outcomes { record_outcome }
+import ./publishing { published }
+import ./subscribing { ask_for, asked, code_in, is_saved, mails_to, press_confirm, subscribed }
+
+with scenarios
+
+pub fn stop_code_in(mail: OutgoingCall) -> Text { code_in(mail, "/stop") }
+
+fn one_click_path(mail: OutgoingCall) -> Text {
+  expect mail.header("list-unsubscribe-post") == "List-Unsubscribe=One-Click"
+  link = mail.header("list-unsubscribe")
+  Text(link.strip_prefix("<https://app.example")?.strip_suffix(">") else panic("no link"))
+}
+
+fn one_click(path: Str) -> Reply { anonymous().post(path, "List-Unsubscribe=One-Click", :form) }
+
+fn listed(code: Str) -> List<Text>? {
+  (try anonymous().send(Server.stopping.topics(code))).map(it => it.headline else "every issue")
+}
+
+test "every mail to an address has a link that lists what it gets, for as long as it gets any" {
+  play(() => {
+    town = town_with_readers()
+    town.make_news()
+    since = checkpoint()
+    _ = published(town.ed)
+    (a, b) = (stop_code_in(only_mail_to("a", since)), stop_code_in(only_mail_to("b", since)))
+    d = stop_code_in(subscribed("d", :story(town.skip)))
+    wait(400 * 24h)
+    expect listed(a) == ["every issue", "Bridge"] and listed(b) == ["Bridge", "Pool"]
+    expect listed(d) == ["Skip"]
+
+    anonymous().send(Server.stopping.one(b, :story(town.bridge)))
+    expect listed(a) == ["every issue", "Bridge"] and listed(b) == ["Pool"]
+    anonymous().send(Server.stopping.one(b, :story(town.pool)))
+    expect listed(b) is none and not is_saved("b@example.com")
+  })
+}
+
+test "waiting mail loses what's stopped, and asking again doesn't bring that back" {
+  play(() => {
+    town = town_with_readers()
+    (for_a, for_b) = (asked("a"), asked("b", :story(town.pool)))
+    for_d = [subscribed("d"), asked("d")]
+    subscribed("d", :story(town.skip))
+    town.make_news()
+    wait(1s)
+    set_peer("smtp", :down)
+    since = checkpoint()
+    _ = published(town.ed)
+    anonymous().send(Server.stopping.one(stop_code_in(for_a), :every_issue))
+    anonymous().send(Server.stopping.one(stop_code_in(for_b), :story(town.pool)))
+    anonymous().send(Server.stopping.one(stop_code_in(for_d[0]), :every_issue))
+    for mail in [for_a, for_b, for_d[1]] { press_confirm(mail) }
+    set_peer("smtp", :ok)
+    wait(20m)
+    expect headlines_in(only_mail_to("a", since)) == ["Bridge"]
+    expect headlines_in(only_mail_to("b", since)) == ["Bridge"]
+    expect mails_to("d", since).is_empty()
+  })
+}
+
+test "one-click Unsubscribe stops everything and cancels requests, and the address is forgotten" {
+  play(() => {
+    town = town_with_readers()
+    (used, unconfirmed) = (subscribed("kim", :story(town.bridge)), asked("kim"))
+    town.make_news()
+    since = checkpoint()
+    _ = published(town.ed)
+    path = one_click_path(only_mail_to("kim", since))
+    record_outcome(town.ann, town.bridge, :open)
+    set_peer("smtp", :down)
+    _ = published(town.ed)
+    ask_for("kim", :story(town.pool))
+
+    expect one_click(path).status() == 200
+    for mail in [used, unconfirmed] { expect press_confirm(mail) fails e and e.kind is :not_found }
+
+    set_peer("smtp", :ok)
+    wait(20m)
+    ask_for("kim")  // Stopping doesn't give back any of its three links.
+    wait(48h - 20m)
+    _ = only_mail_to("kim", since)
+    expect not is_saved("kim@") and is_saved("b@example.com")
+    expect since.places_reached("kim@example.com") == [:mail("kim@example.com")]
+    expect since.places_reached(stop_code_in(used)) == [:mail("kim@example.com")]
+  })
+}
+
+test "opening a link stops nothing, and nor does one with a character changed" {
+  play(() => {
+    mail = subscribed("kim")
+    (code, path) = (stop_code_in(mail), one_click_path(mail))
+    wait(1s)
+    before = stored_rows("readers")
+    expect anonymous().get(path).header("location") == "/stop#{code}"
+
+    for at in [0, code.size - 1] {
+      wrong = "{code[..at]}{if code[at] == '0' { "1" } else { "0" }}{code[at + 1..]}"
+      expect listed(wrong) is none and one_click("/unsubscribe/{wrong}").status() == 404
+      expect anonymous().send(Server.stopping.everything(wrong)) fails e and e.kind is :not_found
+      expect anonymous().send(Server.stopping.one(wrong, :every_issue)) fails e
+        and e.kind is :not_found
+    }
+
+    expect listed(code_in(mail)) is none
+    expect listed(code) == ["every issue"] and stored_rows("readers") == before
+  })
+}
+
+test "a reader who stops while confirming something else is left with nothing" {
+  play(() => {
+    (first, second) = (subscribed("kim"), asked("kim"))
+    code = stop_code_in(first)
+    _ = simulate(
+      only: [],
+      () => tasks.all(
+        () => anonymous().post_call(Server.stopping.everything(code)),
+        () => anonymous().post_call(Server.subscribing.confirm(code_in(second))),
+      ),
+    )
+
+    expect listed(code) == []
+  })
+}
