@@ -1,10 +1,16 @@
+import calls { Edit }
 import tasks
+import test_tabs { css, open_tab }
 import server/scenarios { OutgoingCall, Reply, anonymous, checkpoint, set_peer, stored_rows, wait }
 import ./mailing { headlines_in, only_mail_to, town_with_readers }
 import ./main { play }
 import ./outcomes { record_outcome }
+import ./posts
 import ./publishing { published }
-import ./subscribing { ask_for, asked, code_in, is_saved, mails_to, press_confirm, subscribed }
+import ./subscribing {
+  ask_for, asked, code_in, is_saved, link_in, mails_to, press_confirm, subscribed,
+}
+import ./threads
 
 with scenarios
 
@@ -125,5 +131,58 @@ test "a reader who stops while confirming something else is left with nothing" {
     )
 
     expect listed(code) == []
+  })
+}
+
+test "a reader stops one thing on the page, and then the rest" with test_tabs {
+  play(() => {
+    town = town_with_readers()
+    link = link_in(subscribed("b"), "/stop")
+    wait(1s)
+    before = stored_rows()
+    tab = open_tab(link)
+    rows = css("main li > div")
+    expect tab.texts(rows) == ["Follow-ups of “Bridge”", "Follow-ups of “Pool”", "Every issue"]
+    expect stored_rows() == before
+
+    tab.click("Stop: Follow-ups of “Bridge”")
+    expect tab.texts(rows) == ["Follow-ups of “Pool”", "Every issue"]
+    if each(false, true) { wait(25h) }  // Its requests have then gone, so it's forgotten at once.
+    tab.click("Stop everything")
+    expect tab.texts(css("h1")) == ["Everything is stopped"]
+    town.make_news()
+    since = checkpoint()
+    _ = published(town.ed)
+    _ = only_mail_to("a", since)
+    expect mails_to("b", since).is_empty()
+  })
+}
+
+test "a link with a character added shows nothing" with test_tabs {
+  play(() => {
+    tab = open_tab(link_in(subscribed("kim"), "/stop") + "0")
+    expect tab.texts(css("h1, main li, main button")) == ["This link doesn't work"]
+  })
+}
+
+test "no mail or page for a reader has words from the forum or the draft" with test_tabs {
+  play(() => {
+    (town, since) = (town_with_readers(), checkpoint())
+    record_outcome(town.ann, town.bridge, :resolved, "Zebra")
+    ready = publishing.prepare(town.ed)
+    _ = town.ann.send(Server.threads.rename(town.bridge, Edit.of("Bridge", "Zebra")))
+    _ = town.ann.send(Server.posts.reply(town.bridge, "Zebra"))
+    town.ed.send(Server.publishing.publish(ready))
+    record_outcome(town.ann, town.bridge, :open, "Zebra again")
+    _ = publishing.prepare(town.ed)  // The draft's headline is now "Zebra".
+
+    request = asked("kim", :story(town.bridge))
+    tab = open_tab(link_in(request, "/confirm"))
+    tab.click("Confirm")
+    tab.visit(link_in(request, "/stop"))
+    expect tab.is_visible("Follow-ups of “Bridge”")
+    expect headlines_in(only_mail_to("b", since)) == ["Bridge"]
+    expect tab.received_text().contains("Bridge") and not tab.received_text().contains("Zebra")
+    expect since.places_reached("Bridge").size == 3 and since.places_reached("Zebra").is_empty()
   })
 }

@@ -16,6 +16,7 @@ import ./people_screen
 import ./preview_screen
 import ./reset_screens
 import ./sign_in { SignInForm }
+import ./stop_screen
 import ./story_screen
 import ./thread_screen
 
