@@ -117,6 +117,7 @@ fn set_up_users(name: Str) -> Customer {
     staff_only: [
       "/_calls/people/*", "/_calls/threads/delete", "/_calls/desk/*", "/_calls/drafting/*",
       "/_calls/publishing/*", "/_calls/suggestions/*", "/_calls/takedowns/*",
+      "/_calls/circulation/*",
     ],
     refused: [(signed_out, "/_calls/account/my_name"), (clerk, only_for_admins)],
     leavers: [(leaver, admin.new_call(Server.people.set_disabled(leaver_id, true)))],

@@ -19,6 +19,7 @@ pub data Entry {
   untold: List<ShownOutcome>,
   wording: Wording?,
   progress: Progress,
+  followers: Int,  // how many addresses follow this story
 }
 
 pub data Desk { number: Int, heading: Heading?, follow_ups: List<Entry>, picks: List<Entry> }
@@ -79,5 +80,6 @@ fn entry(db: State, editor: Staff, manuscript: Manuscript, thread_id: Str) -> En
     untold: outcomes.shown(lineup.untold(db, thread_id)),
     wording: manuscript.write_ups.get(thread_id)?.wording,
     progress: lineup.progress(db, manuscript, thread_id),
+    followers: db.readers.count_by(it => it.story, thread_id),
   }
 }

@@ -15,11 +15,14 @@ pub fn Reader.gets(self, topic: Topic, number: Int) -> Bool {
   @since.get(topic) is some(first) and first <= number
 }
 
-pub data ReaderIndexes { stop_key: store.Index<Text> }
+pub data ReaderIndexes { stop_key: store.Index<Text>, story: store.Index<Text> }
 
 pub ReaderIndexes is store.Indexes<Text, Reader> {
   fn add_keys(edit self, _address: Text, saved: Reader) {
     @stop_key.add_unique(key_of(saved.stop_code))
+    for topic, _ in saved.since {
+      if topic is :story(id) { @story.add(id) }
+    }
   }
 }
 

@@ -4,6 +4,7 @@ import server/http
 import server/jobs
 import ./account
 import ./account_mail
+import ./circulation
 import ./delivery
 import ./desk
 import ./digest
@@ -31,6 +32,7 @@ pub fn config() -> http.Config {
 // A file's add_routes serves its queries and mutations.
 pub fn add(edit router: backend.Router) {
   account.add_routes(edit router)
+  circulation.add_routes(edit router)
   desk.add_routes(edit router)
   digest.add_routes(edit router)
   drafting.add_routes(edit router)

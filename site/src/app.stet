@@ -11,6 +11,7 @@ import ./confirm_screen
 import ./desk_screen
 import ./digest_screens
 import ./forum_screen
+import ./mail_screen
 import ./new_thread_screen
 import ./people_screen
 import ./preview_screen

@@ -24,7 +24,10 @@ view DeskScreen() at "/desk" in Shell {
         "{@entries.count(it => it.progress == :ready)} of {@entries.size.with_noun("story", "stories")} ready"
       </p>
     </hgroup>
-    <a class="button primary" href="/desk/preview">"Preview and publish"</a>
+    <div class="row">
+      <a class="button" href="/desk/mail">"Mailed issues"</a>
+      <a class="button primary" href="/desk/preview">"Preview and publish"</a>
+    </div>
   </header>
   <drafts.UnsavedDrafts/>
   <div class="with-sidebar">

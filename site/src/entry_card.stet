@@ -37,6 +37,11 @@ pub view EntryCard(number: Int, entry: Entry, is_owed: Bool) {
         </button>
       }
     </div>
+    if is_owed {
+      <small class="muted followers">
+        "{entry.followers.with_noun("address follows", "addresses follow")} this story"
+      </small>
+    }
     <Background entry={entry}/>
     if @is_writing {
       <LineForm number={number} entry={entry} is_open={edit @is_editing}/>

@@ -3,6 +3,7 @@ import calls
 import router
 import widgets/dialog
 import widgets/toasts
+import ../../src/circulation
 import ../../src/desk
 import ../../src/digest { Contents }
 import ../../src/publishing
@@ -13,6 +14,7 @@ import ./typing
 view PreviewScreen() at "/desk/preview" in Column {
   live preview = await Server.publishing.preview()
   live next = await Server.desk.overview()
+  live audience = await Server.circulation.audience()
   live unsaved = typing.obstacles(@next)
 
   <title>"Preview · The Follow-Up"</title>
@@ -23,6 +25,10 @@ view PreviewScreen() at "/desk/preview" in Column {
     />
     :ready(contents) => {
       <PublishBar contents={contents}/>
+      // This is below the button, so that a change in it doesn't move that.
+      <p class="muted audience">
+        "By email, {@audience.whole.with_noun("address", "addresses")} would get the whole issue, and {@audience.in_part.with_commas()} would get part of it."
+      </p>
       <IssueView contents={contents} published={none}/>
     }
     :blocked(number, obstacles) => <Obstacles number={number} obstacles={@unsaved + obstacles}/>
