@@ -92,6 +92,7 @@
 - Stopping the last thing that an address gets counts as stopping everything.
 - What's confirmed after an issue came out adds nothing to that issue's waiting mail, even if it had been stopped since.
 - A mail that's stopped while the relay is taking it counts as dropped, though it may arrive.
+- A refusal for good is any 5xx for the recipient or the message. A relay that's down, wants a login or refuses the sender is tried again.
 - A mail's three days run from when its issue came out, and it gets one last try after that. While mail isn't set up, it just waits.
 - A story's followers include those who also take every issue. An issue that was owed to nobody has no numbers.
 - Neither the page for confirming nor the one for stopping shows the address.

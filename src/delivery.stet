@@ -1,6 +1,5 @@
 // Hands readers' mail to the relay. Each kind has a queue of its own, apart from account mail, so
 // none waits for another.
-import error
 import smtp
 import server/backend { Tx }
 import server/jobs { Queue }
@@ -37,13 +36,7 @@ pub fn send_confirmations() {
 // Returns whether the relay took it.
 fn send_confirmation(mailer: Mailer, site_url: Href, job: jobs.Job<Text>) -> Bool {
   message = confirmation(database.state(), site_url, job.value, Clock.now()) else return false
-  verdict = hand_over(mailer, site_url, job.idempotency_key, message, () => {
-    confirmation(database.state(), site_url, job.value, Clock.now()) is not none
-  })
-
-  if verdict is :give_up(_, _) { return false }
-  jobs.require_sent(verdict)
-  true
+  hand_over(mailer, site_url, job.idempotency_key, message) is :sent
 }
 
 fn save_confirmation(edit db: State, edit tx: Tx, key: Text, was_sent: Bool) {
@@ -74,17 +67,12 @@ pub fn send_issues() {
   )
 }
 
-// A failure has it tried again.
 fn send_issue(mailer: Mailer, site_url: Href, job: jobs.Job<Owed>) -> Fate {
   message = issue_mail(database.state(), site_url, job.value) else return :dropped
-  verdict = hand_over(mailer, site_url, job.idempotency_key, message, () => {
-    issue_mail(database.state(), site_url, job.value) == message
-  })
-
-  if verdict is :done(_) { return :sent }
-  if verdict is :give_up(_, _) or Clock.now() - job.added_at >= retry_for { return :failed }
-  jobs.require_sent(verdict)
-  :sent
+  hand_over(mailer, site_url, job.idempotency_key, message) catch e {
+    if Clock.now() - job.added_at < retry_for { fail e }
+    :failed
+  }
 }
 
 fn save_fate(edit db: State, edit _tx: Tx, owed: Owed, fate: Fate) {
@@ -112,14 +100,10 @@ pub fn issue_mail(db: State, site_url: Href, owed: Owed) -> Message? {
 
 // ## The relay
 
-// `is_still_wanted` is asked just before the line that completes the mail.
-fn hand_over(
-  mailer: Mailer,
-  site_url: Href,
-  key: Str,
-  message: Message,
-  is_still_wanted: fn() -> Bool,
-) -> error.Verdict<Text> {
+// Fails if it's worth another try. Each try has the same `key`, so a mailbox can hide a second
+// copy.
+fn hand_over(mailer: Mailer, site_url: Href, key: Str, message: Message) -> Fate {
+  domain = mailer.sender.as_str().cut('@').1 else panic("an address has a domain")
   address = smtp.Address.parse(message.to) else panic("smtp can send to every Email")
   one_click: Href = "{site_url}/unsubscribe/{message.stop_code}"
   outgoing = smtp.Mail {
@@ -127,11 +111,17 @@ fn hand_over(
     to: [smtp.Mailbox { name: "", address }],
     subject: message.letter.subject,
     text: message.letter.text + letters.footer(site_url, message.stop_code),
+    message_id: "{key}@{domain}",
     headers: [
       smtp.Header { name: "List-Unsubscribe", value: "<{one_click}>" },
       smtp.Header { name: "List-Unsubscribe-Post", value: "List-Unsubscribe=One-Click" },
     ],
   }
 
-  mail.try_send_smtp_if(mailer.relay, key, outgoing, confirm: () => is_still_wanted())
+  // `verdict` alone would retry some refusals for good, such as a 554. A refusal of the sender is
+  // left to it, since that's usually a wrong setting.
+  sent = mail.send(mailer.relay, outgoing, mail.Options {})
+  if sent is :rejected(receipt) and receipt.stage is not :sender { return :failed }
+  jobs.require_sent(mail.verdict(sent))
+  :sent
 }

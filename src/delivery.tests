@@ -1,0 +1,154 @@
+import server/scenarios {
+  Behavior, PeerResponse, TestClient, anonymous, checkpoint, kill, set_peer, set_peer_behavior,
+  start, wait,
+}
+import ./account { joined }
+import ./circulation { numbers }
+import ./mailing { only_mail_to }
+import ./main { play }
+import ./people
+import ./publishing { prepare, published }
+import ./stopping { stop_code_in }
+import ./subscribing { ask_for, asked, mails_to, subscribed }
+import ./threads { started }
+
+with scenarios
+
+fn answer_for(name: Str, response: PeerResponse) {
+  set_peer_behavior("smtp", Behavior { response, path: "{name}@example.com" })
+}
+
+// Returns an editor and a thread, once these readers take every issue.
+fn digest_read_by(names: [Str]) -> (TestClient, Text) {
+  ed = people.editor("ed")
+  for name in names { subscribed(name) }
+  wait(1s)
+  (ed, started(ed, "Bridge"))
+}
+
+test "mail outlasts an outage and a crash, but for what's stopped or refused for good" {
+  play(() => {
+    (ed, bridge) = digest_read_by(["a", "b", "c", "d"])
+    first = checkpoint()
+    _ = published(ed, [bridge])
+    code = stop_code_in(only_mail_to("c", first))
+
+    set_peer("smtp", :down)
+    second = checkpoint()
+    _ = published(ed, [bridge])
+    expect numbers(ed, 2) == (0, 4, 0, 0) and checkpoint().at - second.at < 2_000
+    anonymous().send(Server.stopping.everything(code))
+    kill()
+    start([])
+    wait(1h)
+    set_peer("smtp", :ok)
+    answer_for("d", :status(550))
+    wait(15m)
+    expect ["a", "b", "c"].map(name => mails_to(name, second).size) == [1, 1, 0]
+    expect numbers(ed, 2) == (2, 0, 1, 1)
+
+    answer_for("d", :ok)
+    third = checkpoint()
+    _ = published(ed, [bridge])
+    for name in ["a", "b", "d"] { _ = only_mail_to(name, third) }
+    expect numbers(ed, 3) == (3, 0, 0, 0)
+  })
+}
+
+test "a refusal for good fails at once, and one for now doesn't" {
+  play(() => {
+    (ed, bridge) = digest_read_by(["a", "b"])
+    code = each(450, 452, 550, 551, 552, 553, 554)
+    answer_for("a", :status(code))
+    _ = published(ed, [bridge])
+    wait(10s)
+    expect numbers(ed, 1) == if code < 500 { (1, 1, 0, 0) } else { (1, 0, 1, 0) }
+  })
+}
+
+test "mail is retried for three days, and then fails" {
+  set_time_limit(2m)
+  play(() => {
+    (ed, bridge) = digest_read_by(["a", "b"])
+    set_peer("smtp", each(:down, :stall, :status(451)))
+    _ = published(ed, [bridge])
+    wait(72h - 10m)
+    expect numbers(ed, 1) == (0, 2, 0, 0)
+    wait(40m)
+    expect numbers(ed, 1) == (0, 0, 2, 0)
+
+    set_peer("smtp", :ok)
+    since = checkpoint()
+    wait(1h)
+    _ = published(ed, [bridge])
+    expect only_mail_to("a", since).header("subject") == "No. 2: News 2"
+  })
+}
+
+test "a relay that wants a login fails no mail" {
+  play(() => {
+    (ed, bridge) = digest_read_by(["a", "b"])
+    set_peer("smtp", :status(530))
+    _ = published(ed, [bridge])
+    wait(1h)
+    set_peer("smtp", :ok)
+    wait(15m)
+    expect numbers(ed, 1) == (2, 0, 0, 0)
+  })
+}
+
+test "mail is still sent by a server that was down for longer than that" {
+  play(() => {
+    (ed, bridge) = digest_read_by(["a"])
+    set_peer("smtp", :down)
+    _ = published(ed, [bridge])
+    kill()
+    wait(96h)
+    set_peer("smtp", :ok)
+    since = checkpoint()
+    start([])
+    _ = only_mail_to("a", since)
+  })
+}
+
+// A scene's relay can't hang for just some addresses, so test/large_mailing.py tries that.
+test "addresses that are refused hold up no confirmation and no code to join" {
+  play(() => {
+    names = List.filled_by(12, i => Text("bad{i}"))
+    (ed, bridge) = digest_read_by(names.map(it => it[..]))
+    answer = PeerResponse.status(each(450, 550))
+    for name in names { answer_for(name, answer) }
+    _ = published(ed, [bridge])
+    for name in names { ask_for(name) }
+    wait(1s)
+
+    since = checkpoint()
+    _ = (asked("kim"), joined("ann"))
+    expect checkpoint().at - since.at < 5_000
+  })
+}
+
+test "whatever fails, an issue that's out reaches each reader, and one that isn't reaches none" {
+  set_time_limit(3m)
+  play(() => {
+    (ed, bridge) = digest_read_by(["a", "b"])
+    (press, since) = (Server.publishing.publish(prepare(ed, [bridge])), checkpoint())
+    simulate(() => {
+      _ = ed.post_call(press)
+      wait(1s)
+    })
+
+    wait(30m, jumps: 10)
+    if anonymous().send(Server.digest.issue_count()) == 0 {
+      expect since.outgoing_calls("MAIL").is_empty() and numbers(ed, 1) is none
+      return
+    }
+
+    expect numbers(ed, 1) == (2, 0, 0, 0)
+    for name in ["a", "b"] {
+      // A second copy has the same id, by which a mailbox can hide it.
+      ids = mails_to(name, since).map(it => it.header("message-id"))
+      expect ids.first() is some(id) and ids.all(it => it == id)
+    }
+  })
+}
