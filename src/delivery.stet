@@ -100,6 +100,9 @@ pub fn issue_mail(db: State, site_url: Href, owed: Owed) -> Message? {
 
 // ## The relay
 
+// An address at which the relay hangs takes up one of its queue's places for this long.
+const command_timeout = 30s
+
 // Fails if it's worth another try. Each try has the same `key`, so a mailbox can hide a second
 // copy.
 fn hand_over(mailer: Mailer, site_url: Href, key: Str, message: Message) -> Fate {
@@ -120,7 +123,7 @@ fn hand_over(mailer: Mailer, site_url: Href, key: Str, message: Message) -> Fate
 
   // `verdict` alone would retry some refusals for good, such as a 554. A refusal of the sender is
   // left to it, since that's usually a wrong setting.
-  sent = mail.send(mailer.relay, outgoing, mail.Options {})
+  sent = mail.send(mailer.relay, outgoing, mail.Options { command_timeout })
   if sent is :rejected(receipt) and receipt.stage is not :sender { return :failed }
   jobs.require_sent(mail.verdict(sent))
   :sent
