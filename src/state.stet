@@ -12,6 +12,7 @@ import ./forum_rules
 import ./issue { Issue, IssueIndexes }
 import ./manuscript { Manuscript }
 import ./reader { Reader, ReaderIndexes, Request, RequestIndexes, Tally }
+import ./reader_rules
 import ./roles { Role }
 import ./spelling
 
@@ -304,6 +305,36 @@ pub State is saved_state.Stored {
     )
     proved require kept_current
 
+    kept_readers = tx.keeps_rule(
+      "an issue is owed to just those who want some of it",
+      reader_rules.issues_are_owed_to_their_readers(before, after),
+    )
+    proved require kept_readers
+
+    kept_outbox = tx.keeps_rule(
+      "mail is only owed as its issue is published",
+      reader_rules.only_publishing_owes_mail(before, after),
+    )
+    proved require kept_outbox
+
+    kept_stops = tx.keeps_rule(
+      "no mail waits for someone who has stopped all of it",
+      reader_rules.stopped_mail_is_dropped(before, after),
+    )
+    proved require kept_stops
+
+    kept_consent = tx.keeps_rule(
+      "an address gets only what it has confirmed",
+      reader_rules.topics_are_confirmed(before, after, tx),
+    )
+    proved require kept_consent
+
+    kept_links = tx.keeps_rule(
+      "a link to confirm works once, for 24 hours",
+      reader_rules.links_work_once_for_a_day(before, after, tx),
+    )
+    proved require kept_links
+
     // Only the tests that break a rule on purpose skip the proofs.
     if not tx.skips_proof {
       proof {
@@ -323,6 +354,8 @@ pub State is saved_state.Stored {
       "the saved issues agree with the forum",
       before.issues.size() > 0 or back_issues.pass_audit(after),
     )
+
+    checks.guard_rule("an issue's numbers add up", reader_rules.tallies_add_up(before, after))
   }
 }
 
