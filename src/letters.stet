@@ -51,7 +51,12 @@ pub fn part_of_issue(site_url: Href, issue: ShownIssue, stories: [ShownStory]) -
 }
 
 // This follows site/src/issue_view.stet.
-fn about_issue(site_url: Href, issue: ShownIssue, opening: [Text], stories: [ShownStory]) -> Letter {
+fn about_issue(
+  site_url: Href,
+  issue: ShownIssue,
+  opening: [Text],
+  stories: [ShownStory],
+) -> Letter {
   subject = on_one_line("No. {issue.contents.number}: {issue.contents.title}")
   link: Href = "{site_url}/issues/{issue.contents.number}"
   var paragraphs: List<Text> = ["{subject}\n{full_date(issue.published)}"]
@@ -75,7 +80,10 @@ fn group(site_url: Href, label: Str, stories: [ShownStory]) -> List<Text> {
 
 fn standing(story: ShownStory) -> Text {
   number = story.previous_issue else return story.verdict.label
-  if not story.is_follow_up { return "{story.verdict.label} · No change since No. {number}" }
+  if not story.is_follow_up {
+    return "{story.verdict.label} · No change since No. {number}"
+  }
+
   changes = story.changes.map(it => " → {it.verdict.label}, {month_and_day(it.recorded)}")
   "{story.verdict_before.past} in No. {number}{changes.join("")}"
 }
@@ -91,8 +99,9 @@ fn on_one_line(text: Str) -> Text {
   line
 }
 
-const weekdays: [Str] =
-  ["Monday", "Tuesday", "Wednesday", "Thursday", "Friday", "Saturday", "Sunday"]
+const weekdays: [Str] = [
+  "Monday", "Tuesday", "Wednesday", "Thursday", "Friday", "Saturday", "Sunday",
+]
 
 // Both kinds of date are in UTC.
 fn full_date(moment: Moment) -> Text {

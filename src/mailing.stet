@@ -4,6 +4,7 @@ import server/backend { Tx }
 import server/jobs { Queue }
 import ./issue { Issue }
 import ./reader { Fate, Reader, Tally }
+import ./reader_rules { wants }
 import ./state { State }
 
 // `reader` is the hash of their stop code, so that no job holds an address.
@@ -20,18 +21,62 @@ pub IssueMails is jobs.Queue {
 
 // Call this in the change that publishes the issue, so that no crash can come between the two.
 pub fn owe(edit db: State, edit tx: Tx, number: Int, issue: Issue) {
-  followed_up = follow_ups_in(issue)
-  for (address, saved) in db.readers.all().to_list() {
-    if not wants_some(saved, number, followed_up) { continue }
+  addresses = recipients(db, number, issue)
+  if addresses.is_empty() { return }
+  db.tallies.put(number, Tally { owed: addresses.size })
+  for done, address in addresses {
+    invariant every n: Int {
+      every other: Text {
+        (db.outbox.row((n, other)) is not none)
+          == ((old db.outbox).row((n, other)) is not none
+            or (n == number and addresses[..done].has(other)))
+      }
+    }
+
+    saved = db.readers.get(address) else panic("it's one of the keys")
     db.outbox.put((number, address), ())
     IssueMails {}.add(edit tx, "{number}", Owed { number, reader: reader.key_of(saved.stop_code) })
   }
-
-  owed = db.outbox.count_under(number)
-  if owed > 0 { db.tallies.put(number, Tally { owed }) }
 }
 
-pub fn follow_ups_in(issue: Issue) -> List<Text> {
+fn recipients(db: State, number: Int, issue: Issue) -> List<Text> {
+  claim every address: Text {
+    result.has(address) == wants(db.readers.row(address), number, issue)
+  }
+
+  followed_up = follow_ups_in(issue)
+  db.readers.all().keys().filter(address => {
+    db.readers.get(address) is some(saved) and wants_some(saved, number, followed_up)
+  })
+}
+
+// Drops each waiting mail that has nothing left for this address.
+pub fn drop_unwanted(edit db: State, address: Str, rest: Reader) {
+  numbers = db.tallies.all().keys()
+  for done, number in numbers {
+    invariant every key: (Int, Text) {
+      if db.outbox.row(key) is not none { (old db.outbox).row(key) is not none }
+    }
+
+    invariant every earlier in numbers[..done] {
+      if db.outbox.row((earlier, address)) is not none and db.issues.row(earlier) is some(issue) {
+        wants(some(rest), earlier, issue)
+      }
+    }
+
+    if not db.outbox.has((number, address)) { continue }
+    issue = db.issues.get(number) else panic("only a published issue is owed")
+    if not wants_some(rest, number, follow_ups_in(issue)) {
+      settle(edit db, number, address, :dropped)
+    }
+  }
+}
+
+fn follow_ups_in(issue: Issue) -> List<Text> {
+  claim every id: Text {
+    result.has(id) == issue.stories.any(it => it.thread_id == id and it.is_follow_up())
+  }
+
   issue.stories.filter(it => it.is_follow_up()).map(it => it.thread_id)
 }
 

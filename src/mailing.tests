@@ -8,7 +8,6 @@ import ./drafting { add_pick, give_title, write_line }
 import ./main { play }
 import ./outcomes { record_outcome }
 import ./people
-import ./posts
 import ./publishing { prepare, published }
 import ./subscribing { asked, mails_to, press_confirm, subscribed }
 import ./threads { started }

@@ -1,11 +1,15 @@
 // Proves that the queries give away nothing that's hidden from their caller, even by a count, an
 // order or a refusal. Nothing calls this code. Add a proof here for each new query.
-import server/backend { User }
+import server/backend { Now, User }
 import server/store
+import ./delivery
 import ./digest
 import ./forum { Filter, Search }
+import ./mailing { Owed }
 import ./posts
 import ./state { State }
+import ./stopping
+import ./subscribing
 import ./threads
 
 type Reply<T, E> = sent(T) | refused(E)
@@ -17,6 +21,19 @@ fn reply<T, E>(db: State, query: fn(State) -> T fails E) -> Reply<T, E> {
 // Whether a server that had nothing but the published issues would give the same reply.
 fn needs_only_issues<T, E>(db: State, query: fn(State) -> T fails E) -> ProofOnly<Bool> {
   (full, bare) = (reply(db, query), reply(State { issues: copy db.issues }, query))
+  proof_only(identical(full, bare))
+}
+
+// Whether a server that had no forum and no draft would give the same reply.
+fn needs_no_forum<T, E>(db: State, query: fn(State) -> T fails E) -> ProofOnly<Bool> {
+  without = State {
+    issues: copy db.issues,
+    readers: copy db.readers,
+    requests: copy db.requests,
+    outbox: copy db.outbox,
+  }
+
+  (full, bare) = (reply(db, query), reply(without, query))
   proof_only(identical(full, bare))
 }
 
@@ -62,6 +79,38 @@ pub fn open_stories_hide_the_forum(db: State) -> ProofOnly<Bool> fails nothing {
   claim result
 
   needs_only_issues(db, it => digest.open_stories(it))
+}
+
+// ## Readers
+
+pub fn offer_hides_the_forum(db: State, now: Now, code: Text) -> ProofOnly<Bool> fails nothing {
+  claim result
+
+  needs_no_forum(db, it => subscribing.offer(it, now, code))
+}
+
+pub fn topics_hide_the_forum(db: State, code: Text) -> ProofOnly<Bool> fails nothing {
+  claim result
+
+  needs_no_forum(db, it => stopping.topics(it, code))
+}
+
+pub fn confirmation_hides_the_forum(
+  db: State,
+  site_url: Href,
+  key: Text,
+  now: Moment,
+) -> ProofOnly<Bool> fails nothing {
+  claim result
+
+  needs_no_forum(db, it => delivery.confirmation(it, site_url, key, now))
+}
+
+pub fn issue_mail_hides_the_forum(db: State, site_url: Href, owed: Owed) -> ProofOnly<Bool>
+    fails nothing {
+  claim result
+
+  needs_no_forum(db, it => delivery.issue_mail(it, site_url, owed))
 }
 
 // ## Members

@@ -5,11 +5,13 @@ import ./issue { Issue }
 import ./reader { Reader, Topic }
 import ./state { State }
 
+// The next rule keeps the outbox from having had any mail for this issue before.
 pub fn issues_are_owed_to_their_readers(before: State, after: State) -> Bool {
   after.issues.all_changes(before.issues, (number, _, new_issue) => {
     issue = new_issue else return true
     before.readers.all().keys().all(address => {
-      after.outbox.has((number, address)) == wants(before.readers.get(address), number, issue)
+      is_owed = wants(before.readers.get(address), number, issue)
+      after.outbox.has((number, address)) == (is_owed or before.outbox.has((number, address)))
     })
   })
 }
@@ -77,7 +79,7 @@ fn adds_up(db: State, number: Int) -> Bool {
 }
 
 // Whether an address had confirmed, before this issue came out, that it wants some of it.
-fn wants(found: Reader?, number: Int, issue: Issue) -> Bool {
+pub fn wants(found: Reader?, number: Int, issue: Issue) -> Bool {
   (found else return false).since.any((topic, first) => {
     first <= number and match topic {
       :every_issue => true

@@ -41,14 +41,7 @@ fn stop_everything(edit db: State, edit tx: Tx, code: Str) -> Bool {
 fn cut_down(edit db: State, edit tx: Tx, address: Str, rest: Reader) {
   tx.allow_when_full()
   db.readers.put(address, rest)
-  for number in db.tallies.all().keys() {
-    if not db.outbox.has((number, address)) { continue }
-    issue = db.issues.get(number) else panic("only a published issue is owed")
-    if not mailing.wants_some(rest, number, mailing.follow_ups_in(issue)) {
-      mailing.settle(edit db, number, address, :dropped)
-    }
-  }
-
+  mailing.drop_unwanted(edit db, address, rest)
   if not rest.since.is_empty() { return }
   for key in db.requests.all_with_key(it => it.address, address).keys() {
     _ = db.requests.update(key, request => { request.is_open = false })

@@ -5,6 +5,7 @@ import server/backend { After, Now, Tx, User }
 import server/jobs
 import ./access
 import ./account_mail
+import ./back_issues
 import ./digest
 import ./lineup
 import ./reader { Reader, Request, Topic }
@@ -37,12 +38,14 @@ Asking is backend.Change {
 
 // Both refusals come before any look at the address, so that they tell nothing about it.
 fn add_request(edit db: State, edit tx: Tx, asking: Asking) {
+  claim succeeds == (is_on_offer(old db, asking.topic) and waiting_count(old db, tx.now) < 1_000)
+
   Asking { topic, address, code, stop_code } = asking
   if topic is :story(id) and digest.mentions(db, id).is_empty() {
     fail calls.not_found("The digest hasn't covered that story.")
   }
 
-  if db.requests.all_by(it => it.open_until).after(tx.now).count() >= max_waiting {
+  if waiting_count(db, tx.now) >= max_waiting {
     fail calls.invalid("Too many requests are waiting to be confirmed. Please try again later.")
   }
 
@@ -53,6 +56,16 @@ fn add_request(edit db: State, edit tx: Tx, asking: Asking) {
   (key, expires) = (reader.key_of(code), tx.now + period)
   db.requests.insert(key, Request { address, topic, code, expires, counts_until: expires })
   Confirmations {}.add(edit tx, address, key)
+}
+
+spec fn is_on_offer(db: State, topic: Topic) -> Bool {
+  if topic is :story(id) {
+    any number: Int { back_issues.has_story(db, number, id) }
+  }
+}
+
+fn waiting_count(db: State, now: Moment) -> Int {
+  db.requests.all_by(it => it.open_until).after(now).count()
 }
 
 // A link that's sent late counts from then. Otherwise an address could get six in a day, after the

@@ -43,7 +43,9 @@ view Subscriptions(code: Text) {
     </div>
   } else if @has_stopped_some {
     <h1>"Everything is stopped"</h1>
-    <p role="status">"You'll get no more issues or follow-ups, unless one was already on its way."</p>
+    <p role="status">
+      "You'll get no more issues or follow-ups, unless one was already on its way."
+    </p>
   } else if @topics is some(none) {
     <h1>"This link doesn't work"</h1>
     <p>
@@ -55,8 +57,11 @@ view Subscriptions(code: Text) {
 }
 
 view TopicRow(shown: ShownTopic, on.stop) {
-  live name: Text =
-    if shown.headline is some(headline) { "Follow-ups of “{headline}”" } else { "Every issue" }
+  live name: Text = if shown.headline is some(headline) {
+    "Follow-ups of “{headline}”"
+  } else {
+    "Every issue"
+  }
 
   <li>
     <div>{@name}</div>
