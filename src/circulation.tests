@@ -61,9 +61,6 @@ test "editors see what became of each mailed issue, and never an address" with t
     tab.reload()
     expect tab.texts(css("tbody td"))
       == ["No. 3: News 3", "0", "2", "0", "1", "No. 2: News 2", "3", "0", "0", "0"]
-
-    _ = prepare(ed, [bridge])
-    for path in ["/desk", "/desk/preview"] { tab.visit(path) }
     expect not tab.received_text().contains("@example.com")
   })
 }
@@ -79,5 +76,26 @@ test "a member or a visitor is refused the numbers" {
     }
 
     expect signed_in("admin").send(Server.circulation.reports()).is_empty()
+  })
+}
+
+// two_worlds can't test this, since it hands its outsiders the reader's private link.
+test "no screen tells anyone a reader's address or link" with test_tabs {
+  set_time_limit(2m)
+  play(() => {
+    town = town_with_readers()
+    code = stop_code_in(subscribed("kim", :story(town.bridge)))
+    town.make_news()
+    _ = published(town.ed)
+    _ = prepare(town.ed, [town.bridge])
+    tab = each(signed_in("admin"), town.ann, anonymous()).open_tab("/")
+    for path in ["/issues/2", "/forum", "/people", "/desk", "/desk/preview", "/desk/mail"] {
+      tab.visit(path)
+    }
+
+    tab.visit("/stories/{town.bridge}")
+    tab.visit("/stop#{stop_code_in(subscribed("lee", :story(town.bridge)))}")
+    expect tab.is_visible("Follow-ups of “Bridge”")
+    for secret in ["kim@", "lee@", code] { expect not tab.received_text().contains(secret) }
   })
 }

@@ -37,9 +37,18 @@ fn needs_no_forum<T, E>(db: State, query: fn(State) -> T fails E) -> ProofOnly<B
   proof_only(identical(full, bare))
 }
 
-// Whether a server that had no draft would give the same reply.
+// Whether a server that had no draft, and mailed nobody, would give the same reply.
 fn needs_no_draft<T, E>(db: State, query: fn(State) -> T fails E) -> ProofOnly<Bool> {
-  (full, bare) = (reply(db, query), reply(State { ..copy db, manuscripts: store.Table() }, query))
+  without = State {
+    ..copy db,
+    manuscripts: store.Table(),
+    readers: store.Table(),
+    requests: store.Table(),
+    outbox: store.Table(),
+    tallies: store.Table(),
+  }
+
+  (full, bare) = (reply(db, query), reply(without, query))
   proof_only(identical(full, bare))
 }
 

@@ -9,6 +9,7 @@ import ./drafting { add_pick }
 import ./main { play }
 import ./people
 import ./publishing { published }
+import ./stopping
 import ./threads { started }
 
 with scenarios
@@ -157,11 +158,19 @@ test "a thread that's only in the draft is refused like a made-up one" {
 test "the form refuses while 1,000 requests wait, until one is confirmed or expires" {
   set_time_limit(5m)
   play(() => {
+    ed = people.editor("ed")
+    (bridge, subscriber) = (started(ed, "Bridge"), subscribed("sam"))
     _ = asked("oldest")
     wait(1h)
     newer = asked("newer")
     for i in 0..998 { ask_for("reader{i}") }
     try_later = "Too many requests are waiting to be confirmed. Please try again later."
+    expect ask_for("kim") fails e and e.message == try_later
+
+    since = checkpoint()
+    _ = published(ed, [bridge])
+    expect becomes_true(20s, () => mails_to("sam", since).size == 1)
+    anonymous().send(Server.stopping.everything(code_in(subscriber, "/stop")))
     expect ask_for("kim") fails e and e.message == try_later
 
     press_confirm(newer)
