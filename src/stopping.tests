@@ -186,3 +186,11 @@ test "no mail or page for a reader has words from the forum or the draft" with t
     expect since.places_reached("Bridge").size == 3 and since.places_reached("Zebra").is_empty()
   })
 }
+
+test "a link isn't called dead while its code is unknown, as when the server draws it"
+    with test_tabs {
+  play(() => {
+    tab = open_tab(each("/stop", "/confirm"))
+    expect tab.has_text(css("main"), "Opening your link…") and tab.count(css("h1")) == 0
+  })
+}

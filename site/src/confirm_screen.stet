@@ -2,7 +2,7 @@
 import router
 import ../../src/reader { Topic }
 import ../../src/subscribing { ShownTopic }
-import ./layout { Column }
+import ./layout { AwaitingCode, Column }
 import ./subscribe_form { SubscribeForm }
 
 view ConfirmScreen(story: Text?) at "/confirm" in Column {
@@ -26,7 +26,9 @@ view Confirmation(code: Text, topic: Topic) {
     @confirmed = wanted
   }
 
-  if @confirmed is some(wanted) {
+  if code.is_empty() {
+    <AwaitingCode/>
+  } else if @confirmed is some(wanted) {
     <h1>"You're on the list"</h1>
     <p role="status">"From the next issue on, you'll get {in_words(wanted)} by email."</p>
     <p><a class="button" href="/">"Go to the latest issue"</a></p>

@@ -63,6 +63,12 @@ pub view Shell(children: view()) in Layout {
 // For a screen that's one column of text or fields.
 pub view Column(children: view()) in Shell { <div class="reading-width stack">children()</div> }
 
+// For a screen whose link has a code after its #. The server never sees that, so this is what it
+// draws, until the page's script has come.
+pub view AwaitingCode() {
+  <p class="muted">"Opening your link… If nothing happens, check that you have all of it."</p>
+}
+
 view AccountMenu(me: Me) {
   <menus.Menu aria-label="Account menu" class="ghost">
     view label() {

@@ -2,7 +2,7 @@
 import router
 import ../../src/stopping
 import ../../src/subscribing { ShownTopic }
-import ./layout { Column }
+import ./layout { AwaitingCode, Column }
 
 view StopScreen() at "/stop" in Column {
   <title>"Your email · The Follow-Up"</title>
@@ -15,7 +15,9 @@ view Subscriptions(code: Text) {
   // An address that gets nothing may be forgotten at once, and its link then stops working.
   var has_stopped_some = false
 
-  if @topics is some(some(listed)) and not (listed.is_empty() and @has_stopped_some) {
+  if code.is_empty() {
+    <AwaitingCode/>
+  } else if @topics is some(some(listed)) and not (listed.is_empty() and @has_stopped_some) {
     <h1>"What this address gets"</h1>
     if listed.is_empty() { <p class="empty">"Nothing has been confirmed."</p> }
     <ul class="list">
@@ -41,7 +43,7 @@ view Subscriptions(code: Text) {
       </button>
       <small class="muted">"That also cancels any request that hasn't been confirmed."</small>
     </div>
-  } else if @has_stopped_some {
+  } else if @topics is some(_) and @has_stopped_some {
     <h1>"Everything is stopped"</h1>
     <p role="status">
       "You'll get no more issues or follow-ups, unless one was already on its way."
