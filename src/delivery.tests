@@ -152,3 +152,22 @@ test "whatever fails, an issue that's out reaches each reader, and one that isn'
     }
   })
 }
+
+test "a long line of mail also fails after three days, or goes soon after the relay is back" {
+  set_time_limit(3m)
+  play(() => {
+    names = List.filled_by(100, i => Text("reader{i}"))
+    (ed, bridge) = digest_read_by(names.map(it => it[..]))
+    set_peer("smtp", :down)
+    _ = published(ed, [bridge])
+    wait(48h)
+    _ = published(ed, [bridge])
+    wait(24h - 10m)
+    expect numbers(ed, 1) == (0, 100, 0, 0)
+    wait(2h)
+    expect (numbers(ed, 1), numbers(ed, 2)) == ((0, 0, 100, 0), (0, 100, 0, 0))
+    set_peer("smtp", :ok)
+    wait(20m)
+    expect numbers(ed, 2) == (100, 0, 0, 0)
+  })
+}

@@ -2,6 +2,7 @@ import calls { Edit }
 import tasks
 import test_tabs { css, open_tab }
 import server/scenarios { OutgoingCall, Reply, anonymous, checkpoint, set_peer, stored_rows, wait }
+import ./circulation { numbers }
 import ./mailing { headlines_in, only_mail_to, town_with_readers }
 import ./main { play }
 import ./outcomes { record_outcome }
@@ -91,6 +92,7 @@ test "one-click Unsubscribe stops everything and cancels requests, and the addre
     ask_for("kim")  // Stopping doesn't give back any of its three links.
     wait(48h - 20m)
     _ = only_mail_to("kim", since)
+    expect (numbers(town.ed, 2), numbers(town.ed, 3)) == ((3, 0, 0, 0), (2, 0, 0, 1))
     expect not is_saved("kim@") and is_saved("b@example.com")
     expect since.places_reached("kim@example.com") == [:mail("kim@example.com")]
     expect since.places_reached(stop_code_in(used)) == [:mail("kim@example.com")]
