@@ -89,6 +89,8 @@
 - A link to confirm is good for 24 hours from the request, and isn't sent after that. It counts toward its address's three until 24 hours after it was sent, even if it's used or canceled.
 - Asking for something that the address already gets mails a link like any other, and confirming it changes nothing.
 - The mail that asks for a confirmation has the link for stopping too, so someone who follows a quiet story can stop before its first follow-up.
+- Once an address is forgotten, its old links for stopping never work again, even if it subscribes anew.
+- A reader's address has to be in ASCII. A +tag or a dot makes it another address.
 - Stopping the last thing that an address gets counts as stopping everything.
 - What's confirmed after an issue came out adds nothing to that issue's waiting mail, even if it had been stopped since.
 - A mail that's stopped while the relay is taking it counts as dropped, though it may arrive.

@@ -1,12 +1,12 @@
 # The Follow-Up
 
-A forum with a hand-edited digest that remembers which threads it mentioned. Members discuss things, and whoever started a thread records how it turned out. An editor writes a short issue for visitors. Earlier stories whose outcome has changed take its first places, and it can't be published without them.
+A forum with a hand-edited digest that remembers which threads it mentioned. Members discuss things, and whoever started a thread records how it turned out. An editor writes a short issue for visitors. Earlier stories whose outcome has changed take its first places, and it can't be published without them. Anyone can get every issue by mail, or just one story's follow-ups, without an account.
 
     ADMIN_EMAIL=you@example.com ADMIN_PASSWORD=… stet run --watch
 
 That serves it at http://127.0.0.1:8081, and needs Node 22.15 or later. Sign in as the admin to use the editor's desk, or to make someone an editor under People. Admins can demote or disable each other. Anyone can join, with a code that's mailed to them, unless share/joining.stet says otherwise. `stet run` prints the mail.
 
-NOTES.md has the rules, and the choices that the brief left open. In the code, start at src/state.stet, which has the data and lists its rules. src/lineup.stet and src/publishing.stet make an issue, src/access.stet says who may do what, and site/ is the page.
+NOTES.md has the rules, and the choices that the brief left open. In the code, start at src/state.stet, which has the data and lists its rules. src/lineup.stet and src/publishing.stet make an issue, src/mailing.stet and src/delivery.stet mail it, src/access.stet says who may do what, and site/ is the page.
 
 ## What's proved
 `stet prove` shows all of this. The proofs take Stet's store and sign-in on trust, and say nothing of a call that panics, which saves nothing.
@@ -24,6 +24,9 @@ NOTES.md has the rules, and the choices that the brief left open. In the code, s
 - Only a thread's starter records its outcome, and no outcome is rewritten, except that an editor or an admin can make its note "Note removed".
 - Nobody posts under another's account or changes another's words, and only an editor or an admin removes them, or makes another's title "Title removed".
 - Nobody gets another account's name, apart from an admin who's added as the server starts. "Name removed" can be shared, and so can a name that already was. Which spellings count as one name is only tested.
+- An address gains every issue or a story only by using up a live link that was made for that address and topic, and only from the next issue on. A link lasts 24 hours, and is never reopened. That it takes the link's code to use it, and that only its address is sent that, is only tested.
+- Publishing puts an issue in the outbox once for each address that had confirmed that it wants some of it, and for no other. Nothing else ever adds to the outbox. Sending what's there is only tested.
+- A change that leaves an address wanting none of a waiting mail takes that mail out of the outbox. That a mail loses just the part that was stopped is only tested.
 
 **Those rules are enough for a reader** (src/back_issues.stet). Read in order, the issues give each change of a featured thread once, up to those that are still owed. That includes the changes before its first story, of which the page shows only the last verdict. A story is marked as a follow-up just if it was owed. This proof begins with an empty store.
 
@@ -35,12 +38,15 @@ NOTES.md has the rules, and the choices that the brief left open. In the code, s
 - An outcome is saved as its starter sent it, with the time that they did.
 - A thread is only deleted at the revision that its editor sent.
 - A title, note or name is taken down only if it's the one that its editor sent. That leaves every verdict and date, what's owed, the draft and the published issues as they were.
-- The digest's six queries depend on nothing but the published issues, and the forum's four don't depend on the draft, even in a refusal (src/privacy.stet).
+- Once mail is set up, a request for it is refused just if its story was never published or 1,000 are waiting, whatever its address. Counting those is only tested.
+- The digest's six queries depend on nothing but the published issues, and the forum's four don't depend on the draft or on who gets mail, even in a refusal (src/privacy.stet).
+- The subject and text of each mail to a reader, and the queries behind the pages for confirming and stopping, don't depend on the forum or the draft.
 
 **No index, sum or limit in the page's own code can make it panic,** whatever is in its address, its fields or a reply (site/src/app.stet). That doesn't cover Stet's parts.
 
 ## What's only checked
 - As each change is saved: that only an editor or an admin sets someone else's name, that they can only change it to "Name removed" unless its owner has yet to accept an invitation, and that a new name or thread title has a character that can be seen.
+- As each change is saved, and as a new release starts: that an issue's sent, waiting, failed and dropped mails add up to the number that were owed.
 - As a new release starts: that the issues which were saved before it agree with the forum's outcomes and with what's owed. If they don't, it refuses to start (`stet doc STORE-RULES.invariants`).
 - By the compiler: that only the functions listed in src/main.stet open or make a saved post or draft, and that no change skips its proof.
 
@@ -52,7 +58,10 @@ Run `stet test --scripts` for these.
 - That a post within the limit is accepted, the wait that a refusal gives, and that posts from before there was a limit are counted too.
 - Which spellings count as one name, and that a free name is accepted.
 - Whose name an editor may take down, and that words which were taken down are on no screen and in none of the forum's rows. The draft and the issues keep their own copies, as do backups, and the store's files do for a day or two.
-- That publishing works in races, through crashes, and with 624 follow-ups.
+- That publishing works in races, through crashes, with 624 follow-ups, and while readers come and go.
+- What each reader's mail says, and the editors' numbers. Generated steps in which readers confirm and stop while the relay comes and goes are compared with a plain model.
+- That mail outlasts crashes and outages, when it fails, and that other mail doesn't wait behind 5,000 readers or 20 addresses at which the relay hangs.
+- The limit of three links a day, the link for stopping, one-click Unsubscribe, that an address is forgotten, and that no screen has a reader's address.
 - That no other route tells a visitor what's in the forum, or a member what's in the draft.
 - That the draft's title and introduction are the ones that an editor typed, the limit on changes of outcome, and the rest of the forum and the accounts.
 - All that the page shows and sends, including that it sends back the count of outcomes or the revision that its editor was looking at, warns about typing that's older than an outcome, holds Publish back while typing is unsaved, and gives editors their badge.
@@ -65,7 +74,17 @@ A member may write 100 posts in 24 hours. That doesn't stop someone with many ac
 
 Nobody can take a name that's in use, but lookalike letters aren't guessed at. "Admin" with a Cyrillic А is another name, and so is one that's typed backward and turned round by a direction mark. Only an editor's or an admin's posts have the "Editor" badge.
 
+### Mail to readers
+**A reader can get an issue twice,** if the relay took the mail and its acceptance was lost. That happens if the connection breaks just then, or the server is killed before it has saved the acceptance, which can affect up to eight readers each time. The same goes for a link to confirm. Both copies have one Message-ID, so many mailboxes hide the second. Restoring a backup sends again whatever was waiting in it, and brings back addresses that have stopped since.
+
+Issues go out over up to 8 connections, and confirmations over up to 32 others. If the relay hangs at more addresses than that, the rest of that kind wait 30 seconds for each such batch. A 5xx for a recipient or a message fails that mail at once, and some relays answer that way when a quota is spent, so make sure that yours allows a whole mailing. Mail programs offer one-click Unsubscribe only if SITE_URL is https and the relay signs mail with DKIM.
+
+Publishing saves all of an issue's mail in the same change. With 5,000 readers and 624 follow-ups that took 0.2 s, and the server stayed under 90 MB. A server whose memory is full refuses to publish, with or without readers.
+
+### Releasing
 Stet's pages are experimental, and `stet doc KNOWN.pages` lists their known bugs.
+
+An earlier release won't start on data that this one has saved, so back up before you deploy.
 
 After changing a saved type, run `stet accept`. For a hosting service, run `stet release --verify --target x86_64-linux-gnu` and then `stet deploy docker`, which adds a Dockerfile and out/backup. Ship everything in out/, and give it these settings. `stet doc DEPLOY BACKUPS` has the rest.
 - HOST=0.0.0.0 serves other machines, and PORT is 8080 by default. HOSTS lists the names that people call it by, separated by commas, such as notes.example.com or a router's nas.lan or nas.fritz.box. The server refuses any other, apart from an address or a local name such as localhost.

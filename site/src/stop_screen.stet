@@ -43,7 +43,7 @@ view Subscriptions(code: Text) {
       </button>
       <small class="muted">"That also cancels any request that hasn't been confirmed."</small>
     </div>
-  } else if @topics is some(_) and @has_stopped_some {
+  } else if @topics is not none and @has_stopped_some {
     <h1>"Everything is stopped"</h1>
     <p role="status">
       "You'll get no more issues or follow-ups, unless one was already on its way."
