@@ -1,8 +1,7 @@
 # Notes
 
 ## Open questions
-- **Is "Had fallen through in No. 1" the right wording?** The ticket says "Was open in No. 1", and likewise for other verdicts, but "Was fell through" isn't English. The others are "Was resolved" and "Was partly resolved".
-- **Should one visitor be able to use up all 1,000 waiting requests?** The ticket limits requests for each address, and not for each visitor. So for now, someone who enters 1,000 addresses closes the form for a day, and those addresses each get a mail. Readers who have confirmed aren't affected.
+- **Should a starter be able to undo an outcome that an issue has already reported?** The ticket allows any undo within the hour, but readers would then be left with a verdict that the thread no longer has, and rules 6, 7 and 9 forbid that. So it's refused, even if the issue was the thread's first, and the starter is told to record a change instead.
 
 ## Rules that always hold
 
@@ -10,14 +9,14 @@
 | Person | May |
 |-|-|
 | A visitor | Read every published issue, and follow one story from issue to issue. Ask for every issue or one story's follow-ups by mail, even on an invitation-only site |
-| A member | Also read the forum, start threads and reply. Edit and remove their own posts. Rename the threads that they started, and record their outcomes |
+| A member | Also read the forum, start threads and reply. Edit and remove their own posts. Rename the threads that they started, record their outcomes, and undo one that was a slip |
 | An editor | Also see and write the next issue, and publish it. See how many get mail, but not who. Remove any post, and delete a thread that has never been featured. Invite and disable members. Take down a thread's title, any outcome's note, or the name of anyone whom they may disable |
 | An admin | Also give out roles |
 
 ### The forum
 1. Nobody posts or starts a thread under someone else's account, or changes someone else's words. An editor can take words down, but never put in their own.
 2. Only the person who started a thread records its outcome.
-3. An outcome is never rewritten. A new one is added after it. An editor can take its note down, but never put in their own.
+3. An outcome is never rewritten. A new one is added after it, and one only goes if it's undone (rules 32 to 35). An editor can take its note down, but never put in their own.
 4. A thread that has been featured is never deleted. Nor is one whose title, posts or outcomes have changed since the editor saw it.
 
 ### The digest
@@ -55,6 +54,12 @@
 30. Mail to a reader, and the pages that its links open, tell nothing of the forum or the draft that a visitor can't read. A mail has one recipient.
 31. The site tells nobody who else subscribes. Only editors and admins see the numbers, and an issue's sent, waiting, failed and dropped mails always add up to the number that were owed.
 
+### Undoing an outcome
+32. Only a thread's starter undoes an outcome, only the latest, and only while it's less than an hour old. A refusal changes nothing, and says why.
+33. An undo removes just the outcome that its starter was looking at, with its note, even if it arrives late or twice. The thread goes back to its earlier verdict, or to open, and readers never hear of it.
+34. An outcome that an issue has reported is never undone.
+35. An undone outcome still counts toward its thread's ten changes in 24 hours. Undoing doesn't count as one, and that limit never refuses it.
+
 ## Other rules that a user would notice
 - Visitors read only the digest, and not the forum. Anyone may join, though.
 - A person's name and a thread's title each need a character that can be seen.
@@ -69,10 +74,14 @@
 - All the editors share one draft.
 - An issue needs a title, and each story needs a headline and a line.
 - An editor picks up to six threads. Follow-ups come on top of those, so the limit can never crowd one out.
+- If an undo turns a follow-up back into a pick after its place was filled, it stays at the desk, and the issue can't be published until an editor has cut the picks to six.
 - Changes from before a thread was first featured aren't owed. Its first story gives its outcome as it stands. The page and the preview show only that verdict, though a visitor's browser is sent the earlier verdicts and dates too.
 - An outcome that changes twice between issues gets one story, which lists both changes. That holds even if the second puts back what readers were last told.
 - Rewording an outcome is a change, so mending a typo is owed a mention too. Saving the same verdict and words again is refused, however they're spaced.
-- A thread's outcome can change at most ten times in 24 hours. The limit is for each thread, so a starter with six featured threads can hold up an issue 60 times a day. Outcomes have no further limit, since an editor can disable the account.
+- A thread's outcome can change at most ten times in 24 hours. The limit is for each thread, so a starter with six featured threads can hold up an issue 60 times a day, and as often again by undoing. Outcomes have no further limit, since an editor can disable the account.
+- Undo asks the starter to confirm. The outcome before is then the latest, and can be undone within its own hour. There's no redo, but the same verdict and words can be recorded again.
+- An outcome can be undone even if its note was taken down.
+- For rule 11, an undo is a change of outcome. So a line has to be saved again after one, even if it was saved before the slip, and the desk says why. A follow-up that's no longer owed leaves the desk, and its line is kept in case the thread comes back in that issue.
 - If a starter leaves without recording an outcome, the thread stays open.
 - An issue can't be published if it's over 2 MB, which takes over 1,000 stories of the greatest length. Its editor then has to shorten them.
 - Follow-ups are in the order that their threads were started. The editor orders the picks.
@@ -82,9 +91,10 @@
 - Unsaved typing belongs to one editor in one browser, and counts in all of its tabs. If another editor saves a story's first line meanwhile, the desk may only show the typing, to copy or discard.
 - An issue is published only as its editor last previewed it, and is signed by whoever publishes it.
 - An outcome is Resolved, Partly resolved or Fell through, with a note. A later one can also reopen the thread.
-- A reply or an outcome brings its thread to the top of the forum.
+- A reply or an outcome brings its thread to the top of the forum. Undoing the outcome leaves the thread where it is.
 - A starter is reminded of their featured threads that are still open.
-- A follow-up says what readers were last told, as in "Was open in No. 1", in mail and on the page.
+- A follow-up says what readers were last told, as in "Was open in No. 1", in mail and on the page. The others are "Was resolved", "Was partly resolved" and "Had fallen through".
+- Requests for mail have no limit for each visitor. Someone who enters 1,000 addresses closes the form for a day, and those addresses each get a mail. Readers who have confirmed aren't affected.
 - Mail is plain text. It calls a followed story by its latest published headline.
 - A link to confirm is good for 24 hours from the request, and isn't sent after that. It counts toward its address's three until 24 hours after it was sent, even if it's used or canceled.
 - Asking for something that the address already gets mails a link like any other, and confirming it changes nothing.

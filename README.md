@@ -75,6 +75,8 @@ A member may write 100 posts in 24 hours. That doesn't stop someone with many ac
 Nobody can take a name that's in use, but lookalike letters aren't guessed at. "Admin" with a Cyrillic А is another name, and so is one that's typed backward and turned round by a direction mark. Only an editor's or an admin's posts have the "Editor" badge.
 
 ### Mail to readers
+**One visitor can close the form for mail for a day,** by entering 1,000 addresses, since there's no limit for each visitor. Readers who have confirmed aren't affected.
+
 **A reader can get an issue twice,** if the relay took the mail and its acceptance was lost. That happens if the connection breaks just then, or the server is killed before it has saved the acceptance, which can affect up to eight readers each time. The same goes for a link to confirm. Both copies have one Message-ID, so many mailboxes hide the second. Restoring a backup sends again whatever was waiting in it, and brings back addresses that have stopped since.
 
 Issues go out over up to 8 connections, and confirmations over up to 32 others. If the relay hangs at more addresses than that, the rest of that kind wait 30 seconds for each such batch. A 5xx for a recipient or a message fails that mail at once, and some relays answer that way when a quota is spent, so make sure that yours allows a whole mailing. Mail programs offer one-click Unsubscribe only if SITE_URL is https and the relay signs mail with DKIM.
