@@ -34,6 +34,12 @@ pub fn featured_threads_stay(before: State, after: State) -> Bool {
   })
 }
 
+pub fn reported_outcomes_stay(before: State, after: State) -> Bool {
+  after.slips.all_changes(before.slips, (id, _, _) => {
+    (before.told.get(id) else 0) <= (after.outcomes.get(id)?.size else 0)
+  })
+}
+
 pub fn stories_have_threads(before: State, after: State) -> Bool {
   after.issues.all_changes(before.issues, (_, _, new_issue) => {
     (new_issue else return true).stories.all(story => after.threads.has(story.thread_id))

@@ -1,4 +1,5 @@
 import ../share/verdicts { Change, Verdict }
+import ./forum_rules { force_undo }
 import ./manuscript { WriteUp }
 import ./state { Outcome, Thread, broken_rule }
 
@@ -103,6 +104,14 @@ test "the first issue is No. 1, and has a story" {
 test "a featured thread is never deleted" {
   expect broken_by(db => db.threads.remove("pool")) == ""
   expect broken_by(db => db.threads.remove("bridge")) == "a featured thread is never deleted"
+}
+
+test "an outcome that an issue has reported is never undone" {
+  var db = sample()
+  for rule in ["", "", "an outcome that an issue has reported is never undone"] {
+    expect broken_rule(db, "ann", :member, it => force_undo(edit it, "bridge")) == rule
+    force_undo(edit db, "bridge")
+  }
 }
 
 test "a story is about a thread that exists" {

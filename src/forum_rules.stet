@@ -4,7 +4,7 @@ import ../share/removed
 import ../share/writing
 import ./roles { Role }
 import ./spelling
-import ./state { State }
+import ./state { Slip, State }
 
 // An editor names only those who have yet to accept an invitation, and can take down any other
 // name.
@@ -91,12 +91,29 @@ pub fn starters_record_outcomes(before: State, after: State, tx: Tx) -> Bool {
   })
 }
 
-// Each verdict and date stays. A history only goes when its thread is deleted.
+// Each undo adds one slip, which stays for as long as its thread does.
+pub fn starters_undo_fresh_outcomes(before: State, after: State, tx: Tx) -> Bool {
+  after.slips.all_changes(before.slips, (id, old_slips, new_slips) => {
+    (was, now) = (old_slips else [], new_slips else return not after.threads.has(id))
+    history = before.outcomes.get(id) else []
+    latest = history.last() else return false
+    slip = Slip { place: history.size - 1, recorded: latest.change.recorded }
+    before.threads.get(id)?.starter_id == tx.user_id
+      and tx.now - slip.recorded < 1h
+      and after.outcomes.get(id)?.size == slip.place
+      and now == was + [slip]
+  })
+}
+
+// Each verdict and date stays, apart from the latest if it's counted as a slip. A history only goes
+// when its thread is deleted.
 pub fn outcomes_are_only_added(before: State, after: State) -> Bool {
   after.outcomes.all_changes(before.outcomes, (id, old_history, new_history) => {
     was = old_history else return true
     now = new_history else return not after.threads.has(id)
-    was.size <= now.size and now[..was.size].map(it => it.change) == was.map(it => it.change)
+    is_undone = (after.slips.get(id)?.size else 0) > (before.slips.get(id)?.size else 0)
+    kept = if is_undone and not was.is_empty() { was.size - 1 } else { was.size }
+    kept <= now.size and now[..kept].map(it => it.change) == was[..kept].map(it => it.change)
   })
 }
 

@@ -105,6 +105,54 @@ test "an outcome is never rewritten, even by the starter" {
   expect broken_by("ann", :admin, db => db.outcomes.remove("bridge")) == rule
 }
 
+const undoing =
+  "only its starter undoes a thread's outcome, only the latest, and only within its hour"
+
+// Undoes the latest outcome without any of the checks that the mutation makes.
+pub fn force_undo(edit db: State, id: Str) {
+  var outcomes = db.history(id)
+  latest = outcomes.pop() else panic("there's an outcome")
+  slip = Slip { place: outcomes.size, recorded: latest.change.recorded }
+  db.slips.put(id, (db.slips.get(id) else []) + [slip])
+  db.outcomes.put(id, outcomes)
+  db.add_revision(id)
+}
+
+test "only its starter undoes an outcome, and only within its hour" {
+  (user, age, rule) = each(("ann", 1h - 1ms, ""), ("ann", 1h, undoing), ("bo", 0s, undoing))
+  var before = sample(), outcomes = history(["Mended."])
+  outcomes[0].change.recorded = Moment.epoch() - age
+  before.outcomes.put("bridge", outcomes)
+  expect broken_rule(before, user, :admin, db => force_undo(edit db, "bridge")) == rule
+}
+
+test "an undo takes the latest outcome, and no other" {
+  var before = sample()
+  before.outcomes.put("bridge", history(["Mended.", "Painted."]))
+  (left, rule) = each(
+    (history(["Mended."]), ""),
+    (history(["Painted."]), "an outcome is never rewritten"),
+    (history([]), undoing),
+    (history(["Mended.", "Painted."]), undoing),
+  )
+  expect broken_rule(before, "ann", :member, db => {
+    force_undo(edit db, "bridge")
+    db.outcomes.put("bridge", left)
+  }) == rule
+}
+
+test "a slip can't be forgotten or backdated" {
+  var before = sample()
+  force_undo(edit before, "bridge")
+  earlier = Slip { place: 0, recorded: Moment.epoch() - 24h }
+  expect broken_rule(before, "ann", :admin, db => db.slips.remove("bridge")) == undoing
+  expect broken_rule(before, "ann", :admin, db => db.slips.put("bridge", [])) == undoing
+  expect broken_by("ann", :admin, db => {
+    force_undo(edit db, "bridge")
+    db.slips.put("bridge", [earlier])
+  }) == undoing
+}
+
 test "only an editor takes down a title or a note" {
   (thread, notes) =
     (Thread { ..thread_by("ann"), title: "Title removed" }, history(["Note removed"]))

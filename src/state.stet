@@ -66,6 +66,9 @@ pub type Note = Text where writing.fits(it, 500), "Say what happened, in up to 5
 
 pub data Outcome { change: Change, note: Note }
 
+// What's kept of an outcome that was undone. `place` counts its thread's outcomes from 0.
+pub data Slip { place: Size, recorded: Moment }
+
 pub type State {
   // By user id. Show these to others, and not email addresses.
   pub names: store.Table<Text, UserName, store.InMemory, NameIndexes> = store.Table(),
@@ -78,8 +81,11 @@ pub type State {
   // time and its id, and the row is its thread's id. Older ones go when their author next posts.
   pub recent_posts: store.Table<(Text, Moment, Text), Text> = store.Table(),
 
-  // Every outcome that has been recorded, oldest first, by the thread's id.
+  // Every outcome that has been recorded and not undone, oldest first, by the thread's id.
   pub outcomes: store.Table<Text, List<Outcome>> = store.Table(),
+
+  // By the thread's id, in the order that they were undone.
+  pub slips: store.Table<Text, List<Slip>> = store.Table(),
 
   // By number, from 1. These are all that a visitor may see.
   pub issues: store.Table<Int, Issue, store.InMemory, IssueIndexes> = store.Table(),
@@ -146,6 +152,7 @@ pub State is saved_state.Stored {
       posts: _,
       recent_posts: _,
       outcomes: _,
+      slips: _,
       issues: _,
       told: _,
       manuscripts: _,
@@ -201,6 +208,18 @@ pub State is saved_state.Stored {
       forum_rules.words_stay_their_authors(before, after, tx),
     )
     proved require kept_words
+
+    kept_undoers = tx.keeps_rule(
+      "only its starter undoes a thread's outcome, only the latest, and only within its hour",
+      forum_rules.starters_undo_fresh_outcomes(before, after, tx),
+    )
+    proved require kept_undoers
+
+    kept_reported = tx.keeps_rule(
+      "an outcome that an issue has reported is never undone",
+      digest_rules.reported_outcomes_stay(before, after),
+    )
+    proved require kept_reported
 
     kept_recorders = tx.keeps_rule(
       "only the person who started a thread records its outcome",

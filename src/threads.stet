@@ -66,5 +66,6 @@ export mutation delete(user: User, edit db: State, id: Text, seen_revision: Seen
   seen_revision.check_unchanged(access.thread_to_delete(db, user, id).revision)
   db.threads.remove(id)
   db.outcomes.remove(id)
+  db.slips.remove(id)
   for key in db.posts.all().under(id).keys() { db.posts.remove(key) }
 }
