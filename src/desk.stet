@@ -14,7 +14,7 @@ pub data Entry {
   key thread_id: Text,
   title: Title,
   starter: Text,
-  outcome_count: Int,
+  outcome_count: Int,  // the thread's `outcome_steps`
   last_mention: Mention?,
   untold: List<ShownOutcome>,
   wording: Wording?,
@@ -46,11 +46,11 @@ export query overview(editor: Staff, db: State) -> Desk {
 }
 
 // The page sends `outcome_count` back with a line, as what its editor was shown. So each outcome
-// that it counts has either been published, or is in `untold`.
+// that it counts has been undone or published, or is in `untold`.
 spec fn shows_what_it_counts(db: State, shown: Entry) -> Bool {
   history = db.outcomes.row(shown.thread_id) else []
   told = db.told.row(shown.thread_id) else 0
-  shown.outcome_count == history.size
+  shown.outcome_count == lineup.steps_taken(db, shown.thread_id)
     and told + shown.untold.size == history.size
     and every i in 0..shown.untold.size {
       (outcome, saved) = (shown.untold[i], history[told + i])
@@ -75,7 +75,7 @@ fn entry(db: State, editor: Staff, manuscript: Manuscript, thread_id: Str) -> En
     thread_id,
     title: thread.title,
     starter: account.name_of(db, thread.starter_id),
-    outcome_count: db.history(thread_id).size,
+    outcome_count: db.outcome_steps(thread_id),
     last_mention: digest.mentions(db, thread_id).last(),
     untold: outcomes.shown(lineup.untold(db, thread_id)),
     wording: manuscript.write_ups.get(thread_id)?.wording,

@@ -117,8 +117,9 @@ pub fn lines_are_current(
   after.issues.all_changes(before.issues, (number, _, new_issue) => {
     draft = open(before.manuscripts.get(number) else return false) else return false
     (new_issue else return true).stories.all(story => {
-      draft.write_ups.get(story.thread_id)?.outcomes_seen
-        == (after.outcomes.get(story.thread_id)?.size else 0)
+      id = story.thread_id
+      draft.write_ups.get(id)?.outcomes_seen
+        == (after.outcomes.get(id)?.size else 0) + 2 * (after.slips.get(id)?.size else 0)
     })
   })
 }

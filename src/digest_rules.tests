@@ -217,3 +217,12 @@ test "no line is published that's older than its thread's outcome" {
   expect broken_by_draft(it => { it.write_ups["bridge"] = WriteUp { wording, outcomes_seen } })
     == rule
 }
+
+test "a line about an outcome that was undone isn't published for the one that took its place" {
+  var db = sample()
+  history = db.history("bridge")
+  force_undo(edit db, "bridge")
+  db.outcomes.put("bridge", history)
+  expect broken_rule(db, "ed", :editor, it => force_issue(edit it, [follow_up()]))
+    == "no line is published that's older than its thread's outcome"
+}

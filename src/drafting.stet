@@ -56,7 +56,7 @@ export mutation move(editor: Staff, edit db: State, number: Int, thread_id: Text
   save(edit db, editor, manuscript)
 }
 
-// `seen_count` is how many of the thread's outcomes the editor had been shown.
+// `seen_count` is the `outcome_count` that the editor's desk had.
 export mutation write_up(
   editor: Staff,
   edit db: State,
@@ -72,7 +72,7 @@ export mutation write_up(
     access.next_manuscript(db, editor).write_ups.get(thread_id) is some(saved)
       and saved.wording == change.over(was.get(thread_id)?.wording)
       and saved.outcomes_seen == seen_count.value
-      and saved.outcomes_seen == (db.outcomes.row(thread_id)?.size else 0)
+      and saved.outcomes_seen == lineup.steps_taken(db, thread_id)
   }
 
   claim if succeeds {
@@ -86,7 +86,7 @@ export mutation write_up(
     fail calls.invalid("That thread is no longer in this issue.")
   }
 
-  outcomes_seen = db.history(thread_id).size
+  outcomes_seen = db.outcome_steps(thread_id)
   seen_count.check_unchanged(
     outcomes_seen,
     "Its outcome has just changed. Read that, and save again.",

@@ -49,10 +49,17 @@ pub spec fn has_a_place(db: State, manuscript: Manuscript, id: Str) -> Bool {
     or (manuscript.picks.has(id) and db.threads.row(id) is not none)
 }
 
-// A line is outdated if the thread's outcome has changed since it was saved.
+// A line is outdated if one of the thread's outcomes has been recorded or undone since it was saved.
 pub type Progress = unwritten | outdated | ready
 
 pub fn progress(db: State, manuscript: Manuscript, thread_id: Str) -> Progress {
   write_up = manuscript.write_ups.get(thread_id) else return :unwritten
-  if write_up.outcomes_seen == db.history(thread_id).size { :ready } else { :outdated }
+  if write_up.outcomes_seen == db.outcome_steps(thread_id) { :ready } else { :outdated }
+}
+
+// The claims use this, so that they don't take `State.outcome_steps` on trust.
+pub spec fn steps_taken(db: State, id: Str) -> Int {
+  undone = db.slips.row(id)?.size else 0
+  recorded = (db.outcomes.row(id)?.size else 0) + undone
+  recorded + undone
 }

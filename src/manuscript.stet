@@ -6,7 +6,7 @@ import ./state { Title }
 pub data Heading { title: Title, introduction: Introduction }
 pub data Wording { headline: Title, line: Line }
 
-// `outcomes_seen` is how many outcomes the thread had when this was saved.
+// `outcomes_seen` is the thread's `outcome_steps` when this was saved.
 pub data WriteUp { wording: Wording, outcomes_seen: Int }
 
 // Threads' ids, in the editor's order. None is there twice.

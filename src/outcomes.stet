@@ -16,8 +16,8 @@ pub fn shown(history: [Outcome]) -> List<ShownOutcome> {
   })
 }
 
-// `seen_count` is how many outcomes the starter's screen showed. It keeps a call that arrives late
-// from overriding a newer outcome.
+// `seen_count` is the `outcome_steps` that the starter's screen had. It keeps a call that arrives
+// late from overriding a newer outcome, or bringing back one that was undone.
 export mutation record(
   user: User,
   edit db: State,
@@ -35,7 +35,7 @@ export mutation record(
 
   thread = access.own_thread(db, user, thread_id)
   var history = db.history(thread_id)
-  seen_count.check_unchanged(history.size)
+  seen_count.check_unchanged(db.outcome_steps(thread_id))
   outcome = Outcome { change: Change { verdict, recorded: tx.now }, note }
   check_is_news(history, outcome)
   check_pace(history, tx.now)

@@ -11,7 +11,7 @@ with scenarios
 
 // Records an outcome from a screen that's up to date.
 pub fn record_outcome(starter: TestClient, id: Str, verdict: Verdict, note: Note = "So it went.") {
-  seen = Seen.of(Int(starter.send(Server.threads.one(id)).outcomes.size))
+  seen = Seen.of(starter.send(Server.threads.one(id)).outcome_steps)
   starter.send(Server.outcomes.record(id, seen, verdict, note))
 }
 

@@ -6,7 +6,7 @@ import ./account
 import ./back_issues { is_last_issue_with }
 import ./digest { Contents }
 import ./issue { Issue, Story }
-import ./lineup { has_a_place }
+import ./lineup { has_a_place, steps_taken }
 import ./mailing
 import ./manuscript { Manuscript }
 import ./state { State }
@@ -32,7 +32,7 @@ spec fn is_ready(db: State, manuscript: Manuscript) -> Bool {
     and (any id: Text { has_a_place(db, manuscript, id) })
     and every id: Text {
       if has_a_place(db, manuscript, id) {
-        manuscript.write_ups.get(id)?.outcomes_seen == (db.outcomes.row(id)?.size else 0)
+        manuscript.write_ups.get(id)?.outcomes_seen == steps_taken(db, id)
       }
     }
 }
@@ -99,9 +99,9 @@ fn story_obstacle(db: State, manuscript: Manuscript, id: Str) -> Text? {
 }
 
 fn assemble(db: State, manuscript: Manuscript, editor_id: Str, now: Moment) -> Issue {
-  // Readers never get a line that was saved before its thread's latest outcome.
+  // Readers never get a line that was saved before its thread's latest outcome or undo.
   proved require every id in lineup.thread_ids(db, manuscript) {
-    manuscript.write_ups.get(id)?.outcomes_seen == (db.outcomes.row(id)?.size else 0)
+    manuscript.write_ups.get(id)?.outcomes_seen == steps_taken(db, id)
   }
 
   heading = manuscript.heading else panic("a missing title is an obstacle")

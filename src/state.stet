@@ -119,6 +119,14 @@ pub fn State.verdict(self, thread_id: Str) -> Verdict {
   @history(thread_id).last()?.change.verdict else :open
 }
 
+pub fn State.slips_of(self, thread_id: Str) -> List<Slip> { @slips.get(thread_id) else [] }
+
+// How many times an outcome has been recorded or undone in this thread, so a slip counts twice.
+// Unlike the size of its history, this never comes back to a number that it had before.
+pub fn State.outcome_steps(self, thread_id: Str) -> Int {
+  @history(thread_id).size + 2 * @slips_of(thread_id).size
+}
+
 pub fn State.add_revision(edit self, thread_id: Str) {
   thread = @threads.get(thread_id) else panic("only a thread that exists can change")
   @threads.put(thread_id, Thread { ..thread, revision: thread.revision + 1 })

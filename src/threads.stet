@@ -17,6 +17,7 @@ pub data ShownThread {
   revision: Int,
   post_count: Int,
   outcomes: List<ShownOutcome>,  // oldest first
+  outcome_steps: Int,
   mentions: List<Mention>,       // oldest first
   is_owed: Bool,
   is_mine: Bool,
@@ -34,6 +35,7 @@ export query one(user: User, db: State, id: Text) -> ShownThread {
     revision: thread.revision,
     post_count: db.posts.count_under(id),
     outcomes: outcomes.shown(db.history(id)),
+    outcome_steps: db.outcome_steps(id),
     mentions: digest.mentions(db, id),
     is_owed: lineup.is_owed(db, id),
     is_mine: access.is_starter(user, thread),

@@ -67,7 +67,7 @@ table meaning(verdict: Verdict) -> Str {
 }
 
 view OutcomeDialog(thread: ShownThread, on.close) {
-  live decision = calls.deciding_on(Int(thread.outcomes.size))
+  live decision = calls.deciding_on(thread.outcome_steps)
 
   <dialog.AlertDialog aria-label="How did it turn out?" on.close={on.close()}>
     <form
