@@ -8,7 +8,7 @@ import ./digest { Contents }
 import ./drafting
 import ./main { play }
 import ./manuscript { Wording }
-import ./outcomes { record_outcome }
+import ./outcomes { record_outcome, undo_outcome }
 import ./people { invited }
 import ./posts
 import ./publishing { prepare, published }
@@ -56,11 +56,13 @@ test "only editors can tell what's in the next issue" with scenarios {
     (ed, ann) = (people.editor("ed"), joined("ann"))
     bridge = started(ann, "Bridge")
     _ = published(ed, [bridge])
+    record_outcome(ann, bridge, :resolved)
     _ = worlds.secretly(owner: ed, outsiders: [ann, anonymous()], () => {
       _ = prepare(ed, [bridge])
       ed.post_call(Server.desk.overview())
     })
 
+    undo_outcome(ann, bridge)
     try_other_calls([ann, anonymous()], bridge)
   })
 }
@@ -134,6 +136,8 @@ fn use_forum(name: Str, member: TestClient, editor: TestClient) {
   _ = member.send(Server.posts.update(kept, first.id, Edit.of(first.text, "{name} asks")))
   member.send(Server.posts.remove(kept, second.id, Seen.of(second.text)))
   record_outcome(member, kept, :resolved, "{name} mended it")
+  record_outcome(member, kept, :fell_through, "{name} slipped")
+  undo_outcome(member, kept)
   editor.send(Server.threads.delete(spam, Seen.of(0)))
   _ = published(editor, [kept])
 }

@@ -1,10 +1,10 @@
-// Recording how a thread turned out.
+// Recording how a thread turned out, and undoing a slip.
 import calls { Seen }
 import unicode
-import server/backend { Tx, User }
+import server/backend { Now, Tx, User }
 import ../share/verdicts { Change, Verdict }
 import ./access
-import ./state { Note, Outcome, State, Thread }
+import ./state { Note, Outcome, Slip, State, Thread }
 
 pub data ShownOutcome { verdict: Verdict, recorded: Moment, note: Text }
 
@@ -38,7 +38,7 @@ export mutation record(
   seen_count.check_unchanged(db.outcome_steps(thread_id))
   outcome = Outcome { change: Change { verdict, recorded: tx.now }, note }
   check_is_news(history, outcome)
-  check_pace(history, tx.now)
+  check_pace(history, db.slips_of(thread_id), tx.now)
   history.push(outcome)
   db.outcomes.put(thread_id, history)
   db.threads.put(thread_id, Thread { ..thread, last_active: tx.now })
@@ -62,11 +62,44 @@ fn words_of(note: Str) -> Text { unicode.nfc(unicode.words(note).join(" ")) }
 const max_changes_per_day = 10
 
 // Each change holds up the next issue and is printed in it for good. Without a limit, one thread
-// could keep the digest from ever coming out.
-fn check_pace(history: [Outcome], now: Moment) {
-  if history.count(it => now - it.change.recorded < 24h) >= max_changes_per_day {
+// could keep the digest from ever coming out. One that's undone has held it up too.
+fn check_pace(history: [Outcome], slips: [Slip], now: Moment) {
+  times = history.map(it => it.change.recorded) + slips.map(it => it.recorded)
+  if times.count(recorded => now - recorded < 24h) >= max_changes_per_day {
     fail calls.invalid(
       "This outcome has changed {max_changes_per_day} times in a day. Try again tomorrow."
     )
   }
+}
+
+// `seen_count` is as in `record`, so a call that arrives late or twice can't take another outcome.
+export mutation undo(user: User, edit db: State, now: Now, thread_id: Text, seen_count: Seen<Int>) {
+  _ = access.own_thread(db, user, thread_id)
+  seen_count.check_unchanged(
+    db.outcome_steps(thread_id),
+    "This thread's outcome has changed since you saw it, so nothing was undone.",
+  )
+  if undo_refusal(db, thread_id, now) is some(reason) { fail calls.invalid(reason) }
+
+  var history = db.history(thread_id)
+  latest = history.pop() else panic("a thread with no outcome is refused")
+  slip = Slip { place: history.size, recorded: latest.change.recorded }
+  db.slips.put(thread_id, db.slips_of(thread_id) + [slip])
+  db.outcomes.put(thread_id, history)
+  db.add_revision(thread_id)
+}
+
+// Says why its starter can't undo the thread's latest outcome, or is none if they can.
+fn undo_refusal(db: State, thread_id: Str, now: Moment) -> Str? {
+  history = db.history(thread_id)
+  latest = history.last() else return "This thread has no outcome to undo."
+  if now - latest.change.recorded >= 1h {
+    return "An outcome can only be undone within an hour. Record a change instead."
+  }
+
+  if db.told.get(thread_id) is some(told) and told >= history.size {
+    return "The digest has reported this outcome, so it can't be undone. Record a change instead."
+  }
+
+  none
 }

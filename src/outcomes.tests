@@ -11,8 +11,16 @@ with scenarios
 
 // Records an outcome from a screen that's up to date.
 pub fn record_outcome(starter: TestClient, id: Str, verdict: Verdict, note: Note = "So it went.") {
-  seen = Seen.of(starter.send(Server.threads.one(id)).outcome_steps)
-  starter.send(Server.outcomes.record(id, seen, verdict, note))
+  starter.send(Server.outcomes.record(id, steps_seen(starter, id), verdict, note))
+}
+
+// What a screen that's opened now would send with an outcome or an undo.
+pub fn steps_seen(member: TestClient, id: Str) -> Seen<Int> {
+  Seen.of(member.send(Server.threads.one(id)).outcome_steps)
+}
+
+pub fn undo_outcome(starter: TestClient, id: Str) {
+  starter.send(Server.outcomes.undo(id, steps_seen(starter, id)))
 }
 
 test "a starter records an outcome and changes it, and the newest is shown first" with test_tabs {
