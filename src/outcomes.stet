@@ -89,6 +89,13 @@ export mutation undo(user: User, edit db: State, now: Now, thread_id: Text, seen
   db.add_revision(thread_id)
 }
 
+// This isn't part of `threads.one`, since a page runs a query that takes `now` every two seconds.
+export query may_undo(user: User, db: State, now: Now, thread_id: Text) -> Bool {
+  db.threads.get(thread_id) is some(thread)
+    and access.is_starter(user, thread)
+    and undo_refusal(db, thread_id, now) is none
+}
+
 // Says why its starter can't undo the thread's latest outcome, or is none if they can.
 fn undo_refusal(db: State, thread_id: Str, now: Moment) -> Str? {
   history = db.history(thread_id)

@@ -6,6 +6,7 @@ import ./delivery
 import ./digest
 import ./forum { Filter, Search }
 import ./mailing { Owed }
+import ./outcomes
 import ./posts
 import ./state { State }
 import ./stopping
@@ -128,6 +129,13 @@ pub fn thread_hides_the_draft(db: State, user: User, id: Text) -> ProofOnly<Bool
   claim result
 
   needs_no_draft(db, it => threads.one(user, it, id))
+}
+
+pub fn undo_hides_the_draft(db: State, user: User, now: Now, id: Text) -> ProofOnly<Bool>
+    fails nothing {
+  claim result
+
+  needs_no_draft(db, it => outcomes.may_undo(user, it, now, id))
 }
 
 pub fn posts_hide_the_draft(db: State, user: User, id: Text, page: Int) -> ProofOnly<Bool>

@@ -1,5 +1,6 @@
-// How a thread has turned out so far, and the form where its starter records that.
-import calls
+// How a thread has turned out so far, and where its starter records that or undoes it.
+import calls { Seen }
+import icons { Icon }
 import locale
 import widgets/dialog
 import ../../share/removed
@@ -13,6 +14,18 @@ import ./verdict_views { VerdictBadge }
 
 pub view OutcomePanel(thread: ShownThread) {
   var is_recording = false
+
+  // The question quotes the outcome, so that's the one to undo, whatever arrives while it's open.
+  action undo() {
+    skip if running
+
+    latest = thread.outcomes.last() else return
+    seen = Seen.of(thread.outcome_steps)
+    detail = "{latest.verdict.label}: “{latest.note}” will be removed from this thread."
+    if await dialog.confirm("Undo this outcome?", detail, accept: "Undo it", is_destructive: true) {
+      await Server.outcomes.undo(thread.id, seen)
+    }
+  }
 
   <section class="card stack outcome">
     <h2 class="kicker">"How it turned out"</h2>
@@ -33,6 +46,9 @@ pub view OutcomePanel(thread: ShownThread) {
               <small class="muted">{locale.date_time(outcome.recorded)}</small>
             </div>
             <p class="typed">{outcome.note}</p>
+            if thread.is_mine and place == thread.outcomes.size - 1 {
+              <UndoButton thread_id={thread.id} is_asking={undo.running} on.click={undo()}/>
+            }
             if thread.may_take_down and outcome.note != removed.note {
               <div>
                 <TakeDownButton
@@ -56,6 +72,15 @@ pub view OutcomePanel(thread: ShownThread) {
   </section>
   if @is_recording {
     <OutcomeDialog thread={thread} on.close={@is_recording = false}/>
+  }
+}
+
+// The question would close if its button went, and the starter wouldn't learn why it's too late.
+view UndoButton(thread_id: Text, is_asking: Bool, ...button) {
+  live may_undo = Server.outcomes.may_undo(thread_id)
+
+  if @may_undo == true or is_asking {
+    <div><button ... class="small"><Icon name={icons.undo_2}/>"Undo"</button></div>
   }
 }
 
