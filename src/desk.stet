@@ -15,6 +15,7 @@ pub data Entry {
   title: Title,
   starter: Text,
   outcome_count: Int,  // the thread's `outcome_steps`
+  was_undone: Bool,
   last_mention: Mention?,
   untold: List<ShownOutcome>,
   wording: Wording?,
@@ -76,6 +77,7 @@ fn entry(db: State, editor: Staff, manuscript: Manuscript, thread_id: Str) -> En
     title: thread.title,
     starter: account.name_of(db, thread.starter_id),
     outcome_count: db.outcome_steps(thread_id),
+    was_undone: db.was_undone(thread_id),
     last_mention: digest.mentions(db, thread_id).last(),
     untold: outcomes.shown(lineup.untold(db, thread_id)),
     wording: manuscript.write_ups.get(thread_id)?.wording,

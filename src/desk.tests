@@ -1,9 +1,10 @@
 import test_tabs { BrowserTab, css }
 import server/scenarios { wait }
+import ../share/verdicts { Verdict }
 import ./account { joined }
 import ./drafting { add_pick, desk_of, write_line }
 import ./main { play }
-import ./outcomes { record_outcome }
+import ./outcomes { record_outcome, undo_outcome }
 import ./people
 import ./publishing { prepare, published }
 import ./threads { started }
@@ -142,6 +143,71 @@ test "typing is kept through any break, with a warning just if an outcome came a
     tab.click("Edit Bridge")
     expect tab.value("Line for Bridge") == "My words."
     expect not tab.is_visible(stale_warning) and not tab.is_visible("Discard")
+  })
+}
+
+const undone_warning =
+  "An outcome has been undone since this was written. Check it, and save it again."
+
+test "a line about a slip is held back once that's undone, even if another takes its place" {
+  play(() => {
+    (ann, ed) = (joined("ann"), people.editor("ed"))
+    (bridge, place) = (started(ann, "Bridge"), each(Place.new_pick, :follow_up))
+    if place == :follow_up { _ = published(ed, [bridge]) }
+    for verdict in [Verdict.partly_resolved, :fell_through] { record_outcome(ann, bridge, verdict) }
+    seen = prepare(ed, [bridge])
+    undo_outcome(ann, bridge)
+    (is_replaced, warning, obstacle) = each(
+      (false, undone_warning, "“Bridge” has had an outcome undone since its line was saved."),
+      (true, stale_warning, "“Bridge” has a newer outcome than its line."),
+    )
+    if is_replaced { record_outcome(ann, bridge, :resolved) }
+    expect ed.send(Server.publishing.publish(seen)) fails e and e.message == obstacle
+
+    tab = ed.open_tab("/desk")
+    expect tab.is_visible("Outcome changed") and tab.is_visible(warning)
+    tab.click("Save story about Bridge")
+    expect tab.is_visible("Ready")
+  })
+}
+
+test "typing about a slip is kept through an undo, with a warning" {
+  play(() => {
+    (ann, ed) = (joined("ann"), people.editor("ed"))
+    bridge = started(ann, "Bridge")
+    if each(false, true) { _ = published(ed, [bridge]) }
+    add_pick(ed, bridge)
+    record_outcome(ann, bridge, :fell_through)
+    tab = ed.open_tab("/desk")
+    tab.type("Line for Bridge", "It's off.")
+    undo_outcome(ann, bridge)
+    (is_replaced, warning) = each((false, undone_warning), (true, stale_warning))
+    if is_replaced { record_outcome(ann, bridge, :resolved) }
+    wait_for_desk()
+    if each(false, true) { tab.reload() }
+    expect tab.value("Line for Bridge") == "It's off." and tab.is_visible(warning)
+  })
+}
+
+test "a follow-up that's undone holds nothing up, and its line isn't ready for the next outcome" {
+  play(() => {
+    (ann, ed) = (joined("ann"), people.editor("ed"))
+    bridge = started(ann, "Bridge")
+    _ = published(ed, [bridge])
+    record_outcome(ann, bridge, :fell_through)
+    _ = prepare(ed, [started(ann, "Pool")])
+    tab = ed.open_tab("/desk")
+    tab.click("Edit Bridge")
+    tab.type("Line for Bridge", "It's off.")
+    undo_outcome(ann, bridge)
+    wait_for_desk()
+    tab.click("Preview and publish")
+    expect tab.is_visible("Publish No. 2") and tab.texts(css(".story h3")) == ["Pool"]
+
+    record_outcome(ann, bridge, :resolved)
+    wait_for_desk()
+    expect tab.texts(css(".obstacles li"))
+      == ["“Bridge” has unsaved changes.", "“Bridge” has a newer outcome than its line."]
   })
 }
 

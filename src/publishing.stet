@@ -93,6 +93,7 @@ fn story_obstacle(db: State, manuscript: Manuscript, id: Str) -> Text? {
   match lineup.progress(db, manuscript, id) {
     :unwritten if lineup.is_owed(db, id) => "“{title}” has a new outcome, and needs its follow-up."
     :unwritten => "“{title}” needs a line."
+    :outdated if db.was_undone(id) => "“{title}” has had an outcome undone since its line was saved."
     :outdated => "“{title}” has a newer outcome than its line."
     :ready => none
   }

@@ -127,6 +127,11 @@ pub fn State.outcome_steps(self, thread_id: Str) -> Int {
   @history(thread_id).size + 2 * @slips_of(thread_id).size
 }
 
+// Whether the last of those steps was an undo.
+pub fn State.was_undone(self, thread_id: Str) -> Bool {
+  @slips_of(thread_id).last()?.place == @history(thread_id).size
+}
+
 pub fn State.add_revision(edit self, thread_id: Str) {
   thread = @threads.get(thread_id) else panic("only a thread that exists can change")
   @threads.put(thread_id, Thread { ..thread, revision: thread.revision + 1 })

@@ -94,7 +94,11 @@ view LineForm(number: Int, entry: Entry, edit is_open: Bool) {
   >
     if entry.progress == :outdated or @typed_for < entry.outcome_count {
       <p class="alert warning">
-        "This was written before the latest outcome. Check it, and save it again."
+        if entry.was_undone {
+          "An outcome has been undone since this was written. Check it, and save it again."
+        } else {
+          "This was written before the latest outcome. Check it, and save it again."
+        }
       </p>
     }
     <Field
