@@ -1,10 +1,12 @@
 // Turning the editors' manuscript into an issue.
 import calls { Seen }
 import server/backend { Staff, Tx }
+import ../share/limits { max_picks }
 import ./access
 import ./account
 import ./back_issues { is_last_issue_with }
 import ./digest { Contents }
+import ./digest_rules { was_owed }
 import ./issue { Issue, Story }
 import ./lineup { has_a_place, steps_taken }
 import ./mailing
@@ -26,9 +28,12 @@ export query preview(editor: Staff, db: State) -> Preview {
   :ready(digest.contents_of(number, issue))
 }
 
-// An issue is ready once it has a title and a story, and every story has an up-to-date line.
+// An issue is ready once it has a title, a story and no more than six picks, and every story has an
+// up-to-date line.
 spec fn is_ready(db: State, manuscript: Manuscript) -> Bool {
   manuscript.heading is not none
+    and manuscript.picks.count(id => has_a_place(db, manuscript, id) and not was_owed(db, db, id))
+      <= 6
     and (any id: Text { has_a_place(db, manuscript, id) })
     and every id: Text {
       if has_a_place(db, manuscript, id) {
@@ -85,6 +90,16 @@ pub fn obstacles(db: State, manuscript: Manuscript) -> List<Text> {
   var found = ids.filter_map(id => story_obstacle(db, manuscript, id))
   if ids.is_empty() { found.push("The issue needs at least one story.") }
   if manuscript.heading is none { found.push("The issue needs a title.") }
+
+  // A pick gives up its place while it's a follow-up, and an undo can then make it a pick again.
+  picks = lineup.picks(db, manuscript).size
+  if picks > max_picks {
+    found.insert(
+      0,
+      "The issue has {picks} picks, and room for {max_picks}. Take out {picks - max_picks}.",
+    )
+  }
+
   found
 }
 
@@ -93,7 +108,8 @@ fn story_obstacle(db: State, manuscript: Manuscript, id: Str) -> Text? {
   match lineup.progress(db, manuscript, id) {
     :unwritten if lineup.is_owed(db, id) => "“{title}” has a new outcome, and needs its follow-up."
     :unwritten => "“{title}” needs a line."
-    :outdated if db.was_undone(id) => "“{title}” has had an outcome undone since its line was saved."
+    :outdated if db.was_undone(id) =>
+      "“{title}” has had an outcome undone since its line was saved."
     :outdated => "“{title}” has a newer outcome than its line."
     :ready => none
   }

@@ -4,7 +4,7 @@ import server/scenarios { TestClient, anonymous, kill, start, wait }
 import ./account { joined }
 import ./drafting { add_pick, desk_of, give_title, write_line }
 import ./main { play }
-import ./outcomes { record_outcome }
+import ./outcomes { record_outcome, undo_outcome }
 import ./people
 import ./publishing
 import ./threads { started }
@@ -41,7 +41,7 @@ pub fn summary(contents: Contents) -> List<Text> {
   })
 }
 
-test "each change is followed up once, ahead of the picks, even if it's undone" {
+test "each change is followed up once, ahead of the picks, even if it's reversed" {
   play(() => {
     (ann, ed) = (joined("ann"), people.editor("ed"))
     (pool, bridge, fair) = (started(ann, "Pool"), started(ann, "Bridge"), started(ann, "Fair"))
@@ -89,6 +89,25 @@ test "a pick that becomes a follow-up appears once, and follow-ups don't use up 
     _ = prepare(ed, ids[..6])
     record_outcome(ann, ids[2], :resolved)
     expect summary(published(ed, [ids[6]])) == ["C: open > resolved", "A", "B", "D", "E", "F", "G"]
+  })
+}
+
+test "a follow-up that's undone is a pick again, and an issue still has only six of those" {
+  play(() => {
+    (ann, ed) = (joined("ann"), people.editor("ed"))
+    ids = ["A", "B", "C", "D", "E", "F", "G"].map(title => started(ann, title))
+    _ = published(ed, [ids[2]])
+    _ = prepare(ed, ids[..6])
+    record_outcome(ann, ids[2], :resolved)
+    seen = prepare(ed, [ids[6]])
+    undo_outcome(ann, ids[2])
+    write_line(ed, ids[2], "No news after all.")
+    too_many = "The issue has 7 picks, and room for 6. Take out 1."
+    expect ed.send(Server.publishing.preview()) == :blocked(2, [too_many])
+    expect ed.send(Server.publishing.publish(seen)) fails e and e.message == too_many
+
+    ed.send(Server.drafting.take_out(2, ids[0]))
+    expect summary(published(ed)) == ["B", "C", "D", "E", "F", "G"]
   })
 }
 
