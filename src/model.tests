@@ -13,7 +13,8 @@ pub type Which = Int where 0 <= it < thread_count
 pub type Action =
   | reply(Which)
   | remove_last_post(Which)
-  | record(Which, Verdict)
+  | record(Which, Verdict)  // three hours after the last step
+  | undo(Which)
   | delete(Which)
   | take_down(Which)  // its title, and its latest note if it has one
   | pick(Which)
@@ -36,6 +37,9 @@ pub table Answer  | words: Str {
   no_thread       | "That thread isn't here"
   no_post         | "That post has been removed"
   already_open    | "already open"
+  no_outcome      | "no outcome to undo"
+  too_late        | "within an hour"
+  reported        | "has reported this outcome"
   featured        | "has been in the digest"
   full            | "already has 6 picks"
   owed            | "has to stay in"
@@ -46,6 +50,8 @@ pub table Answer  | words: Str {
   no_follow_up    | "needs its follow-up"
   no_line         | "needs a line"
   old_line        | "newer outcome than its line"
+  undone_line     | "undone since its line was saved"
+  too_many_picks  | "and room for 6"
   no_stories      | "needs at least one story"
   old_preview     | "has changed since you read it"
 }
@@ -67,7 +73,8 @@ pub data Thread {
   starter: Person,
   posts: List<Post>,
   is_deleted: Bool = false,
-  has_outcome: Bool = false,
+  outcomes: List<Verdict> = [],
+  was_undone: Bool = false,  // since the last one was recorded
   unreported: List<Verdict> = [],
   seen_by: List<Person> = Person.all,  // who has been shown its latest outcome
   line_time: Int? = none,
@@ -78,6 +85,7 @@ pub data Model {
   threads: List<Thread>,
   time: Int = thread_count,  // It goes up with each step, and makes each text different.
   last_issue_time: Int = -1,
+  fresh: Which? = none,  // the thread with an outcome that's less than an hour old
   places: List<Which> = [],  // including picks that have been deleted, or become follow-ups
   issues: List<Issue> = [],
   previews: Map<Person, Issue> = Map(),
@@ -145,12 +153,15 @@ pub fn Model.suggestions(self) -> List<Suggestion> {
 }
 
 fn Model.obstacle(self) -> Answer? {
+  if @picks().size > 6 { return :too_many_picks }
   for which in @lineup() {
     if @threads[which].line_time is none {
       return if @picks().has(which) { :no_line } else { :no_follow_up }
     }
 
-    if not @threads[which].is_line_current { return :old_line }
+    if not @threads[which].is_line_current {
+      return if @threads[which].was_undone { :undone_line } else { :old_line }
+    }
   }
 
   if @lineup().is_empty() { :no_stories } else { none }
@@ -182,6 +193,7 @@ pub fn Model.apply(edit self, step: Step) -> Answer {
     :reply(which) => @reply(person, which)
     :remove_last_post(which) => @remove_last_post(person, which)
     :record(which, verdict) => @record(person, which, verdict)
+    :undo(which) => @undo(person, which)
     :delete(_) if not person.is_editor() => :may_not_delete
     _ if not person.is_editor() => :not_an_editor
     :delete(which) => @delete(which)
@@ -211,14 +223,32 @@ fn Model.remove_last_post(edit self, person: Person, which: Which) -> Answer {
 }
 
 fn Model.record(edit self, person: Person, which: Which, verdict: Verdict) -> Answer {
+  @fresh = none
   edit thread = @threads[which]
   if thread.is_deleted { return :no_thread }
   if person != thread.starter { return :not_the_starter }
-  if verdict == :open and not thread.has_outcome { return :already_open }
-  thread.has_outcome = true
+  if verdict == :open and thread.outcomes.is_empty() { return :already_open }
+  thread.outcomes.push(verdict)
+  thread.was_undone = false
   thread.unreported.push(verdict)
   thread.seen_by.clear()
   thread.is_line_current = false
+  @fresh = which
+  :done
+}
+
+fn Model.undo(edit self, person: Person, which: Which) -> Answer {
+  edit thread = @threads[which]
+  if thread.is_deleted { return :no_thread }
+  if person != thread.starter { return :not_the_starter }
+  if thread.outcomes.is_empty() { return :no_outcome }
+  if @fresh != which { return :too_late }
+  if thread.unreported.pop() is none { return :reported }
+  _ = thread.outcomes.pop()
+  thread.was_undone = true
+  thread.seen_by.clear()
+  thread.is_line_current = false
+  @fresh = none
   :done
 }
 
@@ -233,7 +263,7 @@ fn Model.delete(edit self, which: Which) -> Answer {
 fn Model.pick(edit self, which: Which) -> Answer {
   if @threads[which].is_deleted { return :no_thread }
   if @lineup().has(which) { return :done }
-  if @picks().size == 6 { return :full }
+  if @picks().size >= 6 { return :full }
   @places.push(which)
   :done
 }

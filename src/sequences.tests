@@ -13,7 +13,7 @@ import ./manuscript { Wording }
 import ./model {
   Action, Answer, Issue, Model, Person, Step, Story, Suggestion, Which, headline_at, line_at,
 }
-import ./outcomes { record_outcome }
+import ./outcomes { record_outcome, undo_outcome }
 import ./people { editor }
 import ./posts
 import ./publishing
@@ -67,6 +67,7 @@ fn Trial.send(edit self, step: Step) {
       @clients = Person.all.map(it => signed_in(it.name))  // since a long walk outlasts a session
       record_outcome(client, @ids[which], verdict, "Note {@model.time}.")
     }
+    :undo(which) => undo_outcome(client, @ids[which])
     :delete(which) => {
       revision = client.send(Server.threads.one(@ids[which])).revision catch _ { 0 }
       client.send(Server.threads.delete(@ids[which], Seen.of(revision)))
@@ -219,13 +220,20 @@ fn likely_step(edit rng: Rng, now: Model) -> Step {
   unwritten = now.lineup().first_where(it => not now.threads[it].is_line_current)
   verdict = Verdict.all[rng.below(Verdict.all.size)]
   (writing, finishing) = if unwritten is none { (2.0, 30.0) } else { (36.0, 4.0) }
+
+  // A pick that has just become a follow-up may lose its place, and then be undone.
+  is_at_risk = now.places.any(it => it == now.fresh and now.follow_ups().has(it))
+  picking = if is_at_risk and now.picks().size < 6 { 300.0 } else { 12.0 }
+  undoing = if is_at_risk { 30.0 } else { 2.0 }
   choices: List<(F64, Action)> = [
     (20.0, :reply(any_thread)),
     (5.0, :remove_last_post(any_thread)),
     (5.0, :record(any_thread, verdict)),
+    (2.0, :record(listed, verdict)),
+    (undoing, :undo(now.fresh else listed)),
     (1.0, :delete(listed)),
     (3.0, :take_down(listed)),
-    (12.0, :pick(any_thread)),
+    (picking, :pick(any_thread)),
     (2.0, :take_out(listed)),
     (6.0, :move(listed, rng.choice(now.places))),
     (2.0, :move(listed, none)),
@@ -239,7 +247,7 @@ fn likely_step(edit rng: Rng, now: Model) -> Step {
   person = match action {
     _ if rng.chance(0.1) => Person.all[rng.below(Person.all.size)]
     :reply(_) | :remove_last_post(_) => Person.all[rng.below(Person.all.size)]
-    :record(which, _) => now.threads[which].starter
+    :record(which, _) | :undo(which) => now.threads[which].starter
     else => if rng.chance(0.7) { :ed } else { :flo }
   }
 
