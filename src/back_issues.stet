@@ -96,6 +96,7 @@ spec fn are_one_change(before: State, after: State) -> Bool {
   after.issues.has_same_origin(before.issues)
     and after.told.has_same_origin(before.told)
     and after.outcomes.has_same_origin(before.outcomes)
+    and after.slips.has_same_origin(before.slips)
     and after.threads.has_same_origin(before.threads)
 }
 
@@ -104,6 +105,7 @@ pub proof fn start_out_faithful() { claim are_faithful(State {}) }
 pub proof fn stay_faithful(before: State, after: State) {
   require are_one_change(before, after) and are_faithful(before)
   require forum_rules.outcomes_are_only_added(before, after)
+  require digest_rules.reported_outcomes_stay(before, after)
   require digest_rules.issues_come_in_order(before, after)
   require digest_rules.featured_threads_stay(before, after)
   require digest_rules.stories_have_threads(before, after)
@@ -162,6 +164,7 @@ proof fn stays_told_once(before: State, after: State, id: Text) {
   require are_one_change(before, after) and are_numbered_from_one(before)
   require is_remembered(after, id) and is_told_once(before, id)
   require forum_rules.outcomes_are_only_added(before, after)
+  require digest_rules.reported_outcomes_stay(before, after)
   require digest_rules.issues_come_in_order(before, after)
   require digest_rules.changes_are_told_once(before, after)
   require digest_rules.only_stories_settle(before, after)
@@ -177,8 +180,7 @@ proof fn stays_told_once(before: State, after: State, id: Text) {
     after.told.row(id) is not none and after.threads.row(id) is not none
   }
 
-  prove told <= recorded(after, id).size
-    and recorded(after, id)[..told] == recorded(before, id)[..told]
+  told_changes_stay(before, after, id)
   one_story_prints_all(stories, id)
   if stories.any(it => it.thread_id == id) {
     prove after.told.row(id) == recorded(after, id).size
@@ -186,6 +188,18 @@ proof fn stays_told_once(before: State, after: State, id: Text) {
   } else {
     prove after.told.row(id) == before.told.row(id)
   }
+}
+
+proof fn told_changes_stay(before: State, after: State, id: Text) {
+  spec told = before.told.row(id) else 0
+
+  require are_one_change(before, after) and told <= recorded(before, id).size
+  require told == 0 or after.threads.row(id) is not none
+  require forum_rules.outcomes_are_only_added(before, after)
+  require digest_rules.reported_outcomes_stay(before, after)
+
+  claim told <= recorded(after, id).size
+    and recorded(after, id)[..told] == recorded(before, id)[..told]
 }
 
 proof fn owed_story_is_follow_up(before: State, after: State, story: Story) {

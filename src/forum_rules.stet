@@ -94,25 +94,27 @@ pub fn starters_record_outcomes(before: State, after: State, tx: Tx) -> Bool {
 // Each undo adds one slip, which stays for as long as its thread does.
 pub fn starters_undo_fresh_outcomes(before: State, after: State, tx: Tx) -> Bool {
   after.slips.all_changes(before.slips, (id, old_slips, new_slips) => {
-    (was, now) = (old_slips else [], new_slips else return not after.threads.has(id))
-    history = before.outcomes.get(id) else []
+    now = new_slips else return not after.threads.has(id)
+    (was, history) = (old_slips else [], before.outcomes.get(id) else [])
     latest = history.last() else return false
     slip = Slip { place: history.size - 1, recorded: latest.change.recorded }
     before.threads.get(id)?.starter_id == tx.user_id
       and tx.now - slip.recorded < 1h
       and after.outcomes.get(id)?.size == slip.place
-      and now == was + [slip]
+      and now.size == was.size + 1
+      and now[..was.size] == was
+      and now[was.size] == slip
   })
 }
 
-// Each verdict and date stays, apart from the latest if it's counted as a slip. A history only goes
+// Each verdict and date stays, unless the rule above lets it be undone. A history only goes
 // when its thread is deleted.
 pub fn outcomes_are_only_added(before: State, after: State) -> Bool {
   after.outcomes.all_changes(before.outcomes, (id, old_history, new_history) => {
     was = old_history else return true
     now = new_history else return not after.threads.has(id)
     is_undone = (after.slips.get(id)?.size else 0) > (before.slips.get(id)?.size else 0)
-    kept = if is_undone and not was.is_empty() { was.size - 1 } else { was.size }
+    kept = if is_undone { min(was.size, now.size) } else { was.size }
     kept <= now.size and now[..kept].map(it => it.change) == was[..kept].map(it => it.change)
   })
 }

@@ -1,4 +1,5 @@
 // Which threads go in the next issue, and in what order.
+import ./digest_rules
 import ./manuscript { Manuscript }
 import ./state { Outcome, State }
 
@@ -25,6 +26,7 @@ pub fn follow_ups(db: State) -> List<Text> {
 // A thread may have been deleted since it was picked, or have become a follow-up.
 pub fn picks(db: State, manuscript: Manuscript) -> List<Text> {
   claim result.all_distinct(id => id)
+  claim result.size == pick_count(db, manuscript)
 
   manuscript.picks.filter(id => db.threads.has(id) and not is_owed(db, id))
 }
@@ -49,7 +51,15 @@ pub spec fn has_a_place(db: State, manuscript: Manuscript, id: Str) -> Bool {
     or (manuscript.picks.has(id) and db.threads.row(id) is not none)
 }
 
-// A line is outdated if one of the thread's outcomes has been recorded or undone since it was saved.
+// The picks that haven't been deleted, or become follow-ups.
+pub spec fn pick_count(db: State, manuscript: Manuscript) -> Int {
+  manuscript.picks.count(
+    id => db.threads.row(id) is not none and not digest_rules.was_owed(db, db, id)
+  )
+}
+
+// A line is outdated if one of the thread's outcomes has been recorded or undone since it was
+// saved.
 pub type Progress = unwritten | outdated | ready
 
 pub fn progress(db: State, manuscript: Manuscript, thread_id: Str) -> Progress {

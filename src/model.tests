@@ -85,7 +85,7 @@ pub data Model {
   threads: List<Thread>,
   time: Int = thread_count,  // It goes up with each step, and makes each text different.
   last_issue_time: Int = -1,
-  fresh: Which? = none,  // the thread with an outcome that's less than an hour old
+  fresh: Which? = none,      // the thread with an outcome that's less than an hour old
   places: List<Which> = [],  // including picks that have been deleted, or become follow-ups
   issues: List<Issue> = [],
   previews: Map<Person, Issue> = Map(),

@@ -4,6 +4,8 @@ import unicode
 import server/backend { Now, Tx, User }
 import ../share/verdicts { Change, Verdict }
 import ./access
+import ./forum_rules
+import ./lineup { steps_taken }
 import ./state { Note, Outcome, Slip, State, Thread }
 
 pub data ShownOutcome { verdict: Verdict, recorded: Moment, note: Text }
@@ -33,6 +35,8 @@ export mutation record(
       and saved == ((old db.outcomes).row(thread_id) else []) + [added]
   }
 
+  claim if succeeds { changes_in_a_day(db, thread_id, tx.now) <= 10 }
+
   thread = access.own_thread(db, user, thread_id)
   var history = db.history(thread_id)
   seen_count.check_unchanged(db.outcome_steps(thread_id))
@@ -43,6 +47,11 @@ export mutation record(
   db.outcomes.put(thread_id, history)
   db.threads.put(thread_id, Thread { ..thread, last_active: tx.now })
   db.add_revision(thread_id)
+}
+
+spec fn changes_in_a_day(db: State, id: Str, now: Moment) -> Int {
+  (db.outcomes.row(id) else []).count(it => now - it.change.recorded < 24h)
+    + (db.slips.row(id) else []).count(it => now - it.recorded < 24h)
 }
 
 // Each outcome may oblige the editor to write a story, so one that changes nothing is refused.
@@ -74,6 +83,21 @@ fn check_pace(history: [Outcome], slips: [Slip], now: Moment) {
 
 // `seen_count` is as in `record`, so a call that arrives late or twice can't take another outcome.
 export mutation undo(user: User, edit db: State, now: Now, thread_id: Text, seen_count: Seen<Int>) {
+  spec was = (old db.outcomes).row(thread_id) else []
+  claim succeeds
+    == (can_undo(old db, user, thread_id, now)
+      and seen_count.value == steps_taken(old db, thread_id))
+
+  claim if succeeds {
+    db.outcomes.row(thread_id) is some(left)
+      and left == was[..was.size - 1]
+      and db.threads.row(thread_id)?.last_active == (old db.threads).row(thread_id)?.last_active
+  }
+
+  claim every id: Text {
+    id == thread_id or db.outcomes.row(id) == (old db.outcomes).row(id)
+  }
+
   _ = access.own_thread(db, user, thread_id)
   seen_count.check_unchanged(
     db.outcome_steps(thread_id),
@@ -91,9 +115,18 @@ export mutation undo(user: User, edit db: State, now: Now, thread_id: Text, seen
 
 // This isn't part of `threads.one`, since a page runs a query that takes `now` every two seconds.
 export query may_undo(user: User, db: State, now: Now, thread_id: Text) -> Bool {
+  claim succeeds and result == can_undo(db, user, thread_id, now)
+
   db.threads.get(thread_id) is some(thread)
     and access.is_starter(user, thread)
     and undo_refusal(db, thread_id, now) is none
+}
+
+spec fn can_undo(db: State, user: User, id: Str, now: Moment) -> Bool {
+  history = db.outcomes.row(id) else []
+  db.threads.row(id)?.starter_id == user.id
+    and (db.told.row(id) else 0) < history.size
+    and now - history[history.size - 1].change.recorded < 1h
 }
 
 // Says why its starter can't undo the thread's latest outcome, or is none if they can.
@@ -109,4 +142,27 @@ fn undo_refusal(db: State, thread_id: Str, now: Moment) -> Str? {
   }
 
   none
+}
+
+// A call that's late, or a line that's old, can't be taken for a current one. No change lowers a
+// thread's count of steps, and one that leaves it the same leaves every verdict and date the same.
+pub proof fn steps_never_repeat(before: State, after: State, tx: Tx, id: Text) {
+  require after.outcomes.has_same_origin(before.outcomes)
+  require after.slips.has_same_origin(before.slips) and after.threads.row(id) is not none
+  require forum_rules.outcomes_are_only_added(before, after)
+  require forum_rules.starters_undo_fresh_outcomes(before, after, tx)
+  claim steps_taken(after, id) >= steps_taken(before, id)
+  claim if steps_taken(after, id) == steps_taken(before, id) {
+    (after.outcomes.row(id) else []).map(it => it.change)
+      == (before.outcomes.row(id) else []).map(it => it.change)
+  }
+
+  (was, now) = (before.outcomes.row(id) else [], after.outcomes.row(id) else [])
+  if (after.slips.row(id)?.size else 0) == (before.slips.row(id)?.size else 0) {
+    prove was.size <= now.size
+    prove now[..was.size].map(it => it.change) == was.map(it => it.change)
+  } else {
+    prove (after.slips.row(id)?.size else 0) == (before.slips.row(id)?.size else 0) + 1
+    prove now.size == was.size - 1
+  }
 }

@@ -6,7 +6,6 @@ import ./access
 import ./account
 import ./back_issues { is_last_issue_with }
 import ./digest { Contents }
-import ./digest_rules { was_owed }
 import ./issue { Issue, Story }
 import ./lineup { has_a_place, steps_taken }
 import ./mailing
@@ -32,8 +31,7 @@ export query preview(editor: Staff, db: State) -> Preview {
 // up-to-date line.
 spec fn is_ready(db: State, manuscript: Manuscript) -> Bool {
   manuscript.heading is not none
-    and manuscript.picks.count(id => has_a_place(db, manuscript, id) and not was_owed(db, db, id))
-      <= 6
+    and lineup.pick_count(db, manuscript) <= 6
     and (any id: Text { has_a_place(db, manuscript, id) })
     and every id: Text {
       if has_a_place(db, manuscript, id) {

@@ -18,7 +18,7 @@ pub data ShownThread {
   post_count: Int,
   outcomes: List<ShownOutcome>,  // oldest first
   outcome_steps: Int,
-  mentions: List<Mention>,       // oldest first
+  mentions: List<Mention>,  // oldest first
   is_owed: Bool,
   is_mine: Bool,
   may_delete: Bool,

@@ -15,11 +15,12 @@ import ./verdict_views { VerdictBadge }
 pub view OutcomePanel(thread: ShownThread) {
   var is_recording = false
 
-  // The question quotes the outcome, so that's the one to undo, whatever arrives while it's open.
   action undo() {
     skip if running
 
     latest = thread.outcomes.last() else return
+
+    // allow(unchecked-edit): the question quotes this outcome, and no later one may take its place.
     seen = Seen.of(thread.outcome_steps)
     detail = "{latest.verdict.label}: “{latest.note}” will be removed from this thread."
     if await dialog.confirm("Undo this outcome?", detail, accept: "Undo it", is_destructive: true) {
