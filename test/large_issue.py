@@ -1,6 +1,7 @@
 #!/usr/bin/env python3
 """Has the built server publish two years of weekly issues, with every text at its limit. All 624
-featured threads then change, and the next issue has to follow up each one, even after a restart."""
+featured threads then change, and each has a slip that's undone after a restart. The next issue has
+to follow up each change, and no slip."""
 import tempfile
 
 from built import call, server
@@ -34,10 +35,14 @@ with tempfile.TemporaryDirectory() as folder:
             publish_next_issue()
         for thread in threads:
             call("outcomes/record", thread_id=thread, seen_count=0, verdict="resolved", note="語" * 500)
+            call("outcomes/record", thread_id=thread, seen_count=1, verdict="open", note="語" * 500)
 
     with server(folder):
+        for thread in threads:
+            call("outcomes/undo", thread_id=thread, seen_count=2)
         publish_next_issue()
         stories = call("digest/read_issue", number=ISSUES + 1)["contents"]["stories"]
         assert [story["thread_id"] for story in stories] == threads
         assert all(story["is_follow_up"] and len(story["changes"]) == 1 for story in stories)
+        assert all(story["verdict"] == "resolved" for story in stories)
         assert call("desk/overview")["follow_ups"] == []
