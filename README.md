@@ -1,6 +1,6 @@
 # The Follow-Up
 
-A forum with a hand-edited digest that remembers which threads it mentioned. Members discuss things, and whoever started a thread records how it turned out. An editor writes a short issue for visitors. Earlier stories whose outcome has changed take its first places, and it can't be published without them. Anyone can get every issue by mail, or just one story's follow-ups, without an account.
+A forum with a hand-edited digest that remembers which threads it mentioned. Members discuss things, and whoever started a thread records how it turned out, with an hour to undo a slip. An editor writes a short issue for visitors. Earlier stories whose outcome has changed take its first places, and it can't be published without them. Anyone can get every issue by mail, or just one story's follow-ups, without an account.
 
     ADMIN_EMAIL=you@example.com ADMIN_PASSWORD=… stet run --watch
 
@@ -15,13 +15,14 @@ NOTES.md has the rules, and the choices that the brief left open. In the code, s
 - No issue leaves out a featured thread whose outcome has changed, and those threads come first.
 - A saved story holds all of its thread's changes that no earlier story did, and no others. Nothing else settles what's owed.
 - A story is about a thread that exists. It names the last issue that had that thread, and the verdict there.
-- An issue's title and introduction are the draft's, and each headline and line is the one that was saved for that thread, since its latest outcome. The issue has its publisher's name and the time that it came out.
+- An issue's title and introduction are the draft's, and each headline and line is the one that was saved for that thread, since its latest outcome or undo. The issue has its publisher's name and the time that it came out.
 - Issues come out one at a time, are numbered from 1, and have at least one story.
 - A saved issue never changes, and a featured thread is never deleted.
 - Each change to a thread's title, posts or outcomes raises its revision.
 - Each new post is counted against its author until it's 24 hours old, even if it's removed, and a member's post never takes their count over 100.
 - Only an editor or an admin changes the draft or publishes.
 - Only a thread's starter records its outcome, and no outcome is rewritten, except that an editor or an admin can make its note "Note removed".
+- An outcome only goes with its thread, or by an undo. Only its starter undoes one, only the latest, only within its hour, and never once an issue has reported it. The time that it was recorded is kept, for the daily limit.
 - Nobody posts under another's account or changes another's words, and only an editor or an admin removes them, or makes another's title "Title removed".
 - Nobody gets another account's name, apart from an admin who's added as the server starts. "Name removed" can be shared, and so can a name that already was. Which spellings count as one name is only tested.
 - An address gains every issue or a story only by using up a live link that was made for that address and topic, and only from the next issue on. A link lasts 24 hours, and is never reopened. That it takes the link's code to use it, and that only its address is sent that, is only tested.
@@ -30,16 +31,19 @@ NOTES.md has the rules, and the choices that the brief left open. In the code, s
 
 **Those rules are enough for a reader** (src/back_issues.stet). Read in order, the issues give each change of a featured thread once, up to those that are still owed. That includes the changes before its first story, of which the page shows only the last verdict. A story is marked as a follow-up just if it was owed. This proof begins with an empty store.
 
+**A line or a call from before an undo can't pass for a later one** (`steps_never_repeat` in src/outcomes.stet). Each goes by its thread's count of outcomes, which also counts undos. No change lowers that count, and each change to a verdict or its date raises it.
+
 **These are about today's queries and mutations.** They stop at a function's arguments and its result, so they don't cover the network or the page.
 - A visitor who asks for an issue, or for the latest, gets all of its stories and changes, in order and as they were saved. The archive lists every issue, and a story so far has every mention of its thread. Each of the front page's open stories is as it was published.
-- A line is saved as its editor sent it, and only if the count of outcomes that came with it is still right. Every outcome that the desk counts is either sent to the editor or already published. No other change to the draft rewords a line or marks it as current.
+- A line is saved as its editor sent it, and only if the count of outcomes that came with it is still right. Every outcome that the desk counts is sent to the editor, or has been published or undone. No other change to the draft rewords a line or marks it as current.
 - The desk's follow-ups are just the threads that are owed.
-- An issue can be previewed just when it has a title, a story, and a current line for each follow-up and pick. Publishing is refused just if the editor's preview is no longer the current one, and otherwise saves what they saw.
-- An outcome is saved as its starter sent it, with the time that they did.
+- An issue can be previewed just when it has a title, a story, at most six picks, and a current line for each follow-up and pick. Publishing is refused just if the editor's preview is no longer the current one, and otherwise saves what they saw.
+- An outcome is saved as its starter sent it, with the time that they did. It's never its thread's eleventh in 24 hours, counting those that were undone.
+- An undo is accepted just if it's from the thread's starter, the count of outcomes that came with it is still right, and the latest outcome is unreported and less than an hour old. It removes that outcome and its note, and no other, and keeps the time that the forum's list is sorted by. The query behind the Undo button follows the same rule.
 - A thread is only deleted at the revision that its editor sent.
 - A title, note or name is taken down only if it's the one that its editor sent. That leaves every verdict and date, what's owed, the draft and the published issues as they were.
 - Once mail is set up, a request for it is refused just if its story was never published or 1,000 are waiting, whatever its address. Counting those is only tested.
-- The digest's six queries depend on nothing but the published issues, and the forum's four don't depend on the draft or on who gets mail, even in a refusal (src/privacy.stet).
+- The digest's six queries depend on nothing but the published issues, and the forum's five don't depend on the draft or on who gets mail, even in a refusal (src/privacy.stet).
 - The subject and text of each mail to a reader, and the queries behind the pages for confirming and stopping, don't depend on the forum or the draft.
 
 **No index, sum or limit in the page's own code can make it panic,** whatever is in its address, its fields or a reply (site/src/app.stet). That doesn't cover Stet's parts.
@@ -53,18 +57,19 @@ NOTES.md has the rules, and the choices that the brief left open. In the code, s
 ## What's only tested
 Run `stet test --scripts` for these.
 
-- That an issue has its editor's picks, in their order. Also the order among the follow-ups, the limit on picks, the suggestions, which picks the desk lists, and which open stories the front page has. Generated steps by two editors and two members, on ten threads, are compared with a plain model, and a test makes sure that they reach each of its refusals.
+- That an issue has its editor's picks, in their order. Also the order among the follow-ups, that a seventh pick is refused, the suggestions, which picks the desk lists, and which open stories the front page has. Generated steps by two editors and two members, on ten threads, are compared with a plain model, and a test makes sure that they reach each of its refusals.
 - That the desk loads, and that a valid line, outcome or deletion isn't refused.
 - That a post within the limit is accepted, the wait that a refusal gives, and that posts from before there was a limit are counted too.
 - Which spellings count as one name, and that a free name is accepted.
 - Whose name an editor may take down, and that words which were taken down are on no screen and in none of the forum's rows. The draft and the issues keep their own copies, as do backups, and the store's files do for a day or two.
+- That the forum's filters and the reminder follow an undo, what each refusal says, and undoing from two tabs, through crashes and while an issue is being published.
 - That publishing works in races, through crashes, with 624 follow-ups, and while readers come and go.
 - What each reader's mail says, and the editors' numbers. Generated steps in which readers confirm and stop while the relay comes and goes are compared with a plain model.
 - That mail outlasts crashes and outages, when it fails, and that other mail doesn't wait behind 5,000 readers or 20 addresses at which the relay hangs.
 - The limit of three links a day, the link for stopping, one-click Unsubscribe, that an address is forgotten, and that no screen has a reader's address.
 - That no other route tells a visitor what's in the forum, or a member what's in the draft.
-- That the draft's title and introduction are the ones that an editor typed, the limit on changes of outcome, and the rest of the forum and the accounts.
-- All that the page shows and sends, including that it sends back the count of outcomes or the revision that its editor was looking at, warns about typing that's older than an outcome, holds Publish back while typing is unsaved, and gives editors their badge.
+- That the draft's title and introduction are the ones that an editor typed, that the limit on changes of outcome ends after 24 hours, and the rest of the forum and the accounts.
+- All that the page shows and sends, including that it sends back the count of outcomes or the revision that its editor or starter was looking at, asks before an undo, warns about typing that's older than an outcome or an undo, holds Publish back while typing is unsaved, and gives editors their badge.
 
 ## Parts
 The page uses Stet's look, dialog, menus, tabs, toasts, combobox, sortable, data_table and pagination. The lists of threads and issues aren't data tables, since each is read as headlines in one fixed order. The desk doesn't use panes, since it scrolls as one page and stacks on a phone. Outcomes aren't shown in diff_view, since each is a new statement and not an edit of the last. A thread's posts don't use relative_time, which gives the exact time only to a mouse.
