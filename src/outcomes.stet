@@ -35,6 +35,7 @@ export mutation record(
       and saved == ((old db.outcomes).row(thread_id) else []) + [added]
   }
 
+  claim if succeeds { seen_count.value == steps_taken(old db, thread_id) }
   claim if succeeds { changes_in_a_day(db, thread_id, tx.now) <= 10 }
 
   thread = access.own_thread(db, user, thread_id)
