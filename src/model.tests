@@ -36,6 +36,7 @@ pub table Answer  | words: Str {
   not_the_author  | "Only its author or an editor"
   no_thread       | "That thread isn't here"
   no_post         | "That post has been removed"
+  too_many_posts  | "100 posts in 24 hours"
   already_open    | "already open"
   no_outcome      | "no outcome to undo"
   too_late        | "within an hour"
@@ -84,6 +85,8 @@ pub data Thread {
 pub data Model {
   threads: List<Thread>,
   time: Int = thread_count,  // It goes up with each step, and makes each text different.
+  hour: Int = 0,
+  replies: List<(Person, Int)> = [],  // each one's author and hour, even if it was removed
   last_issue_time: Int = -1,
   fresh: Which? = none,      // the thread with an outcome that's less than an hour old
   places: List<Which> = [],  // including picks that have been deleted, or become follow-ups
@@ -210,6 +213,10 @@ pub fn Model.apply(edit self, step: Step) -> Answer {
 
 fn Model.reply(edit self, author: Person, which: Which) -> Answer {
   if @threads[which].is_deleted { return :no_thread }
+  first_posts = if @hour < 24 { @threads.count(it => it.starter == author) } else { 0 }
+  written = first_posts + @replies.count(((person, hour)) => person == author and @hour - hour < 24)
+  if written >= 100 and not author.is_editor() { return :too_many_posts }
+  @replies.push((author, @hour))
   @threads[which].posts.push(Post { author, time: @time })
   :done
 }
@@ -223,6 +230,7 @@ fn Model.remove_last_post(edit self, person: Person, which: Which) -> Answer {
 }
 
 fn Model.record(edit self, person: Person, which: Which, verdict: Verdict) -> Answer {
+  @hour += 3
   @fresh = none
   edit thread = @threads[which]
   if thread.is_deleted { return :no_thread }

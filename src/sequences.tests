@@ -213,6 +213,15 @@ test "the server agrees with a plain model, whoever does what" (steps: List<Step
   play_steps(first_issue + by_ed([:pick(4), :pick(3), :pick(2), :pick(1), :pick(0)]) + steps)
 }
 
+test "the server agrees with the model when a member reaches the day's 100 posts" {
+  reply = Step { person: :bo, action: :reply(4) }
+  three_hours = Step { person: :ed, action: :record(0, :resolved) }
+  var steps = List.filled(99, reply), end = Model()
+  for _ in 0..8 { steps.extend([three_hours, reply]) }
+  expect steps.map(step => end.apply(step)).count(it => it == :too_many_posts) == 8
+  play_steps(steps)
+}
+
 // Steps that are drawn blindly seldom get an issue out. These lean toward what people would do.
 fn likely_step(edit rng: Rng, now: Model) -> Step {
   any_thread = Which(rng.below(model.thread_count))
@@ -276,7 +285,8 @@ test "the server agrees with the model through many issues" {
 
 test "those long walks meet every refusal, delete threads, and publish full issues with follow-ups" {
   walks = List.filled_by(walk_count, long_walk)
-  expect Answer.all.filter(answer => not walks.any(it => it.answers.has(answer))).is_empty()
+  expect Answer.all.filter(answer => not walks.any(it => it.answers.has(answer)))
+    == [:too_many_posts]  // which has a test of its own
   expect walks.all(it => it.end.issues.size >= 3)
   expect walks.any(it => it.end.threads.any(thread => thread.is_deleted))
   expect walks.any(it => it.end.issues.any(issue => {
