@@ -9,42 +9,57 @@ That serves it at http://127.0.0.1:8081, and needs Node 22.15 or later. Sign in 
 NOTES.md has the rules, and the choices that the brief left open. In the code, start at src/state.stet, which has the data and lists its rules. src/lineup.stet and src/publishing.stet make an issue, src/mailing.stet and src/delivery.stet mail it, src/access.stet says who may do what, and site/ is the page.
 
 ## What's proved
-`stet prove` shows all of this. The proofs take Stet's store and sign-in on trust, and say nothing of a call that panics, which saves nothing.
+`stet prove` shows all of this. The proofs take Stet's store and sign-in on trust, and say nothing of a call that panics, which saves nothing. "An editor" includes an admin.
 
-**No mutation can break these.** They're also checked as each change is saved (src/state.stet).
+**No change to the saved data can break these.** They're also checked as each change is saved (src/state.stet).
+
+The digest:
 - No issue leaves out a featured thread whose outcome has changed, and those threads come first.
-- A saved story holds all of its thread's changes that no earlier story did, and no others. Nothing else settles what's owed.
+- A story holds just those changes of its thread that no earlier story did. Only a published story settles what's owed.
 - A story is about a thread that exists. It names the last issue that had that thread, and the verdict there.
-- An issue's title and introduction are the draft's, and each headline and line is the one that was saved for that thread, since its latest outcome or undo. The issue has its publisher's name and the time that it came out.
+- An issue's title, introduction, headlines and lines are the ones in the draft. Each headline and line was saved after its thread's latest outcome or undo.
+- An issue has its publisher's name and the time that it came out.
 - Issues come out one at a time, are numbered from 1, and have at least one story.
-- A saved issue never changes, and a featured thread is never deleted.
-- Each change to a thread's title, posts or outcomes raises its revision.
-- Each new post is counted against its author until it's 24 hours old, even if it's removed, and a member's post never takes their count over 100.
-- Only an editor or an admin changes the draft or publishes.
-- Only a thread's starter records its outcome, and no outcome is rewritten, except that an editor or an admin can make its note "Note removed".
-- An outcome only goes with its thread, or by an undo. Only its starter undoes one, only the latest, only within its hour, and never once an issue has reported it. The time that it was recorded is kept, for the daily limit.
-- Nobody posts under another's account or changes another's words, and only an editor or an admin removes them, or makes another's title "Title removed".
-- Nobody gets another account's name, apart from an admin who's added as the server starts. "Name removed" can be shared, and so can a name that already was. Which spellings count as one name is only tested.
-- An address gains every issue or a story only by using up a live link that was made for that address and topic, and only from the next issue on. A link lasts 24 hours, and is never reopened. That it takes the link's code to use it, and that only its address is sent that, is only tested.
-- Publishing puts an issue in the outbox once for each address that had confirmed that it wants some of it, and for no other. Nothing else ever adds to the outbox. Sending what's there is only tested.
-- A change that leaves an address wanting none of a waiting mail takes that mail out of the outbox. That a mail loses just the part that was stopped is only tested.
+- A published issue never changes, and a featured thread is never deleted.
+- Only an editor changes the draft or publishes.
 
-**Those rules are enough for a reader** (src/back_issues.stet). Read in order, the issues give each change of a featured thread once, up to those that are still owed. That includes the changes before its first story, of which the page shows only the last verdict. A story is marked as a follow-up just if it was owed. This proof begins with an empty store.
+The forum:
+- Only a thread's starter records its outcome. No outcome is rewritten, except that an editor can make its note "Note removed".
+- An outcome is only removed by an undo, or with its thread. Only the starter undoes one, only the latest, only within its hour, and never once an issue has reported it. Its time is kept, for the daily limit.
+- Nobody posts under another's account, or changes another's post or title. Only an editor removes another's post, deletes a thread, or makes another's title "Title removed".
+- No member writes more than 100 posts in 24 hours, counting those that were removed.
+- Each change to a thread's title, posts or outcomes raises its revision, which is a count that tells a changed thread from the one that an editor saw.
+- Nobody gets a name that counts as the same as another account's. The exceptions are "Name removed", a name that they already shared, and an admin who's added as the server starts. Which spellings count as the same is only tested, and REVIEWS.md has some that get through.
 
-**A line or a call from before an undo can't pass for a later one** (`steps_never_repeat` in src/outcomes.stet). Each goes by its thread's count of outcomes, which also counts undos. No change lowers that count, and each change to a verdict or its date raises it.
+Mail to readers:
+- An address is only subscribed, to every issue or to a story, by using up a live link that was made for that address and that choice. It starts with the next issue. A link lasts 24 hours, and works once.
+- Publishing queues one mail for each address that's subscribed to some of the issue, and for no other. An issue is never queued at any other time.
+- A queued mail is dropped once its address is subscribed to none of it.
 
-**These are about today's queries and mutations.** They stop at a function's arguments and its result, so they don't cover the network or the page.
-- A visitor who asks for an issue, or for the latest, gets all of its stories and changes, in order and as they were saved. The archive lists every issue, and a story so far has every mention of its thread. Each of the front page's open stories is as it was published.
-- A line is saved as its editor sent it, and only if the count of outcomes that came with it is still right. Every outcome that the desk counts is sent to the editor, or has been published or undone. No other change to the draft rewords a line or marks it as current.
-- The desk's follow-ups are just the threads that are owed.
-- An issue can be previewed just when it has a title, a story, at most six picks, and a current line for each follow-up and pick. Publishing is refused just if the editor's preview is no longer the current one, and otherwise saves what they saw.
-- An outcome is saved as its starter sent it, with the time that they did. It's never its thread's eleventh in 24 hours, counting those that were undone.
-- An undo is accepted just if it's from the thread's starter, the count of outcomes that came with it is still right, and the latest outcome is unreported and less than an hour old. It removes that outcome and its note, and no other, and keeps the time that the forum's list is sorted by. The query behind the Undo button follows the same rule.
+The rest of a mail's way is only tested: that a link goes only to its address and can't be used without its code, that Confirm subscribes and Stop unsubscribes, that a subscription lasts until it's stopped, and that queued mail is sent, with just the parts that its reader still wants.
+
+**Read in order, the issues give each change of a featured thread exactly once,** apart from those that are still owed (src/back_issues.stet). That includes the changes before its first story, of which the page shows only the last verdict. A story is marked as a follow-up if it was owed, and not otherwise. This proof begins with an empty store.
+
+**A thread's count of outcomes never goes back,** since it counts undos too, and it rises whenever a verdict or its date changes (`steps_never_repeat` in src/outcomes.stet). A line, an outcome and an undo each come with the count that their sender saw, so one that's out of date can't pass for a current one.
+
+**These hold for today's queries and mutations,** from a function's arguments to its result. They don't cover the network or the page, so it's only tested that a thread's page gets the right count and revision, and that any screen sends back what it showed. The server can also refuse a call that these rules accept, as when its memory is full or an issue is over 2 MB.
+
+The digest:
+- A visitor who asks for an issue, or for the latest, gets all of its stories and changes, in order and as they were published. The archive lists every issue, and a story so far has every mention of its thread. Each of the front page's open stories is as it was published.
+- The desk's follow-ups are just the threads that are owed. For each story, the desk is sent every outcome that readers haven't been told.
+- A line is saved as its editor sent it, and only if its count of outcomes is current. No other change to the draft rewords a line or marks it as current.
+- An issue can be previewed if it has a title, a story, at most six picks and a current line for each story, and not otherwise. Publishing saves what the editor previewed. It's refused if that preview is out of date, and not otherwise.
+
+The forum:
+- An outcome is saved as its starter sent it, with the time that they did, and only if its count is current. It's never its thread's eleventh in 24 hours, counting those that were undone.
+- An undo is accepted if it's from the starter, its count is current, and the latest outcome is unreported and less than an hour old, and not otherwise. It removes that outcome and its note, and no other, and keeps the time that the forum's list is sorted by. The query behind the Undo button follows the same rule.
 - A thread is only deleted at the revision that its editor sent.
-- A title, note or name is taken down only if it's the one that its editor sent. That leaves every verdict and date, what's owed, the draft and the published issues as they were.
-- Once mail is set up, a request for it is refused just if its story was never published or 1,000 are waiting, whatever its address. Counting those is only tested.
-- The digest's six queries depend on nothing but the published issues, and the forum's five don't depend on the draft or on who gets mail, even in a refusal (src/privacy.stet).
-- The subject and text of each mail to a reader, and the queries behind the pages for confirming and stopping, don't depend on the forum or the draft.
+- A title, note or name is only taken down if it's the one that its editor sent. Every verdict and date, what's owed, the draft and the published issues stay as they were.
+
+Privacy:
+- The digest's six queries depend on nothing but the published issues. The forum's five don't depend on the draft or on who gets mail. That includes their refusals (src/privacy.stet).
+- The subject and text of each mail to a reader don't depend on the forum or the draft. Nor do the queries behind the pages for confirming and stopping.
+- Whether a request for mail is accepted doesn't depend on which valid address it has. Once mail is set up, it's refused if its story was never published or 1,000 requests are waiting, and not otherwise. Counting those is only tested.
 
 **No index, sum or limit in the page's own code can make it panic,** whatever is in its address, its fields or a reply (site/src/app.stet). That doesn't cover Stet's parts.
 
@@ -65,7 +80,7 @@ Run `stet test --scripts` for these.
 - That the forum's filters and the reminder follow an undo, what each refusal says, and undoing from two tabs, through crashes and while an issue is being published.
 - That publishing works in races, through crashes, with 624 follow-ups, and while readers come and go.
 - What each reader's mail says, and the editors' numbers. Generated steps in which readers confirm and stop while the relay comes and goes are compared with a plain model.
-- That mail outlasts crashes and outages, when it fails, and that other mail doesn't wait behind 5,000 readers or 20 addresses at which the relay hangs.
+- That mail outlasts crashes and outages, when it fails, and that other mail doesn't wait behind 5,000 readers or 20 readers' addresses at which the relay hangs. Account mail does wait behind other account mail that hangs (REVIEWS.md).
 - The limit of three links a day, the link for stopping, one-click Unsubscribe, that an address is forgotten, and that no screen has a reader's address.
 - That no other route tells a visitor what's in the forum, or a member what's in the draft.
 - That the draft's title and introduction are the ones that an editor typed, that the limit on changes of outcome ends after 24 hours, and the rest of the forum and the accounts.
