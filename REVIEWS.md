@@ -45,3 +45,40 @@ One more isn't written down: what's typed in a post after pressing Save, while a
 - **The page, in scenes:** typing during a slow save, and through a rename, a take-down, an undo, a sign-out and full storage; an undo that's offline past its hour; odd URLs; and the longest note on a phone.
 
 I didn't try restoring a backup, a lost acceptance, an issue over 2 MB or data from an earlier release.
+
+## 2027-01-08, a second look, at 4507094
+
+Three more bugs, none of which loses data. I too found no way to leave out an owed thread, mention a change twice or alter an issue. The code hasn't changed since the review above, so its bugs stand.
+
+### Bugs, worst first
+
+**1. An editor can't pick a thread if eight newer ones have its title's words.**
+- Input: a member starts "Parking", and No. 1 comes out without it. Eight more threads follow, from "Parking on Elm Street" to "Parking on Quay Street". The editor types "Parking" in "Add any other thread".
+- Right answer: they can add "Parking". NOTES.md says that an editor can pick any other thread.
+- What happened: the list had just the eight others, with no sign that there were more. That's the whole title, so there's nothing to add to narrow it. The thread isn't suggested, and its own page has no way to pick it, so the editor can't get at it until there's new activity in it.
+
+**2. Publishing can fail because of mail, when memory is nearly full.**
+- Input: a server with STET_MEMORY=256M has 5,000 readers of every issue, and a ready issue of one story. About 80 members write the longest posts until one is refused. The editor then publishes.
+- Right answer: the issue comes out, as it does with no readers. Rule 24 says that publishing never fails because of mail.
+- What happened: it was refused four times in 75 s, with 507 "This site has no room to save that", though a member's reply had just been accepted. Once the readers had all stopped, the same call was accepted, on a server that by then refused replies. A server that was filled likewise but had no readers published at once. So README.md is also wrong that a full server refuses "with or without readers".
+
+**3. A Hebrew name scrambles its threads' rows in the forum.** This one is only cosmetic.
+- Input: a member named "דנה לוי" starts a thread, which gets one reply.
+- Right answer: the row has the name, and then "2 posts".
+- What happened: Chromium draws the count on the far side of the name, so the row reads "2 · NAME posts · now".
+
+### For the owner to decide
+README.md admits the first three, but makes the first two sound milder than they are.
+- **A reader can get many copies, and not just two.** A relay that took one reader's mail and hung up before confirming it, every time, delivered nine copies in five minutes, and the mail was still waiting. A link to confirm came seven times in about a minute. Each mail's copies had one Message-ID.
+- **A stranger can hold up everyone's link to confirm.** After requests for 320 addresses at which the relay hangs, a good address waited 460 s, where README.md's figures give 300. After 64 it waited 59 s, and after 31 not at all. Rule 26 makes no such exception.
+- **An issue over 2 MB is previewed as ready, and then refused with just "the request is too large".** It took 1,200 follow-ups of the greatest length. Shorter lines got it published.
+- **One member can take half of the server's memory by editing one post.** Edits have no daily limit, and 6,000 of them took a 256 MB server from 30 MB to 136 MB in five seconds. It was as high after a restart. Another 94,000 only took it to 156 MB, and others could still post and publish. But since a visitor had also asked for one address 10,000 times, the form for mail then answered 507.
+
+### What else I tried
+- **Earlier releases:** data from ac99bd9, 18d7177 and c15fb71, with a ready draft, shared names, a day's posts and waiting mail. The issues and the preview were unchanged, the limit and Undo applied, and the mail went once.
+- **Mail, in the built server:** a tenth of the readers getting 421, 450, 451, 452 or a dropped connection, which held up nobody else; SIGTERM during a mailing; a mailing that waited while memory filled; a link for stopping followed from another site in Chromium; and SITE_URL with a port, a path or a last slash.
+- **Size:** 30,000 readers each got one copy, within about ten seconds. Searching 20,000 threads, and deleting one with 20,000 posts, each took under 0.2 s.
+- **The page, in scenes:** asking, confirming and stopping with lost or late replies; stopping from a disabled member's browser; different typing for one story in two tabs; typing or confirming while another editor publishes; a rename just before a line is saved; and a post that moves to another page while it's being edited.
+- **Also:** markup in names and titles on the screens that the server draws, a clock that's set back across a restart, and forgetting an address while the relay is down.
+
+I couldn't try restoring a backup, since `stet deploy backup` doesn't make out/backup with this copy of Stet.
