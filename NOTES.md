@@ -1,8 +1,5 @@
 # Notes
 
-## Open questions
-- **Should a starter be able to undo an outcome that an issue has already reported?** The ticket allows any undo within the hour, but readers would then be left with a verdict that the thread no longer has, and rules 6, 7 and 9 forbid that. So it's refused, even if the issue was the thread's first, and the starter is told to record a change instead.
-
 ## Rules that always hold
 
 ### Who may see and do what
@@ -57,7 +54,7 @@
 ### Undoing an outcome
 32. Only a thread's starter undoes an outcome, only the latest, and only while it's less than an hour old. A refusal changes nothing, and says why.
 33. An undo removes just the outcome that its starter was looking at, with its note, even if it arrives late or twice. The thread goes back to its earlier verdict, or to open, and readers never hear of it.
-34. An outcome that an issue has reported is never undone.
+34. An outcome that an issue has reported is never undone, even if that issue was its thread's first. Its starter is told to record a change instead.
 35. An undone outcome still counts toward its thread's ten changes in 24 hours. Undoing doesn't count as one, and that limit never refuses it.
 
 ## Other rules that a user would notice
