@@ -1,0 +1,112 @@
+// A mail relay that can refuse in any words, or hang, at any stage and for just some addresses. A
+// scene's own relay can only refuse with a code.
+import net
+import streams
+import tasks
+import server/scenarios { becomes_true }
+import ./main
+import ./subscribing { ask_for }
+
+pub type Stage = sender | recipient | data | message
+pub type Answer = says(Text) | hangs | accepts_after(Duration)
+
+pub data Mail { to: Text, text: Text }
+
+// The relay hasn't heard the recipient when it answers the sender, so only a `prefix` of "" applies
+// there.
+data Trouble { prefix: Text, stage: Stage, answer: Answer }
+
+pub type Script { troubles: List<Trouble> = [], mails: List<Mail> = [] }
+
+pub shared port Relay = Script { upset, mend, answer, keep, mails_to }
+
+pub fn Script.upset(edit self, prefix: Str, stage: Stage, answer: Answer) {
+  @troubles.push(Trouble { prefix, stage, answer })
+}
+
+pub fn Script.mend(edit self) { @troubles.clear() }
+
+pub fn Script.answer(self, to: Str, stage: Stage) -> Answer? {
+  copy @troubles.last_where(it => it.stage == stage and to.starts_with(it.prefix))?.answer
+}
+
+pub fn Script.keep(edit self, mail: Mail) { @mails.push(mail) }
+
+pub fn Script.mails_to(self, name: Str) -> List<Text> {
+  @mails.filter(it => it.to == "{name}@example.com").map(it => it.text)
+}
+
+pub fn new_script() -> Script { Script {} }
+
+// Like `play`. Its test says `with Relay = relay.new_script()`.
+pub fn play_with_relay(scene: fn()) {
+  settings: [Str] = [
+    "ADMIN_EMAIL=admin@example.com",
+    "ADMIN_PASSWORD=a-password",
+    "SMTP=127.0.0.1:2525",
+    "MAIL_FROM=app@example.com",
+    "SITE_URL=https://app.example",
+  ]
+
+  scenarios.run(main.main, settings: settings, beside: serve, scene)
+}
+
+// Waits for their mail, counting from 0, and returns the code in its first link that has `start`.
+pub fn code_for(name: Str, place: Int, start: Str) -> Text {
+  expect becomes_true(20s, () => Relay.mails_to(name).size > place)
+  text = Relay.mails_to(name)[place].replace("=\n", "")
+  (_, some(rest)) = text.cut_text("https://app.example{start}#") else panic("no such link")
+  Text(rest.lines()[0])
+}
+
+pub fn subscribe(name: Str) {
+  ask_for(name)
+  scenarios.anonymous().send(Server.subscribing.confirm(code_for(name, 0, "/confirm")))
+}
+
+fn serve() {
+  listener = net.listen("127.0.0.1", 2525) catch _ { panic("the port is free") }
+  tasks.workers(() => listener.next_client(), client => {
+    _ = converse(client) catch _ {}  // The server may hang up at any time.
+  })
+}
+
+fn converse(client: net.Conn) {
+  var lines = streams.LineReader.new(1_000), to = ""
+  client.add("220 ready\r\n")
+  while client.next_line(edit lines) {
+    line = lines.line().utf8_lossy()
+    if line.starts_with("QUIT") { return }
+    if line.starts_with("MAIL") {
+      _ = reply(client, "", :sender, "250 ok")
+    } else if line.starts_with("RCPT") {
+      to = (line.cut('<').1 else "").cut('>').0
+      _ = reply(client, to, :recipient, "250 ok")
+    } else if line.starts_with("DATA") {
+      if not reply(client, to, :data, "354 go on") { continue }
+      var text = ""
+      while client.next_line(edit lines) and lines.line() != "." {
+        text.add("{lines.line().utf8_lossy()}\n")
+      }
+
+      if reply(client, to, :message, "250 ok") { Relay.keep(Mail { to, text }) }
+    } else {
+      client.add("250 ok\r\n")
+    }
+  }
+}
+
+// Returns whether it gave the `usual` reply.
+fn reply(client: net.Conn, to: Str, stage: Stage, usual: Str) -> Bool {
+  match Relay.answer(to, stage) else :accepts_after(0s) {
+    :says(words) => client.add("{words}\r\n")
+    :hangs => _ = Net.wait_for_close(client)
+    :accepts_after(delay) => {
+      _ = tasks.sleep(delay)
+      client.add("{usual}\r\n")
+      return true
+    }
+  }
+
+  false
+}
