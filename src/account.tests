@@ -17,6 +17,9 @@ pub fn joined(name: Str) -> TestClient {
   as_user(name).with_login(post_join(name, mailed_code(name, since)))
 }
 
+// Has a code mailed to them, if anyone may join.
+pub fn ask_to_join(name: Str) { _ = post_join(name, none) }
+
 fn post_join(name: Str, code: Text?) -> Reply {
   anonymous().post_call(Server.account.join(name, "{name}@example.com", "a-password", code))
 }

@@ -1,9 +1,12 @@
 // What becomes of mail that the relay refuses.
-import server/scenarios { TestClient, anonymous, kill, start, wait }
-import ./account { signed_in }
+import server/scenarios { TestClient, anonymous, checkpoint, kill, start, stored_rows, wait }
+import ../share/joining { anyone_may_join }
+import ./account { ask_to_join, signed_in }
 import ./circulation { numbers }
+import ./people
 import ./publishing { published }
-import ./relay { Relay, code_for, play_with_relay, subscribe }
+import ./relay { Relay, Stage, code_for, play_with_relay, subscribe }
+import ./reset
 import ./stopping
 import ./subscribing { ask_for }
 import ./threads { started }
@@ -73,5 +76,104 @@ test "a link to confirm arrives once the relay is mended" {
     Relay.mend()
     wait(15m)
     anonymous().send(Server.subscribing.confirm(code_for("kim", 0, "/confirm")))
+  })
+}
+
+// ## Any refusal
+
+// A status is about a mailbox or its domain, or else about the relay, the sender or the message.
+table Status     | words: Str    | is_unknown_address: Bool {
+  no_mailbox     | "5.1.1 "      | true
+  no_domain      | "5.1.2 "      | true
+  unsaid         | ""            | false
+  some_address   | "5.1.0 "      | false
+  bad_sender     | "5.1.8 "      | false
+  null_mx        | "5.1.10 "     | false
+  mailbox_full   | "5.2.2 "      | false
+  too_large      | "5.3.4 "      | false
+  not_allowed    | "5.7.1 "      | false
+  for_now        | "4.1.1 "      | false
+  only_mentioned | "Host 5.1.1 " | false
+}
+
+type Code = Int where it is 421 | 450 | 452 | 500 | 530 | 535 | 550..=554
+
+data Refusal { stage: Stage, code: Code, status: Status, has_two_lines: Bool }
+
+// Relays often quote the address.
+fn Refusal.text(self) -> Text {
+  last = "{@code} {@status.words}<bad0@example.com> is refused"
+  if @has_two_lines { "{@code}-{@status.words}Sorry\r\n{last}" } else { last }
+}
+
+// Until the relay has heard the recipient, it can only mean the sender's address.
+fn Refusal.is_for_good(self) -> Bool {
+  @status.is_unknown_address and @code >= 550 and @stage != :sender
+}
+
+fn Refusal.give_to(self, prefix: Str) {
+  Relay.upset(if @stage == :sender { "" } else { prefix }, @stage, :says(@text()))
+}
+
+test "only an unknown address loses mail of any kind" (refusal: Refusal) {
+  set_time_limit(3m)
+  play_with_relay(() => loses_only_unknown_addresses(refusal))
+}
+
+test "every status is read alike at every stage" {
+  set_time_limit(3m)
+  (stage, status) = (Stage.all[each(0..4)], Status.all[each(0..Status.all.size)])
+  play_with_relay(() => {
+    loses_only_unknown_addresses(Refusal { stage, code: 550, status, has_two_lines: false })
+  })
+}
+
+fn loses_only_unknown_addresses(refusal: Refusal) {
+  (ed, bridge) = digest_read_by(["bad0"])
+  since = checkpoint()
+  refusal.give_to("")
+  _ = published(ed, [bridge])
+  ask_for("asker")
+  ed.send(Server.people.invite("Invitee", "invitee@example.com", :member))
+  anonymous().send(Server.reset.send_link("admin@example.com"))
+  ask_to_join("joiner")
+  wait(20m, jumps: 10)
+  is_lost = refusal.is_for_good()
+  expect numbers(ed, 1) == if is_lost { (0, 0, 1, 0) } else { (0, 1, 0, 0) }
+  expect since.places_reached("bad0@example.com").is_empty()
+  expect stored_rows("kit_jobs").all(row => not row.value.contains("bad0@"))
+
+  Relay.mend()
+  wait(30m, jumps: 15)
+  copies = if is_lost { 0 } else { 1 }
+  expect copies_of(1, "bad0") == copies
+  for name in ["asker", "invitee", "admin"] { expect Relay.mails_to(name).size == copies }
+  if anyone_may_join { expect Relay.mails_to("joiner").size == copies }
+}
+
+test "refused mail holds up no other, at its first try or later" {
+  set_time_limit(3m)
+  (stage, code) = (each(Stage.recipient, :message), each(421, 450, 530, 550, 554))
+  play_with_relay(() => {
+    crowd = List.filled_by(20, i => Text("bad{i}"))
+    (ed, bridge) = digest_read_by((crowd + ["good"]).map(it => it[..]))
+    Refusal { stage, code, status: :unsaid, has_two_lines: false }.give_to("bad")
+    for name in crowd {
+      ask_for(name)
+      ask_to_join(name)
+      ed.send(Server.people.invite(name, "{name}@example.com", :member))
+    }
+
+    for number in 1..=3 {
+      _ = published(ed, [bridge])
+      ask_for("asker{number}")
+      ask_to_join("joiner{number}")
+      ed.send(Server.people.invite("Invitee {number}", "invitee{number}@example.com", :member))
+      wait(1s)
+      expect copies_of(number, "good") == 1
+      for kind in ["asker", "invitee"] { expect Relay.mails_to("{kind}{number}").size == 1 }
+      if anyone_may_join { expect Relay.mails_to("joiner{number}").size == 1 }
+      wait(5m)
+    }
   })
 }
