@@ -80,6 +80,7 @@ Run `stet test --scripts` for these.
 - That the forum's filters and the reminder follow an undo, what each refusal says, and undoing from two tabs, through crashes and while an issue is being published.
 - That publishing works in races, through crashes, with 624 follow-ups, and while readers come and go.
 - What each reader's mail says, and the editors' numbers. Generated steps in which readers confirm and stop while the relay comes and goes are compared with a plain model.
+- That only an unknown address loses a mail of any kind, at each stage of handing it over, and that refused mail holds up no other.
 - That mail outlasts crashes and outages, when it fails, and that other mail doesn't wait behind 5,000 readers or 20 readers' addresses at which the relay hangs. Account mail does wait behind other account mail that hangs (REVIEWS.md).
 - The limit of three links a day, the link for stopping, one-click Unsubscribe, that an address is forgotten, and that no screen has a reader's address.
 - That no other route tells a visitor what's in the forum, or a member what's in the draft.
@@ -99,7 +100,9 @@ Nobody can take a name that's in use, but lookalike letters aren't guessed at. "
 
 **A reader can get an issue twice,** if the relay took the mail and its acceptance was lost. That happens if the connection breaks just then, or the server is killed before it has saved the acceptance, which can affect up to eight readers each time. The same goes for a link to confirm. Both copies have one Message-ID, so many mailboxes hide the second. Restoring a backup sends again whatever was waiting in it, and brings back addresses that have stopped since.
 
-Issues go out over up to 8 connections, and confirmations over up to 32 others. If the relay hangs at more addresses than that, the rest of that kind wait 30 seconds for each such batch. A 5xx for a recipient or a message fails that mail at once, and some relays answer that way when a quota is spent, so make sure that yours allows a whole mailing. Mail programs offer one-click Unsubscribe only if SITE_URL is https and the relay signs mail with DKIM.
+**Only a refusal with the status 5.1.1 or 5.1.2 is for good.** Those mean that there's no such mailbox or domain. After any other, the log has the relay's codes and the mail is tried again, without holding up other mail. That goes on for three days for an issue, an invitation or a link to reset a password, for as long as a link to confirm works, and for an hour for a code to join.
+
+Issues go out over up to 8 connections, and confirmations over up to 32 others. If the relay hangs at more addresses than that, the rest of that kind wait 30 seconds for each such batch. Mail programs offer one-click Unsubscribe only if SITE_URL is https and the relay signs mail with DKIM.
 
 Publishing saves all of an issue's mail in the same change. With 5,000 readers and 624 follow-ups that took 0.2 s, and the server stayed under 90 MB. A server whose memory is full refuses to publish, with or without readers.
 

@@ -6,6 +6,7 @@ import server/jobs { Queue }
 import server/mail
 import ./account_mail
 import ./digest
+import ./handover
 import ./letters { Letter }
 import ./mail_settings { Mailer }
 import ./mailing { IssueMails, Owed }
@@ -121,10 +122,9 @@ fn hand_over(mailer: Mailer, site_url: Href, key: Str, message: Message) -> Fate
     ],
   }
 
-  // `verdict` alone would retry some refusals for good, such as a 554. A refusal of the sender is
-  // left to it, since that's usually a wrong setting.
-  sent = mail.send(mailer.relay, outgoing, mail.Options { command_timeout })
-  if sent is :rejected(receipt) and receipt.stage is not :sender { return :failed }
-  jobs.require_sent(mail.verdict(sent))
-  :sent
+  match handover.send(mailer.relay, outgoing, mail.Options { command_timeout }) {
+    :taken => :sent
+    :unknown_address => :failed
+    :refused(reason) => fail handover.put_off(reason)
+  }
 }

@@ -26,7 +26,7 @@ fn digest_read_by(names: [Str]) -> (TestClient, Text) {
   (ed, started(ed, "Bridge"))
 }
 
-test "mail outlasts an outage and a crash, but for what's stopped or refused for good" {
+test "mail outlasts an outage and a crash, but for what's stopped" {
   play(() => {
     (ed, bridge) = digest_read_by(["a", "b", "c", "d"])
     first = checkpoint()
@@ -45,9 +45,11 @@ test "mail outlasts an outage and a crash, but for what's stopped or refused for
     answer_for("d", :status(550))
     wait(15m)
     expect ["a", "b", "c"].map(name => mails_to(name, second).size) == [1, 1, 0]
-    expect numbers(ed, 2) == (2, 0, 1, 1)
+    expect numbers(ed, 2) == (2, 1, 0, 1)
 
     answer_for("d", :ok)
+    wait(15m)
+    expect numbers(ed, 2) == (3, 0, 0, 1)
     third = checkpoint()
     _ = published(ed, [bridge])
     for name in ["a", "b", "d"] { _ = only_mail_to(name, third) }
@@ -55,14 +57,13 @@ test "mail outlasts an outage and a crash, but for what's stopped or refused for
   })
 }
 
-test "a refusal for good fails at once, and one for now doesn't" {
+test "a refusal that has no status waits, whatever its code" {
   play(() => {
     (ed, bridge) = digest_read_by(["a", "b"])
-    code = each(450, 452, 550, 551, 552, 553, 554)
-    answer_for("a", :status(code))
+    answer_for("a", :status(each(450, 452, 550, 551, 552, 553, 554)))
     _ = published(ed, [bridge])
     wait(10s)
-    expect numbers(ed, 1) == if code < 500 { (1, 1, 0, 0) } else { (1, 0, 1, 0) }
+    expect numbers(ed, 1) == (1, 1, 0, 0)
   })
 }
 

@@ -1,5 +1,7 @@
 // What becomes of mail that the relay refuses.
-import server/scenarios { TestClient, anonymous, checkpoint, kill, start, stored_rows, wait }
+import server/scenarios {
+  TestClient, anonymous, becomes_true, checkpoint, kill, start, stored_rows, wait,
+}
 import ../share/joining { anyone_may_join }
 import ./account { ask_to_join, signed_in }
 import ./circulation { numbers }
@@ -171,9 +173,30 @@ test "refused mail holds up no other, at its first try or later" {
       ed.send(Server.people.invite("Invitee {number}", "invitee{number}@example.com", :member))
       wait(1s)
       expect copies_of(number, "good") == 1
-      for kind in ["asker", "invitee"] { expect Relay.mails_to("{kind}{number}").size == 1 }
+      expect Relay.mails_to("asker{number}").size == 1
       if anyone_may_join { expect Relay.mails_to("joiner{number}").size == 1 }
+
+      // Stet paces this queue by a fraction of a second after each refusal.
+      expect becomes_true(5s, () => Relay.mails_to("invitee{number}").size == 1)
       wait(5m)
     }
+  })
+}
+
+test "no refused mail is tried for more than three days" {
+  set_time_limit(3m)
+  play_with_relay(() => {
+    (ed, bridge) = digest_read_by(["kim"])
+    Relay.upset("", :recipient, :says("550 Refused"))
+    ask_for("asker")
+    ask_to_join("joiner")
+    ed.send(Server.people.invite("Invitee", "invitee@example.com", :member))
+    anonymous().send(Server.reset.send_link("admin@example.com"))
+    _ = published(ed, [bridge])
+    wait(75h)
+    Relay.mend()
+    wait(2h)
+    for name in ["asker", "joiner", "invitee", "admin"] { expect Relay.mails_to(name).is_empty() }
+    expect copies_of(1, "kim") == 0
   })
 }
