@@ -3,7 +3,7 @@ import server/scenarios { TestClient, anonymous, becomes_true, wait }
 import ../share/joining { anyone_may_join }
 import ./account { ask_to_join, signed_in }
 import ./people
-import ./relay { Relay, play_with_relay }
+import ./relay { Relay, Stage, play_with_relay }
 import ./reset
 
 with scenarios, Relay = relay.new_script()
@@ -35,5 +35,40 @@ test "an invitation and a link to reset a password do too, behind nine" {
     invite(admin, "good")
     anonymous().send(Server.reset.send_link("admin@example.com"))
     expect get_mail_within(1m, ["good", "admin"])
+  })
+}
+
+// Those that hang are tried again, so good mail has to get past them at any moment.
+test "account mail goes within a minute, wherever nine hang and however long ago they began" {
+  set_time_limit(3m)
+  (stage, gap) = (each(Stage.recipient, :data, :message), each(0s, 7s, 43s))
+  play_with_relay(() => {
+    Relay.upset("hang", stage, :hangs)
+    admin = signed_in("admin")
+    for i in 0..9 {
+      ask_to_join("hanger{i}")
+      invite(admin, "hang{i}")
+    }
+
+    for i in 0..8 {
+      wait(gap)
+      ask_to_join("joiner{i}")
+      invite(admin, "invitee{i}")
+      expect get_mail_within(
+        1m,
+        if anyone_may_join { ["invitee{i}", "joiner{i}"] } else { ["invitee{i}"] },
+      )
+    }
+  })
+}
+
+test "a relay that's only slow still gets each account mail, once" {
+  play_with_relay(() => {
+    for stage in Stage.all { Relay.upset("", stage, :accepts_after(25s)) }
+    ask_to_join("joiner")
+    invite(signed_in("admin"), "invitee")
+    wait(10m)
+    expect Relay.mails_to("invitee").size == 1
+    if anyone_may_join { expect Relay.mails_to("joiner").size == 1 }
   })
 }
