@@ -44,7 +44,7 @@
 23. A published issue is owed exactly once to each address that had confirmed that it wants some of it, and to no other. One that takes every issue gets it whole, and any other gets the follow-ups of the stories that it follows. Following outlasts any verdict.
 24. Publishing never waits for mail or fails because of it, and a change in who would get an issue never holds it up.
 25. No crash loses mail that's owed. It's given up only for an unknown address, after three days, or because its reader stopped it, and an address whose mail failed stays subscribed. A reader gets a second copy only if the relay's acceptance was lost.
-26. Neither a bad address nor a large mailing holds up confirmations or account mail.
+26. No kind of mail waits for another, and a refused mail holds up no other. Behind up to nine addresses at which the relay hangs, a code to join, an invitation or a link to reset a password goes within a minute.
 27. No sending begins of what a reader has stopped. Waiting mail loses it, and is dropped if nothing's left. Stopping everything also cancels the address's unconfirmed requests.
 28. Opening a link from a mail changes nothing. The link for stopping needs no sign-in, and works for as long as the address gets anything.
 29. An address that gets nothing is forgotten within two days, apart from backups and the store's old files.
@@ -101,6 +101,8 @@
 - Stopping the last thing that an address gets counts as stopping everything.
 - What's confirmed after an issue came out adds nothing to that issue's waiting mail, even if it had been stopped since.
 - A mail that's stopped while the relay is taking it counts as dropped, though it may arrive.
+- Beyond rule 26, each waiting mail at which the relay hangs can hold up others of its kind: account mail for about 8 seconds, a link to confirm for about 2, and an issue for up to 30. README.md has the details.
+- If the relay takes over 50 seconds to accept a code, an invitation or a link to reset a password, it's sent again with a new code.
 - A 5.1.1 or 5.1.2 in answer to the sender's address is tried again, since the relay hasn't heard the recipient yet. So is one that comes with a 4xx code, or later in the reply than its first word.
 - A mail's three days run from when its issue came out, and it gets one last try after that. While mail isn't set up, it just waits.
 - A story's followers include those who also take every issue. An issue that was owed to nobody has no numbers.

@@ -81,7 +81,7 @@ Run `stet test --scripts` for these.
 - That publishing works in races, through crashes, with 624 follow-ups, and while readers come and go.
 - What each reader's mail says, and the editors' numbers. Generated steps in which readers confirm and stop while the relay comes and goes are compared with a plain model.
 - That only an unknown address loses a mail of any kind, at each stage of handing it over, and that refused mail holds up no other.
-- That mail outlasts crashes and outages, when it fails, and that other mail doesn't wait behind 5,000 readers or 20 readers' addresses at which the relay hangs. Account mail does wait behind other account mail that hangs (REVIEWS.md).
+- That mail outlasts crashes and outages, when it fails, that other mail doesn't wait behind 5,000 readers, and how long each kind waits behind addresses at which the relay hangs.
 - The limit of three links a day, the link for stopping, one-click Unsubscribe, that an address is forgotten, and that no screen has a reader's address.
 - That no other route tells a visitor what's in the forum, or a member what's in the draft.
 - That the draft's title and introduction are the ones that an editor typed, that the limit on changes of outcome ends after 24 hours, and the rest of the forum and the accounts.
@@ -95,14 +95,25 @@ A member may write 100 posts in 24 hours. That doesn't stop someone with many ac
 
 Nobody can take a name that's in use, but lookalike letters aren't guessed at. "Admin" with a Cyrillic А is another name, and so is one that's typed backward and turned round by a direction mark. Only an editor's or an admin's posts have the "Editor" badge.
 
-### Mail to readers
+### Mail
 **One visitor can close the form for mail for a day,** by entering 1,000 addresses, since there's no limit for each visitor. Readers who have confirmed aren't affected.
 
 **A reader can get an issue twice,** if the relay took the mail and its acceptance was lost. That happens if the connection breaks just then, or the server is killed before it has saved the acceptance, which can affect up to eight readers each time. The same goes for a link to confirm. Both copies have one Message-ID, so many mailboxes hide the second. Restoring a backup sends again whatever was waiting in it, and brings back addresses that have stopped since.
 
 **Only a refusal with the status 5.1.1 or 5.1.2 is for good.** Those mean that there's no such mailbox or domain. After any other, the log has the relay's codes and the mail is tried again, without holding up other mail. That goes on for three days for an issue, an invitation or a link to reset a password, for as long as a link to confirm works, and for an hour for a code to join.
 
-Issues go out over up to 8 connections, and confirmations over up to 32 others. If the relay hangs at more addresses than that, the rest of that kind wait 30 seconds for each such batch. Mail programs offer one-click Unsubscribe only if SITE_URL is https and the relay signs mail with DKIM.
+**Addresses at which the relay hangs hold up other mail of the same kind.** Each try at one takes 30 seconds, and Stet sends fewer mails at a time while they fail.
+
+| Kind | The wait behind such addresses | For example |
+|-|-|-|
+| Codes to join | None behind 7, and under a minute behind 11. Then about 8 seconds for each | 25 minutes behind 200 |
+| Invitations and links to reset a password, which share a queue | The same | 10 minutes behind 80 |
+| Links to confirm | None behind 31. Then about 2 seconds for each | 8 minutes behind 320, and 28 behind 990 |
+| Issues | Up to 30 seconds for each of their mails that's waiting, from any issue | 32 seconds behind 7 readers, and 136 by their third issue |
+
+A code isn't sent once its request is an hour old, so a stranger who asks for some 500 can still keep others from joining for a while. If the relay hangs only once it has the whole message, a try takes 50 seconds for account mail and 10 minutes for readers' mail, and the waits grow to match.
+
+Mail programs offer one-click Unsubscribe only if SITE_URL is https and the relay signs mail with DKIM.
 
 Publishing saves all of an issue's mail in the same change. With 5,000 readers and 624 follow-ups that took 0.2 s, and the server stayed under 90 MB. A server whose memory is full refuses to publish, with or without readers.
 

@@ -6,7 +6,6 @@ import logging
 import smtp
 import server/email_codes
 import server/jobs
-import server/mail
 import server/members
 import server/password_reset
 import ./handover
@@ -80,7 +79,8 @@ fn send(mailer: Mailer, address: smtp.Address, subject: Str, text: Str) -> LogLi
     text,
   }
 
-  match handover.send(mailer.relay, message, mail.Options {}) {
+  // Stet sends only eight at a time, and the next has to go within a minute even if they all hang.
+  match handover.send(mailer.relay, message, final_reply_timeout: 50s) {
     :taken => none
     :unknown_address => fail jobs.give_up(error.other("the relay knows no such address"))
     :refused(reason) => reason

@@ -101,9 +101,6 @@ pub fn issue_mail(db: State, site_url: Href, owed: Owed) -> Message? {
 
 // ## The relay
 
-// An address at which the relay hangs takes up one of its queue's places for this long.
-const command_timeout = 30s
-
 // Fails if it's worth another try. Each try has the same `key`, so a mailbox can hide a second
 // copy.
 fn hand_over(mailer: Mailer, site_url: Href, key: Str, message: Message) -> Fate {
@@ -122,7 +119,7 @@ fn hand_over(mailer: Mailer, site_url: Href, key: Str, message: Message) -> Fate
     ],
   }
 
-  match handover.send(mailer.relay, outgoing, mail.Options { command_timeout }) {
+  match handover.send(mailer.relay, outgoing, final_reply_timeout: 10m) {
     :taken => :sent
     :unknown_address => :failed
     :refused(reason) => fail handover.put_off(reason)

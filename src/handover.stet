@@ -9,9 +9,13 @@ import server/mail
 // has the relay's codes and not its words, which may quote the address.
 pub type Answer = taken | unknown_address | refused(reason: LogLine)
 
+// An address at which the relay hangs takes up one of its queue's places for this long.
+const command_timeout = 30s
+
 // Fails if the relay is down, turns us away or doesn't answer, which has a queue go easy on it.
-pub fn send(relay: mail.Relay, message: smtp.Mail, options: mail.Options) -> Answer {
-  sent = mail.send(relay, message, options)
+// `final_reply_timeout` is for once it has the whole mail, when giving up may send a second copy.
+pub fn send(relay: mail.Relay, message: smtp.Mail, final_reply_timeout: Duration) -> Answer {
+  sent = mail.send(relay, message, mail.Options { command_timeout, final_reply_timeout })
   if sent is :rejected(receipt) and is_unknown_address(receipt) { return :unknown_address }
 
   is_refused = sent is :rejected(_) or (sent is :retry(receipt) and is_about_this_mail(receipt))

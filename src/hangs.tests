@@ -3,8 +3,11 @@ import server/scenarios { TestClient, anonymous, becomes_true, wait }
 import ../share/joining { anyone_may_join }
 import ./account { ask_to_join, signed_in }
 import ./people
-import ./relay { Relay, Stage, play_with_relay }
+import ./publishing { published }
+import ./relay { Relay, Stage, play_with_relay, subscribe }
 import ./reset
+import ./subscribing { ask_for }
+import ./threads { started }
 
 with scenarios, Relay = relay.new_script()
 
@@ -70,5 +73,41 @@ test "a relay that's only slow still gets each account mail, once" {
     wait(10m)
     expect Relay.mails_to("invitee").size == 1
     if anyone_may_join { expect Relay.mails_to("joiner").size == 1 }
+  })
+}
+
+// ## The limits that README.md gives
+
+test "more than that hold up account mail for eight seconds each" {
+  set_time_limit(2m)
+  play_with_relay(() => {
+    Relay.upset("hang", :recipient, :hangs)
+    admin = signed_in("admin")
+    for i in 0..32 { invite(admin, "hang{i}") }
+    invite(admin, "good")
+    expect get_mail_within(8s * 32, ["good"])
+  })
+}
+
+test "they hold up a link to confirm for two seconds each" {
+  set_time_limit(2m)
+  play_with_relay(() => {
+    Relay.upset("hang", :recipient, :hangs)
+    for i in 0..320 { ask_for("hang{i}") }
+    ask_for("good")
+    expect get_mail_within(2s * 320, ["good"])
+  })
+}
+
+test "they hold up an issue for 30 seconds each" {
+  set_time_limit(2m)
+  play_with_relay(() => {
+    for i in 0..7 { subscribe("hang{i}") }
+    others = List.filled_by(20, i => Text("reader{i}"))
+    for name in others { subscribe(name) }
+    Relay.upset("hang", :recipient, :hangs)
+    admin = signed_in("admin")
+    _ = published(admin, [started(admin, "Bridge")])
+    expect becomes_true(30s * 7, () => others.all(name => Relay.mails_to(name).size == 2))
   })
 }
