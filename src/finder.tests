@@ -1,10 +1,13 @@
 // Finding any thread at the desk, to add it to the issue.
 import test_tabs { BrowserTab, css }
-import server/scenarios { wait }
+import server/scenarios { TestClient, wait }
 import ./account { joined, signed_in }
+import ./drafting { add_pick }
 import ./main { play }
+import ./outcomes { record_outcome }
 import ./publishing { published }
 import ./threads { started }
+import ./desk
 
 with scenarios
 
@@ -45,5 +48,62 @@ test "an editor adds a quiet thread, though eight newer titles have its word" wi
     expect add_found(tab, "Parking", is_plain_parking)
     expect tab.attribute(css(".picks .source"), "href") == "/threads/{parking}"
     expect not add_found(tab, "Parking", is_plain_parking)
+  })
+}
+
+test "an editor tells the first of thirty threads with one title from the rest" with test_tabs {
+  set_time_limit(2m)
+  play(() => {
+    (ann, bo) = (joined("ann"), joined("bo"))
+    anns = started(ann, "Parking")
+    var bos = List<Text>()
+    for _ in 0..30 {
+      wait(23h, jumps: 1)
+      bos.push(started(bo, "Parking"))
+    }
+
+    ed = signed_in("admin")
+    add_pick(ed, anns)
+    tab = ed.open_tab("/desk")
+    expect all_offered(tab, "Parking").count(it => it.contains("bo · ")) == 30
+    expect not add_found(tab, "parking", it => it.contains("ann · "))
+    expect add_found(tab, "Parking", it => it.contains("bo · Mar 2, 2027"))
+    expect picked_ids(ed) == [anns, bos[0]]
+  })
+}
+
+// Every thread that's offered for these words, in order.
+fn all_offered(tab: BrowserTab, words: Str) -> List<Text> {
+  tab.type(field, words)
+  var seen = List<Text>()
+  loop {
+    seen.append(options(tab).filter(it => it != "Older matches" and it != "Newer matches"))
+    if not options(tab).has("Older matches") { return seen }
+    tab.click("Older matches")
+  }
+}
+
+fn picked_ids(ed: TestClient) -> List<Text> {
+  ed.send(Server.desk.overview()).picks.map(it => it.thread_id)
+}
+
+// The sizes are on both sides of a full page. One member starts all the threads within seconds.
+test "each thread that isn't in the issue is offered once, unlike any other, and is the one added"
+    with test_tabs {
+  set_time_limit(3m)
+  (size, words) = (each(1, 8, 9, 16, 17), each(" ", "parking"))
+  play(() => {
+    (bo, ed) = (joined("bo"), signed_in("admin"))
+    owed = started(bo, "Parking")
+    _ = published(ed, [owed])
+    record_outcome(bo, owed, :resolved)
+    ids = List.filled_by(size + 1, i => bo.send(Server.threads.start("Parking", "Bay {i}?")))
+    add_pick(ed, ids[size])
+
+    tab = ed.open_tab("/desk")
+    offered = all_offered(tab, words)
+    expect offered.size == size and Set.of(offered).size == size
+    expect add_found(tab, "PARKING", it => it.contains("Bay 0?"))
+    expect picked_ids(ed) == [ids[size], ids[0]]
   })
 }
