@@ -57,6 +57,9 @@
 34. An outcome that an issue has reported is never undone, even if that issue was its thread's first. Its starter is told to record a change instead.
 35. An undone outcome still counts toward its thread's ten changes in 24 hours. Undoing doesn't count as one, and that limit never refuses it.
 
+### Picking a thread
+36. An editor can pick any thread that isn't in the issue, while there's a place, however many share its words or its title.
+
 ## Other rules that a user would notice
 - Visitors read only the digest, and not the forum. Anyone may join, though.
 - A person's name and a thread's title each need a character that can be seen.
@@ -84,7 +87,8 @@
 - Follow-ups are in the order that their threads were started. The editor orders the picks.
 - A pick that's moved ahead of one that has just been deleted, or become a follow-up, takes its place. If that one has just been taken out, it goes last.
 - Someone has "joined in since the last issue" if they've written a post in the thread since then, including its first, and whether or not they had posted in it before. Editing a post or recording an outcome doesn't count, and nor does a post that was removed.
-- Up to eight threads are suggested, and a tie goes to the one with the latest post. An editor can also pick any other thread, including one that has been featured and hasn't changed.
+- Up to eight threads are suggested, and a tie goes to the one with the latest post. An editor can also pick one that has been featured and hasn't changed.
+- "Add any other thread" offers eight matches at a time, the most recently active first, with "Older matches" if there are more. Each shows who started it and when, its number of posts, and how its earliest post begins.
 - Unsaved typing belongs to one editor in one browser, and counts in all of its tabs. If another editor saves a story's first line meanwhile, the desk may only show the typing, to copy or discard.
 - An issue is published only as its editor last previewed it, and is signed by whoever publishes it.
 - An outcome is Resolved, Partly resolved or Fell through, with a note. A later one can also reopen the thread.

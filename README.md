@@ -73,6 +73,7 @@ Privacy:
 Run `stet test --scripts` for these.
 
 - That an issue has its editor's picks, in their order. Also the order among the follow-ups, that a seventh pick is refused, the suggestions, which picks the desk lists, and which open stories the front page has. Generated steps by two editors and two members, on ten threads, are compared with a plain model, and a test makes sure that they reach each of its refusals.
+- That the desk's search offers each thread that isn't in the issue once, shows what tells it from others with its title, and adds the one that was chosen.
 - That the desk loads, and that a valid line, outcome or deletion isn't refused.
 - That a post within the limit is accepted, the wait that a refusal gives, and that posts from before there was a limit are counted too.
 - Which spellings count as one name, and that a free name is accepted.

@@ -107,3 +107,30 @@ test "each thread that isn't in the issue is offered once, unlike any other, and
     expect picked_ids(ed) == [ids[size], ids[0]]
   })
 }
+
+test "the keys turn the pages both ways, and new words start from the first" with test_tabs {
+  play(() => {
+    bo = joined("bo")
+    for i in 0..9 {
+      _ = started(bo, "Bay {i}")
+      wait(1m)
+    }
+
+    tab = signed_in("admin").open_tab("/desk")
+    tab.type(field, "bay")
+    first_page = options(tab)
+    for key in ["up", "enter"] { tab.press(key) }
+    expect tab.texts(css(".turn, .match > *")) == [
+      "Newer matches",
+      "Bay 0",
+      "bo · Mar 1, 2027, 9:00:00 AM · 1 post",
+      "What does everyone think?",
+    ]
+
+    for key in ["down", "enter"] { tab.press(key) }
+    expect options(tab) == first_page
+    tab.click("Older matches")
+    tab.type(field, "ba")
+    expect options(tab) == first_page
+  })
+}

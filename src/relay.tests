@@ -66,9 +66,12 @@ pub fn subscribe(name: Str) {
 
 fn serve() {
   listener = net.listen("127.0.0.1", 2525) catch _ { panic("the port is free") }
-  tasks.workers(() => listener.next_client(), client => {
-    _ = converse(client) catch _ {}  // The server may hang up at any time.
-  })
+  tasks.workers(
+    () => listener.next_client(),
+    client => {
+      _ = converse(client) catch _ {}  // The server may hang up at any time.
+    },
+  )
 }
 
 fn converse(client: net.Conn) {

@@ -70,8 +70,8 @@ test "a follow-up or a pick is neither suggested nor found" {
     record_outcome(ed, bridge, :resolved)
     add_pick(ed, started(ed, "Old pool"))
     expect ranking(ed).is_empty()
-    expect ed.send(Server.suggestions.find("old")).map(it => it.title) == ["Old fair"]
-    expect ed.send(Server.suggestions.find("new")).is_empty()
+    expect ed.send(Server.suggestions.find("old")).threads.map(it => it.title) == ["Old fair"]
+    expect ed.send(Server.suggestions.find("new")).threads.is_empty()
   })
 }
 
@@ -91,7 +91,7 @@ test "an editor adds suggested threads and a quiet one, until the issue is full"
 
     tab.click("Add Pool")
     tab.type("Add any other thread", "quiet")
-    tab.click("Quiet corner")
+    tab.click(css("[role=option] strong", text: "Quiet corner"))
     expect tab.texts(css(".picks .source")) == ["Pool", "Quiet corner"]
 
     for number in 3..=6 { add_pick(ed, started(ann, "Pick {number}")) }

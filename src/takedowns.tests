@@ -31,7 +31,7 @@ test "only an editor takes down a title, which no search then finds, and its sta
     ed.send(taking_down)
     expect bo.send(Server.forum.list()).threads.map(it => it.title) == ["Title removed"]
     expect bo.send(Server.forum.list(:everything, "zebra")).threads.is_empty()
-    expect ed.send(Server.suggestions.find("zebra")).is_empty()
+    expect ed.send(Server.suggestions.find("zebra")).threads.is_empty()
     expect anonymous().send(Server.digest.read_issue(1)).contents == first
 
     _ = ann.send(Server.threads.rename(id, Edit.of("Title removed", "Bridge")))

@@ -1,10 +1,8 @@
 // The threads that an editor might add to the next issue.
-import calls
 import icons { Icon }
-import widgets/combobox
 import ../../src/drafting
-import ../../src/forum { Search }
 import ../../src/suggestions { Suggestion }
+import ./thread_finder { ThreadFinder }
 
 pub view SuggestionsPanel(number: Int, ranked: List<Suggestion>, is_full: Bool) {
   live period = period_before(number)
@@ -56,26 +54,4 @@ view SuggestionRow(suggestion: Suggestion, most_people: Int, is_full: Bool, on.a
       <Icon name={icons.plus}/>"Add"
     </button>
   </div>
-}
-
-view ThreadFinder(number: Int) {
-  var search: Search = ""
-  live answer = Server.suggestions.find(@search)
-  live found = calls.keep_previous(@answer)
-
-  <combobox.Combobox
-    aria-label="Add any other thread"
-    placeholder="Add any other thread…"
-    maxlength="120"
-    text={@search}
-    options={@found.value else []}
-    no_options="No threads match."
-    on.input={if Search.of(value) is some(typed) { @search = typed }}
-    on.pick={
-      @search = ""
-      await Server.drafting.pick(number, value.thread_id)
-    }
-  >
-    view row(thread) { {thread.title} }
-  </combobox.Combobox>
 }
