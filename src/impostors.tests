@@ -46,6 +46,45 @@ test "no route gives out another account's name, even a disabled or an invited o
   })
 }
 
+const hidden = "A name can't have hidden characters, such as blanks or direction marks."
+
+test "no route gives out a name that only unseen characters or a Turkish I tell from another" {
+  set_time_limit(2m)
+  play(() => {
+    admin = signed_in("admin")
+    for i, name in ["Ann Lee", "Işık", "Ali"] {
+      admin.send(Server.people.invite(name, "member{i}@example.com", :member))
+    }
+
+    route = each(Route.join, :invite, :rename_account)
+    if route == :rename_account {
+      _ = admin.send(Server.account.rename(Edit.of("Admin", "Margaret")))
+      admin.send(Server.people.invite("Admin", "other@example.com", :member))
+    }
+
+    for (name, reason) in [
+      ("Admin\u{fffc}", taken),
+      ("\u{202e}nimdA", hidden),
+      ("Ann\u{2800}Le\u{1160}e", taken),
+      ("IŞIK", taken),
+      ("ALİ", taken),
+    ] {
+      expect save_by(route, name) fails e and e.message == reason
+    }
+  })
+}
+
+test "names in any language work, and Işık can respell theirs in capitals" {
+  play(() => {
+    ann = joined("ann")
+    _ = joined("lee").send(Server.account.rename(Edit.of("lee", "Ann Lee")))
+    for name in ["Ann Leeds", "דנה לוי", "김민수", "علی\u{200c}رضا", "Işık", "IŞIK"] {
+      was = ann.send(Server.account.my_name())
+      expect ann.send(Server.account.rename(Edit.of(was, name))) == name
+    }
+  })
+}
+
 test "someone can respell their name, and it's free once they've left it" {
   play(() => {
     (ann, bo) = (joined("ann"), joined("bo"))

@@ -20,7 +20,8 @@ pub fn save_by(route: Route, label: Str) {
       anonymous().send(Server.account.join(label, email, "a-password", mailed_code("ann", since)))
     }
     :join | :invite => admin.send(Server.people.invite(label, "ann@example.com", :member))
-    :rename_account => _ = admin.send(Server.account.rename(Edit.of("Admin", label)))
+    :rename_account =>
+      _ = admin.send(Server.account.rename(Edit.of(admin.send(Server.account.my_name()), label)))
     :start_thread => _ = started(admin, label)
     :rename_thread =>
       _ = admin.send(Server.threads.rename(started(admin, "A"), Edit.of("A", label)))
@@ -31,8 +32,16 @@ test "no route saves a name or a title that can't be seen" {
   set_time_limit(2m)
   play(() => {
     route = Route.all[each(0..Route.all.size)]
-    unseen =
-      each("\u{200b}", "\u{feff} \u{2060}", "\u{ad}", "\u{202e}", "\u{3164}", "\u{2800}", "\u{7}")
+    unseen = each(
+      "\u{200b}",
+      "\u{feff} \u{2060}",
+      "\u{ad}",
+      "\u{202e}",
+      "\u{3164}",
+      "\u{2800}",
+      "\u{7}",
+      "\u{fffc}",
+    )
     expect save_by(route, unseen) fails e
       and e.message == "A name or a title needs something that people can see."
   })
