@@ -2,7 +2,7 @@ import server/private_rows { Private }
 import ../share/verdicts { Change }
 import ./state { Outcome, Post, Thread, broken_rule }
 
-fn thread_by(starter_id: Str) -> Thread {
+pub fn thread_by(starter_id: Str) -> Thread {
   Thread { title: "The bridge", starter_id, started: Moment.epoch(), last_active: Moment.epoch() }
 }
 
