@@ -31,7 +31,7 @@
 
 ### Abuse
 16. No member writes more than 100 posts in any 24 hours, counting a thread's first post. Removing a post, deleting its thread or restarting gives none back. Editors and admins have no limit.
-17. Nobody gets another account's name by joining, invitation or renaming, even a disabled or invited one's. Capitals, invisible characters, how an accent is encoded, spaces at either end, and the kind and number of spaces between words make no difference. Anyone may respell their own name, accounts that already share one keep it, and an admin who's added as the server starts is never refused.
+17. Every new name can be seen, and nobody gets another account's name by joining, invitation or renaming, even a disabled or invited one's. Capitals, invisible characters, how an accent is encoded, spaces at either end, and the kind and number of spaces between words make no difference, and I, İ, i and ı are one letter. Anyone may respell their own name, accounts that already share one keep it, and an admin who's added as the server starts is never refused.
 18. Only an editor or an admin takes words down, and only as they saw them. It can't be undone. The words become "Title removed", "Note removed" or "Name removed", and are then neither sent to anyone nor found by a search. Any number of people can be "Name removed".
 19. Taking words down never changes a verdict, its date, what's owed, a published issue or what's saved in the draft, and no line needs saving again.
 
@@ -62,10 +62,11 @@
 
 ## Other rules that a user would notice
 - Visitors read only the digest, and not the forum. Anyone may join, though.
-- A person's name and a thread's title each need a character that can be seen.
+- A new name or thread title needs a character that can be seen.
 - A post has an "Editor" badge if its author is now an editor or an admin, even a disabled one.
 - "Name removed" is nobody's name, so anyone may also choose it.
-- In a name, a blank Braille cell or a Hangul filler counts both as a space and as nothing.
+- A new name can't have a control character, a direction mark or a blank, which is a character such as U+FFFC, an empty Braille cell or a Hangul filler, or one that's private or unassigned. The joiners, word breaks and variation selectors that languages need are allowed.
+- Saved names and titles stay as they are. Each blank in a saved name counts both as a space and as nothing, so an account that was saved as "Admin" with U+FFFC shares the name "Admin", and may respell it.
 - Someone who joins is told that their name is taken once they've entered their code, so a visitor can't look up members' names. The code still works for another name.
 - A post that's over the limit saves nothing and keeps its typing, and its author is told how long to wait, to the minute. They can still edit and remove posts, and record outcomes.
 - What an editor wrote in the last 24 hours counts toward the limit if they become a member.

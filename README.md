@@ -29,7 +29,7 @@ The forum:
 - Nobody posts under another's account, or changes another's post or title. Only an editor removes another's post, deletes a thread, or makes another's title "Title removed".
 - No member writes more than 100 posts in 24 hours, counting those that were removed.
 - Each change to a thread's title, posts or outcomes raises its revision, which is a count that tells a changed thread from the one that an editor saw.
-- Nobody gets a name that counts as the same as another account's. The exceptions are "Name removed", a name that they already shared, and an admin who's added as the server starts. Which spellings count as the same is only tested, and REVIEWS.md has some that get through.
+- Nobody gets a name that counts as the same as another account's. The exceptions are "Name removed", a name that they already shared, and an admin who's added as the server starts. Which spellings count as the same is only tested.
 
 Mail to readers:
 - An address is only subscribed, to every issue or to a story, by using up a live link that was made for that address and that choice. It starts with the next issue. A link lasts 24 hours, and works once.
@@ -64,7 +64,7 @@ Privacy:
 **No index, sum or limit in the page's own code can make it panic,** whatever is in its address, its fields or a reply (site/src/app.stet). That doesn't cover Stet's parts.
 
 ## What's only checked
-- As each change is saved: that only an editor or an admin sets someone else's name, that they can only change it to "Name removed" unless its owner has yet to accept an invitation, and that a new name or thread title has a character that can be seen.
+- As each change is saved: that only an editor or an admin sets someone else's name, that they can only change it to "Name removed" unless its owner has yet to accept an invitation, that a new name or thread title has a character that can be seen, and that a new name has no blank or direction mark.
 - As each change is saved, and as a new release starts: that an issue's sent, waiting, failed and dropped mails add up to the number that were owed.
 - As a new release starts: that the issues which were saved before it agree with the forum's outcomes and with what's owed. If they don't, it refuses to start (`stet doc STORE-RULES.invariants`).
 - By the compiler: that only the functions listed in src/main.stet open or make a saved post or draft, and that no change skips its proof.
@@ -76,7 +76,7 @@ Run `stet test --scripts` for these.
 - That the desk's search offers each thread that isn't in the issue once, shows what tells it from others with its title, and adds the one that was chosen.
 - That the desk loads, and that a valid line, outcome or deletion isn't refused.
 - That a post within the limit is accepted, the wait that a refusal gives, and that posts from before there was a limit are counted too.
-- Which spellings count as one name, and that a free name is accepted.
+- Which spellings count as one name, which characters can't be seen, and that a free name in any of several scripts is accepted.
 - Whose name an editor may take down, and that words which were taken down are on no screen and in none of the forum's rows. The draft and the issues keep their own copies, as do backups, and the store's files do for a day or two.
 - That the forum's filters and the reminder follow an undo, what each refusal says, and undoing from two tabs, through crashes and while an issue is being published.
 - That publishing works in races, through crashes, with 624 follow-ups, and while readers come and go.
@@ -94,7 +94,7 @@ The page uses Stet's look, dialog, menus, tabs, toasts, combobox, sortable, data
 ## Putting it online
 A member may write 100 posts in 24 hours. That doesn't stop someone with many accounts, who can still fill the server's memory. To admit people by invitation only, set `anyone_may_join` to false in share/joining.stet, and release again. Editors then invite each person under People.
 
-Nobody can take a name that's in use, but lookalike letters aren't guessed at. "Admin" with a Cyrillic А is another name, and so is one that's typed backward and turned round by a direction mark. Only an editor's or an admin's posts have the "Editor" badge.
+Nobody can take a name that's in use, but lookalike letters aren't guessed at. "Admin" with a Cyrillic А is another name. A name that an earlier release saved backward, behind a direction mark, stays until it's changed or taken down. Only an editor's or an admin's posts have the "Editor" badge.
 
 ### Mail
 **One visitor can close the form for mail for a day,** by entering 1,000 addresses, since there's no limit for each visitor. Readers who have confirmed aren't affected.

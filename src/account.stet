@@ -33,9 +33,11 @@ pub fn set_name(edit db: State, user_id: Str, name: UserName) {
 // Anyone may respell their own name, even one that they already share.
 fn is_taken(db: State, user_id: Str, name: Str) -> Bool {
   current = db.names.get(user_id)
-  name != removed.name and spelling.keys(name).any(key => {
-    is_theirs = current is some(was) and spelling.keys(was).has(key)
-    not is_theirs and db.names.count_by(it => it.spelling, key) > 0
+  namesakes = db.names.all_with_key(it => it.spelling, spelling.key(name)).keys()
+  name != removed.name and namesakes.any(holder => {
+    theirs = name_of(db, holder)
+    is_shared = current is some(was) and spelling.are_same(was, theirs)
+    holder != user_id and not is_shared and spelling.are_same(name, theirs)
   })
 }
 

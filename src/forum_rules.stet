@@ -24,9 +24,12 @@ pub fn names_are_not_borrowed(before: State, after: State, tx: Tx) -> Bool {
   after.names.all_changes(before.names, (id, old_name, new_name) => {
     if old_name is none and id == tx.user_id and tx.role >= Role.admin.rank() { return true }
     if new_name == removed.name { return true }
-    spelling.keys(new_name else return true).all(key => {
-      (old_name is some(was) and spelling.keys(was).has(key))
-        or after.names.all_with_key(it => it.spelling, key).keys().all(holder => holder == id)
+    name = new_name else return true
+    after.names.all_with_key(it => it.spelling, spelling.key(name)).keys().all(holder => {
+      theirs = after.names.get(holder) else return true
+      holder == id
+        or not spelling.are_same(name, theirs)
+        or (old_name is some(was) and spelling.are_same(was, theirs))
     })
   })
 }
@@ -81,6 +84,14 @@ pub fn labels_can_be_seen(before: State, after: State) -> Bool {
       it => it.title,
       title => writing.can_be_seen(title),
     )
+}
+
+pub fn names_hide_nothing(before: State, after: State) -> Bool {
+  after.names.all_new_values(
+    before.names,
+    it => it,
+    name => not spelling.has_hidden_characters(name),
+  )
 }
 
 pub fn starters_record_outcomes(before: State, after: State, tx: Tx) -> Bool {

@@ -206,9 +206,23 @@ test "each change to a thread raises its revision" {
 
 test "a thread that was saved with an invisible title can still be replied to, and renamed" {
   var before = sample()
-  before.threads.put("bridge", Thread { ..thread_by("ann"), title: "\u{200b}" })
-  changed = Thread { ..thread_by("ann"), title: each("\u{200b}", "The bridge"), revision: 1 }
+  title = each("\u{200b}", "\u{fffc}")
+  before.threads.put("bridge", Thread { ..thread_by("ann"), title })
+  changed = Thread { ..thread_by("ann"), title: each(title, "The bridge"), revision: 1 }
   expect broken_rule(before, "ann", :member, db => db.threads.put("bridge", changed)) == ""
+
+  removed_title = Thread { ..changed, title: "Title removed" }
+  expect broken_rule(before, "ed", :editor, db => db.threads.put("bridge", removed_title)) == ""
+}
+
+test "a saved name that would now be refused can be kept, or changed" {
+  var before = State {}
+  names: [Str] = ["Işık", "IŞIK", "Admin", "Admin\u{fffc}", "\u{202e}nimdA", "\u{fffc}"]
+  for name in names { before.names.put(name, name) }
+  for id in names {
+    name = each(id, "Someone new")
+    expect broken_rule(before, id, :member, db => db.names.put(id, name)) == ""
+  }
 }
 
 test "nobody gets another account's name, apart from an admin who's added at a start" {

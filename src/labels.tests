@@ -51,6 +51,14 @@ test "every route saves one in any script, even with invisible characters in it"
   set_time_limit(2m)
   play(() => {
     route = Route.all[each(0..Route.all.size)]
-    save_by(route, each("?", "語", "⠁\u{2800}⠃", "نامه\u{200c}ها", "👩\u{200d}🔧"))
+    save_by(route, each("?", "語", "⠁ ⠃", "نامه\u{200c}ها", "👩\u{200d}🔧"))
+  })
+}
+
+test "a blank Braille cell is refused in a name, but not in a title" {
+  play(() => {
+    route = Route.all[each(0..Route.all.size)]
+    if route is :start_thread | :rename_thread { return save_by(route, "⠁\u{2800}⠃") }
+    expect save_by(route, "⠁\u{2800}⠃") fails e and e.message.contains("hidden characters")
   })
 }

@@ -1,5 +1,3 @@
-fn are_same(one: Str, other: Str) -> Bool { keys(one).any(it => keys(other).has(it)) }
-
 const unseen: [Str] = [
   "", "\u{200b}", "\u{200d}", "\u{feff}", "\u{ad}", "\u{202e}", "\u{34f}", "\u{fe0f}", "\u{e0041}",
   "\u{fff9}", "\u{7}", "\u{3164}", "\u{2800}",

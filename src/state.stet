@@ -19,15 +19,12 @@ import ./spelling
 // A form shows the message that follows each `where`.
 pub type UserName = Text where writing.fits(it, 100), "Enter a name of up to 100 characters."
 
-// This isn't a unique index, since some accounts already shared a name before that was refused.
+// This isn't a unique index, since two names can share a key, and some accounts already shared a
+// name before that was refused.
 pub data NameIndexes { spelling: store.Index<Text> }
 
 pub NameIndexes is store.Indexes<Text, UserName> {
-  fn add_keys(edit self, _id: Text, name: UserName) {
-    keys = spelling.keys(name)
-    @spelling.add(keys[0])
-    @spelling.add(keys[1])
-  }
+  fn add_keys(edit self, _id: Text, name: UserName) { @spelling.add(spelling.key(name)) }
 }
 
 pub type Title = Text where writing.fits(it, 120), "Enter a title of up to 120 characters."
@@ -190,6 +187,12 @@ pub State is saved_state.Stored {
       "a new name or thread title can be seen",
       forum_rules.labels_can_be_seen(before, after),
       message: "A name or a title needs something that people can see.",
+    )
+
+    tx.guard_rule(
+      "a new name has no hidden characters",
+      forum_rules.names_hide_nothing(before, after),
+      message: "A name can't have hidden characters, such as blanks or direction marks.",
     )
 
     kept_names = tx.keeps_rule(

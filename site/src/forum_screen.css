@@ -7,3 +7,6 @@ li small > span { white-space: nowrap }
 @media (width < 40rem) {
   .filters > input { flex-grow: 1 }
 }
+
+/* An earlier release may have saved a title that takes up no room, and it still has to be clicked. */
+li .thread-title { display: block }
