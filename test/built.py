@@ -9,10 +9,16 @@ import uuid
 
 URL = os.environ["URL"].rstrip("/")
 EMAIL, PASSWORD = "admin@example.com", "a-long-password"
-browser = urllib.request.build_opener(urllib.request.HTTPCookieProcessor())
 
 
-def call(export, **arguments):
+def new_browser():
+    return urllib.request.build_opener(urllib.request.HTTPCookieProcessor())
+
+
+admin = new_browser()
+
+
+def call(export, browser=admin, **arguments):
     headers = {"Content-Type": "application/json", "Idempotency-Key": uuid.uuid4().hex, "Origin": URL}
     body = json.dumps(arguments, ensure_ascii=False).encode()
     with browser.open(urllib.request.Request(f"{URL}/_calls/{export}", body, headers), timeout=30) as reply:
@@ -22,7 +28,7 @@ def call(export, **arguments):
 def wait_until_serving():
     for _ in range(300):
         with contextlib.suppress(OSError):
-            return browser.open(f"{URL}/healthz", timeout=5).close()
+            return admin.open(f"{URL}/healthz", timeout=5).close()
         time.sleep(0.1)
     raise SystemExit("the server didn't start")
 
