@@ -1,6 +1,7 @@
 // Turning the editors' manuscript into an issue.
 import calls { Seen }
 import server/backend { Staff, Tx }
+import server/jobs
 import ../share/limits { max_picks }
 import ./access
 import ./account
@@ -51,6 +52,10 @@ export mutation publish(editor: Staff, edit db: State, edit tx: Tx, seen: Seen<C
   claim if back_issues.are_numbered_from_one(old db) and editor.id == tx.user_id {
     if preview(editor, old db) returns current { succeeds == (current == :ready(seen.value)) }
   }
+
+  // It saves no row and no job for each reader, so it needs no more room for having many.
+  claim identical(db.outbox, old db.outbox) and identical(db.readers, old db.readers)
+  claim never uses jobs.Queue.add
 
   number = seen.value.number
   manuscript = access.manuscript_for(db, editor, number)
