@@ -42,7 +42,7 @@
 21. An address gets something only once Confirm has been pressed on a link that was mailed to it. A link works once, for 24 hours. Capitals don't distinguish addresses.
 22. An address gets at most three such links in 24 hours, and at most 1,000 unexpired requests wait. The form answers alike for every valid address, and refuses a thread that was never featured like one that doesn't exist.
 23. A published issue is owed exactly once to each address that had confirmed that it wants some of it, and to no other. One that takes every issue gets it whole, and any other gets the follow-ups of the stories that it follows. Following outlasts any verdict.
-24. Publishing never waits for mail or fails because of it, and a change in who would get an issue never holds it up.
+24. Publishing never waits for mail or fails because of it. An issue that would come out with no readers comes out with them, and its mail waits for room if it has to. A change in who would get an issue never holds it up.
 25. No crash loses mail that's owed. It's given up only for an unknown address, after three days, or because its reader stopped it, and an address whose mail failed stays subscribed. A reader gets a second copy only if the relay's acceptance was lost.
 26. No kind of mail waits for another, and a refused mail holds up no other. Behind up to nine addresses at which the relay hangs, a code to join, an invitation or a link to reset a password goes within a minute.
 27. No sending begins of what a reader has stopped. Waiting mail loses it, and is dropped if nothing's left. Stopping everything also cancels the address's unconfirmed requests.
@@ -109,6 +109,6 @@
 - Beyond rule 26, each waiting mail at which the relay hangs can hold up others of its kind: account mail for about 8 seconds, a link to confirm for about 2, and an issue for up to 30. README.md has the details.
 - If the relay takes over 50 seconds to accept a code, an invitation or a link to reset a password, it's sent again with a new code.
 - A 5.1.1 or 5.1.2 in answer to the sender's address is tried again, since the relay hasn't heard the recipient yet. So is one that comes with a 4xx code, or later in the reply than its first word.
-- A mail's three days run from when its issue came out, and it gets one last try after that. While mail isn't set up, it just waits.
+- A mail's three days run from when it's queued, which is as its issue comes out unless it had to wait for room, and it gets one last try after that. While mail isn't set up, it just waits.
 - A story's followers include those who also take every issue. An issue that was owed to nobody has no numbers.
 - Neither the page for confirming nor the one for stopping shows the address.

@@ -33,10 +33,10 @@ The forum:
 
 Mail to readers:
 - An address is only subscribed, to every issue or to a story, by using up a live link that was made for that address and that choice. It starts with the next issue. A link lasts 24 hours, and works once.
-- Publishing queues one mail for each address that's subscribed to some of the issue, and for no other. An issue is never queued at any other time.
+- An issue comes out with every address in its backlog, which is the list of those whose mail has yet to be queued. An address leaves that once. It's queued one mail then if it's subscribed to some of the issue, and otherwise none. Mail is never queued in any other way.
 - A queued mail is dropped once its address is subscribed to none of it.
 
-The rest of a mail's way is only tested: that a link goes only to its address and can't be used without its code, that Confirm subscribes and Stop unsubscribes, that a subscription lasts until it's stopped, and that queued mail is sent, with just the parts that its reader still wants.
+The rest of a mail's way is only tested: that a link goes only to its address and can't be used without its code, that Confirm subscribes and Stop unsubscribes, that a subscription lasts until it's stopped, that a backlog empties once there's room, and that queued mail is sent, with just the parts that its reader still wants.
 
 **Read in order, the issues give each change of a featured thread exactly once,** apart from those that are still owed (src/back_issues.stet). That includes the changes before its first story, of which the page shows only the last verdict. A story is marked as a follow-up if it was owed, and not otherwise. This proof begins with an empty store.
 
@@ -49,6 +49,7 @@ The digest:
 - The desk's follow-ups are just the threads that are owed. For each story, the desk is sent every outcome that readers haven't been told.
 - A line is saved as its editor sent it, and only if its count of outcomes is current. No other change to the draft rewords a line or marks it as current.
 - An issue can be previewed if it has a title, a story, at most six picks and a current line for each story, and not otherwise. Publishing saves what the editor previewed. It's refused if that preview is out of date, and not otherwise.
+- Publishing queues no mail, and changes no reader's row. That it works on a full server is only tested.
 
 The forum:
 - An outcome is saved as its starter sent it, with the time that they did, and only if its count is current. It's never its thread's eleventh in 24 hours, counting those that were undone.
@@ -65,12 +66,12 @@ Privacy:
 
 ## What's only checked
 - As each change is saved: that only an editor or an admin sets someone else's name, that they can only change it to "Name removed" unless its owner has yet to accept an invitation, that a new name or thread title has a character that can be seen, and that a new name has no blank or direction mark.
-- As each change is saved, and as a new release starts: that an issue's sent, waiting, failed and dropped mails add up to the number that were owed.
+- As each change is saved, and as a new release starts: that an issue's sent, waiting, failed and dropped mails add up to the number that were owed. While it has a backlog, the mail in that is taken to be the rest.
 - As a new release starts: that the issues which were saved before it agree with the forum's outcomes and with what's owed. If they don't, it refuses to start (`stet doc STORE-RULES.invariants`).
 - By the compiler: that only the functions listed in src/main.stet open or make a saved post or draft, and that no change skips its proof.
 
 ## What's only tested
-Run `stet test --scripts` for these.
+Run `stet test --scripts` for these. The two scripts in slow/ are run by hand, and each says how.
 
 - That an issue has its editor's picks, in their order. Also the order among the follow-ups, that a seventh pick is refused, the suggestions, which picks the desk lists, and which open stories the front page has. Generated steps by two editors and two members, on ten threads, are compared with a plain model, and a test makes sure that they reach each of its refusals.
 - That the desk's search offers each thread that isn't in the issue once, shows what tells it from others with its title, and adds the one that was chosen.
@@ -79,7 +80,8 @@ Run `stet test --scripts` for these.
 - Which spellings count as one name, which characters can't be seen, and that a free name in any of several scripts is accepted.
 - Whose name an editor may take down, and that words which were taken down are on no screen and in none of the forum's rows. The draft and the issues keep their own copies, as do backups, and the store's files do for a day or two.
 - That the forum's filters and the reminder follow an undo, what each refusal says, and undoing from two tabs, through crashes and while an issue is being published.
-- That publishing works in races, through crashes, with 624 follow-ups, and while readers come and go.
+- That publishing works in races, through crashes, with 624 follow-ups, and while readers come and go. slow/full_memory.py tries it on a full server with 5,000 readers, and src/backlog.tests has readers confirm and stop while mail waits for room.
+- That an earlier release's names, titles and waiting mail still work (slow/upgrade.py).
 - What each reader's mail says, and the editors' numbers. Generated steps in which readers confirm and stop while the relay comes and goes are compared with a plain model.
 - That only an unknown address loses a mail of any kind, at each stage of handing it over, and that refused mail holds up no other.
 - That mail outlasts crashes and outages, when it fails, that other mail doesn't wait behind 5,000 readers, and how long each kind waits behind addresses at which the relay hangs.
@@ -116,7 +118,7 @@ A code isn't sent once its request is an hour old, so a stranger who asks for so
 
 Mail programs offer one-click Unsubscribe only if SITE_URL is https and the relay signs mail with DKIM.
 
-Publishing saves all of an issue's mail in the same change. With 5,000 readers and 624 follow-ups that took 0.2 s, and the server stayed under 90 MB. A server whose memory is full refuses to publish, with or without readers.
+Publishing only counts an issue's readers, and its mail is then queued 200 addresses at a time. So it needs no more room for having readers: on a 256 MB server that had begun to refuse posts, an issue of 120 stories for 5,000 readers came out in under 0.1 s. The mail waits for room if it has to, and the editors see it as waiting. A server that's fuller still can refuse an editor too.
 
 ### Releasing
 Stet's pages are experimental, and `stet doc KNOWN.pages` lists their known bugs.

@@ -26,10 +26,10 @@ pub fn is_blank(character: Char) -> Bool {
 
 const blanks: [Char] = [
   '\u{115f}', '\u{1160}', '\u{3164}', '\u{ffa0}',  // Hangul fillers
-  '\u{2800}',  // an empty Braille cell
-  '\u{303f}',  // an ideographic half fill
-  '\u{fffc}',  // the place of an object
-  '\u{13441}', '\u{13442}',  // hieroglyphic blanks
-  '\u{16fe4}',  // a Khitan filler
-  '\u{1d159}',  // a musical note with no head
+  '\u{2800}',                                      // an empty Braille cell
+  '\u{303f}',                                      // an ideographic half fill
+  '\u{fffc}',                                      // the place of an object
+  '\u{13441}', '\u{13442}',                        // hieroglyphic blanks
+  '\u{16fe4}',                                     // a Khitan filler
+  '\u{1d159}',                                     // a musical note with no head
 ]

@@ -34,7 +34,7 @@ export query reports(_: Staff, db: State) -> List<Report> {
     number,
     title: db.issues.read(number, it => copy it.title) else panic("only a published issue is owed"),
     sent: tally.sent,
-    waiting: db.outbox.count_under(number),
+    waiting: tally.waiting(),
     failed: tally.failed,
     dropped: tally.dropped,
   })

@@ -1,6 +1,7 @@
 import ../share/verdicts { Change, Verdict }
 import ./forum_rules { force_undo }
 import ./manuscript { WriteUp }
+import ./reader { Backlog }
 import ./state { Outcome, Thread, broken_rule }
 
 const wording = Wording { headline: "A headline", line: "A line." }
@@ -24,6 +25,7 @@ pub fn issue_of(stories: [Story]) -> Issue {
 
 // Saves an issue without any of the checks that publishing makes.
 pub fn force_issue(edit db: State, stories: [Story]) {
+  db.backlogs.put(db.issues.size() + 1, Backlog { due: Moment.epoch() })
   db.issues.insert(db.issues.size() + 1, issue_of(stories))
   for it in stories { db.told.put(it.thread_id, db.history(it.thread_id).size) }
 }

@@ -45,6 +45,7 @@ fn needs_no_draft<T, E>(db: State, query: fn(State) -> T fails E) -> ProofOnly<B
     manuscripts: store.Table(),
     readers: store.Table(),
     requests: store.Table(),
+    backlogs: store.Table(),
     outbox: store.Table(),
     tallies: store.Table(),
   }

@@ -52,10 +52,22 @@ pub RequestIndexes is store.Indexes<Text, Request> {
   }
 }
 
+// The part of an issue's mail that has yet to be put in the outbox. That's a mail for each address,
+// starting at `from`, that wants some of the issue. Nothing that's confirmed later can add to it.
+pub data Backlog { from: Text = "", due: Moment }
+
+pub data BacklogIndexes { due: store.Due }
+
+pub BacklogIndexes is store.Indexes<Int, Backlog> {
+  fn add_keys(edit self, _number: Int, backlog: Backlog) { @due.add(backlog.due) }
+}
+
 pub type Fate = sent | failed | dropped
 
-// What has become of an issue's mail. The rest of what's owed is in the outbox.
+// What has become of an issue's mail. The rest of what's owed is in its backlog or the outbox.
 pub data Tally { owed: Int, sent: Int = 0, failed: Int = 0, dropped: Int = 0 }
+
+pub fn Tally.waiting(self) -> Int { @owed - @sent - @failed - @dropped }
 
 pub fn new_code() -> Text { codec.hex(Random.bytes(16)) }
 

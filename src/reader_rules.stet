@@ -5,26 +5,49 @@ import ./issue { Issue }
 import ./reader { Reader, Topic }
 import ./state { State }
 
-// The next rule keeps the outbox from having had any mail for this issue before.
+// A new issue's backlog has every address, and gives up none that wants it but to the outbox. The
+// next two rules keep the outbox from having had any of those before.
 pub fn issues_are_owed_to_their_readers(before: State, after: State) -> Bool {
-  after.issues.all_changes(before.issues, (number, _, new_issue) => {
-    issue = new_issue else return true
-    before.readers.all().keys().all(address => {
-      is_owed = wants(before.readers.get(address), number, issue)
-      after.outbox.has((number, address)) == (is_owed or before.outbox.has((number, address)))
+  starts_with_everyone = after.issues.all_changes(before.issues, (number, _, new_issue) => {
+    new_issue is none or after.backlogs.get(number)?.from == ""
+  })
+
+  starts_with_everyone
+    and after.backlogs.all_changes(before.backlogs, (number, old_backlog, now) => {
+      was = old_backlog else return true
+      issue = before.issues.get(number) else return true
+      after.readers.all().from(was.from).before(now?.from).keys().all(address => {
+        key = (number, copy address)
+        if wants(after.readers.get(address), number, issue) {
+          after.outbox.has(key)
+        } else {
+          before.outbox.has(key) or not after.outbox.has(key)
+        }
+      })
     })
+}
+
+// So an address that has left a backlog never comes back.
+pub fn only_publishing_owes_mail(before: State, after: State) -> Bool {
+  after.backlogs.all_changes(before.backlogs, (number, old_backlog, new_backlog) => {
+    now = new_backlog else return true
+    was = old_backlog else return after.issues.has(number) and not before.issues.has(number)
+    was.from <= now.from
   })
 }
 
-// So a mail that has left the outbox never comes back.
-pub fn only_publishing_owes_mail(before: State, after: State) -> Bool {
+pub fn mail_is_queued_once(before: State, after: State) -> Bool {
   after.outbox.all_changes(before.outbox, (key, _, waiting) => {
     (number, address) = key
     waiting is none
-      or (after.issues.has(number)
-        and not before.issues.has(number)
-        and before.readers.has(address))
+      or (after.readers.has(address)
+        and is_in_backlog(before, number, address)
+        and not is_in_backlog(after, number, address))
   })
+}
+
+fn is_in_backlog(db: State, number: Int, address: Str) -> Bool {
+  db.backlogs.get(number) is some(backlog) and backlog.from <= address
 }
 
 pub fn stopped_mail_is_dropped(before: State, after: State) -> Bool {
@@ -68,6 +91,9 @@ pub fn links_work_once_for_a_day(before: State, after: State, tx: Tx) -> Bool {
 // This is true of the rows themselves, so it's one of `State.invariants`.
 pub fn tallies_add_up(before: State, after: State) -> Bool {
   after.outbox.all_changes(before.outbox, (key, _, _) => adds_up(after, key.0))
+    and after.backlogs.all_changes(before.backlogs, (number, _, _) => {
+      not after.tallies.has(number) or adds_up(after, number)
+    })
     and after.tallies.all_changes(before.tallies, (number, was, now) => {
       adds_up(after, number) and (was is none or was?.owed == now?.owed)
     })
@@ -75,7 +101,8 @@ pub fn tallies_add_up(before: State, after: State) -> Bool {
 
 fn adds_up(db: State, number: Int) -> Bool {
   tally = db.tallies.get(number) else return false
-  tally.sent + tally.failed + tally.dropped + db.outbox.count_under(number) == tally.owed
+  counted = tally.sent + tally.failed + tally.dropped + db.outbox.count_under(number)
+  counted == tally.owed or (counted < tally.owed and db.backlogs.has(number))
 }
 
 // Whether an address had confirmed, before this issue came out, that it wants some of it.

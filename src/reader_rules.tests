@@ -1,5 +1,5 @@
 import ./digest_rules { follow_up, force_issue, sample }
-import ./reader { Request, Tally }
+import ./reader { Backlog, Request, Tally }
 import ./state { broken_rule }
 
 fn reader_of(name: Str, topics: [Topic]) -> Reader {
@@ -10,6 +10,7 @@ fn reader_of(name: Str, topics: [Topic]) -> Reader {
 // follows the pool, and has asked for every issue. Max's other link has just expired.
 fn with_readers() -> State {
   var db = sample()
+  db.backlogs.remove(1)
   db.readers.put("kim", reader_of("kim", [:every_issue]))
   db.readers.put("lee", reader_of("lee", [:story("bridge")]))
   db.readers.put("max", reader_of("max", [:story("pool")]))
@@ -23,15 +24,23 @@ fn request(topic: Topic, time_left: Duration) -> Request {
   Request { address: "max", topic, code: "", expires, counts_until: expires }
 }
 
-fn publish_to(edit db: State, addresses: [Str]) {
+fn with_backlog() -> State {
+  var db = with_readers()
   force_issue(edit db, [follow_up()])
+  db.tallies.put(2, Tally { owed: 2 })
+  db
+}
+
+// The backlog then starts at `next`, or has gone.
+fn queue_for(edit db: State, addresses: [Str], next: Str? = none) {
   for address in addresses { db.outbox.put((2, address), ()) }
-  db.tallies.put(2, Tally { owed: addresses.size })
+  db.backlogs.remove(2)
+  if next is some(from) { db.backlogs.put(2, Backlog { from, due: Moment.epoch() }) }
 }
 
 fn with_waiting_mail() -> State {
-  var db = with_readers()
-  publish_to(edit db, ["kim", "lee"])
+  var db = with_backlog()
+  queue_for(edit db, ["kim", "lee"])
   db
 }
 
@@ -39,18 +48,49 @@ fn broken_by(before: State, make_edit: fn(edit State)) -> Text {
   broken_rule(before, "ed", :admin, make_edit)
 }
 
-test "an issue is owed to just those who want some of it, and only as it's published" {
-  wrong_readers = "an issue is owed to just those who want some of it"
-  expect broken_by(with_readers(), db => publish_to(edit db, ["kim", "lee"])) == ""
-  expect broken_by(with_readers(), db => publish_to(edit db, [each("kim", "lee")])) == wrong_readers
-  expect broken_by(with_readers(), db => publish_to(edit db, ["kim", "lee", "max"]))
-    == wrong_readers
+const wrong_readers = "an issue is owed to just those who want some of it"
 
-  out_of_turn = "mail is only owed as its issue is published"
-  expect broken_by(with_readers(), db => publish_to(edit db, ["kim", "lee", "zoe"])) == out_of_turn
+test "an issue starts with every address in its backlog, and gets one at no other time" {
+  expect broken_by(with_readers(), db => force_issue(edit db, [follow_up()])) == ""
+  expect wrong_readers == broken_by(with_readers(), db => {
+    force_issue(edit db, [follow_up()])
+    queue_for(edit db, [], next: each(some("lee"), none))
+  })
+
+  for number in [1, 2, 3] {
+    backlog = Backlog { due: Moment.epoch() }
+    expect broken_by(with_waiting_mail(), db => db.backlogs.put(number, backlog))
+      == "mail is only owed as its issue is published"
+  }
+}
+
+test "just those who want some of an issue go from its backlog to the outbox" {
+  expect broken_by(with_backlog(), db => queue_for(edit db, ["kim", "lee"])) == ""
+  expect broken_by(with_backlog(), db => queue_for(edit db, ["kim"], next: "lee")) == ""
+  expect broken_by(with_backlog(), db => queue_for(edit db, [], next: "lee")) == wrong_readers
+  expect broken_by(with_backlog(), db => queue_for(edit db, [each("kim", "lee")])) == wrong_readers
+  expect broken_by(with_backlog(), db => queue_for(edit db, ["kim", "lee", "max"])) == wrong_readers
+}
+
+test "no mail is queued twice, or for an address that has no row" {
+  out_of_turn = "each mail is queued once, as it leaves the backlog"
+  expect broken_by(with_backlog(), db => queue_for(edit db, ["kim", "lee", "zoe"])) == out_of_turn
+  expect broken_by(with_backlog(), db => queue_for(edit db, ["kim"], next: "")) == out_of_turn
   for number in [1, 3] {
     expect broken_by(with_waiting_mail(), db => db.outbox.put((number, "kim"), ())) == out_of_turn
   }
+
+  var halfway = with_backlog()
+  queue_for(edit halfway, [], next: "lee")
+  expect broken_by(halfway, db => db.outbox.put((2, "kim"), ())) == out_of_turn
+  expect broken_by(halfway, db => queue_for(edit db, [], next: "kim"))
+    == "mail is only owed as its issue is published"
+}
+
+test "a backlog doesn't end while some mail is unaccounted for" {
+  var before = with_backlog()
+  before.tallies.put(2, Tally { owed: 3 })
+  expect broken_by(before, db => queue_for(edit db, ["kim", "lee"])) == "an issue's numbers add up"
 }
 
 test "mail that's stopped leaves the outbox, and is counted" {

@@ -10,6 +10,7 @@ import ./desk
 import ./digest
 import ./drafting
 import ./forum
+import ./mailing
 import ./outcomes
 import ./people
 import ./posts
@@ -53,6 +54,14 @@ pub fn add(edit router: backend.Router) {
   router.background(() => account_mail.send_links(database))
   router.background(() => delivery.send_confirmations())
   router.background(() => delivery.send_issues())
+  router.background(() => {
+    jobs.when_due(
+      database,
+      db => db.backlogs.times(it => it.due),
+      (db, tx, number) => mailing.queue_batch(edit db, edit tx, number),
+    )
+  })
+
   router.background(() => {
     jobs.when_due(database, db => db.requests.times(it => it.forgotten), subscribing.forget_request)
   })

@@ -11,7 +11,7 @@ import ./digest_rules
 import ./forum_rules
 import ./issue { Issue, IssueIndexes }
 import ./manuscript { Manuscript }
-import ./reader { Reader, ReaderIndexes, Request, RequestIndexes, Tally }
+import ./reader { Backlog, BacklogIndexes, Reader, ReaderIndexes, Request, RequestIndexes, Tally }
 import ./reader_rules
 import ./roles { Role }
 import ./spelling
@@ -100,7 +100,10 @@ pub type State {
   // By the hash of the code in the request's link.
   pub requests: store.Table<Text, Request, store.InMemory, RequestIndexes> = store.Table(),
 
-  // Each mail that's waiting, by its issue's number and its address. What goes in it is worked out
+  // By the issue's number, until all of its mail has been queued.
+  pub backlogs: store.Table<Int, Backlog, store.InMemory, BacklogIndexes> = store.Table(),
+
+  // Each mail that's queued, by its issue's number and its address. What goes in it is worked out
   // as it's sent, so it can't have anything that its reader has stopped.
   pub outbox: store.Table<(Int, Text), ()> = store.Table(),
 
@@ -168,6 +171,7 @@ pub State is saved_state.Stored {
       manuscripts: _,
       readers: _,
       requests: _,
+      backlogs: _,
       outbox: _,
       tallies: _,
     } = after
@@ -346,9 +350,15 @@ pub State is saved_state.Stored {
     )
     proved require kept_readers
 
-    kept_outbox = tx.keeps_rule(
+    kept_backlogs = tx.keeps_rule(
       "mail is only owed as its issue is published",
       reader_rules.only_publishing_owes_mail(before, after),
+    )
+    proved require kept_backlogs
+
+    kept_outbox = tx.keeps_rule(
+      "each mail is queued once, as it leaves the backlog",
+      reader_rules.mail_is_queued_once(before, after),
     )
     proved require kept_outbox
 

@@ -21,7 +21,7 @@ export mutation one(edit db: State, edit tx: Tx, code: Text, topic: Topic) by an
   (address, saved) = access.reader_with_link(db, code) else fail calls.not_found(dead_link)
   var rest = copy saved
   rest.since.retain((other, _) => other != topic)
-  cut_down(edit db, edit tx, address, rest)
+  cut_down(edit db, edit tx, address, saved, rest)
 }
 
 export mutation everything(edit db: State, edit tx: Tx, code: Text) by anyone {
@@ -33,15 +33,16 @@ const dead_link = "This link no longer works."
 // Returns false if the link doesn't work.
 fn stop_everything(edit db: State, edit tx: Tx, code: Str) -> Bool {
   (address, saved) = access.reader_with_link(db, code) else return false
-  cut_down(edit db, edit tx, address, Reader { stop_code: saved.stop_code })
+  cut_down(edit db, edit tx, address, saved, Reader { stop_code: saved.stop_code })
   true
 }
 
 // Leaves an address with only what's in `rest`.
-fn cut_down(edit db: State, edit tx: Tx, address: Str, rest: Reader) {
+fn cut_down(edit db: State, edit tx: Tx, address: Str, was: Reader, rest: Reader) {
   tx.allow_when_full()
   db.readers.put(address, rest)
   mailing.drop_unwanted(edit db, address, rest)
+  mailing.drop_unqueued(edit db, address, was, rest)
   if not rest.since.is_empty() { return }
   for key in db.requests.all_with_key(it => it.address, address).keys() {
     _ = db.requests.update(key, request => { request.is_open = false })

@@ -8,6 +8,7 @@ import ./account_mail
 import ./back_issues
 import ./digest
 import ./lineup
+import ./mailing
 import ./reader { Reader, Request, Topic }
 import ./state { State }
 
@@ -110,5 +111,6 @@ pub fn forget_if_idle(edit db: State, address: Str) {
   saved = db.readers.get(address) else return
   if saved.since.is_empty() and db.requests.count_by(it => it.address, address) == 0 {
     db.readers.remove(address)
+    mailing.forget(edit db, address)
   }
 }
