@@ -34,9 +34,9 @@ def wait_until_serving():
 
 
 @contextlib.contextmanager
-def server(folder, more_settings={}):
+def server(folder, more_settings={}, program=os.environ["PROGRAM"]):
     settings = {"DATA": f"{folder}/data", "ADMIN_EMAIL": EMAIL, "ADMIN_PASSWORD": PASSWORD}
-    process = subprocess.Popen([os.environ["PROGRAM"]], env=os.environ | settings | more_settings)
+    process = subprocess.Popen([program], env=os.environ | settings | more_settings)
     try:
         wait_until_serving()
         call("account/sign_in", email=EMAIL, password=PASSWORD)
