@@ -125,6 +125,7 @@ test "only an unknown address loses mail of any kind" (refusal: Refusal) {
 test "every status is read alike at every stage" {
   set_time_limit(3m)
   (stage, status) = (Stage.all[each(0..4)], Status.all[each(0..Status.all.size)])
+  if each(false, true) { Relay.offer_pipelining() }
   play_with_relay(() => {
     loses_only_unknown_addresses(Refusal { stage, code: 550, status, has_two_lines: false })
   })

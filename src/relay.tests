@@ -16,15 +16,22 @@ pub data Mail { to: Text, text: Text }
 // there.
 data Trouble { prefix: Text, stage: Stage, answer: Answer }
 
-pub type Script { troubles: List<Trouble> = [], mails: List<Mail> = [] }
+pub type Script { troubles: List<Trouble> = [], mails: List<Mail> = [], pipelines: Bool = false }
 
-pub shared port Relay = Script { upset, mend, answer, keep, mails_to }
+pub shared port Relay = Script { upset, mend, offer_pipelining, features, answer, keep, mails_to }
 
 pub fn Script.upset(edit self, prefix: Str, stage: Stage, answer: Answer) {
   @troubles.push(Trouble { prefix, stage, answer })
 }
 
 pub fn Script.mend(edit self) { @troubles.clear() }
+
+// The server then sends the sender, the recipient and DATA together, and each gets a reply.
+pub fn Script.offer_pipelining(edit self) { @pipelines = true }
+
+pub fn Script.features(self) -> Text {
+  if @pipelines { "250-hello\r\n250-PIPELINING\r\n250 ENHANCEDSTATUSCODES" } else { "250 hello" }
+}
 
 pub fn Script.answer(self, to: Str, stage: Stage) -> Answer? {
   copy @troubles.last_where(it => it.stage == stage and to.starts_with(it.prefix))?.answer
@@ -75,16 +82,20 @@ fn serve() {
 }
 
 fn converse(client: net.Conn) {
-  var lines = streams.LineReader.new(1_000), to = ""
+  var lines = streams.LineReader.new(1_000), to = "", may_go_on = false
   client.add("220 ready\r\n")
   while client.next_line(edit lines) {
     line = lines.line().utf8_lossy()
     if line.starts_with("QUIT") { return }
-    if line.starts_with("MAIL") {
-      _ = reply(client, "", :sender, "250 ok")
+    if line.starts_with("EHLO") {
+      client.add("{Relay.features()}\r\n")
+    } else if line.starts_with("MAIL") {
+      may_go_on = reply(client, "", :sender, "250 ok")
+    } else if not may_go_on {
+      client.add("554 5.5.1 That can't follow a refusal\r\n")
     } else if line.starts_with("RCPT") {
       to = (line.cut('<').1 else "").cut('>').0
-      _ = reply(client, to, :recipient, "250 ok")
+      may_go_on = reply(client, to, :recipient, "250 ok")
     } else if line.starts_with("DATA") {
       if not reply(client, to, :data, "354 go on") { continue }
       var text = ""
