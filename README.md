@@ -6,7 +6,7 @@ A forum with a hand-edited digest that remembers which threads it mentioned. Mem
 
 That serves it at http://127.0.0.1:8081, and needs Node 22.15 or later. Sign in as the admin to use the editor's desk, or to make someone an editor under People. Admins can demote or disable each other. Anyone can join, with a code that's mailed to them, unless share/joining.stet says otherwise. `stet run` prints the mail.
 
-NOTES.md has the rules, and the choices that the brief left open. In the code, start at src/state.stet, which has the data and lists its rules. src/lineup.stet and src/publishing.stet make an issue, src/mailing.stet and src/delivery.stet mail it, src/access.stet says who may do what, and site/ is the page.
+NOTES.md has the rules, and the choices that the brief left open. In the code, start at src/state.stet, which has the data and lists its rules. src/lineup.stet and src/publishing.stet make an issue, src/mailing.stet, src/delivery.stet and src/handover.stet mail it, src/access.stet says who may do what, and site/ is the page.
 
 ## What's proved
 `stet prove` shows all of this. The proofs take Stet's store and sign-in on trust, and say nothing of a call that panics, which saves nothing. "An editor" includes an admin.
