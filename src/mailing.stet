@@ -99,7 +99,7 @@ pub fn forget(edit db: State, address: Str) {
 }
 
 // Whether backlogs have only moved forward, and only past addresses that have no row.
-spec fn passes_no_reader(before: State, after: State) -> Bool {
+pub spec fn passes_no_reader(before: State, after: State) -> Bool {
   every number: Int {
     (was, now) = (before.backlogs.row(number)?.from, after.backlogs.row(number)?.from)
     (if now is some(to) { was is some(from) and from <= to }) and every address: Text {

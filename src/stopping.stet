@@ -8,6 +8,7 @@ import server/verbs { Verbs }
 import ./access
 import ./mailing
 import ./reader { Reader, Topic }
+import ./reader_rules
 import ./state { database, State }
 import ./subscribing { ShownTopic }
 
@@ -39,6 +40,18 @@ fn stop_everything(edit db: State, edit tx: Tx, code: Str) -> Bool {
 
 // Leaves an address with only what's in `rest`.
 fn cut_down(edit db: State, edit tx: Tx, address: Str, was: Reader, rest: Reader) {
+  // These are all that the proofs of `State.rules` know of it.
+  claim db.readers.differs_only_at(old db.readers, Text(address))
+  claim if db.readers.row(address) is some(left) { identical(left, rest) }
+  claim mailing.passes_no_reader(old db, db)
+  claim reader_rules.mail_is_queued_once(old db, db)
+  claim reader_rules.links_work_once_for_a_day(old db, db, tx)
+  claim every number in (old db.tallies).all().keys() {
+    if db.outbox.row((number, address)) is not none and db.issues.row(number) is some(issue) {
+      reader_rules.wants(db.readers.row(address), number, issue)
+    }
+  }
+
   tx.allow_when_full()
   db.readers.put(address, rest)
   mailing.drop_unwanted(edit db, address, rest)
