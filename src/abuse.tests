@@ -4,7 +4,7 @@ import test_tabs { BrowserTab, css }
 import server/scenarios { TestClient, stored_rows }
 import ./account { joined, signed_in }
 import ./desk { wait_for_desk }
-import ./main { play }
+import ./main { is_saved, play }
 import ./outcomes { record_outcome }
 import ./people { editor }
 import ./publishing { published }
@@ -67,19 +67,14 @@ test "an editor can take down any of a member's words, which are then nowhere to
     (ann, ed, words) = (joined("ann"), editor("ed"), Words.all[each(0..Words.all.size)])
     id = abused_thread(ann, ed, words)
     tab = begin_taking_down(ed, id, words)
-    expect is_saved("Zebra")
+    expect is_saved("Zebra", in_stets_tables_too: false)
     tab.click("Take it down")
-    expect tab.is_visible(words.stand_in) and not is_saved("Zebra")
+    expect tab.is_visible(words.stand_in) and not is_saved("Zebra", in_stets_tables_too: false)
     for address in ["/forum", "/threads/{id}", "/desk", "/desk/preview", "/people"] {
       tab.visit(address)
       expect not tab.screen().contains("Zebra")
     }
   })
-}
-
-// This leaves out Stet's own tables, which keep each reply for a day in case its call is repeated.
-fn is_saved(text: Str) -> Bool {
-  stored_rows().any(it => not it.table.starts_with("kit_") and it.value.contains(text))
 }
 
 test "nothing is taken down if its editor doesn't confirm, and a member isn't offered it" {

@@ -6,13 +6,14 @@ import ./account { joined, signed_in }
 import ./desk
 import ./digest { Contents }
 import ./drafting
+import ./mailbox { stop_code_in }
 import ./main { play }
 import ./manuscript { Wording }
 import ./outcomes { record_outcome, undo_outcome }
 import ./people { invited }
 import ./posts
 import ./publishing { prepare, published }
-import ./stopping { stop_code_in }
+import ./stopping
 import ./subscribing { subscribed }
 import ./threads { started }
 

@@ -28,7 +28,7 @@ fn change(edit db: State, make_edit: fn(edit State, edit Tx)) {
 }
 
 // An address is also its code for stopping.
-fn subscribe(edit db: State, address: Str, want: Want) {
+fn add_topic(edit db: State, address: Str, want: Want) {
   if not db.readers.has(address) { db.readers.put(address, Reader { stop_code: address }) }
   (key, expires) = (reader.key_of("code"), Moment.epoch() + 1h)
   request = Request { address, topic: topic_of(want), code: "code", expires, counts_until: expires }
@@ -42,7 +42,7 @@ test "an issue goes to those who wanted it as it came out, and haven't stopped s
   steps: List<Step>,
 ) {
   var db = sample()
-  for (person, want) in at_first { subscribe(edit db, person.name, want) }
+  for (person, want) in at_first { add_topic(edit db, person.name, want) }
 
   // No. 2 follows up the bridge, and not the pool.
   change(edit db, (after, tx) => {
@@ -64,7 +64,7 @@ test "an issue goes to those who wanted it as it came out, and haven't stopped s
         sent.push(person)
         parts.retain(it => it.0 != person)
       }
-      :confirm(person, want) => subscribe(edit db, person.name, want)
+      :confirm(person, want) => add_topic(edit db, person.name, want)
       :stop(person, want) => if db.readers.has(person.name) {
         change(
           edit db,

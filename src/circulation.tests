@@ -2,11 +2,12 @@ import calls { CallErrorKind }
 import test_tabs { css, open_tab }
 import server/scenarios { TestClient, anonymous, becomes_true, checkpoint, set_peer, wait }
 import ./account { joined, signed_in }
-import ./mailing { only_mail_to, town_with_readers }
+import ./mailbox { only_mail_to, stop_code_in }
+import ./mailing { town_with_readers }
 import ./main { play }
 import ./people
 import ./publishing { prepare, published }
-import ./stopping { stop_code_in }
+import ./stopping
 import ./subscribing { asked, subscribed }
 import ./threads { started }
 

@@ -4,26 +4,17 @@ import server/scenarios {
 }
 import ./account { joined }
 import ./circulation { numbers }
-import ./mailing { only_mail_to }
+import ./mailbox { mails_to, only_mail_to, stop_code_in }
+import ./mailing { digest_read_by }
 import ./main { play }
-import ./people
 import ./publishing { prepare, published }
-import ./stopping { stop_code_in }
-import ./subscribing { ask_for, asked, mails_to, subscribed }
-import ./threads { started }
+import ./stopping
+import ./subscribing { ask_for, asked, subscribed }
 
 with scenarios
 
 fn answer_for(name: Str, response: PeerResponse) {
   set_peer_behavior("smtp", Behavior { response, path: "{name}@example.com" })
-}
-
-// Returns an editor and a thread, once these readers take every issue.
-fn digest_read_by(names: [Str]) -> (TestClient, Text) {
-  ed = people.editor("ed")
-  for name in names { subscribed(name) }
-  wait(1s)
-  (ed, started(ed, "Bridge"))
 }
 
 test "mail outlasts an outage and a crash, but for what's stopped" {

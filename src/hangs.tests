@@ -2,21 +2,18 @@
 import server/scenarios { TestClient, anonymous, becomes_true, wait }
 import ../share/joining { anyone_may_join }
 import ./account { ask_to_join, signed_in }
-import ./people
+import ./mailbox { mails_to }
+import ./people { send_invitation }
 import ./publishing { published }
-import ./relay { Relay, Stage, play_with_relay, subscribe }
+import ./relay { Relay, Stage, play_with_relay }
 import ./reset
-import ./subscribing { ask_for }
+import ./subscribing { ask_for, subscribed }
 import ./threads { started }
 
 with scenarios, Relay = relay.new_script()
 
-fn invite(editor: TestClient, name: Str) {
-  editor.send(Server.people.invite(name, "{name}@example.com", :member))
-}
-
 fn get_mail_within(limit: Duration, names: [Str]) -> Bool {
-  becomes_true(limit, () => names.all(name => not Relay.mails_to(name).is_empty()))
+  becomes_true(limit, () => names.all(name => not mails_to(name).is_empty()))
 }
 
 test "a code to join goes within a minute, behind eight that hang" {
@@ -34,8 +31,8 @@ test "an invitation and a link to reset a password do too, behind nine" {
   play_with_relay(() => {
     Relay.upset("hang", :recipient, :hangs)
     admin = signed_in("admin")
-    for i in 0..9 { invite(admin, "hang{i}") }
-    invite(admin, "good")
+    for i in 0..9 { send_invitation(admin, "hang{i}") }
+    send_invitation(admin, "good")
     anonymous().send(Server.reset.send_link("admin@example.com"))
     expect get_mail_within(1m, ["good", "admin"])
   })
@@ -50,13 +47,13 @@ test "account mail goes within a minute, wherever nine hang and however long ago
     admin = signed_in("admin")
     for i in 0..9 {
       ask_to_join("hanger{i}")
-      invite(admin, "hang{i}")
+      send_invitation(admin, "hang{i}")
     }
 
     for i in 0..8 {
       wait(gap)
       ask_to_join("joiner{i}")
-      invite(admin, "invitee{i}")
+      send_invitation(admin, "invitee{i}")
       expect get_mail_within(
         1m,
         if anyone_may_join { ["invitee{i}", "joiner{i}"] } else { ["invitee{i}"] },
@@ -69,10 +66,10 @@ test "a relay that's only slow still gets each account mail, once" {
   play_with_relay(() => {
     for stage in Stage.all { Relay.upset("", stage, :accepts_after(25s)) }
     ask_to_join("joiner")
-    invite(signed_in("admin"), "invitee")
+    send_invitation(signed_in("admin"), "invitee")
     wait(10m)
-    expect Relay.mails_to("invitee").size == 1
-    if anyone_may_join { expect Relay.mails_to("joiner").size == 1 }
+    expect mails_to("invitee").size == 1
+    if anyone_may_join { expect mails_to("joiner").size == 1 }
   })
 }
 
@@ -83,8 +80,8 @@ test "more than that hold up account mail for eight seconds each" {
   play_with_relay(() => {
     Relay.upset("hang", :recipient, :hangs)
     admin = signed_in("admin")
-    for i in 0..32 { invite(admin, "hang{i}") }
-    invite(admin, "good")
+    for i in 0..32 { send_invitation(admin, "hang{i}") }
+    send_invitation(admin, "good")
     expect get_mail_within(8s * 32, ["good"])
   })
 }
@@ -102,12 +99,12 @@ test "they hold up a link to confirm for two seconds each" {
 test "they hold up an issue for 30 seconds each" {
   set_time_limit(2m)
   play_with_relay(() => {
-    for i in 0..7 { subscribe("hang{i}") }
+    for i in 0..7 { subscribed("hang{i}") }
     others = List.filled_by(20, i => Text("reader{i}"))
-    for name in others { subscribe(name) }
+    for name in others { subscribed(name) }
     Relay.upset("hang", :recipient, :hangs)
     admin = signed_in("admin")
     _ = published(admin, [started(admin, "Bridge")])
-    expect becomes_true(30s * 7, () => others.all(name => Relay.mails_to(name).size == 2))
+    expect becomes_true(30s * 7, () => others.all(name => mails_to(name).size == 2))
   })
 }

@@ -4,8 +4,9 @@ import tasks
 import test_tabs { css, open_tab }
 import server/scenarios { anonymous, becomes_true, checkpoint, start }
 import ../share/joining { anyone_may_join }
-import ./account { joined, mailed_code, signed_in }
+import ./account { joined, signed_in }
 import ./labels { Route, save_by }
+import ./mailbox { mailed_code }
 import ./main { play }
 import ./people { invited }
 import ./posts

@@ -2,7 +2,8 @@
 import calls { Edit }
 import server/scenarios { anonymous, checkpoint }
 import ../share/joining { anyone_may_join }
-import ./account { mailed_code, signed_in }
+import ./account { signed_in }
+import ./mailbox { mailed_code }
 import ./main { play }
 import ./people
 import ./threads { started }

@@ -2,14 +2,14 @@
 // works out a mail as it's sent, the model fills it in at publishing, and cuts it at each stop.
 import server/scenarios { anonymous, checkpoint, set_peer, wait }
 import ./circulation { Audience, numbers }
-import ./mailing { headlines_in }
+import ./mailbox { code_in, headlines_in, mails_to, stop_code_in }
 import ./main { play }
 import ./outcomes { record_outcome }
 import ./people
 import ./publishing { published }
 import ./reader { Topic }
-import ./stopping { stop_code_in }
-import ./subscribing { asked, code_in, mails_to }
+import ./stopping
+import ./subscribing { asked }
 import ./threads { started }
 
 type Person = kim | lee

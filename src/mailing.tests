@@ -5,14 +5,23 @@ import server/scenarios {
 }
 import ./account { joined }
 import ./drafting { add_pick, give_title, write_line }
+import ./mailbox { code_in, headlines_in, mails_to, only_mail_to }
 import ./main { play }
 import ./outcomes { record_outcome }
 import ./people
 import ./publishing { prepare, published }
-import ./subscribing { asked, mails_to, press_confirm, subscribed }
+import ./subscribing { asked, press_confirm, subscribed }
 import ./threads { started }
 
 with scenarios
+
+// Returns an editor and a thread, once these readers take every issue.
+pub fn digest_read_by(names: [Str]) -> (TestClient, Text) {
+  ed = people.editor("ed")
+  for name in names { subscribed(name) }
+  wait(1s)
+  (ed, started(ed, "Bridge"))
+}
 
 pub data Town { ann: TestClient, ed: TestClient, bridge: Text, pool: Text, skip: Text }
 
@@ -38,32 +47,13 @@ pub fn Town.make_news(self) {
   for id in [@skip, started(@ann, "Lights")] { add_pick(@ed, id) }
 }
 
-// Waits for the mail to stop, and returns the only one that they got.
-pub fn only_mail_to(name: Str, since: Checkpoint) -> OutgoingCall {
-  wait(20s)
-  mails = mails_to(name, since)
-  expect mails.size == 1
-  copy mails[0]
-}
-
-// A story's headline is three lines above its link.
-pub fn headlines_in(mail: OutgoingCall) -> List<Text> {
-  lines = mail.body.lines()
-  var found = List<Text>()
-  for i, line in lines {
-    if line.starts_with("https://app.example/stories/") { found.push(lines[i - 3]) }
-  }
-
-  found
-}
-
 test "a reader gets each issue that comes out after they confirm, once and in full" {
   play(() => {
     ed = people.editor("ed")
     (bridge, pool) = (started(ed, "Bridge"), started(ed, "Pool"))
     _ = published(ed, [bridge])
     request = asked("kim")
-    _ = anonymous().send(Server.subscribing.offer(subscribing.code_in(request)))
+    _ = anonymous().send(Server.subscribing.offer(code_in(request)))
     before = checkpoint()
     _ = published(ed, [bridge])
     press_confirm(request)
@@ -173,7 +163,7 @@ test "if two editors publish while someone confirms, each reader gets one mail a
     editors = [people.editor("ed"), people.editor("flo")]
     bridge = started(editors[0], "Bridge")
     subscribed("kim")
-    confirming = Server.subscribing.confirm(subscribing.code_in(asked("lee")))
+    confirming = Server.subscribing.confirm(code_in(asked("lee")))
     presses = editors.map(ed => Server.publishing.publish(prepare(ed, [bridge])))
     (since, first) = (checkpoint(), each(0..3))
     replies = simulate(only: [], () => tasks.map_index(3, i => {

@@ -1,15 +1,20 @@
 import test_tabs { open_tab }
 import server/scenarios { TestClient, anonymous, checkpoint }
-import ./account { mailed_code, signed_in }
+import ./account { signed_in }
+import ./mailbox { mailed_code }
 import ./main { play }
 import ./people
 import ./reset
 import ./roles { Role }
 
+pub fn send_invitation(staff: TestClient, name: Str, role: Role = :member) {
+  staff.send(Server.people.invite(name, "{name}@example.com", role))
+}
+
 // Returns someone whom the admin has invited, and their account's id.
 pub fn invited(name: Str, role: Role = :member) -> (TestClient, Text) {
   (admin, since) = (signed_in("admin"), checkpoint())
-  admin.send(Server.people.invite(name, "{name}@example.com", role))
+  send_invitation(admin, name, role)
   anonymous().send(Server.reset.set_password(mailed_code(name, since), "a-password"))
   (signed_in(name), id_of(admin, name))
 }

@@ -5,26 +5,16 @@ import server/scenarios {
 import ../share/joining { anyone_may_join }
 import ./account { ask_to_join, signed_in }
 import ./circulation { numbers }
-import ./people
+import ./mailbox { awaited_mails_to, copies_of, mails_to, stop_code_in }
+import ./mailing { digest_read_by }
+import ./people { send_invitation }
 import ./publishing { published }
-import ./relay { Relay, Stage, code_for, play_with_relay, subscribe }
+import ./relay { Relay, Stage, play_with_relay }
 import ./reset
 import ./stopping
-import ./subscribing { ask_for }
-import ./threads { started }
+import ./subscribing { ask_for, press_confirm }
 
 with scenarios, Relay = relay.new_script()
-
-// Returns an editor and a thread, once these readers take every issue.
-fn digest_read_by(names: [Str]) -> (TestClient, Text) {
-  for name in names { subscribe(name) }
-  admin = signed_in("admin")
-  (admin, started(admin, "Bridge"))
-}
-
-fn copies_of(number: Int, name: Str) -> Int {
-  Relay.mails_to(name).count(it => it.contains("Subject: No. {number}:"))
-}
 
 test "mail waits for a relay that's set up wrongly, and only an unknown address fails" {
   play_with_relay(() => {
@@ -63,7 +53,7 @@ test "mail that's refused every time waits for three days, or until its reader s
     _ = published(ed, [bridge])
     wait(48h)
     expect numbers(ed, 1) == (0, 2, 0, 0)
-    anonymous().send(Server.stopping.everything(code_for("g", 0, "/stop")))
+    anonymous().send(Server.stopping.everything(stop_code_in(mails_to("g")[0])))
     expect numbers(ed, 1) == (0, 1, 0, 1)
     wait(48h)
     expect numbers(ed, 1) == (0, 0, 1, 1)
@@ -77,7 +67,7 @@ test "a link to confirm arrives once the relay is mended" {
     wait(1h)
     Relay.mend()
     wait(15m)
-    anonymous().send(Server.subscribing.confirm(code_for("kim", 0, "/confirm")))
+    press_confirm(awaited_mails_to("kim")[0])
   })
 }
 
@@ -137,7 +127,7 @@ fn loses_only_unknown_addresses(refusal: Refusal) {
   refusal.give_to("")
   _ = published(ed, [bridge])
   ask_for("asker")
-  ed.send(Server.people.invite("Invitee", "invitee@example.com", :member))
+  send_invitation(ed, "invitee")
   anonymous().send(Server.reset.send_link("admin@example.com"))
   ask_to_join("joiner")
   wait(20m, jumps: 10)
@@ -150,8 +140,8 @@ fn loses_only_unknown_addresses(refusal: Refusal) {
   wait(30m, jumps: 15)
   copies = if is_lost { 0 } else { 1 }
   expect copies_of(1, "bad0") == copies
-  for name in ["asker", "invitee", "admin"] { expect Relay.mails_to(name).size == copies }
-  if anyone_may_join { expect Relay.mails_to("joiner").size == copies }
+  for name in ["asker", "invitee", "admin"] { expect mails_to(name).size == copies }
+  if anyone_may_join { expect mails_to("joiner").size == copies }
 }
 
 test "refused mail holds up no other, at its first try or later" {
@@ -164,21 +154,21 @@ test "refused mail holds up no other, at its first try or later" {
     for name in crowd {
       ask_for(name)
       ask_to_join(name)
-      ed.send(Server.people.invite(name, "{name}@example.com", :member))
+      send_invitation(ed, name)
     }
 
     for number in 1..=3 {
       _ = published(ed, [bridge])
       ask_for("asker{number}")
       ask_to_join("joiner{number}")
-      ed.send(Server.people.invite("Invitee {number}", "invitee{number}@example.com", :member))
+      send_invitation(ed, "invitee{number}")
       wait(1s)
       expect copies_of(number, "good") == 1
-      expect Relay.mails_to("asker{number}").size == 1
-      if anyone_may_join { expect Relay.mails_to("joiner{number}").size == 1 }
+      expect mails_to("asker{number}").size == 1
+      if anyone_may_join { expect mails_to("joiner{number}").size == 1 }
 
       // Stet paces this queue by a fraction of a second after each refusal.
-      expect becomes_true(5s, () => Relay.mails_to("invitee{number}").size == 1)
+      expect becomes_true(5s, () => mails_to("invitee{number}").size == 1)
       wait(5m)
     }
   })
@@ -191,13 +181,13 @@ test "no refused mail is tried for more than three days" {
     Relay.upset("", :recipient, :says("550 Refused"))
     ask_for("asker")
     ask_to_join("joiner")
-    ed.send(Server.people.invite("Invitee", "invitee@example.com", :member))
+    send_invitation(ed, "invitee")
     anonymous().send(Server.reset.send_link("admin@example.com"))
     _ = published(ed, [bridge])
     wait(75h)
     Relay.mend()
     wait(2h)
-    for name in ["asker", "joiner", "invitee", "admin"] { expect Relay.mails_to(name).is_empty() }
+    for name in ["asker", "joiner", "invitee", "admin"] { expect mails_to(name).is_empty() }
     expect copies_of(1, "kim") == 0
   })
 }

@@ -1,24 +1,22 @@
 // A mail relay that can refuse in any words, or hang, at any stage and for just some addresses. A
-// scene's own relay can only refuse with a code.
+// scene's own relay can only refuse with a code. This one passes what it accepts on to that one, so
+// mailbox.tests reads the mail of both.
 import net
 import streams
 import tasks
-import server/scenarios { becomes_true }
-import ./main
-import ./subscribing { ask_for }
+import server/scenarios { mail_relay_address }
+import ./main { settings_with }
 
 pub type Stage = sender | recipient | data | message
 pub type Answer = says(Text) | hangs | accepts_after(Duration)
-
-pub data Mail { to: Text, text: Text }
 
 // The relay hasn't heard the recipient when it answers the sender, so only a `prefix` of "" applies
 // there.
 data Trouble { prefix: Text, stage: Stage, answer: Answer }
 
-pub type Script { troubles: List<Trouble> = [], mails: List<Mail> = [], pipelines: Bool = false }
+pub type Script { troubles: List<Trouble> = [], pipelines: Bool = false }
 
-pub shared port Relay = Script { upset, mend, offer_pipelining, features, answer, keep, mails_to }
+pub shared port Relay = Script { upset, mend, offer_pipelining, features, answer }
 
 pub fn Script.upset(edit self, prefix: Str, stage: Stage, answer: Answer) {
   @troubles.push(Trouble { prefix, stage, answer })
@@ -37,51 +35,25 @@ pub fn Script.answer(self, to: Str, stage: Stage) -> Answer? {
   copy @troubles.last_where(it => it.stage == stage and to.starts_with(it.prefix))?.answer
 }
 
-pub fn Script.keep(edit self, mail: Mail) { @mails.push(mail) }
-
-pub fn Script.mails_to(self, name: Str) -> List<Text> {
-  @mails.filter(it => it.to == "{name}@example.com").map(it => it.text)
-}
-
 pub fn new_script() -> Script { Script {} }
 
 // Like `play`. Its test says `with Relay = relay.new_script()`.
 pub fn play_with_relay(scene: fn()) {
-  settings: [Str] = [
-    "ADMIN_EMAIL=admin@example.com",
-    "ADMIN_PASSWORD=a-password",
-    "SMTP=127.0.0.1:2525",
-    "MAIL_FROM=app@example.com",
-    "SITE_URL=https://app.example",
-  ]
-
-  scenarios.run(main.main, settings: settings, beside: serve, scene)
+  (settings, onward) = (settings_with(relay: "127.0.0.1:2525"), mail_relay_address("smtp"))
+  scenarios.run(main.main, settings: settings, beside: () => serve(onward), scene)
 }
 
-// Waits for their mail, counting from 0, and returns the code in its first link that has `start`.
-pub fn code_for(name: Str, place: Int, start: Str) -> Text {
-  expect becomes_true(20s, () => Relay.mails_to(name).size > place)
-  text = Relay.mails_to(name)[place].replace("=\n", "")
-  (_, some(rest)) = text.cut_text("https://app.example{start}#") else panic("no such link")
-  Text(rest.lines()[0])
-}
-
-pub fn subscribe(name: Str) {
-  ask_for(name)
-  scenarios.anonymous().send(Server.subscribing.confirm(code_for(name, 0, "/confirm")))
-}
-
-fn serve() {
+fn serve(onward: Str) {
   listener = net.listen("127.0.0.1", 2525) catch _ { panic("the port is free") }
   tasks.workers(
     () => listener.next_client(),
     client => {
-      _ = converse(client) catch _ {}  // The server may hang up at any time.
+      _ = converse(client, onward) catch _ {}  // The server may hang up at any time.
     },
   )
 }
 
-fn converse(client: net.Conn) {
+fn converse(client: net.Conn, onward: Str) {
   var lines = streams.LineReader.new(1_000), to = "", may_go_on = false
   client.add("220 ready\r\n")
   while client.next_line(edit lines) {
@@ -100,10 +72,12 @@ fn converse(client: net.Conn) {
       if not reply(client, to, :data, "354 go on") { continue }
       var text = ""
       while client.next_line(edit lines) and lines.line() != "." {
-        text.add("{lines.line().utf8_lossy()}\n")
+        text.add("{lines.line().utf8_lossy()}\r\n")
       }
 
-      if reply(client, to, :message, "250 ok") { Relay.keep(Mail { to, text }) }
+      if reply(client, to, :message, "250 ok") {
+        pass_on(onward, to, text) catch e { panic("the scene's relay takes every mail: {e}") }
+      }
     } else {
       client.add("250 ok\r\n")
     }
@@ -123,4 +97,16 @@ fn reply(client: net.Conn, to: Str, stage: Stage, usual: Str) -> Bool {
   }
 
   false
+}
+
+fn pass_on(onward: Str, to: Str, text: Str) {
+  port = net.Port.of(onward.cut(':').1?.to_int() else 0) else panic("an address has a port")
+  next = net.connect("127.0.0.1", port)
+  var replies = streams.LineReader.new(1_000)
+  for line in ["HELO relay", "MAIL FROM:<app@example.com>", "RCPT TO:<{to}>", "DATA", "{text}."] {
+    _ = next.next_line(edit replies)
+    next.add("{line}\r\n")
+  }
+
+  _ = next.next_line(edit replies)
 }

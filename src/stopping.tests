@@ -3,19 +3,16 @@ import tasks
 import test_tabs { css, open_tab }
 import server/scenarios { OutgoingCall, Reply, anonymous, checkpoint, set_peer, stored_rows, wait }
 import ./circulation { numbers }
-import ./mailing { headlines_in, only_mail_to, town_with_readers }
-import ./main { play }
+import ./mailbox { code_in, headlines_in, link_in, mails_to, only_mail_to, stop_code_in }
+import ./mailing { town_with_readers }
+import ./main { is_saved, play }
 import ./outcomes { record_outcome }
 import ./posts
 import ./publishing { published }
-import ./subscribing {
-  ask_for, asked, code_in, is_saved, link_in, mails_to, press_confirm, subscribed,
-}
+import ./subscribing { ask_for, asked, press_confirm, subscribed }
 import ./threads
 
 with scenarios
-
-pub fn stop_code_in(mail: OutgoingCall) -> Text { code_in(mail, "/stop") }
 
 fn one_click_path(mail: OutgoingCall) -> Text {
   expect mail.header("list-unsubscribe-post") == "List-Unsubscribe=One-Click"

@@ -6,7 +6,8 @@ import server/scenarios {
 }
 import ./account { joined }
 import ./drafting { add_pick }
-import ./main { play }
+import ./mailbox { awaited_mails_to, code_in, link_in, mails_to }
+import ./main { is_saved, play }
 import ./people
 import ./publishing { published }
 import ./stopping
@@ -14,33 +15,17 @@ import ./threads { started }
 
 with scenarios
 
-// Each reader in these tests has an address at example.com, and is known by what comes before it.
 fn address_of(name: Str) -> Email { Email.read("{name}@example.com") else panic("a bad address") }
 
 pub fn ask_for(name: Str, topic: Topic = :every_issue) {
   anonymous().send(Server.subscribing.ask(topic, address_of(name)))
 }
 
-pub fn mails_to(name: Str, since: Checkpoint) -> List<OutgoingCall> {
-  since.outgoing_calls("MAIL {name.lower_ascii()}@example.com")
-}
-
 // Asks, and returns the mail that comes.
 pub fn asked(name: Str, topic: Topic = :every_issue) -> OutgoingCall {
   since = checkpoint()
   ask_for(name, topic)
-  expect becomes_true(20s, () => not mails_to(name, since).is_empty())
-  copy mails_to(name, since)[0]
-}
-
-// Returns the address on the site of a mail's first link that has `start`.
-pub fn link_in(mail: OutgoingCall, start: Str) -> Text {
-  (_, some(rest)) = mail.body.cut_text("https://app.example{start}") else panic("no such link")
-  "{start}{rest.lines()[0]}"
-}
-
-pub fn code_in(mail: OutgoingCall, start: Str = "/confirm") -> Text {
-  Text(link_in(mail, start).cut('#').1 else panic("the link has no code"))
+  copy awaited_mails_to(name, since)[0]
 }
 
 pub fn press_confirm(mail: OutgoingCall) {
@@ -52,10 +37,6 @@ pub fn subscribed(name: Str, topic: Topic = :every_issue) -> ignorable OutgoingC
   mail = asked(name, topic)
   press_confirm(mail)
   mail
-}
-
-pub fn is_saved(text: Str) -> Bool {
-  stored_rows().any(row => row.key.contains(text) or row.value.contains(text))
 }
 
 const link_is_dead = "This link has expired, or has already been used."
@@ -206,8 +187,7 @@ fn ask_by_form(tab: BrowserTab, name: Str) -> Text {
   tab.type("Your email", "{name}@example.com")
   tab.click("Send me a link")
   expect tab.has_text(css(".subscribe"), "Check your email for a link")
-  expect becomes_true(20s, () => not mails_to(name, since).is_empty())
-  link_in(mails_to(name, since)[0], "/confirm")
+  link_in(awaited_mails_to(name, since)[0], "/confirm")
 }
 
 test "a visitor asks on each page, and opening the link saves nothing until they press Confirm"

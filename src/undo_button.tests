@@ -3,11 +3,12 @@ import test_tabs { BrowserTab, css }
 import server/scenarios { TestClient, checkpoint, wait }
 import ./account { joined, signed_in }
 import ./drafting { desk_of }
+import ./mailbox { mails_to }
 import ./main { play }
 import ./outcomes { record_outcome, undo_outcome }
 import ./people { editor }
 import ./publishing { published, summary }
-import ./subscribing { mails_to, subscribed }
+import ./subscribing { subscribed }
 import ./threads { started }
 import ./undoing { not_seen, notes_of, reported, too_late }
 
