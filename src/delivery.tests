@@ -1,3 +1,5 @@
+// An issue's mail through outages and crashes. refusals.tests and hangs.tests have a relay's other
+// troubles, for every kind of mail.
 import server/scenarios {
   Behavior, PeerResponse, TestClient, anonymous, checkpoint, kill, set_peer, set_peer_behavior,
   start, wait,
@@ -8,14 +10,11 @@ import ./mailbox { mails_to, only_mail_to, stop_code_in }
 import ./mailing { digest_read_by }
 import ./main { play }
 import ./publishing { prepare, published }
+import ./relay { answer_for }
 import ./stopping
 import ./subscribing { ask_for, asked, subscribed }
 
 with scenarios
-
-fn answer_for(name: Str, response: PeerResponse) {
-  set_peer_behavior("smtp", Behavior { response, path: "{name}@example.com" })
-}
 
 test "mail outlasts an outage and a crash, but for what's stopped" {
   play(() => {
@@ -48,16 +47,6 @@ test "mail outlasts an outage and a crash, but for what's stopped" {
   })
 }
 
-test "a refusal that has no status waits, whatever its code" {
-  play(() => {
-    (ed, bridge) = digest_read_by(["a", "b"])
-    answer_for("a", :status(each(450, 452, 550, 551, 552, 553, 554)))
-    _ = published(ed, [bridge])
-    wait(10s)
-    expect numbers(ed, 1) == (1, 1, 0, 0)
-  })
-}
-
 test "mail is retried for three days, and then fails" {
   set_time_limit(2m)
   play(() => {
@@ -77,18 +66,6 @@ test "mail is retried for three days, and then fails" {
   })
 }
 
-test "a relay that wants a login fails no mail" {
-  play(() => {
-    (ed, bridge) = digest_read_by(["a", "b"])
-    set_peer("smtp", :status(530))
-    _ = published(ed, [bridge])
-    wait(1h)
-    set_peer("smtp", :ok)
-    wait(15m)
-    expect numbers(ed, 1) == (2, 0, 0, 0)
-  })
-}
-
 test "mail is still sent by a server that was down for longer than that" {
   play(() => {
     (ed, bridge) = digest_read_by(["a"])
@@ -100,23 +77,6 @@ test "mail is still sent by a server that was down for longer than that" {
     since = checkpoint()
     start([])
     _ = only_mail_to("a", since)
-  })
-}
-
-// A scene's relay can't hang for just some addresses, so test/large_mailing.py tries that.
-test "addresses that are refused hold up no confirmation and no code to join" {
-  play(() => {
-    names = List.filled_by(12, i => Text("bad{i}"))
-    (ed, bridge) = digest_read_by(names.map(it => it[..]))
-    answer = PeerResponse.status(each(450, 550))
-    for name in names { answer_for(name, answer) }
-    _ = published(ed, [bridge])
-    for name in names { ask_for(name) }
-    wait(1s)
-
-    since = checkpoint()
-    _ = (asked("kim"), joined("ann"))
-    expect checkpoint().at - since.at < 5_000
   })
 }
 

@@ -1,18 +1,20 @@
 // What becomes of mail that the relay refuses.
 import server/scenarios {
-  TestClient, anonymous, becomes_true, checkpoint, kill, start, stored_rows, wait,
+  PeerResponse, TestClient, anonymous, becomes_true, checkpoint, kill, set_peer, start, stored_rows,
+  wait,
 }
 import ../share/joining { anyone_may_join }
-import ./account { ask_to_join, signed_in }
+import ./account { ask_to_join, joined, signed_in }
 import ./circulation { numbers }
 import ./mailbox { awaited_mails_to, copies_of, mails_to, stop_code_in }
 import ./mailing { digest_read_by }
+import ./main { play }
 import ./people { send_invitation }
 import ./publishing { published }
-import ./relay { Relay, Stage, play_with_relay }
+import ./relay { Relay, Stage, answer_for, play_with_relay }
 import ./reset
 import ./stopping
-import ./subscribing { ask_for, press_confirm }
+import ./subscribing { ask_for, asked, press_confirm }
 
 with scenarios, Relay = relay.new_script()
 
@@ -68,6 +70,46 @@ test "a link to confirm arrives once the relay is mended" {
     Relay.mend()
     wait(15m)
     press_confirm(awaited_mails_to("kim")[0])
+  })
+}
+
+// ## Refusals that have only a code, from the scene's own relay
+
+test "a refusal that has no status waits, whatever its code" {
+  play(() => {
+    (ed, bridge) = digest_read_by(["a", "b"])
+    answer_for("a", :status(each(450, 452, 550, 551, 552, 553, 554)))
+    _ = published(ed, [bridge])
+    wait(10s)
+    expect numbers(ed, 1) == (1, 1, 0, 0)
+  })
+}
+
+test "a relay that wants a login fails no mail" {
+  play(() => {
+    (ed, bridge) = digest_read_by(["a", "b"])
+    set_peer("smtp", :status(530))
+    _ = published(ed, [bridge])
+    wait(1h)
+    set_peer("smtp", :ok)
+    wait(15m)
+    expect numbers(ed, 1) == (2, 0, 0, 0)
+  })
+}
+
+test "addresses that are refused hold up no confirmation and no code to join" {
+  play(() => {
+    names = List.filled_by(12, i => Text("bad{i}"))
+    (ed, bridge) = digest_read_by(names.map(it => it[..]))
+    answer = PeerResponse.status(each(450, 550))
+    for name in names { answer_for(name, answer) }
+    _ = published(ed, [bridge])
+    for name in names { ask_for(name) }
+    wait(1s)
+
+    since = checkpoint()
+    _ = (asked("kim"), joined("ann"))
+    expect checkpoint().at - since.at < 5_000
   })
 }
 

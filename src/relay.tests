@@ -4,8 +4,13 @@
 import net
 import streams
 import tasks
-import server/scenarios { mail_relay_address }
+import server/scenarios { Behavior, PeerResponse, mail_relay_address, set_peer_behavior }
 import ./main { settings_with }
+
+// Has the scene's own relay give this response to one address. That's for a test that uses `play`.
+pub fn answer_for(name: Str, response: PeerResponse) {
+  set_peer_behavior("smtp", Behavior { response, path: "{name}@example.com" })
+}
 
 pub type Stage = sender | recipient | data | message
 pub type Answer = says(Text) | hangs | accepts_after(Duration)

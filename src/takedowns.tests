@@ -1,25 +1,27 @@
 import calls { Edit }
 import tasks
-import server/scenarios { anonymous, wait }
+import test_tabs { BrowserTab, css }
+import server/scenarios { TestClient, anonymous, wait }
 import ./account { joined, signed_in }
+import ./desk { wait_for_desk }
+import ./digest
 import ./drafting { desk_of }
 import ./forum
-import ./main { play }
+import ./main { is_saved, play }
 import ./outcomes { ShownOutcome, record_outcome }
-import ./people { invited }
+import ./people { editor, invited }
 import ./posts
 import ./publishing { prepare, published, summary }
 import ./roles { Role }
 import ./suggestions
 import ./takedowns
 import ./threads { started }
-import ./digest
 
 with scenarios
 
 test "only an editor takes down a title, which no search then finds, and its starter picks another" {
   play(() => {
-    (ann, bo, ed) = (joined("ann"), joined("bo"), people.editor("ed"))
+    (ann, bo, ed) = (joined("ann"), joined("bo"), editor("ed"))
     id = started(ann, "Old bridge")
     first = published(ed, [id])
     _ = ann.send(Server.threads.rename(id, Edit.of("Old bridge", "Zebra rubbish")))
@@ -42,7 +44,7 @@ test "only an editor takes down a title, which no search then finds, and its sta
 
 test "a headline that an editor has saved stays, though its thread's title is taken down" {
   play(() => {
-    ed = people.editor("ed")
+    ed = editor("ed")
     id = started(joined("ann"), "Zebra")
     _ = prepare(ed, [id])
     ed.send(Server.takedowns.title(id, Seen.of("Zebra")))
@@ -54,7 +56,7 @@ test "a headline that an editor has saved stays, though its thread's title is ta
 
 test "if a title is renamed and taken down at once, just one of those is saved" {
   play(() => {
-    (ann, ed) = (joined("ann"), people.editor("ed"))
+    (ann, ed) = (joined("ann"), editor("ed"))
     (id, late) = (started(ann, "Zebra"), each(0, 1))
     replies = tasks.map_index(2, i => {
       if i == late { wait(1ms) }
@@ -73,7 +75,7 @@ test "if a title is renamed and taken down at once, just one of those is saved" 
 
 test "taking down a note neither settles a follow-up nor owes one, and its line stays ready" {
   play(() => {
-    (ann, ed) = (joined("ann"), people.editor("ed"))
+    (ann, ed) = (joined("ann"), editor("ed"))
     id = started(ann, "Bridge")
     _ = published(ed, [id])
     record_outcome(ann, id, :resolved, "Zebra")
@@ -99,7 +101,7 @@ test "taking down a note neither settles a follow-up nor owes one, and its line 
 
 test "a note isn't taken down unless it's the one that its editor saw" {
   play(() => {
-    ed = people.editor("ed")
+    ed = editor("ed")
     id = started(ed, "Bridge")
     for words in ["Mended.", "Zebra"] { record_outcome(ed, id, :resolved, words) }
     expect ed.send(Server.takedowns.note(id, 0, Seen.of("Zebra"))) fails e
@@ -111,7 +113,7 @@ test "a note isn't taken down unless it's the one that its editor saw" {
 
 test "two members' names are taken down, and each picks another" {
   play(() => {
-    (ed, members) = (people.editor("ed"), [invited("ann"), invited("bo")])
+    (ed, members) = (editor("ed"), [invited("ann"), invited("bo")])
     for (member, user_id) in members {
       id = started(member, "Bridge")
       ed.send(Server.takedowns.name(user_id, Seen.of(Text(member.send(Server.account.my_name())))))
@@ -148,5 +150,130 @@ test "an issue keeps its signature when its editor's name is taken down" {
     _ = published(ed, [started(ed, "Bridge")])
     signed_in("admin").send(Server.takedowns.name(id, Seen.of("ed")))
     expect anonymous().send(Server.digest.read_issue(1)).contents.editor == "ed"
+  })
+}
+
+// ## From the page
+
+test "an admin can get rid of a featured thread's abusive title" with test_tabs {
+  play(() => {
+    (ann, admin) = (joined("ann"), signed_in("admin"))
+    bridge = started(ann, "Bridge")
+    _ = published(admin, [bridge])
+    _ = ann.send(Server.threads.rename(bridge, Edit.of("Bridge", "Zebra rubbish")))
+    tab = admin.open_tab("/threads/{bridge}")
+    tab.click("Take down title")
+    tab.click("Take it down")
+    expect tab.texts(css("h1")) == ["Title removed"]
+  })
+}
+
+// Every kind of words that a member can show to others, apart from a post, which an editor removes.
+table Words   | stand_in: Str {
+  title       | "Title removed"
+  first_note  | "Note removed"
+  latest_note | "Note removed"
+  name        | "Name removed"
+}
+
+// Ann's thread is featured, and she then puts "Zebra" in one place. Returns the thread's id.
+fn abused_thread(ann: TestClient, ed: TestClient, words: Words) -> Text {
+  id = started(ann, "Bridge")
+  _ = published(ed, [id])
+  record_outcome(ann, id, :fell_through, if words == :first_note { "Zebra" } else { "No money." })
+  record_outcome(ann, id, :resolved, if words == :latest_note { "Zebra" } else { "Mended." })
+  match words {
+    :title => _ = ann.send(Server.threads.rename(id, Edit.of("Bridge", "Zebra")))
+    :name => _ = ann.send(Server.account.rename(Edit.of("ann", "Zebra")))
+    else => {}
+  }
+
+  id
+}
+
+// Returns a tab that's asking its editor to confirm.
+fn begin_taking_down(ed: TestClient, thread_id: Str, words: Words) -> BrowserTab {
+  tab = ed.open_tab(if words == :name { "/people" } else { "/threads/{thread_id}" })
+  tab.click(match words {
+    :title => "Take down title"
+    :first_note => "Take down note 1"
+    :latest_note => "Take down note 2"
+    :name => "Take down name of ann@example.com"
+  })
+
+  tab
+}
+
+test "an editor can take down any of a member's words, which are then nowhere to be read"
+    with test_tabs {
+  set_time_limit(2m)
+  play(() => {
+    (ann, ed, words) = (joined("ann"), editor("ed"), Words.all[each(0..Words.all.size)])
+    id = abused_thread(ann, ed, words)
+    tab = begin_taking_down(ed, id, words)
+    expect is_saved("Zebra", in_stets_tables_too: false)
+    tab.click("Take it down")
+    expect tab.is_visible(words.stand_in) and not is_saved("Zebra", in_stets_tables_too: false)
+    for address in ["/forum", "/threads/{id}", "/desk", "/desk/preview", "/people"] {
+      tab.visit(address)
+      expect not tab.screen().contains("Zebra")
+    }
+  })
+}
+
+test "nothing is taken down if its editor doesn't confirm, and a member isn't offered it"
+    with test_tabs {
+  play(() => {
+    (ann, ed, words) = (joined("ann"), editor("ed"), Words.all[each(0..Words.all.size)])
+    id = abused_thread(ann, ed, words)
+    begin_taking_down(ed, id, words).click("Cancel")
+    screen = ann.open_tab("/threads/{id}").screen()
+    expect screen.contains("Zebra") and not screen.contains("Take down")
+  })
+}
+
+test "a title or a name that changes while its editor is confirming stays up" with test_tabs {
+  play(() => {
+    (ann, ed, words) = (joined("ann"), editor("ed"), each(Words.title, :name))
+    id = abused_thread(ann, ed, words)
+    tab = begin_taking_down(ed, id, words)
+    if words == :title {
+      _ = ann.send(Server.threads.rename(id, Edit.of("Zebra", "Bridget")))
+    } else {
+      _ = ann.send(Server.account.rename(Edit.of("Zebra", "Bridget")))
+    }
+
+    if each(false, true) { wait_for_desk() }
+    tab.click("Take it down")
+    expect tab.screen().contains("changed")
+    screen = ann.open_tab("/threads/{id}").screen()
+    expect screen.contains("Bridget") and not screen.contains(words.stand_in)
+  })
+}
+
+test "a note that arrives while an editor is confirming isn't taken down in place of theirs"
+    with test_tabs {
+  play(() => {
+    (ann, ed) = (joined("ann"), editor("ed"))
+    id = abused_thread(ann, ed, :latest_note)
+    tab = begin_taking_down(ed, id, :latest_note)
+    record_outcome(ann, id, :open, "Closed again.")
+    wait_for_desk()
+    tab.click("Take it down")
+    expect tab.texts(css(".outcome .verdict, .outcome .typed"))
+      == ["Open", "Closed again.", "Resolved", "Note removed", "Fell through", "No money."]
+    tab.visit("/desk")
+    expect tab.is_visible("Note removed (ann, Mar 1)")
+  })
+}
+
+test "an open desk stops offering a title as a headline once it's taken down" with test_tabs {
+  play(() => {
+    ed = editor("ed")
+    id = abused_thread(joined("ann"), ed, :title)
+    desk_tab = ed.open_tab("/desk")
+    begin_taking_down(signed_in("admin"), id, :title).click("Take it down")
+    wait_for_desk()
+    expect desk_tab.value("Headline for Title removed") == "Title removed"
   })
 }

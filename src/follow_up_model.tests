@@ -1,6 +1,6 @@
-// Plays generated sequences of steps against the server and a plain model, which keeps a list of
-// what's owed where the server keeps counts. With one person and three threads, even a short
-// sequence publishes often. sequences.tests has more people, threads and kinds of step.
+// Plays generated steps against the server and a small plain model of follow-ups, which keeps a
+// list of what's owed where the server keeps counts. With one person and three threads, even a
+// short sequence publishes often. The model in model.tests has more people, threads and steps.
 import calls { Seen }
 import server/scenarios { wait }
 import ../share/verdicts { Verdict }
