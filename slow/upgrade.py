@@ -11,41 +11,26 @@ import tempfile
 import time
 
 sys.path.insert(0, str(pathlib.Path(__file__).parent.parent / "test"))
-from built import call, new_browser, server
+from built import PASSWORD, call, new_browser, server
 from relay import Relay
+from steps import new_member, numbers, pick, prepare, publish, subscribe
 
 NAMES = {"a@example.com": "Işık", "b@example.com": "IŞIK", "c@example.com": "Admin\ufffc"}
 READERS = [f"reader{i}@example.com" for i in range(20)]
-PASSWORD = "a-long-password"
 relay = Relay()
-
-
-def code_mailed_to(address):
-    return relay.mail_to(address, 0).get_content().splitlines()[0].partition("#")[2]
-
-
-def numbers():
-    report = call("circulation/reports")[0]
-    return [report[fate] for fate in ["sent", "waiting", "failed", "dropped"]]
-
 
 with tempfile.TemporaryDirectory() as folder:
     with server(folder, relay.settings, os.environ["EARLIER"]):
         for email, name in NAMES.items():
-            call("people/invite", name=name, email=email, role="member")
-            call("reset/set_password", new_browser(), code=code_mailed_to(email), password=PASSWORD)
-        for address in READERS:
-            call("subscribing/ask", topic="every_issue", address=address)
-            call("subscribing/confirm", code=code_mailed_to(address))
+            new_member(relay, name, email)
+        subscribe(relay, READERS)
         time.sleep(1)  # so that it has saved that each of those was sent
 
     with server(folder, relay.settings | {"SMTP": "127.0.0.1:1"}, os.environ["EARLIER"]):
         thread = call("threads/start", title="\ufffc", text="Well?")
-        call("drafting/set_heading", number=1, change={"was": None, "now": {"title": "News", "introduction": ""}})
-        call("drafting/pick", number=1, thread_id=thread)
-        change = {"was": None, "now": {"headline": "Bridge", "line": "It's shut."}}
-        call("drafting/write_up", number=1, thread_id=thread, seen_count=0, change=change)
-        call("publishing/publish", seen=call("publishing/preview")["ready"])
+        pick(thread)
+        prepare()
+        publish()
         assert numbers() == [0, 20, 0, 0]
 
     with server(folder, relay.settings):

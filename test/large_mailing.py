@@ -1,34 +1,16 @@
 #!/usr/bin/env python3
 """Has the built server mail an issue to 5,000 readers, with every text at its limit. The issue can
 be read at once, other mail doesn't wait for it or for addresses that hang, and each gets it once."""
-import concurrent.futures
 import tempfile
-import time
 import urllib.error
 import urllib.request
 
 from built import URL, call, server
 from relay import Relay
+from steps import numbers, pick, prepare_at_full_length, publish, subscribe, wait_for_numbers
 
 READERS = [f"reader{i}@example.com" for i in range(5000)]
 relay = Relay()
-
-
-def subscribe(address):
-    call("subscribing/ask", topic="every_issue", address=address)
-    link = relay.mail_to(address, 0).get_content().splitlines()[0]
-    call("subscribing/confirm", code=link.partition("#")[2])
-
-
-def publish():
-    heading = {"title": "語" * 120, "introduction": "語" * 600}
-    call("drafting/set_heading", number=1, change={"was": None, "now": heading})
-    for _ in range(6):
-        thread = call("threads/start", title="Bridge", text="Well?")
-        call("drafting/pick", number=1, thread_id=thread)
-        change = {"was": None, "now": {"headline": "語" * 120, "line": "語" * 300}}
-        call("drafting/write_up", number=1, thread_id=thread, seen_count=0, change=change)
-    call("publishing/publish", seen=call("publishing/preview")["ready"])
 
 
 def get_account_mail():
@@ -42,30 +24,25 @@ def get_account_mail():
         assert relay.mail_to("ann@example.com", 0)["Subject"] == "Your code to join"
 
 
-def report():
-    return call("circulation/reports")[0]
-
-
 with tempfile.TemporaryDirectory() as folder, server(folder, relay.settings):
-    with concurrent.futures.ThreadPoolExecutor(16) as pool:
-        list(pool.map(subscribe, READERS))
+    subscribe(relay, READERS)
     assert call("circulation/audience") == {"whole": 5000, "in_part": 0}
 
     relay.delay = 0.2  # At that pace the mailing would take two minutes.
+    for _ in range(6):
+        pick(call("threads/start", title="Bridge", text="Well?"))
+    prepare_at_full_length()
     publish()
     assert len(call("digest/read_issue", number=1)["contents"]["stories"]) == 6
     for i in range(20):
         call("subscribing/ask", topic="every_issue", address=f"hangs{i}@example.com")
-    subscribe("late@example.com")
+    subscribe(relay, ["late@example.com"])
     get_account_mail()
-    assert report()["waiting"] > 2500
+    _, waiting, _, _ = numbers()
+    assert waiting > 2500
 
     relay.delay = 0
-    deadline = time.monotonic() + 240
-    while report()["waiting"] > 0:
-        assert time.monotonic() < deadline, report()
-        time.sleep(0.2)
-    assert (report()["sent"], report()["failed"], report()["dropped"]) == (5000, 0, 0)
+    wait_for_numbers([5000, 0, 0, 0])
     assert all(len(relay.received[address]) == 2 for address in READERS)  # with their confirmation
     assert len(relay.received["late@example.com"]) == 1
 

@@ -29,6 +29,10 @@ class Relay(socketserver.ThreadingTCPServer):
             time.sleep(0.005)
         return email.message_from_bytes(self.received[address][place], policy=email.policy.default)
 
+    def code_mailed_to(self, address, path):
+        """The code in their first mail's link to this path."""
+        return self.mail_to(address, 0).get_content().partition(f"{path}#")[2].splitlines()[0]
+
 
 class Conversation(socketserver.StreamRequestHandler):
     disable_nagle_algorithm = True
