@@ -1,7 +1,7 @@
 #!/usr/bin/env python3
 """Fills a 256 MB server that has 5,000 readers with posts, and publishes. The issue comes out, and
-once there's more memory, it goes to just those who had confirmed by then. This takes two
-minutes, so the gate leaves it out:
+once there's room, it goes to just those who had confirmed by then and haven't stopped since. This
+takes three minutes, so the gate leaves it out:
 
     stet build && PROGRAM=tmp/main PORT=8300 URL=http://127.0.0.1:8300 slow/full_memory.py
 """
@@ -16,30 +16,33 @@ from relay import Relay
 from steps import new_member, numbers, pick, prepare, publish, subscribe, wait_for_numbers
 
 READERS = [f"reader{i}@example.com" for i in range(5000)]
-relay = Relay()
 
 
-def post_until_refused(thread):
+def fill_and_publish(relay):
+    """Returns the threads that filled the server."""
+    subscribe(relay, READERS)
+    pick(call("threads/start", title="Bridge", text="Well?"))
+    prepare()
     members = [new_member(relay, f"member{i}", f"member{i}@example.com") for i in range(120)]
+    threads = []
     try:
         for member in members:
-            for _ in range(100):
-                call("posts/reply", member, thread_id=thread, text="🚧" * 5000)
+            threads.append(call("threads/start", member, title="Roadworks", text="🚧" * 5000))
+            for _ in range(99):
+                call("posts/reply", member, thread_id=threads[-1], text="🚧" * 5000)
     except urllib.error.HTTPError as refusal:
         assert refusal.code == 507, refusal.read()
     else:
         raise SystemExit("the server never filled up")
 
+    publish()
+    assert call("digest/issue_count") == 1 and sum(numbers()) == 5000
+    return threads
 
-with tempfile.TemporaryDirectory() as folder:
+
+def restart_with_more_memory(folder, relay):
     with server(folder, relay.settings | {"STET_MEMORY": "256M"}):
-        subscribe(relay, READERS)
-        thread = call("threads/start", title="Bridge", text="Well?")
-        pick(thread)
-        prepare()
-        post_until_refused(thread)
-        publish()
-        assert call("digest/issue_count") == 1 and sum(numbers()) == 5000
+        fill_and_publish(relay)
 
     with server(folder, relay.settings | {"STET_MEMORY": "1G"}):
         subscribe(relay, ["late@example.com"])
@@ -52,3 +55,24 @@ with tempfile.TemporaryDirectory() as folder:
     ]
     assert all(len(theirs) == 1 for theirs in ids) and len(set.union(*ids)) == 5000
     assert len(relay.received["late@example.com"]) == 1
+
+
+def delete_the_threads(folder, relay):
+    leavers = READERS[::500]
+    with server(folder, relay.settings | {"STET_MEMORY": "256M"}):
+        threads = fill_and_publish(relay)
+        for address in leavers:
+            call("stopping/everything", code=relay.code_mailed_to(address, "/stop"))
+        assert numbers() == [0, 4990, 0, 10], numbers()
+
+        for thread in threads:
+            call("threads/delete", id=thread, seen_revision=call("threads/one", id=thread)["revision"])
+        wait_for_numbers([4990, 0, 0, 10])
+
+    for address in READERS:  # Each had a link to confirm first.
+        assert len(relay.received[address]) == (1 if address in leavers else 2)
+
+
+for make_room in [restart_with_more_memory, delete_the_threads]:
+    with tempfile.TemporaryDirectory() as folder:
+        make_room(folder, Relay())

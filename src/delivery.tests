@@ -6,13 +6,17 @@ import server/scenarios {
 }
 import ./account { joined }
 import ./circulation { numbers }
-import ./mailbox { mails_to, only_mail_to, stop_code_in }
+import ./drafting { desk_of }
+import ./mailbox { copies_of, mails_to, only_mail_to, stop_code_in }
 import ./mailing { digest_read_by }
 import ./main { play }
+import ./outcomes { record_outcome, undo_outcome }
+import ./people
 import ./publishing { prepare, published }
 import ./relay { answer_for }
 import ./stopping
 import ./subscribing { ask_for, asked, subscribed }
+import ./threads { started }
 
 with scenarios
 
@@ -44,6 +48,32 @@ test "mail outlasts an outage and a crash, but for what's stopped" {
     _ = published(ed, [bridge])
     for name in ["a", "b", "d"] { _ = only_mail_to(name, third) }
     expect numbers(ed, 3) == (3, 0, 0, 0)
+  })
+}
+
+// slow/another_release.py does this with two builds.
+test "waiting mail and a line that was saved after an undo outlast a crash" {
+  play(() => {
+    (ann, ed) = (joined("ann"), people.editor("ed"))
+    subscribed("kim")
+    wait(1s)
+    set_peer("smtp", :down)
+    bridge = started(ann, "Bridge")
+    _ = published(ed, [bridge])
+    record_outcome(ann, bridge, :fell_through)
+    undo_outcome(ann, bridge)
+    record_outcome(ann, bridge, :resolved)
+    seen = prepare(ed)
+    kill()
+    set_peer("smtp", :ok)
+    start([])
+
+    expect desk_of(ed).follow_ups[0].progress == :ready
+    ed.send(Server.publishing.publish(seen))
+    wait(15m)
+    expect (copies_of(1, "kim"), copies_of(2, "kim")) == (1, 1)
+    expect mails_to("kim").any(it => it.body.lines().has("Was open in No. 1 → Resolved, Mar 1"))
+    expect mails_to("kim").all(it => not it.contains("Fell through"))
   })
 }
 

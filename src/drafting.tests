@@ -7,6 +7,7 @@ import ./issue { Line }
 import ./main { play }
 import ./outcomes { record_outcome }
 import ./people
+import ./publishing { prepare, published, summary }
 import ./state { Title }
 import ./threads { started }
 
@@ -90,5 +91,22 @@ test "a line is outdated by a new outcome, and can't be saved without seeing tha
       and e.message == "Its outcome has just changed. Read that, and save again."
     write_line(ed, bridge, "It's closed.")
     expect desk_of(ed).picks[0].progress == :ready
+  })
+}
+
+test "a pick that's taken out keeps its line for that issue, and not for the next" {
+  play(() => {
+    ed = people.editor("ed")
+    (bridge, pool) = (started(ed, "Bridge"), started(ed, "Pool"))
+    _ = prepare(ed, [bridge, pool])
+    ed.send(Server.drafting.take_out(1, pool))
+    add_pick(ed, pool)
+    entry = copy desk_of(ed).picks[1]
+    expect entry.progress == :ready and entry.wording?.line == "Pool in No. 1."
+
+    ed.send(Server.drafting.take_out(1, pool))
+    expect summary(published(ed)) == ["Bridge"]
+    add_pick(ed, pool)
+    expect desk_of(ed).picks[0].progress == :unwritten
   })
 }

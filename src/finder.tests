@@ -1,13 +1,15 @@
 // Finding any thread at the desk, to add it to the issue.
+import calls { Seen }
 import test_tabs { BrowserTab, css }
 import server/scenarios { TestClient, wait }
 import ./account { joined, signed_in }
+import ./desk
 import ./drafting { add_pick }
 import ./main { play }
 import ./outcomes { record_outcome }
+import ./posts
 import ./publishing { published }
 import ./threads { started }
-import ./desk
 
 with scenarios
 
@@ -132,5 +134,28 @@ test "the keys turn the pages both ways, and new words start from the first" wit
     tab.click("Older matches")
     tab.type(field, "ba")
     expect options(tab) == first_page
+  })
+}
+
+test "a match shows its earliest post that's left, and can be added once it has none"
+    with test_tabs {
+  play(() => {
+    (ann, bo, ed) = (joined("ann"), joined("bo"), signed_in("admin"))
+    cafe = ann.send(Server.threads.start("Café on Elm Street", "Is it open?"))
+    _ = bo.send(Server.posts.reply(cafe, "From Monday."))
+    tab = ed.open_tab("/desk")
+    for (count, opening) in [
+      ("2 posts", "Is it open?"), ("1 post", "From Monday."), ("0 posts", ""),
+    ] {
+      tab.reload()
+      tab.type(field, "elm CAFE")
+      expect tab.texts(css(".match > *"))
+        == ["Café on Elm Street", "ann · Mar 1, 2027, 9:00:00 AM · {count}", opening]
+      if ed.send(Server.posts.page(cafe)).posts.first() is some(post) {
+        ed.send(Server.posts.remove(cafe, post.id, Seen.of(post.text)))
+      }
+    }
+
+    expect add_found(tab, "elm CAFE", _ => true) and picked_ids(ed) == [cafe]
   })
 }

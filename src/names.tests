@@ -286,6 +286,19 @@ test "no route gives out a name that only unseen characters or a Turkish I tell 
   })
 }
 
+test "a zero-width space isn't a space, and a direction mark is refused only in a name" {
+  play(() => {
+    (ann, bo, cy) = (joined("ann"), joined("bo"), joined("cy"))
+    _ = ann.send(Server.account.rename(Edit.of("ann", "Ann Lee")))
+    _ = bo.send(Server.account.rename(Edit.of("bo", "Ann\u{200b}Lee")))
+    for (name, reason) in [("AnnLee", taken), ("Cy\u{200f}", hidden)] {
+      expect cy.send(Server.account.rename(Edit.of("cy", name))) fails e and e.message == reason
+    }
+
+    expect cy.send(Server.threads.one(started(cy, "Cy\u{200f}"))).title == "Cy\u{200f}"
+  })
+}
+
 test "names in any language work, and Işık can respell theirs in capitals" {
   play(() => {
     ann = joined("ann")

@@ -6,7 +6,7 @@ import server/scenarios {
 import ../share/joining { anyone_may_join }
 import ./account { ask_to_join, joined, signed_in }
 import ./circulation { numbers }
-import ./mailbox { awaited_mails_to, copies_of, mails_to, stop_code_in }
+import ./mailbox { awaited_mails_to, code_in, copies_of, mails_to, only_mail_to, stop_code_in }
 import ./mailing { digest_read_by }
 import ./main { play }
 import ./people { send_invitation }
@@ -70,6 +70,24 @@ test "a link to confirm arrives once the relay is mended" {
     Relay.mend()
     wait(15m)
     press_confirm(awaited_mails_to("kim")[0])
+  })
+}
+
+test "an invitation to an unknown address is given up, and can be sent again" {
+  play_with_relay(() => {
+    ed = people.editor("ed")
+    Relay.upset("dee@", :recipient, :says("550 5.1.1 No such user"))
+    send_invitation(ed, "dee")
+    wait(1m)
+    Relay.mend()
+    wait(1h)
+    expect mails_to("dee").is_empty()
+
+    since = checkpoint()
+    send_invitation(ed, "dee")
+    code = code_in(only_mail_to("dee", since), "/reset")
+    anonymous().send(Server.reset.set_password(code, "a-password"))
+    expect signed_in("dee").send(Server.account.my_name()) == "dee"
   })
 }
 

@@ -1,8 +1,9 @@
 import test_tabs { open_tab }
 import server/scenarios { anonymous, checkpoint }
 import ./account { joined, sign_in_by_form }
-import ./mailbox { mailed_code }
+import ./mailbox { code_in, mailed_code, only_mail_to }
 import ./main { play }
+import ./reset
 
 test "a mailed link replaces a forgotten password, and works once" with scenarios, test_tabs {
   play(() => {
@@ -20,5 +21,15 @@ test "a mailed link replaces a forgotten password, and works once" with scenario
     expect tab.is_visible("Account menu")
     expect old_session.send(Server.account.my_name()) fails e and e.kind is :signed_out
     expect anonymous().send(Server.reset.set_password(code, "a-third-password")) fails _
+  })
+}
+
+test "the link goes only to the member's own address, however that was typed" with scenarios {
+  play(() => {
+    (_, since) = (joined("ann"), checkpoint())
+    anonymous().send(Server.reset.send_link("ANN@Example.com"))
+    code = code_in(only_mail_to("ann", since), "/reset")
+    expect since.outgoing_calls("MAIL").size == 1
+    expect since.places_reached(code) == [:mail("ann@example.com")]
   })
 }
