@@ -47,12 +47,12 @@ test "an issue goes to those who wanted it as it came out, and haven't stopped s
   // No. 2 follows up the bridge, and not the pool.
   change(edit db, (after, tx) => {
     force_issue(edit after, [follow_up()])
-    after.backlogs.clear()  // `owe` adds the real one.
-    mailing.owe(edit after, tx, 2, after.issues.get(2) else panic("it was just saved"))
+    after.backlogs.clear()  // `begin` adds the real one.
+    mailing.begin(edit after, tx, 2, after.issues.get(2) else panic("it was just saved"))
   })
 
   var parts = at_first.filter(it => it.1 != :pool), sent = List<Person>()
-  owed = Person.all.count(person => parts.any(it => it.0 == person))
+  total = Person.all.count(person => parts.any(it => it.0 == person))
   for step in steps + [Step.queue, :queue, :queue] + Person.all.map(it => Step.send(it)) {
     match step {
       :queue => if db.backlogs.has(2) {
@@ -80,7 +80,7 @@ test "an issue goes to those who wanted it as it came out, and haven't stopped s
 
     waiting = Person.all.count(person => parts.any(it => it.0 == person))
     numbers = db.tallies.get(2).map(it => (it.sent, it.waiting(), it.dropped)) else (0, 0, 0)
-    expect numbers == (sent.size, waiting, owed - sent.size - waiting)
+    expect numbers == (sent.size, waiting, total - sent.size - waiting)
 
     // A backlog doesn't keep an address that has been forgotten.
     if db.backlogs.get(2) is some(backlog) {

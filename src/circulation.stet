@@ -28,11 +28,12 @@ pub data Report { key number: Int, title: Text, sent: Int, waiting: Int, failed:
 
 pub Report is fields.Fields
 
-// There's one for each issue that was owed to someone, newest first.
+// There's one for each issue that had a reader, newest first.
 export query reports(_: Staff, db: State) -> List<Report> {
   db.tallies.all().reversed().to_list().map(((number, tally)) => Report {
     number,
-    title: db.issues.read(number, it => copy it.title) else panic("only a published issue is owed"),
+    title: db.issues.read(number, it => copy it.title)
+      else panic("only a published issue is mailed"),
     sent: tally.sent,
     waiting: tally.waiting(),
     failed: tally.failed,

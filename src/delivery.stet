@@ -9,7 +9,7 @@ import ./digest
 import ./handover
 import ./letters { Letter }
 import ./mail_settings { Mailer }
-import ./mailing { IssueMails, Owed }
+import ./mailing { IssueMails, QueuedMail }
 import ./reader { Fate }
 import ./state { database, State }
 import ./subscribing { Confirmations }
@@ -68,7 +68,7 @@ pub fn send_issues() {
   )
 }
 
-fn send_issue(mailer: Mailer, site_url: Href, job: jobs.Job<Owed>) -> Fate {
+fn send_issue(mailer: Mailer, site_url: Href, job: jobs.Job<QueuedMail>) -> Fate {
   message = issue_mail(database.state(), site_url, job.value) else return :dropped
   hand_over(mailer, site_url, job.idempotency_key, message) catch e {
     if Clock.now() - job.added_at < retry_for { fail e }
@@ -76,21 +76,21 @@ fn send_issue(mailer: Mailer, site_url: Href, job: jobs.Job<Owed>) -> Fate {
   }
 }
 
-fn save_fate(edit db: State, edit _tx: Tx, owed: Owed, fate: Fate) {
-  (address, _) = db.readers.find(it => it.stop_key, owed.reader) else return
-  mailing.settle(edit db, owed.number, address, fate)
+fn save_fate(edit db: State, edit _tx: Tx, queued: QueuedMail, fate: Fate) {
+  (address, _) = db.readers.find(it => it.stop_key, queued.reader) else return
+  mailing.settle(edit db, queued.number, address, fate)
 }
 
 // Returns none if the mail is no longer waiting.
-pub fn issue_mail(db: State, site_url: Href, owed: Owed) -> Message? {
-  (address, saved) = try db.readers.find(it => it.stop_key, owed.reader)
-  if not db.outbox.has((owed.number, address)) { return none }
-  issue = digest.read_issue(db, owed.number) catch _ { panic("only a published issue is owed") }
-  letter = if saved.gets(:every_issue, owed.number) {
+pub fn issue_mail(db: State, site_url: Href, queued: QueuedMail) -> Message? {
+  (address, saved) = try db.readers.find(it => it.stop_key, queued.reader)
+  if not db.outbox.has((queued.number, address)) { return none }
+  issue = digest.read_issue(db, queued.number) catch _ { panic("only a published issue is mailed") }
+  letter = if saved.gets(:every_issue, queued.number) {
     letters.whole_issue(site_url, issue)
   } else {
     followed = issue.contents.stories.filter(it => {
-      it.is_follow_up and saved.gets(:story(it.thread_id), owed.number)
+      it.is_follow_up and saved.gets(:story(it.thread_id), queued.number)
     })
 
     letters.part_of_issue(site_url, issue, followed)

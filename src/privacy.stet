@@ -5,7 +5,7 @@ import server/store
 import ./delivery
 import ./digest
 import ./forum { Filter, Search }
-import ./mailing { Owed }
+import ./mailing { QueuedMail }
 import ./outcomes
 import ./posts
 import ./state { State }
@@ -117,11 +117,11 @@ pub fn confirmation_hides_the_forum(
   needs_no_forum(db, it => delivery.confirmation(it, site_url, key, now))
 }
 
-pub fn issue_mail_hides_the_forum(db: State, site_url: Href, owed: Owed) -> ProofOnly<Bool>
+pub fn issue_mail_hides_the_forum(db: State, site_url: Href, queued: QueuedMail) -> ProofOnly<Bool>
     fails nothing {
   claim result
 
-  needs_no_forum(db, it => delivery.issue_mail(it, site_url, owed))
+  needs_no_forum(db, it => delivery.issue_mail(it, site_url, queued))
 }
 
 // ## Members

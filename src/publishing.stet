@@ -68,7 +68,7 @@ export mutation publish(editor: Staff, edit db: State, edit tx: Tx, seen: Seen<C
   )
 
   mark_as_told(edit db, issue.stories)
-  mailing.owe(edit db, tx, number, issue)
+  mailing.begin(edit db, tx, number, issue)
   db.issues.insert(number, issue)
   db.manuscripts.remove(number)
 }

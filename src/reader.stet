@@ -54,7 +54,10 @@ pub RequestIndexes is store.Indexes<Text, Request> {
 
 // The part of an issue's mail that has yet to be put in the outbox. That's a mail for each address,
 // starting at `from`, that wants some of the issue. Nothing that's confirmed later can add to it.
-pub data Backlog { from: Text = "", due: Moment }
+pub data Backlog {
+  from: Text = "",  // "" sorts before every address, so a new backlog has them all
+  due: Moment,      // when its next batch is queued
+}
 
 pub data BacklogIndexes { due: store.Due }
 
@@ -64,10 +67,12 @@ pub BacklogIndexes is store.Indexes<Int, Backlog> {
 
 pub type Fate = sent | failed | dropped
 
-// What has become of an issue's mail. The rest of what's owed is in its backlog or the outbox.
-pub data Tally { owed: Int, sent: Int = 0, failed: Int = 0, dropped: Int = 0 }
+// What has become of an issue's mail. The rest of the total is in its backlog or the outbox.
+pub data Tally { total: Int, sent: Int = 0, failed: Int = 0, dropped: Int = 0 }
 
-pub fn Tally.waiting(self) -> Int { @owed - @sent - @failed - @dropped }
+pub Tally is store.Row { total as "owed" }
+
+pub fn Tally.waiting(self) -> Int { @total - @sent - @failed - @dropped }
 
 pub fn new_code() -> Text { codec.hex(Random.bytes(16)) }
 

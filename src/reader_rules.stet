@@ -95,14 +95,14 @@ pub fn tallies_add_up(before: State, after: State) -> Bool {
       not after.tallies.has(number) or adds_up(after, number)
     })
     and after.tallies.all_changes(before.tallies, (number, was, now) => {
-      adds_up(after, number) and (was is none or was?.owed == now?.owed)
+      adds_up(after, number) and (was is none or was?.total == now?.total)
     })
 }
 
 fn adds_up(db: State, number: Int) -> Bool {
   tally = db.tallies.get(number) else return false
   counted = tally.sent + tally.failed + tally.dropped + db.outbox.count_under(number)
-  counted == tally.owed or (counted < tally.owed and db.backlogs.has(number))
+  counted == tally.total or (counted < tally.total and db.backlogs.has(number))
 }
 
 // Whether an address had confirmed, before this issue came out, that it wants some of it.

@@ -27,7 +27,7 @@ fn request(topic: Topic, time_left: Duration) -> Request {
 fn with_backlog() -> State {
   var db = with_readers()
   force_issue(edit db, [follow_up()])
-  db.tallies.put(2, Tally { owed: 2 })
+  db.tallies.put(2, Tally { total: 2 })
   db
 }
 
@@ -89,7 +89,7 @@ test "no mail is queued twice, or for an address that has no row" {
 
 test "a backlog doesn't end while some mail is unaccounted for" {
   var before = with_backlog()
-  before.tallies.put(2, Tally { owed: 3 })
+  before.tallies.put(2, Tally { total: 3 })
   expect broken_by(before, db => queue_for(edit db, ["kim", "lee"])) == "an issue's numbers add up"
 }
 
@@ -100,10 +100,10 @@ test "mail that's stopped leaves the outbox, and is counted" {
     == not_dropped
 
   (tally, broken) = each(
-    (Tally { owed: 2, dropped: 1 }, ""),
-    (Tally { owed: 2 }, "an issue's numbers add up"),
-    (Tally { owed: 1 }, "an issue's numbers add up"),
-    (Tally { owed: 2, sent: 1, dropped: 1 }, "an issue's numbers add up"),
+    (Tally { total: 2, dropped: 1 }, ""),
+    (Tally { total: 2 }, "an issue's numbers add up"),
+    (Tally { total: 1 }, "an issue's numbers add up"),
+    (Tally { total: 2, sent: 1, dropped: 1 }, "an issue's numbers add up"),
   )
 
   expect broken == broken_by(with_waiting_mail(), db => {

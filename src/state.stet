@@ -107,7 +107,7 @@ pub type State {
   // as it's sent, so it can't have anything that its reader has stopped.
   pub outbox: store.Table<(Int, Text), ()> = store.Table(),
 
-  // By the issue's number, for each that was owed to someone.
+  // By the issue's number, for each that had a reader.
   pub tallies: store.Table<Int, Tally> = store.Table(),
 }
 

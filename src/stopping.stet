@@ -54,8 +54,7 @@ fn cut_down(edit db: State, edit tx: Tx, address: Str, was: Reader, rest: Reader
 
   tx.allow_when_full()
   db.readers.put(address, rest)
-  mailing.drop_unwanted(edit db, address, rest)
-  mailing.drop_unqueued(edit db, address, was, rest)
+  mailing.drop_stopped(edit db, address, was, rest)
   if not rest.since.is_empty() { return }
   for key in db.requests.all_with_key(it => it.address, address).keys() {
     _ = db.requests.update(key, request => { request.is_open = false })

@@ -111,6 +111,6 @@ pub fn forget_if_idle(edit db: State, address: Str) {
   saved = db.readers.get(address) else return
   if saved.since.is_empty() and db.requests.count_by(it => it.address, address) == 0 {
     db.readers.remove(address)
-    mailing.forget(edit db, address)
+    mailing.advance_backlogs_past(edit db, address)
   }
 }
