@@ -5,7 +5,7 @@ import server/backend { Password, Session, User }
 import ../share/joining { anyone_may_join }
 import ../share/removed
 import ./access
-import ./account_mail
+import ./mail_settings
 import ./roles { Role }
 import ./spelling
 import ./state { database, State }
@@ -72,7 +72,7 @@ export mutation join(
   safe to repeat
 
   if not anyone_may_join { fail calls.forbidden("You need an invitation to join.") }
-  account_mail.check_can_send()
+  mail_settings.check_can_send()
   backend.sign_up_with_code(edit session, email, password, code, database, (draft, user) => {
     set_name(edit draft.state, user.id, name)
   })

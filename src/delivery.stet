@@ -1,13 +1,12 @@
-// Hands readers' mail to the relay. Each kind has a queue of its own, apart from account mail, so
-// none waits for another.
+// Runs the two queues of readers' mail: links to confirm, and issues.
 import smtp
 import server/backend { Tx }
 import server/jobs { Queue }
 import server/mail
-import ./account_mail
 import ./digest
-import ./handover
+import ./handover { Answer }
 import ./letters { Letter }
+import ./mail_kinds { Kind }
 import ./mail_settings { Mailer }
 import ./mailing { IssueMails, QueuedMail }
 import ./reader { Fate }
@@ -24,20 +23,21 @@ pub data Message { to: Text, stop_code: Text, letter: Letter }
 
 // Anyone can type an address at which the relay hangs, so each address is paced by itself.
 pub fn send_confirmations() {
-  (mailer, site_url) = account_mail.read_settings() catch _ { return }
+  mailer = mail_settings.mailer() catch _ { return }
   Confirmations {}.run(
     database,
     :peer_per_owner,
-    job => send_confirmation(mailer, site_url, job),
+    job => send_confirmation(mailer, job),
     save_confirmation,
-    options: jobs.Options { ..options, max_concurrent: 32 },
+    options: jobs.Options { ..options, max_concurrent: mail_kinds.links_to_confirm_at_once },
   )
 }
 
 // Returns whether the relay took it.
-fn send_confirmation(mailer: Mailer, site_url: Href, job: jobs.Job<Text>) -> Bool {
-  message = confirmation(database.state(), site_url, job.value, Clock.now()) else return false
-  hand_over(mailer, site_url, job.idempotency_key, message) is :sent
+fn send_confirmation(mailer: Mailer, job: jobs.Job<Text>) -> Bool {
+  message =
+    confirmation(database.state(), mailer.site_url, job.value, Clock.now()) else return false
+  send(mailer, :link_to_confirm, job.idempotency_key, message) is :taken
 }
 
 fn save_confirmation(edit db: State, edit tx: Tx, key: Text, was_sent: Bool) {
@@ -55,25 +55,25 @@ pub fn confirmation(db: State, site_url: Href, key: Str, now: Moment) -> Message
 
 // ## Issues
 
-const retry_for = 72h
-
 pub fn send_issues() {
-  (mailer, site_url) = account_mail.read_settings() catch _ { return }
+  mailer = mail_settings.mailer() catch _ { return }
   IssueMails {}.run(
     database,
     :one_peer,
-    job => send_issue(mailer, site_url, job),
+    job => send_issue(mailer, job),
     save_fate,
     options: options,
   )
 }
 
-fn send_issue(mailer: Mailer, site_url: Href, job: jobs.Job<QueuedMail>) -> Fate {
-  message = issue_mail(database.state(), site_url, job.value) else return :dropped
-  hand_over(mailer, site_url, job.idempotency_key, message) catch e {
-    if Clock.now() - job.added_at < retry_for { fail e }
-    :failed
+fn send_issue(mailer: Mailer, job: jobs.Job<QueuedMail>) -> Fate {
+  message = issue_mail(database.state(), mailer.site_url, job.value) else return :dropped
+  answer = send(mailer, :issue, job.idempotency_key, message) catch e {
+    if Clock.now() - job.added_at < mail_kinds.issue_is_tried_for { fail e }
+    return :failed
   }
+
+  if answer is :taken { :sent } else { :failed }
 }
 
 fn save_fate(edit db: State, edit _tx: Tx, queued: QueuedMail, fate: Fate) {
@@ -99,19 +99,18 @@ pub fn issue_mail(db: State, site_url: Href, queued: QueuedMail) -> Message? {
   Message { to: address, stop_code: saved.stop_code, letter }
 }
 
-// ## The relay
+// ## Both kinds
 
-// Fails if it's worth another try. Each try has the same `key`, so a mailbox can hide a second
-// copy.
-fn hand_over(mailer: Mailer, site_url: Href, key: Str, message: Message) -> Fate {
+// Each try has the same `key`, so a mailbox can hide a second copy.
+fn send(mailer: Mailer, kind: Kind, key: Str, message: Message) -> Answer {
   domain = mailer.sender.as_str().cut('@').1 else panic("an address has a domain")
   address = smtp.Address.parse(message.to) else panic("smtp can send to every Email")
-  one_click: Href = "{site_url}/unsubscribe/{message.stop_code}"
+  one_click: Href = "{mailer.site_url}/unsubscribe/{message.stop_code}"
   outgoing = smtp.Mail {
     sender: smtp.Mailbox { name: "The Follow-Up", address: mailer.sender },
     to: [smtp.Mailbox { name: "", address }],
     subject: message.letter.subject,
-    text: message.letter.text + letters.footer(site_url, message.stop_code),
+    text: message.letter.text + letters.footer(mailer.site_url, message.stop_code),
     message_id: "{key}@{domain}",
     headers: [
       smtp.Header { name: "List-Unsubscribe", value: "<{one_click}>" },
@@ -119,9 +118,5 @@ fn hand_over(mailer: Mailer, site_url: Href, key: Str, message: Message) -> Fate
     ],
   }
 
-  match handover.send(mailer.relay, outgoing, final_reply_timeout: 10m) {
-    :taken => :sent
-    :unknown_address => :failed
-    :refused(reason) => fail handover.put_off(reason)
-  }
+  handover.send(mailer.relay, kind, outgoing)
 }

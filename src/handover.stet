@@ -4,35 +4,30 @@ import logging
 import smtp
 import server/jobs
 import server/mail
+import ./mail_kinds { Kind }
 
-// A refusal's cause can be a guess, so any but an unknown address is worth another try. Its reason
-// has the relay's codes and not its words, which may quote the address.
-pub type Answer = taken | unknown_address | refused(reason: LogLine)
+// These are the two answers that end a mail. The cause of any other refusal can be a guess.
+pub type Answer = taken | unknown_address
 
-// An address at which the relay hangs takes up one of its queue's places for this long.
-const command_timeout = 30s
-
-// Fails if the relay is down, turns us away or doesn't answer, which has a queue go easy on it.
-// `final_reply_timeout` is for once it has the whole mail, when giving up may send a second copy.
-pub fn send(relay: mail.Relay, message: smtp.Mail, final_reply_timeout: Duration) -> Answer {
-  sent = mail.send(relay, message, mail.Options { command_timeout, final_reply_timeout })
-  if sent is :rejected(receipt) and is_unknown_address(receipt) { return :unknown_address }
-
-  is_refused = sent is :rejected(_) or (sent is :retry(receipt) and is_about_this_mail(receipt))
-  verdict = mail.verdict(sent)
-  if is_refused and verdict is :give_up(reason, _) | :retry(reason) | :busy(reason) {
-    return :refused("{reason}")
+// Fails if the mail is worth another try. A job that passes the failure on is then run again.
+pub fn send(relay: mail.Relay, kind: Kind, message: smtp.Mail) -> Answer {
+  timeouts = mail.Options {
+    command_timeout: mail_kinds.command_timeout,
+    final_reply_timeout: kind.acceptance_timeout,
   }
 
-  jobs.require_sent(verdict)
-  :taken
-}
-
-// Fail with this to try a refused mail again. A queue doesn't count it as a failure, so it neither
-// slows down other mail nor ever gives this one up.
-pub fn put_off(reason: LogLine) -> error.Error {
-  logging.warn("a mail will be tried again: {reason}")
-  jobs.again_in(5m)
+  sent = mail.send(relay, message, timeouts)
+  match sent {
+    :rejected(receipt) if is_unknown_address(receipt) => :unknown_address
+    :rejected(_) => fail refusal(kind, sent)
+    :retry(receipt) if is_about_this_mail(receipt) => fail refusal(kind, sent)
+    else => {
+      // This fails if the relay is down, turns us away or doesn't answer, which has the whole queue
+      // go easy on it.
+      jobs.require_sent(mail.verdict(sent))
+      :taken
+    }
+  }
 }
 
 // A reply's status is its first word (RFC 2034).
@@ -43,4 +38,24 @@ fn is_unknown_address(receipt: mail.Receipt) -> Bool {
 // Whether the relay replied once it had heard the recipient.
 fn is_about_this_mail(receipt: mail.Receipt) -> Bool {
   receipt.code != 0 and receipt.stage is :recipients | :data | :end_of_data
+}
+
+// The failure that has just this mail tried again.
+fn refusal(kind: Kind, take sent: mail.SendResult) -> error.Error {
+  reason = reason_for(sent)
+
+  // This one has to count as a failure, since only three days of those end its job.
+  if kind == :password_link { return error.other(reason) }
+
+  // A queue doesn't count this one, so it neither slows down other mail nor ever gives this up.
+  logging.warn("a mail will be tried again: {reason}")
+  jobs.again_in(mail_kinds.wait_after_refusal)
+}
+
+// This has the relay's codes and not its words, which may quote the address.
+fn reason_for(take refused: mail.SendResult) -> LogLine {
+  match mail.verdict(refused) {
+    :give_up(reason, _) | :retry(reason) | :busy(reason) | :outcome_unknown(reason) => "{reason}"
+    :done(_) => panic("a mail that was refused wasn't sent")
+  }
 }

@@ -4,17 +4,18 @@ import email { Email }
 import server/backend { After, Now, Tx, User }
 import server/jobs
 import ./access
-import ./account_mail
 import ./back_issues
 import ./digest
 import ./lineup
+import ./mail_kinds
+import ./mail_settings
 import ./mailing
 import ./reader { Reader, Request, Topic }
 import ./state { State }
 
-const max_per_address = 3
 const max_waiting = 1_000
-const period = 24h
+const max_per_address = 3
+const period = 24h  // in which an address gets that many links
 
 // Each job has a request's key. No job holds an address, since it can outlive its row.
 pub data Confirmations {}
@@ -22,7 +23,7 @@ pub data Confirmations {}
 pub Confirmations is jobs.Queue { name = "confirmations" }
 
 export mutation ask(_: User?, topic: Topic, address: Email) -> After<Asking, ()> by anyone {
-  account_mail.check_can_send()
+  mail_settings.check_can_send()
   After(Asking {
     topic,
     address: "{address}",
@@ -54,7 +55,7 @@ fn add_request(edit db: State, edit tx: Tx, asking: Asking) {
   if earlier.count(it => tx.now < it.counts_until) >= max_per_address { return }
 
   if not db.readers.has(address) { db.readers.insert(address, Reader { stop_code }) }
-  (key, expires) = (reader.key_of(code), tx.now + period)
+  (key, expires) = (reader.key_of(code), tx.now + mail_kinds.link_to_confirm_lasts)
   db.requests.insert(key, Request { address, topic, code, expires, counts_until: expires })
   Confirmations {}.add(edit tx, address, key)
 }
