@@ -1,5 +1,5 @@
-// What each rule about the digest means. `State.rules` applies them to every change. They share no
-// helpers with the code that assembles an issue, so that one slip can't get into both.
+// The rules about the digest, which `State.rules` applies to every change. They share no helpers
+// with the code that assembles an issue, so that one slip can't get into both.
 import server/private_rows { Private }
 import server/saved_state { Tx }
 import ./back_issues { is_last_issue_with }
@@ -8,13 +8,99 @@ import ./manuscript { Heading, Manuscript, Wording }
 import ./roles { Role }
 import ./state { State }
 
-pub fn editors_publish(before: State, after: State, tx: Tx) -> Bool {
+// A manuscript is a private row, so `State.rules` lends these rules its way to `open` one.
+pub fn enforce(
+  before: State,
+  after: State,
+  edit tx: Tx,
+  open: fn(Private<Manuscript>) -> Manuscript?,
+) {
+  // What stays, and who adds to it
+  kept_reported = tx.keeps_rule(
+    "an outcome that an issue has reported is never undone",
+    reported_outcomes_stay(before, after),
+  )
+  proved require kept_reported
+
+  kept_publishers =
+    tx.keeps_rule("only an editor drafts or publishes an issue", editors_publish(before, after, tx))
+  proved require kept_publishers
+
+  kept_issues = tx.keeps_rule("a published issue never changes", issues_never_change(before, after))
+  proved require kept_issues
+
+  kept_numbers = tx.keeps_rule(
+    "issues are published one at a time, and numbered in order",
+    issues_come_in_order(before, after),
+  )
+  proved require kept_numbers
+
+  kept_stories =
+    tx.keeps_rule("an issue has at least one story", issues_have_stories(before, after))
+  proved require kept_stories
+
+  kept_featured =
+    tx.keeps_rule("a featured thread is never deleted", featured_threads_stay(before, after))
+  proved require kept_featured
+
+  // Which stories an issue has, and what they report
+  kept_subjects =
+    tx.keeps_rule("a story is about a thread that exists", stories_have_threads(before, after))
+  proved require kept_subjects
+
+  kept_complete = tx.keeps_rule(
+    "no issue leaves out a featured thread whose outcome has changed",
+    nothing_owed_is_left_out(before, after),
+  )
+  proved require kept_complete
+
+  kept_order =
+    tx.keeps_rule("follow-ups take the first places", follow_ups_come_first(before, after))
+  proved require kept_order
+
+  kept_once =
+    tx.keeps_rule("each change is mentioned exactly once", changes_are_told_once(before, after))
+  proved require kept_once
+
+  kept_recall = tx.keeps_rule(
+    "a story names the last issue that had its thread, and the verdict there",
+    stories_recall_the_last(before, after),
+  )
+  proved require kept_recall
+
+  kept_debts =
+    tx.keeps_rule("only a published story settles what is owed", only_stories_settle(before, after))
+  proved require kept_debts
+
+  // Whose words it has
+  kept_signatures = tx.keeps_rule(
+    "an issue has its publisher's name, and the time that it came out",
+    publishers_sign(before, after, tx),
+  )
+  proved require kept_signatures
+
+  kept_wording = tx.keeps_rule(
+    "an issue has only the words that editors saved for it",
+    words_are_the_editors(before, after, open),
+  )
+  proved require kept_wording
+
+  kept_current = tx.keeps_rule(
+    "no line is published that's older than its thread's outcome",
+    lines_are_current(before, after, open),
+  )
+  proved require kept_current
+}
+
+// ## What each rule means
+
+fn editors_publish(before: State, after: State, tx: Tx) -> Bool {
   is_editor = tx.role >= Role.editor.rank()
   after.issues.all_changes(before.issues, (_, _, _) => is_editor)
     and after.manuscripts.all_changes(before.manuscripts, (_, _, _) => is_editor)
 }
 
-pub fn issues_never_change(before: State, after: State) -> Bool {
+fn issues_never_change(before: State, after: State) -> Bool {
   after.issues.all_old_rows(before.issues, _ => false)
 }
 
@@ -24,7 +110,7 @@ pub fn issues_come_in_order(before: State, after: State) -> Bool {
   after.issues.all_changes(before.issues, (number, _, _) => number == before.issues.size() + 1)
 }
 
-pub fn issues_have_stories(before: State, after: State) -> Bool {
+fn issues_have_stories(before: State, after: State) -> Bool {
   after.issues.all_new_values(before.issues, it => it.stories.size, count => count > 0)
 }
 
@@ -46,14 +132,14 @@ pub fn stories_have_threads(before: State, after: State) -> Bool {
   })
 }
 
-pub fn nothing_owed_is_left_out(before: State, after: State) -> Bool {
+fn nothing_owed_is_left_out(before: State, after: State) -> Bool {
   after.issues.all_changes(before.issues, (_, _, new_issue) => {
     issue = new_issue else return true
     before.told.all().keys().all(id => not was_owed(before, after, id) or mentions(issue, id))
   })
 }
 
-pub fn follow_ups_come_first(before: State, after: State) -> Bool {
+fn follow_ups_come_first(before: State, after: State) -> Bool {
   after.issues.all_changes(before.issues, (_, _, new_issue) => {
     stories = (new_issue else return true).stories
     every place in 1..stories.size {
@@ -70,7 +156,7 @@ pub fn changes_are_told_once(before: State, after: State) -> Bool {
   })
 }
 
-pub fn stories_recall_the_last(before: State, after: State) -> Bool {
+fn stories_recall_the_last(before: State, after: State) -> Bool {
   after.issues.all_changes(before.issues, (_, _, new_issue) => {
     stories = (new_issue else return true).stories
     stories.all(story => names_last_issue(before, story) and gives_last_verdict(before, story))
@@ -86,15 +172,14 @@ pub fn only_stories_settle(before: State, after: State) -> Bool {
   })
 }
 
-pub fn publishers_sign(before: State, after: State, tx: Tx) -> Bool {
+fn publishers_sign(before: State, after: State, tx: Tx) -> Bool {
   after.issues.all_changes(before.issues, (_, _, new_issue) => {
     issue = new_issue else return true
     issue.editor == (before.names.get(tx.user_id) else "") and issue.published == tx.now
   })
 }
 
-// A manuscript is a private row, so `State.rules` lends these rules its way to `open` one.
-pub fn words_are_the_editors(
+fn words_are_the_editors(
   before: State,
   after: State,
   open: fn(Private<Manuscript>) -> Manuscript?,
@@ -109,7 +194,7 @@ pub fn words_are_the_editors(
   })
 }
 
-pub fn lines_are_current(
+fn lines_are_current(
   before: State,
   after: State,
   open: fn(Private<Manuscript>) -> Manuscript?,

@@ -1,4 +1,4 @@
-// What each rule about the forum means. `State.rules` applies them to every change.
+// The rules about the forum, which `State.rules` applies to every change.
 import server/saved_state { Tx }
 import ../share/removed
 import ../share/writing
@@ -6,9 +6,92 @@ import ./roles { Role }
 import ./spelling
 import ./state { Slip, State }
 
+pub fn enforce(before: State, after: State, edit tx: Tx) {
+  // Names and titles
+  tx.guard_rule(
+    "only an editor can set someone else's name",
+    members_set_only_their_own_names(before, after, tx),
+  )
+
+  tx.guard_rule(
+    "an editor never puts their own words in a member's name",
+    names_stay_their_owners(before, after, tx),
+  )
+
+  tx.guard_rule(
+    "a new name or thread title can be seen",
+    labels_can_be_seen(before, after),
+    message: "A name or a title needs something that people can see.",
+  )
+
+  tx.guard_rule(
+    "a new name has no hidden characters",
+    names_hide_nothing(before, after),
+    message: "A name can't have hidden characters, such as blanks or direction marks.",
+  )
+
+  kept_names =
+    tx.keeps_rule("nobody gets another account's name", names_are_not_borrowed(before, after, tx))
+  proved require kept_names
+
+  // Posts and threads
+  kept_authors =
+    tx.keeps_rule("nobody writes in someone else's name", authors_are_real(before, after, tx))
+  proved require kept_authors
+
+  kept_counts =
+    tx.keeps_rule("each post is counted for 24 hours", posts_are_counted(before, after, tx))
+  proved require kept_counts
+
+  kept_limit = tx.keeps_rule(
+    "no member writes more than 100 posts in 24 hours",
+    members_keep_to_the_limit(before, after, tx),
+  )
+  proved require kept_limit
+
+  kept_words = tx.keeps_rule(
+    "nobody changes someone else's words, and only an editor removes them",
+    words_stay_their_authors(before, after, tx),
+  )
+  proved require kept_words
+
+  // Outcomes
+  kept_undoers = tx.keeps_rule(
+    "only its starter undoes a thread's outcome, only the latest, and only within its hour",
+    starters_undo_fresh_outcomes(before, after, tx),
+  )
+  proved require kept_undoers
+
+  kept_recorders = tx.keeps_rule(
+    "only the person who started a thread records its outcome",
+    starters_record_outcomes(before, after, tx),
+  )
+  proved require kept_recorders
+
+  kept_outcomes = tx.keeps_rule(
+    "an outcome is never rewritten",
+    outcomes_are_only_added(before, after) and notes_are_only_taken_down(before, after, tx),
+  )
+  proved require kept_outcomes
+
+  // All of a thread
+  kept_revisions = tx.keeps_rule(
+    "each change to a thread raises its revision",
+    changes_raise_revisions(before, after),
+  )
+  proved require kept_revisions
+}
+
+// ## What each rule means
+
+fn members_set_only_their_own_names(before: State, after: State, tx: Tx) -> Bool {
+  tx.role >= Role.editor.rank()
+    or after.names.all_changes(before.names, (id, _, _) => id == tx.user_id)
+}
+
 // An editor names only those who have yet to accept an invitation, and can take down any other
 // name.
-pub fn names_stay_their_owners(before: State, after: State, tx: Tx) -> Bool {
+fn names_stay_their_owners(before: State, after: State, tx: Tx) -> Bool {
   after.names.all_changes(before.names, (id, old_name, new_name) => {
     id == tx.user_id
       or old_name is none
@@ -20,7 +103,7 @@ pub fn names_stay_their_owners(before: State, after: State, tx: Tx) -> Bool {
 
 // An account may respell a name that it already shares. The only account that gives itself its
 // first name as an admin is one that's added as the server starts.
-pub fn names_are_not_borrowed(before: State, after: State, tx: Tx) -> Bool {
+fn names_are_not_borrowed(before: State, after: State, tx: Tx) -> Bool {
   after.names.all_changes(before.names, (id, old_name, new_name) => {
     if old_name is none and id == tx.user_id and tx.role >= Role.admin.rank() { return true }
     if new_name == removed.name { return true }
@@ -34,13 +117,13 @@ pub fn names_are_not_borrowed(before: State, after: State, tx: Tx) -> Bool {
   })
 }
 
-pub fn authors_are_real(before: State, after: State, tx: Tx) -> Bool {
+fn authors_are_real(before: State, after: State, tx: Tx) -> Bool {
   after.threads.all_new_values(before.threads, it => it.starter_id, id => id == tx.user_id)
     and after.posts.all_new_values(before.posts, it => it.owner, id => id == tx.user_id)
 }
 
 // Each new post gets a row of its own, which nothing can take away until it's a day old.
-pub fn posts_are_counted(before: State, after: State, tx: Tx) -> Bool {
+fn posts_are_counted(before: State, after: State, tx: Tx) -> Bool {
   new_posts_count = after.posts.all_changes(before.posts, (key, old_post, _) => {
     counted = (copy tx.user_id, tx.now, copy key.1)
     old_post is not none
@@ -52,13 +135,13 @@ pub fn posts_are_counted(before: State, after: State, tx: Tx) -> Bool {
   })
 }
 
-pub fn members_keep_to_the_limit(before: State, after: State, tx: Tx) -> Bool {
+fn members_keep_to_the_limit(before: State, after: State, tx: Tx) -> Bool {
   tx.role >= Role.editor.rank() or after.posts.all_changes(before.posts, (_, old_post, _) => {
     old_post is not none or after.recent_posts.count_under(tx.user_id) <= 100
   })
 }
 
-pub fn words_stay_their_authors(before: State, after: State, tx: Tx) -> Bool {
+fn words_stay_their_authors(before: State, after: State, tx: Tx) -> Bool {
   is_editor = tx.role >= Role.editor.rank()
   posts_are_safe = after.posts.all_changes(before.posts, (_, old_post, new_post) => {
     was = old_post else return true
@@ -77,7 +160,7 @@ pub fn words_stay_their_authors(before: State, after: State, tx: Tx) -> Bool {
 }
 
 // This isn't in their types, since a row that an earlier release saved still has to be read.
-pub fn labels_can_be_seen(before: State, after: State) -> Bool {
+fn labels_can_be_seen(before: State, after: State) -> Bool {
   after.names.all_new_values(before.names, it => it, name => writing.can_be_seen(name))
     and after.threads.all_new_values(
       before.threads,
@@ -86,7 +169,7 @@ pub fn labels_can_be_seen(before: State, after: State) -> Bool {
     )
 }
 
-pub fn names_hide_nothing(before: State, after: State) -> Bool {
+fn names_hide_nothing(before: State, after: State) -> Bool {
   after.names.all_new_values(
     before.names,
     it => it,
@@ -94,7 +177,7 @@ pub fn names_hide_nothing(before: State, after: State) -> Bool {
   )
 }
 
-pub fn starters_record_outcomes(before: State, after: State, tx: Tx) -> Bool {
+fn starters_record_outcomes(before: State, after: State, tx: Tx) -> Bool {
   after.outcomes.all_changes(before.outcomes, (id, old_history, history) => {
     history is none
       or history?.size == old_history?.size
@@ -130,7 +213,7 @@ pub fn outcomes_are_only_added(before: State, after: State) -> Bool {
   })
 }
 
-pub fn notes_are_only_taken_down(before: State, after: State, tx: Tx) -> Bool {
+fn notes_are_only_taken_down(before: State, after: State, tx: Tx) -> Bool {
   is_editor = tx.role >= Role.editor.rank()
   after.outcomes.all_changes(before.outcomes, (_, old_history, new_history) => {
     was = old_history else return true
@@ -142,7 +225,7 @@ pub fn notes_are_only_taken_down(before: State, after: State, tx: Tx) -> Bool {
 }
 
 // A deletion goes by the revision that its editor saw, so no change may leave that as it was.
-pub fn changes_raise_revisions(before: State, after: State) -> Bool {
+fn changes_raise_revisions(before: State, after: State) -> Bool {
   threads_move_on = after.threads.all_changes(before.threads, (_, old_thread, new_thread) => {
     was = old_thread else return true
     now = new_thread else return true

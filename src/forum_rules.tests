@@ -174,6 +174,13 @@ test "an editor can't put in a note of their own, or change a verdict or its dat
     == "an outcome is never rewritten"
 }
 
+test "only an editor can set someone else's name" {
+  expect broken_rule(State {}, "ann", :member, db => db.names.put("ann", "Ann")) == ""
+  expect broken_rule(State {}, "bo", :member, db => db.names.put("ann", "Ann"))
+    == "only an editor can set someone else's name"
+  expect broken_rule(State {}, "bo", :editor, db => db.names.put("ann", "Ann")) == ""
+}
+
 test "only an editor takes down a name, and they can't put in another" {
   var before = State {}
   before.names.put("ann", "Ann")

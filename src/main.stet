@@ -10,6 +10,7 @@ import server/compression
 import server/config
 import server/earlier_pages
 import server/http
+import server/members
 import server/private_rows
 import server/saved_state
 import ./access
@@ -18,6 +19,7 @@ import ./drafting
 import ./people
 import ./posts
 import ./privacy
+import ./roles { Role }
 import ./routes
 import ./state { database }
 
@@ -37,13 +39,23 @@ claim never uses private_rows.Private.new except [
   posts.update,
 ]
 
+// Users sign in with an email address that they've shown is theirs. Their session is in a cookie.
+const store_options: saved_state.Options = saved_state.Options {
+  members: members.Options {
+    token_transport: :cookie,
+    names: :confirmed_emails,
+    // Admins can demote or disable each other, so that one who leaves can be removed.
+    top_role: Role.admin.rank(),
+  },
+}
+
 fn main() {
   system.private_file_modes()  // so that this machine's other users can't read what it saves
   host = settings.host("HOST") else "127.0.0.1"
   port = settings.port("PORT") else 8080
   routes.config().validate(host)  // so that a bad setting stops it before it upgrades the data
   var page = built_page.load()
-  with saved_state.Store = database.open(state.store_options) {
+  with saved_state.Store = database.open(store_options) {
     // After a deploy, a returning visitor then downloads only what has changed in the scripts.
     earlier_pages.remember(edit page, database.upload_folder().path)
     people.add_first_admin()

@@ -1,13 +1,55 @@
-// What each rule about mail to readers means. `State.rules` applies them to every change. They
-// share no helpers with the code that owes, confirms or stops mail.
+// The rules about mail to readers, which `State.rules` applies to every change. They share no
+// helpers with the code that queues, confirms or stops mail.
 import server/saved_state { Tx }
 import ./issue { Issue }
 import ./reader { Reader, Topic }
 import ./state { State }
 
+pub fn enforce(before: State, after: State, edit tx: Tx) {
+  // An issue's mail
+  kept_readers = tx.keeps_rule(
+    "an issue is owed to just those who want some of it",
+    issues_are_owed_to_their_readers(before, after),
+  )
+  proved require kept_readers
+
+  kept_backlogs = tx.keeps_rule(
+    "mail is only owed as its issue is published",
+    only_publishing_owes_mail(before, after),
+  )
+  proved require kept_backlogs
+
+  kept_outbox = tx.keeps_rule(
+    "each mail is queued once, as it leaves the backlog",
+    mail_is_queued_once(before, after),
+  )
+  proved require kept_outbox
+
+  kept_stops = tx.keeps_rule(
+    "no mail waits for someone who has stopped all of it",
+    stopped_mail_is_dropped(before, after),
+  )
+  proved require kept_stops
+
+  // Subscribing
+  kept_consent = tx.keeps_rule(
+    "an address gets only what it has confirmed",
+    topics_are_confirmed(before, after, tx),
+  )
+  proved require kept_consent
+
+  kept_links = tx.keeps_rule(
+    "a link to confirm works once, for 24 hours",
+    links_work_once_for_a_day(before, after, tx),
+  )
+  proved require kept_links
+}
+
+// ## What each rule means
+
 // A new issue's backlog has every address, and gives up none that wants it but to the outbox. The
 // next two rules keep the outbox from having had any of those before.
-pub fn issues_are_owed_to_their_readers(before: State, after: State) -> Bool {
+fn issues_are_owed_to_their_readers(before: State, after: State) -> Bool {
   starts_with_everyone = after.issues.all_changes(before.issues, (number, _, new_issue) => {
     new_issue is none or after.backlogs.get(number)?.from == ""
   })
@@ -28,7 +70,7 @@ pub fn issues_are_owed_to_their_readers(before: State, after: State) -> Bool {
 }
 
 // So an address that has left a backlog never comes back.
-pub fn only_publishing_owes_mail(before: State, after: State) -> Bool {
+fn only_publishing_owes_mail(before: State, after: State) -> Bool {
   after.backlogs.all_changes(before.backlogs, (number, old_backlog, new_backlog) => {
     now = new_backlog else return true
     was = old_backlog else return after.issues.has(number) and not before.issues.has(number)
@@ -50,7 +92,7 @@ fn is_in_backlog(db: State, number: Int, address: Str) -> Bool {
   db.backlogs.get(number) is some(backlog) and backlog.from <= address
 }
 
-pub fn stopped_mail_is_dropped(before: State, after: State) -> Bool {
+fn stopped_mail_is_dropped(before: State, after: State) -> Bool {
   after.readers.all_changes(before.readers, (address, was, now) => {
     before.tallies.all().keys().all(number => {
       if not after.outbox.has((number, address)) { return true }
@@ -60,7 +102,7 @@ pub fn stopped_mail_is_dropped(before: State, after: State) -> Bool {
   })
 }
 
-pub fn topics_are_confirmed(before: State, after: State, tx: Tx) -> Bool {
+fn topics_are_confirmed(before: State, after: State, tx: Tx) -> Bool {
   after.readers.all_changes(before.readers, (address, was, now) => {
     (now else return true).since.all((topic, first) => {
       was?.since.get(topic) == first

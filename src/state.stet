@@ -1,6 +1,5 @@
-// What the server saves, and the rules that it follows. Rows are held in memory, and each change is
-// synced to a log on disk before the reply is sent.
-import server/members
+// What the server saves. Rows are held in memory, and each change is synced to a log on disk before
+// the reply is sent.
 import server/private_rows { Private }
 import server/saved_state
 import server/store
@@ -139,17 +138,6 @@ pub fn State.add_revision(edit self, thread_id: Str) {
 
 pub const database = saved_state.Database<State>.new()
 
-// Users sign in with an email address that they've shown is theirs. Their session is in a cookie.
-pub const store_options: saved_state.Options = saved_state.Options {
-  members: members.Options {
-    token_transport: :cookie,
-    names: :confirmed_emails,
-    // So that an admin who leaves can be removed by another. Any admin can then demote or disable
-    // the rest, so say that in your README.
-    top_role: Role.admin.rank(),
-  },
-}
-
 pub State is saved_state.Stored {
   keeps_members = true
   keeps_jobs = true
@@ -160,7 +148,7 @@ pub State is saved_state.Stored {
   fn rules(before: State, after: State, edit tx: saved_state.Tx) {
     // A new table won't compile until it's listed here, as a reminder to give it rules.
     State {
-      names,
+      names: _,
       threads: _,
       posts: _,
       recent_posts: _,
@@ -176,209 +164,9 @@ pub State is saved_state.Stored {
       tallies: _,
     } = after
 
-    only_own_name = names.all_changes(before.names, (member_id, _, _) => member_id == tx.user_id)
-    tx.guard_rule(
-      "only an editor can set someone else's name",
-      only_own_name or tx.role >= Role.editor.rank(),
-    )
-
-    tx.guard_rule(
-      "an editor never puts their own words in a member's name",
-      forum_rules.names_stay_their_owners(before, after, tx),
-    )
-
-    tx.guard_rule(
-      "a new name or thread title can be seen",
-      forum_rules.labels_can_be_seen(before, after),
-      message: "A name or a title needs something that people can see.",
-    )
-
-    tx.guard_rule(
-      "a new name has no hidden characters",
-      forum_rules.names_hide_nothing(before, after),
-      message: "A name can't have hidden characters, such as blanks or direction marks.",
-    )
-
-    kept_names = tx.keeps_rule(
-      "nobody gets another account's name",
-      forum_rules.names_are_not_borrowed(before, after, tx),
-    )
-    proved require kept_names
-
-    kept_authors = tx.keeps_rule(
-      "nobody writes in someone else's name",
-      forum_rules.authors_are_real(before, after, tx),
-    )
-    proved require kept_authors
-
-    kept_counts = tx.keeps_rule(
-      "each post is counted for 24 hours",
-      forum_rules.posts_are_counted(before, after, tx),
-    )
-    proved require kept_counts
-
-    kept_limit = tx.keeps_rule(
-      "no member writes more than 100 posts in 24 hours",
-      forum_rules.members_keep_to_the_limit(before, after, tx),
-    )
-    proved require kept_limit
-
-    kept_words = tx.keeps_rule(
-      "nobody changes someone else's words, and only an editor removes them",
-      forum_rules.words_stay_their_authors(before, after, tx),
-    )
-    proved require kept_words
-
-    kept_undoers = tx.keeps_rule(
-      "only its starter undoes a thread's outcome, only the latest, and only within its hour",
-      forum_rules.starters_undo_fresh_outcomes(before, after, tx),
-    )
-    proved require kept_undoers
-
-    kept_reported = tx.keeps_rule(
-      "an outcome that an issue has reported is never undone",
-      digest_rules.reported_outcomes_stay(before, after),
-    )
-    proved require kept_reported
-
-    kept_recorders = tx.keeps_rule(
-      "only the person who started a thread records its outcome",
-      forum_rules.starters_record_outcomes(before, after, tx),
-    )
-    proved require kept_recorders
-
-    kept_outcomes = tx.keeps_rule(
-      "an outcome is never rewritten",
-      forum_rules.outcomes_are_only_added(before, after)
-        and forum_rules.notes_are_only_taken_down(before, after, tx),
-    )
-    proved require kept_outcomes
-
-    kept_revisions = tx.keeps_rule(
-      "each change to a thread raises its revision",
-      forum_rules.changes_raise_revisions(before, after),
-    )
-    proved require kept_revisions
-
-    kept_publishers = tx.keeps_rule(
-      "only an editor drafts or publishes an issue",
-      digest_rules.editors_publish(before, after, tx),
-    )
-    proved require kept_publishers
-
-    kept_issues = tx.keeps_rule(
-      "a published issue never changes",
-      digest_rules.issues_never_change(before, after),
-    )
-    proved require kept_issues
-
-    kept_numbers = tx.keeps_rule(
-      "issues are published one at a time, and numbered in order",
-      digest_rules.issues_come_in_order(before, after),
-    )
-    proved require kept_numbers
-
-    kept_stories = tx.keeps_rule(
-      "an issue has at least one story",
-      digest_rules.issues_have_stories(before, after),
-    )
-    proved require kept_stories
-
-    kept_featured = tx.keeps_rule(
-      "a featured thread is never deleted",
-      digest_rules.featured_threads_stay(before, after),
-    )
-    proved require kept_featured
-
-    kept_subjects = tx.keeps_rule(
-      "a story is about a thread that exists",
-      digest_rules.stories_have_threads(before, after),
-    )
-    proved require kept_subjects
-
-    kept_complete = tx.keeps_rule(
-      "no issue leaves out a featured thread whose outcome has changed",
-      digest_rules.nothing_owed_is_left_out(before, after),
-    )
-    proved require kept_complete
-
-    kept_order = tx.keeps_rule(
-      "follow-ups take the first places",
-      digest_rules.follow_ups_come_first(before, after),
-    )
-    proved require kept_order
-
-    kept_once = tx.keeps_rule(
-      "each change is mentioned exactly once",
-      digest_rules.changes_are_told_once(before, after),
-    )
-    proved require kept_once
-
-    kept_recall = tx.keeps_rule(
-      "a story names the last issue that had its thread, and the verdict there",
-      digest_rules.stories_recall_the_last(before, after),
-    )
-    proved require kept_recall
-
-    kept_debts = tx.keeps_rule(
-      "only a published story settles what is owed",
-      digest_rules.only_stories_settle(before, after),
-    )
-    proved require kept_debts
-
-    kept_signatures = tx.keeps_rule(
-      "an issue has its publisher's name, and the time that it came out",
-      digest_rules.publishers_sign(before, after, tx),
-    )
-    proved require kept_signatures
-
-    kept_wording = tx.keeps_rule(
-      "an issue has only the words that editors saved for it",
-      digest_rules.words_are_the_editors(before, after, open),
-    )
-    proved require kept_wording
-
-    kept_current = tx.keeps_rule(
-      "no line is published that's older than its thread's outcome",
-      digest_rules.lines_are_current(before, after, open),
-    )
-    proved require kept_current
-
-    kept_readers = tx.keeps_rule(
-      "an issue is owed to just those who want some of it",
-      reader_rules.issues_are_owed_to_their_readers(before, after),
-    )
-    proved require kept_readers
-
-    kept_backlogs = tx.keeps_rule(
-      "mail is only owed as its issue is published",
-      reader_rules.only_publishing_owes_mail(before, after),
-    )
-    proved require kept_backlogs
-
-    kept_outbox = tx.keeps_rule(
-      "each mail is queued once, as it leaves the backlog",
-      reader_rules.mail_is_queued_once(before, after),
-    )
-    proved require kept_outbox
-
-    kept_stops = tx.keeps_rule(
-      "no mail waits for someone who has stopped all of it",
-      reader_rules.stopped_mail_is_dropped(before, after),
-    )
-    proved require kept_stops
-
-    kept_consent = tx.keeps_rule(
-      "an address gets only what it has confirmed",
-      reader_rules.topics_are_confirmed(before, after, tx),
-    )
-    proved require kept_consent
-
-    kept_links = tx.keeps_rule(
-      "a link to confirm works once, for 24 hours",
-      reader_rules.links_work_once_for_a_day(before, after, tx),
-    )
-    proved require kept_links
+    forum_rules.enforce(before, after, edit tx)
+    digest_rules.enforce(before, after, edit tx, open)
+    reader_rules.enforce(before, after, edit tx)
 
     // Only the tests that break a rule on purpose skip the proofs.
     if not tx.skips_proof {

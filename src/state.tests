@@ -8,10 +8,3 @@ pub fn broken_rule(before: State, user_id: Str, role: Role, make_edit: fn(edit S
   saved_state.run_rules(before, after, edit tx)
   if tx.broken_rule is some(rule) { "{rule.text()}" } else { "" }
 }
-
-test "only an editor can set someone else's name" {
-  expect broken_rule(State {}, "ann", :member, db => db.names.put("ann", "Ann")) == ""
-  expect broken_rule(State {}, "bo", :member, db => db.names.put("ann", "Ann"))
-    == "only an editor can set someone else's name"
-  expect broken_rule(State {}, "bo", :editor, db => db.names.put("ann", "Ann")) == ""
-}
