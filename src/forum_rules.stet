@@ -1,10 +1,11 @@
 // The rules about the forum, which `State.rules` applies to every change.
+import unicode
 import server/saved_state { Tx }
 import ../share/removed
-import ../share/writing
 import ./roles { Role }
 import ./spelling
 import ./state { Slip, State }
+import ./unseen
 
 pub fn enforce(before: State, after: State, edit tx: Tx) {
   // Names and titles
@@ -161,19 +162,19 @@ fn words_stay_their_authors(before: State, after: State, tx: Tx) -> Bool {
 
 // This isn't in their types, since a row that an earlier release saved still has to be read.
 fn labels_can_be_seen(before: State, after: State) -> Bool {
-  after.names.all_new_values(before.names, it => it, name => writing.can_be_seen(name))
-    and after.threads.all_new_values(
-      before.threads,
-      it => it.title,
-      title => writing.can_be_seen(title),
-    )
+  after.names.all_new_values(before.names, it => it, name => can_be_seen(name))
+    and after.threads.all_new_values(before.threads, it => it.title, title => can_be_seen(title))
+}
+
+fn can_be_seen(text: Str) -> Bool {
+  not unicode.trim_where(text, unseen.leaves_no_mark).is_empty()
 }
 
 fn names_hide_nothing(before: State, after: State) -> Bool {
   after.names.all_new_values(
     before.names,
     it => it,
-    name => not spelling.has_hidden_characters(name),
+    name => not name.chars.any(unseen.is_barred_from_names),
   )
 }
 
