@@ -1,4 +1,5 @@
 // What an editor sees of the next issue.
+import json { Json }
 import server/backend { Staff, User }
 import ./access
 import ./account
@@ -14,7 +15,7 @@ pub data Entry {
   key thread_id: Text,
   title: Title,
   starter: Text,
-  outcome_count: Int,  // the thread's `outcome_steps`
+  outcome_steps: Int,
   was_undone: Bool,
   last_mention: Mention?,
   untold: List<ShownOutcome>,
@@ -22,6 +23,9 @@ pub data Entry {
   progress: Progress,
   followers: Int,  // how many addresses follow this story
 }
+
+// A desk that was opened before a release knows the field by its first name.
+pub Entry is Json { outcome_steps as "outcome_count" }
 
 pub data Desk { number: Int, heading: Heading?, follow_ups: List<Entry>, picks: List<Entry> }
 
@@ -46,12 +50,12 @@ export query overview(editor: Staff, db: State) -> Desk {
   }
 }
 
-// The page sends `outcome_count` back with a line, as what its editor was shown. So each outcome
+// The page sends `outcome_steps` back with a line, as what its editor was shown. So each outcome
 // that it counts has been undone or published, or is in `untold`.
 spec fn shows_what_it_counts(db: State, shown: Entry) -> Bool {
   history = db.outcomes.row(shown.thread_id) else []
   told = db.told.row(shown.thread_id) else 0
-  shown.outcome_count == lineup.steps_taken(db, shown.thread_id)
+  shown.outcome_steps == lineup.outcome_steps_in(db, shown.thread_id)
     and told + shown.untold.size == history.size
     and every i in 0..shown.untold.size {
       (outcome, saved) = (shown.untold[i], history[told + i])
@@ -76,7 +80,7 @@ fn entry(db: State, editor: Staff, manuscript: Manuscript, thread_id: Str) -> En
     thread_id,
     title: thread.title,
     starter: account.name_of(db, thread.starter_id),
-    outcome_count: db.outcome_steps(thread_id),
+    outcome_steps: db.outcome_steps(thread_id),
     was_undone: db.was_undone(thread_id),
     last_mention: digest.mentions(db, thread_id).last(),
     untold: outcomes.shown(lineup.untold(db, thread_id)),

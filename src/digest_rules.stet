@@ -203,7 +203,7 @@ fn lines_are_current(
     draft = open(before.manuscripts.get(number) else return false) else return false
     (new_issue else return true).stories.all(story => {
       id = story.thread_id
-      draft.write_ups.get(id)?.outcomes_seen
+      draft.write_ups.get(id)?.outcome_steps
         == (after.outcomes.get(id)?.size else 0) + 2 * (after.slips.get(id)?.size else 0)
     })
   })

@@ -35,7 +35,7 @@ fn full_draft(db: State) -> Manuscript {
   Manuscript {
     heading: Heading { title: "News", introduction: "" },
     write_ups: Map.of(db.threads.all().keys(), id => {
-      (id, WriteUp { wording, outcomes_seen: db.history(id).size })
+      (id, WriteUp { wording, outcome_steps: db.history(id).size })
     }),
   }
 }
@@ -214,9 +214,9 @@ test "a story can't borrow what was written about another thread" {
 }
 
 test "no line is published that's older than its thread's outcome" {
-  (outcomes_seen, rule) =
+  (outcome_steps, rule) =
     each((3, ""), (2, "no line is published that's older than its thread's outcome"))
-  expect broken_by_draft(it => { it.write_ups["bridge"] = WriteUp { wording, outcomes_seen } })
+  expect broken_by_draft(it => { it.write_ups["bridge"] = WriteUp { wording, outcome_steps } })
     == rule
 }
 

@@ -56,7 +56,7 @@ export mutation move(editor: Staff, edit db: State, number: Int, thread_id: Text
   save(edit db, editor, manuscript)
 }
 
-// `seen_count` is the `outcome_count` that the editor's desk had.
+// `seen_count` is the `outcome_steps` that the editor's desk had. Open pages send it by that name.
 export mutation write_up(
   editor: Staff,
   edit db: State,
@@ -67,12 +67,12 @@ export mutation write_up(
 ) -> Wording? {
   spec was = access.next_manuscript(old db, editor).write_ups
 
-  // The line is the one that the editor sent, and is marked with the outcomes that they were shown.
+  // The line is the one that the editor sent, and is marked with the steps that they were shown.
   claim if succeeds {
     access.next_manuscript(db, editor).write_ups.get(thread_id) is some(saved)
       and saved.wording == change.over(was.get(thread_id)?.wording)
-      and saved.outcomes_seen == seen_count.value
-      and saved.outcomes_seen == lineup.steps_taken(db, thread_id)
+      and saved.outcome_steps == seen_count.value
+      and saved.outcome_steps == lineup.outcome_steps_in(db, thread_id)
   }
 
   claim if succeeds {
@@ -86,15 +86,15 @@ export mutation write_up(
     fail calls.invalid("That thread is no longer in this issue.")
   }
 
-  outcomes_seen = db.outcome_steps(thread_id)
+  outcome_steps = db.outcome_steps(thread_id)
   seen_count.check_unchanged(
-    outcomes_seen,
+    outcome_steps,
     "Its outcome has just changed. Read that, and save again.",
   )
   wording = change.over(manuscript.write_ups.get(thread_id)?.wording)
     else fail calls.invalid("Write a headline and a line.")
 
-  manuscript.write_ups[thread_id] = WriteUp { wording, outcomes_seen }
+  manuscript.write_ups[thread_id] = WriteUp { wording, outcome_steps }
   db.manuscripts.put(number, Private("editors", manuscript))
   wording
 }

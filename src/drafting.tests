@@ -30,7 +30,7 @@ pub fn write_line(ed: TestClient, id: Str, line: Line) {
   entry =
     (now.follow_ups + now.picks).first_where(it => it.thread_id == id) else panic("not listed")
   change = Edit.of(entry.wording, some(Wording { headline: entry.title, line }))
-  _ = ed.send(Server.drafting.write_up(now.number, id, Seen.of(entry.outcome_count), change))
+  _ = ed.send(Server.drafting.write_up(now.number, id, Seen.of(entry.outcome_steps), change))
 }
 
 fn picked_titles(ed: TestClient) -> Text { desk_of(ed).picks.map(it => it.title).join(" ") }

@@ -64,11 +64,11 @@ pub type Progress = unwritten | outdated | ready
 
 pub fn progress(db: State, manuscript: Manuscript, thread_id: Str) -> Progress {
   write_up = manuscript.write_ups.get(thread_id) else return :unwritten
-  if write_up.outcomes_seen == db.outcome_steps(thread_id) { :ready } else { :outdated }
+  if write_up.outcome_steps == db.outcome_steps(thread_id) { :ready } else { :outdated }
 }
 
 // The claims use this, so that they don't take `State.outcome_steps` on trust.
-pub spec fn steps_taken(db: State, id: Str) -> Int {
+pub spec fn outcome_steps_in(db: State, id: Str) -> Int {
   undone = db.slips.row(id)?.size else 0
   recorded = (db.outcomes.row(id)?.size else 0) + undone
   recorded + undone

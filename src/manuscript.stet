@@ -1,13 +1,16 @@
 // What the editors have chosen and written for the next issue. Follow-ups aren't listed here, but
 // are worked out afresh each time (lineup.stet), so none can be dropped or arrive unnoticed.
+import server/store
 import ./issue { Introduction, Line }
 import ./state { Title }
 
 pub data Heading { title: Title, introduction: Introduction }
 pub data Wording { headline: Title, line: Line }
 
-// `outcomes_seen` is the thread's `outcome_steps` when this was saved.
-pub data WriteUp { wording: Wording, outcomes_seen: Int }
+// `outcome_steps` is the thread's when this was saved.
+pub data WriteUp { wording: Wording, outcome_steps: Int }
+
+pub WriteUp is store.Row { outcome_steps as "outcomes_seen" }
 
 // Threads' ids, in the editor's order. None is there twice.
 pub type Picks = List<Text>

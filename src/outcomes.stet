@@ -5,7 +5,7 @@ import server/backend { Now, Tx, User }
 import ../share/verdicts { Change, Verdict }
 import ./access
 import ./forum_rules
-import ./lineup { steps_taken }
+import ./lineup { outcome_steps_in }
 import ./state { Note, Outcome, Slip, State, Thread }
 
 pub data ShownOutcome { verdict: Verdict, recorded: Moment, note: Text }
@@ -18,8 +18,8 @@ pub fn shown(history: [Outcome]) -> List<ShownOutcome> {
   })
 }
 
-// `seen_count` is the `outcome_steps` that the starter's screen had. It keeps a call that arrives
-// late from overriding a newer outcome, or bringing back one that was undone.
+// `seen_count` is the `outcome_steps` that the starter's screen had. Open pages send it by that
+// name. It keeps a late call from overriding a newer outcome, or bringing back one that was undone.
 export mutation record(
   user: User,
   edit db: State,
@@ -35,7 +35,7 @@ export mutation record(
       and saved == ((old db.outcomes).row(thread_id) else []) + [added]
   }
 
-  claim if succeeds { seen_count.value == steps_taken(old db, thread_id) }
+  claim if succeeds { seen_count.value == outcome_steps_in(old db, thread_id) }
   claim if succeeds { changes_in_a_day(db, thread_id, tx.now) <= 10 }
 
   thread = access.own_thread(db, user, thread_id)
@@ -82,12 +82,13 @@ fn check_pace(history: [Outcome], slips: [Slip], now: Moment) {
   }
 }
 
-// `seen_count` is as in `record`, so a call that arrives late or twice can't take another outcome.
+// `seen_count` is the `outcome_steps` that the starter's screen had, as in `record`. So a call that
+// arrives late or twice can't take another outcome.
 export mutation undo(user: User, edit db: State, now: Now, thread_id: Text, seen_count: Seen<Int>) {
   spec was = (old db.outcomes).row(thread_id) else []
   claim succeeds
     == (can_undo(old db, user, thread_id, now)
-      and seen_count.value == steps_taken(old db, thread_id))
+      and seen_count.value == outcome_steps_in(old db, thread_id))
 
   claim if succeeds {
     db.outcomes.row(thread_id) is some(left)
@@ -146,14 +147,14 @@ fn undo_refusal(db: State, thread_id: Str, now: Moment) -> Str? {
 }
 
 // A call that's late, or a line that's old, can't be taken for a current one. No change lowers a
-// thread's count of steps, and one that leaves it the same leaves every verdict and date the same.
+// thread's outcome steps, and one that leaves them the same leaves every verdict and date the same.
 pub proof fn steps_never_repeat(before: State, after: State, tx: Tx, id: Text) {
   require after.outcomes.has_same_origin(before.outcomes)
   require after.slips.has_same_origin(before.slips) and after.threads.row(id) is not none
   require forum_rules.outcomes_are_only_added(before, after)
   require forum_rules.starters_undo_fresh_outcomes(before, after, tx)
-  claim steps_taken(after, id) >= steps_taken(before, id)
-  claim if steps_taken(after, id) == steps_taken(before, id) {
+  claim outcome_steps_in(after, id) >= outcome_steps_in(before, id)
+  claim if outcome_steps_in(after, id) == outcome_steps_in(before, id) {
     (after.outcomes.row(id) else []).map(it => it.change)
       == (before.outcomes.row(id) else []).map(it => it.change)
   }

@@ -8,7 +8,7 @@ import ./account
 import ./back_issues { is_last_issue_with }
 import ./digest { Contents }
 import ./issue { Issue, Story }
-import ./lineup { has_a_place, steps_taken }
+import ./lineup { has_a_place, outcome_steps_in }
 import ./mailing
 import ./manuscript { Manuscript }
 import ./state { State }
@@ -36,7 +36,7 @@ spec fn is_ready(db: State, manuscript: Manuscript) -> Bool {
     and (any id: Text { has_a_place(db, manuscript, id) })
     and every id: Text {
       if has_a_place(db, manuscript, id) {
-        manuscript.write_ups.get(id)?.outcomes_seen == steps_taken(db, id)
+        manuscript.write_ups.get(id)?.outcome_steps == outcome_steps_in(db, id)
       }
     }
 }
@@ -121,7 +121,7 @@ fn story_obstacle(db: State, manuscript: Manuscript, id: Str) -> Text? {
 fn assemble(db: State, manuscript: Manuscript, editor_id: Str, now: Moment) -> Issue {
   // Readers never get a line that was saved before its thread's latest outcome or undo.
   proved require every id in lineup.thread_ids(db, manuscript) {
-    manuscript.write_ups.get(id)?.outcomes_seen == steps_taken(db, id)
+    manuscript.write_ups.get(id)?.outcome_steps == outcome_steps_in(db, id)
   }
 
   heading = manuscript.heading else panic("a missing title is an obstacle")

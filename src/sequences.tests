@@ -28,7 +28,7 @@ data Trial {
   model: Model,
   clients: List<TestClient>,
   ids: List<Text>,
-  outcome_counts: Map<(Person, Text), Int> = Map(),
+  outcome_steps: Map<(Person, Text), Int> = Map(),
   previews: Map<Person, Contents> = Map(),
 }
 
@@ -80,7 +80,7 @@ fn Trial.send(edit self, step: Step) {
     :open_desk => {
       desk = desk_of(client)
       for entry in desk.follow_ups + desk.picks {
-        @outcome_counts[(step.person, entry.thread_id)] = entry.outcome_count
+        @outcome_steps[(step.person, entry.thread_id)] = entry.outcome_steps
       }
     }
     :write(which) => @write(step.person, @ids[which])
@@ -109,7 +109,7 @@ fn Trial.write(self, person: Person, id: Text) {
   desk = desk_of(@ed())
   saved = (desk.follow_ups + desk.picks).first_where(it => it.thread_id == id)?.wording
   wording = Wording { headline: headline_at(@model.time), line: line_at(@model.time) }
-  seen = Seen.of(@outcome_counts.get((person, id)) else 0)
+  seen = Seen.of(@outcome_steps.get((person, id)) else 0)
   _ = @clients[Int(person)].send(
     Server.drafting.write_up(desk.number, id, seen, Edit.of(saved, some(wording)))
   )

@@ -19,7 +19,7 @@ def prepare(title="News", introduction="", headline="Bridge", line="It's shut.")
             "drafting/write_up",
             number=desk["number"],
             thread_id=entry["thread_id"],
-            seen_count=entry["outcome_count"],
+            seen_count=entry["outcome_count"],  # Both are the thread's outcome steps.
             change={"was": None, "now": {"headline": headline, "line": line}},
         )
 

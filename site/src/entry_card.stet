@@ -77,8 +77,8 @@ view Background(entry: Entry) {
 
 // Typing sets `is_open`, so that the form stays if another editor saves a line meanwhile.
 view LineForm(number: Int, entry: Entry, edit is_open: Bool) {
-  live decision = calls.deciding_on(entry.outcome_count)
-  live typed_for = typing.outcomes_when_typed(number, entry) else entry.outcome_count
+  live decision = calls.deciding_on(entry.outcome_steps)
+  live typed_for = typing.outcome_steps_when_typed(number, entry) else entry.outcome_steps
   var draft = Draft.of(entry.wording).preset((edit new) => {
     if entry.wording is none { new.headline.set(entry.title) }
   })
@@ -92,7 +92,7 @@ view LineForm(number: Int, entry: Entry, edit is_open: Bool) {
       @is_open = false
     }
   >
-    if entry.progress == :outdated or @typed_for < entry.outcome_count {
+    if entry.progress == :outdated or @typed_for < entry.outcome_steps {
       <p class="alert warning">
         if entry.was_undone {
           "An outcome has been undone since this was written. Check it, and save it again."

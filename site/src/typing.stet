@@ -5,21 +5,21 @@ import ../../src/desk { Desk, Entry }
 
 pub fn heading_name(number: Int) -> Text { "/desk#heading {number}" }
 
-// Typing outlives its form, so it's kept under the count of outcomes that it began with.
-pub fn story_name(number: Int, entry: Entry, outcome_count: Int) -> Text {
-  "/desk#line {number} {entry.thread_id} {outcome_count}"
+// Typing outlives its form, so it's kept under the thread's `outcome_steps` from when it began.
+pub fn story_name(number: Int, entry: Entry, outcome_steps: Int) -> Text {
+  "/desk#line {number} {entry.thread_id} {outcome_steps}"
 }
 
 pub fn is_in_heading(number: Int) -> Bool { drafts.exists(heading_name(number)) }
 
 pub fn is_in_story(number: Int, entry: Entry) -> Bool {
-  outcomes_when_typed(number, entry) is not none
+  outcome_steps_when_typed(number, entry) is not none
 }
 
 // This is none if nothing has been typed.
-pub fn outcomes_when_typed(number: Int, entry: Entry) -> Int? {
-  for count in 0..=entry.outcome_count {
-    if drafts.exists(story_name(number, entry, count)) { return count }
+pub fn outcome_steps_when_typed(number: Int, entry: Entry) -> Int? {
+  for steps in 0..=entry.outcome_steps {
+    if drafts.exists(story_name(number, entry, steps)) { return steps }
   }
 
   none
