@@ -1,4 +1,3 @@
-// Finding any thread at the desk, to add it to the issue.
 import calls { Seen }
 import test_tabs { BrowserTab, css }
 import server/scenarios { TestClient, wait }

@@ -1,9 +1,8 @@
 // Threads that an editor might add to the next issue.
-import unicode
 import server/backend { Staff, User }
 import ../share/verdicts { Verdict }
 import ./access
-import ./account
+import ./finder { Matches }
 import ./forum { Search }
 import ./lineup
 import ./state { State }
@@ -58,44 +57,7 @@ fn activity_since_last_issue(db: State) -> List<Activity> {
   by_thread.values()
 }
 
-// Many threads may share a title, so the rest tells them apart. `opening` is how its earliest post
-// begins.
-pub data Match {
-  thread_id: Text,
-  title: Text,
-  starter: Text,
-  started: Moment,
-  post_count: Int,
-  opening: Text,
-}
-
-// `next` is the cursor of the following page, if there is one.
-pub data Matches { threads: List<Match>, next: Text? }
-
-const matches_per_page = 8
-
-// Finds threads that aren't in the issue yet, however quiet they've been. Those that were active
-// most recently come first.
+// An export's address has its file's name, and desks that are already open call this one.
 export query find(editor: Staff, db: State, search: Search, cursor: Text = "") -> Matches {
-  taken = lineup.thread_ids(db, access.next_manuscript(db, editor))
-  words = forum.words_of(search)
-  latest_first = db.threads.all_by(it => it.last_active).reversed()
-  page = latest_first.page(cursor, matches_per_page, (thread_id, thread) => {
-    if taken.has(thread_id) or not forum.has_words(thread.title, words) { return none }
-    some(Match {
-      thread_id,
-      title: thread.title,
-      starter: account.name_of(db, thread.starter_id),
-      started: thread.started,
-      post_count: db.posts.count_under(thread_id),
-      opening: opening_of(db, editor, thread_id),
-    })
-  })
-
-  Matches { threads: page.items, next: page.next }
-}
-
-fn opening_of(db: State, editor: Staff, thread_id: Str) -> Text {
-  [stored] = db.posts.all().under(thread_id).limit(1).values() else return ""
-  unicode.truncate(access.read_post(User.of_staff(editor), stored).text, 80)
+  finder.search_threads(editor, db, search, cursor)
 }

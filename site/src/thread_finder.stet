@@ -3,8 +3,9 @@ import calls
 import locale
 import widgets/combobox
 import ../../src/drafting
+import ../../src/finder { Match, Matches }
 import ../../src/forum { Search }
-import ../../src/suggestions { Match, Matches }
+import ../../src/suggestions
 
 type Choice = thread(Match) | newer | older(cursor: Text)
 
