@@ -13,6 +13,16 @@ import ./state { Post, State, Thread }
 
 pub fn is_editor(user: User) -> Bool { user.role >= Role.editor.rank() }
 
+pub fn is_admin(user: User) -> Bool { user.role >= Role.admin.rank() }
+
+pub fn is_by_an_admin(tx: Tx) -> Bool { tx.role >= Role.admin.rank() }
+
+pub fn has_editor_badge(member: Member) -> Bool { member.role >= Role.editor.rank() }
+
+pub fn check_may_give_roles(staff: Staff) {
+  if staff.role < Role.admin.rank() { fail calls.forbidden("You aren't allowed to do that.") }
+}
+
 // These are the accounts that Stet lets them disable.
 pub fn may_change(staff: Staff, member: Member) -> Bool {
   member.role < staff.role

@@ -99,14 +99,13 @@ fn try_other_calls(outsiders: [TestClient], thread_id: Str) {
   }
 }
 
-// List what a lower role may use after `except`, so that a route that's added later is refused too.
+// This names what an editor may use, so that a new route for people has to refuse them too.
 const only_for_admins = """
   /_calls/people/* except /_calls/people/list /_calls/people/invite /_calls/people/withdraw
   /_calls/people/set_disabled
   """
 
-// This is called for each of two users, on one server. If the test can't make an export work, it
-// prints a line to add here, and a release waits for that.
+// This is called for each of two users, on one server.
 fn set_up_users(name: Str) -> Customer {
   (user, signed_out, admin) = (joined(name), joined("old-{name}"), signed_in("admin"))
   expect signed_out.post("/_calls/sign_out", "").status() == 204

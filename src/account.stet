@@ -6,7 +6,6 @@ import ../share/joining { anyone_may_join }
 import ../share/removed
 import ./access
 import ./mail_settings
-import ./roles { Role }
 import ./spelling
 import ./state { database, State }
 
@@ -50,18 +49,17 @@ export query me(user: User?, db: State) -> Me? by anyone {
   Me { name: try db.names.get(member.id), is_editor: access.is_editor(member) }
 }
 
-export query is_admin(user: User) -> Bool { user.role >= Role.admin.rank() }
+export query is_admin(user: User) -> Bool { access.is_admin(user) }
 
 // Those who are now editors or admins. A query that takes `db` can't see roles, so this is apart
 // from the one for posts.
 export query editor_ids(_: User) -> List<Text> {
-  database.members().list().items.filter(it => it.role >= Role.editor.rank()).map(it => it.id)
+  database.members().list().items.filter(access.has_editor_badge).map(it => it.id)
 }
 
 // The page calls this twice: the first call mails a code, and the second brings it. Without that, a
-// stranger could take someone's address, and be given their records by editors who go by it. The
-// function that's passed last runs in the transaction that adds the user. It can refuse them or
-// save rows.
+// stranger could join under someone else's address. The name is set in the change that adds the
+// account, so nobody is added if it's taken.
 export mutation join(
   edit session: Session,
   name: UserName,

@@ -15,6 +15,7 @@ import server/private_rows
 import server/saved_state
 import ./access
 import ./allowance
+import ./background
 import ./drafting
 import ./people
 import ./posts
@@ -73,6 +74,7 @@ fn main() {
         store: database.upkeep(),
         router => {
           routes.add(edit router)
+          background.start(edit router)
 
           router.public_page("GET /*", page)
           router.health("/healthz", () => true)

@@ -30,7 +30,7 @@ pub fn add_first_admin() {
 
 // The name may be taken, but a refusal would let a member lock the site's owner out.
 fn name_first_admin(edit db: State, tx: Tx) {
-  require tx.role >= Role.admin.rank()
+  require access.is_by_an_admin(tx)
 
   db.names.insert(tx.user_id, "Admin")
 }
@@ -71,7 +71,7 @@ data Invitation { name: UserName, email: Text, role: Role }
 
 Invitation is backend.Change {
   fn save(self, staff: Staff, edit db: State, edit tx: Tx) {
-    if @role is not :member { roles.check_at_least(staff.role, :admin) }
+    if @role is not :member { access.check_may_give_roles(staff) }
     member = password_reset.invite(edit tx, @email, members.as_staff(staff), database)
     members.set_role(edit tx, member.id, @role.rank(), members.as_staff(staff), database)
     account.set_name(edit db, member.id, @name)
@@ -85,7 +85,7 @@ export mutation withdraw(staff: Staff, edit db: State, edit tx: Tx, id: Text) {
 }
 
 export mutation set_role(staff: Staff, edit _db: State, edit tx: Tx, id: Text, role: Role) {
-  roles.check_at_least(staff.role, :admin)
+  access.check_may_give_roles(staff)
   members.set_role(edit tx, id, role.rank(), members.as_staff(staff), database)
 }
 
