@@ -7,6 +7,7 @@ import ./access
 import ./account
 import ./back_issues { is_last_issue_with }
 import ./digest { Contents }
+import ./digest_rules
 import ./issue { Issue, Story }
 import ./lineup { has_a_place, outcome_steps_in }
 import ./mailing
@@ -56,6 +57,14 @@ export mutation publish(editor: Staff, edit db: State, edit tx: Tx, seen: Seen<C
   // It saves no row and no job for each reader, so it needs no more room for having many.
   claim identical(db.outbox, old db.outbox) and identical(db.readers, old db.readers)
   claim never uses jobs.Queue.add
+
+  // These shorten the proofs of `State.rules`.
+  claim identical(db.threads, old db.threads)
+    and identical(db.outcomes, old db.outcomes)
+    and identical(db.slips, old db.slips)
+  claim db.issues.has_same_origin(old db.issues) and db.told.has_same_origin(old db.told)
+  claim if succeeds { digest_rules.changes_are_told_once(old db, db) }
+  claim if succeeds { digest_rules.only_stories_settle(old db, db) }
 
   number = seen.value.number
   manuscript = access.manuscript_for(db, editor, number)
