@@ -94,7 +94,7 @@ All of the data is kept in memory, and a full server refuses new posts.
 - **A starter can hold up an issue** ten times a day for each of their featured threads, by changing its outcome, and as often again by undoing. An editor can disable them.
 - **Lookalike letters aren't guessed at,** so "Admin" with a Cyrillic А is another name. Only the "Editor" badge tells their posts apart. A name that an earlier release saved backward, behind a direction mark, stays until it's changed or taken down.
 - **A right-to-left name scrambles its row in the forum,** where the number of posts is drawn on the wrong side of it.
-- **Words that were taken down can outlast it.** The draft, the issues and backups keep their own copies, and the store's files do for a day or two.
+- **A takedown doesn't reach copies.** The draft, the issues and backups keep their own, and the store's files do for a day or two.
 - **Stet's pages are experimental,** and `stet doc KNOWN.pages` lists their known bugs.
 
 ### Mail
