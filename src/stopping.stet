@@ -55,6 +55,10 @@ fn cut_down(edit db: State, edit tx: Tx, address: Str, was: Reader, rest: Reader
   tx.allow_when_full()
   db.readers.put(address, rest)
   mailing.drop_stopped(edit db, address, was, rest)
+  prove every key: (Int, Text) {
+    if db.outbox.row(key) is not none { (old db.outbox).row(key) is not none }
+  }
+
   if not rest.since.is_empty() { return }
   for key in db.requests.all_with_key(it => it.address, address).keys() {
     _ = db.requests.update(key, request => { request.is_open = false })
